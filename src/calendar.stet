@@ -1,0 +1,18 @@
+// The rules count in whole days. Dates are only for what comes in and goes out.
+import time { Date }
+
+pub type Day = time.DayNumber
+
+// 9999-12-31. No fault can be reported later, so whatever has no end lasts until this day.
+pub const last_day: Day = 2_932_896
+
+// The upper limits are the length of the calendar, which has 10,000 years.
+pub type Months = Int where 1 <= it <= 120_000
+pub type Hours = Int where 0 <= it <= 87_658_200
+
+// Returns the last day of a period that an event on `start` sets off, as BGB §§ 187 and 188 count
+// it: the day with the same number, or the end of a month that's too short to have one.
+pub fn period_end(start: Day, months: Months) -> Day {
+  end = Date.from_day_number(start).plus_months(months) else return last_day
+  end.day_number()
+}

@@ -1,0 +1,20 @@
+// What a warrantor has promised.
+import ./calendar { Day, Hours, Months }
+
+// A period ends when its months or its running hours are used up, whichever comes first.
+pub data Period { months: Months, hours: Hours? = none }
+
+pub data Terms { period: Period }
+
+pub data Contract {
+  warrantor: Text,
+  terms: Terms,
+  delivered: Day,
+  // Its months count from delivery, and its hours from when the first part entered service.
+  final_limit: Period?,
+}
+
+pub fn Contract.final_day(self) -> Day {
+  limit = @final_limit else return calendar.last_day
+  calendar.period_end(@delivered, limit.months)
+}

@@ -1,0 +1,66 @@
+// One warranty on one place in the machine, and the rule that says whether it covers a fault.
+import time { Date }
+import ./calendar { Day, Hours, period_end }
+import ./terms { Contract }
+
+pub type Status = covered(Remaining) | not_started | expired(Expiry) | hours_used_up(HourLimit)
+
+pub data Remaining {
+  until: Date,  // The last covered day, unless the hours run out first.
+  hours_left: Int?,
+}
+
+pub data Expiry { last_day: Date }
+pub data HourLimit { at_meter: Int }
+
+// The day that a warranty is looked at, and what the machine's hour meter shows then.
+pub data Occasion { day: Day, meter: Hours }
+
+pub type Warranty {
+  pub readonly contract: Contract,
+  months_end: Day? = none,   // None until the months start to run.
+  service: Service? = none,  // None until the part is put to work.
+}
+
+// The readings of the hour meter at which the period and the final limit are used up.
+data Service { hours_end: Int?, final_meter: Int? }
+
+pub fn Warranty.new(take contract: Contract) -> Warranty { Warranty { contract } }
+
+// Starts the months and the hours. Only the first call counts.
+pub fn Warranty.enter_service(edit self, at: Occasion) {
+  claim if (old @service) is not none { self == old self }
+
+  if @service is not none { return }
+  period = @contract.terms.period
+  @months_end = period_end(at.day, period.months)
+  @service = Service {
+    hours_end: period.hours.map(hours => at.meter + hours),
+    final_meter: @contract.final_limit?.hours.map(hours => at.meter + hours),
+  }
+}
+
+pub fn Warranty.status(self, at: Occasion) -> Status {
+  // Nothing is covered, or promised, past the final limit.
+  claim if result is :covered(left) { at.day <= left.until.day_number() <= @contract.final_day() }
+
+  last_day = @last_day() else return :not_started
+  until = Date.from_day_number(last_day)
+  proof time.date_round_trip_from_day(last_day)
+  if at.day > last_day { return :expired(Expiry { last_day: until }) }
+
+  meter_limit = @meter_limit()
+  if meter_limit is some(limit) and at.meter >= limit {
+    return :hours_used_up(HourLimit { at_meter: limit })
+  }
+
+  :covered(Remaining { until, hours_left: meter_limit.map(limit => limit - at.meter) })
+}
+
+fn Warranty.last_day(self) -> Day? { min(try @months_end, @contract.final_day()) }
+
+fn Warranty.meter_limit(self) -> Int? {
+  service = try @service
+  hours_end = service.hours_end else return service.final_meter
+  min(hours_end, service.final_meter else hours_end)
+}

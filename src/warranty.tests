@@ -1,0 +1,46 @@
+import ./helpers { date, day }
+import ./terms { Period, Terms }
+
+const one_year = Terms { period: Period { months: 12, hours: 4000 } }
+
+fn on(text: Str, meter: Hours) -> Occasion { Occasion { day: day(text), meter } }
+
+fn delivered(final_limit: Period?) -> Warranty {
+  Warranty(Contract {
+    warrantor: "Maker",
+    terms: one_year,
+    delivered: day("2025-01-15"),
+    final_limit,
+  })
+}
+
+fn commissioned(final_limit: Period? = none) -> Warranty {
+  var warranty = delivered(final_limit)
+  warranty.enter_service(on("2025-03-10", 50))
+  warranty
+}
+
+fn Warranty.on(self, text: Str, meter: Hours) -> Status { @status(on(text, meter)) }
+
+fn covered(until: Str, hours_left: Int) -> Status {
+  :covered(Remaining { until: date(until), hours_left })
+}
+
+test "nothing is covered before commissioning" {
+  expect delivered(none).on("2025-02-01", 0) == :not_started
+}
+
+test "the last day is covered, and the next isn't" {
+  expect commissioned().on("2026-03-10", 50) == covered("2026-03-10", 4000)
+  expect commissioned().on("2026-03-11", 50) == :expired(Expiry { last_day: date("2026-03-10") })
+}
+
+test "hours count from commissioning, and end when they're reached" {
+  expect commissioned().on("2025-12-01", 4049) == covered("2026-03-10", 1)
+  expect commissioned().on("2025-12-01", 4050) == :hours_used_up(HourLimit { at_meter: 4050 })
+}
+
+test "the final limit cuts both the months and the hours short" {
+  warranty = commissioned(Period { months: 13, hours: 3000 })
+  expect warranty.on("2025-12-01", 1050) == covered("2026-02-15", 2000)
+}
