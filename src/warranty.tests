@@ -1,7 +1,5 @@
-import ./helpers { date, day }
-import ./terms { Period, Terms }
-
-const one_year = Terms { period: Period { months: 12, hours: 4000 } }
+import ./helpers { date, day, one_year }
+import ./terms { Period }
 
 fn on(text: Str, meter: Hours) -> Occasion { Occasion { day: day(text), meter } }
 

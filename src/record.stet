@@ -1,0 +1,41 @@
+// A machine's record, as the manufacturer supplies it. `Machine.new` checks that it's consistent.
+import json { Json }
+import time { Date }
+import ./problem { Problem }
+import ./terms { Contract, Period, Terms }
+
+pub data Record {
+  manufacturer: Text,
+  delivered: Date,
+  final_limit: Period,
+  terms: Map<Text, Terms>,  // By the names that parts refer to.
+  machine: Part,
+}
+
+pub Record is Json
+
+// A place in the machine, which keeps its id when the part there is replaced. An assembly is a part
+// that has parts, and they have its terms unless they name others or are excluded.
+pub data Part {
+  id: Text,
+  name: Text? = none,
+  terms: Text? = none,
+  excluded: Bool = false,  // The customer has no warranty on it.
+  parts: List<Part> = [],
+}
+
+// Unknown fields are refused, since a misspelled "hours" would otherwise mean unlimited hours.
+pub fn Record.from_json(source: [u8]) -> Record { json.decode_strict<Record>(source) }
+
+pub fn Record.customer_contract(self, terms_name: Str) -> Contract {
+  Contract {
+    warrantor: @manufacturer,
+    terms: @terms_named(terms_name),
+    delivered: @delivered.day_number(),
+    final_limit: @final_limit,
+  }
+}
+
+fn Record.terms_named(self, name: Str) -> Terms {
+  @terms.get(name) else fail Problem.unknown_terms(name)
+}
