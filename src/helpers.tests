@@ -2,10 +2,17 @@ import time { Date }
 import ./calendar { Day }
 import ./record { Part, Record }
 import ./terms { Period, Terms }
+import ./warranty { Expiry, Remaining, Status }
 
 pub fn date(text: Str) -> Date { Date.parse(text) else panic("a test's dates are valid") }
 
 pub fn day(text: Str) -> Day { date(text).day_number() }
+
+pub fn covered(until: Str, hours_left: Int?) -> Status {
+  :covered(Remaining { until: date(until), hours_left })
+}
+
+pub fn expired(last_day: Str) -> Status { :expired(Expiry { last_day: date(last_day) }) }
 
 pub const one_year = Terms { period: Period { months: 12, hours: 4000 } }
 

@@ -1,4 +1,5 @@
 // Why a record, or a question about it, is refused.
+import time { Date }
 
 pub type Problem =
   | unknown_part(id: Text)
@@ -6,6 +7,8 @@ pub type Problem =
   | unknown_terms(name: Text)
   | machine_without_terms
   | excluded_with_terms(id: Text)
+  | meter_runs_backward(date: Date, hours: Int, earlier_hours: Int)
+  | used_before_delivery(id: Text, date: Date)
 
 pub Problem is Shown {
   fn text(self) -> Text {
@@ -15,6 +18,9 @@ pub Problem is Shown {
       :unknown_terms(name) => "there are no terms named \"{name}\""
       :machine_without_terms => "the machine has to name its terms, or be excluded"
       :excluded_with_terms(id) => "\"{id}\" is excluded, but also names terms"
+      :meter_runs_backward(date, hours, earlier_hours) =>
+        "the meter shows {hours} h on {date}, but had already shown {earlier_hours} h"
+      :used_before_delivery(id, date) => "\"{id}\" is put to use on {date}, before its delivery"
     }
   }
 }

@@ -1,6 +1,7 @@
 // A machine's record, as the manufacturer supplies it. `Machine.new` checks that it's consistent.
 import json { Json }
 import time { Date }
+import ./calendar { Hours }
 import ./problem { Problem }
 import ./terms { Contract, Period, Terms }
 
@@ -10,6 +11,7 @@ pub data Record {
   final_limit: Period,
   terms: Map<Text, Terms>,  // By the names that parts refer to.
   machine: Part,
+  history: List<Event> = [],  // In any order.
 }
 
 pub Record is Json
@@ -20,9 +22,19 @@ pub data Part {
   id: Text,
   name: Text? = none,
   terms: Text? = none,
-  excluded: Bool = false,  // The customer has no warranty on it.
+  excluded: Bool = false,                 // The customer has no warranty on it.
+  commissioned_separately: Bool = false,  // Commissioning an assembly around it leaves it out.
   parts: List<Part> = [],
 }
+
+// An event that names a part is also about all that's inside it. `hours` is always what the
+// machine's hour meter showed.
+pub type Event = commissioning(Commissioning) | reading(Reading)
+
+pub Event is Json { tag = :member("event") }
+
+pub data Commissioning { date: Date, part: Text, hours: Hours }
+pub data Reading { date: Date, hours: Hours }
 
 // Unknown fields are refused, since a misspelled "hours" would otherwise mean unlimited hours.
 pub fn Record.from_json(source: [u8]) -> Record { json.decode_strict<Record>(source) }

@@ -16,7 +16,8 @@ pub data Node {
   name: Text?,
   depth: Size,
   assembly: Assembly,
-  customer: Contract?,  // None if the part is excluded.
+  commissioned_with: Position,  // The outermost assembly whose commissioning reaches this part.
+  customer: Contract?,          // None if the part is excluded.
 }
 
 pub type Tree { pub readonly nodes: List<Node>, positions: Map<Text, Position> }
@@ -40,6 +41,11 @@ fn Tree.add(edit self, source: Record, part: record.Part, parent: Node?) fails P
     name: part.name,
     depth: if parent is some(above) { above.depth + 1 } else { 0 },
     assembly: Assembly { head, end: head + 1 },
+    commissioned_with: if parent is some(above) and not part.commissioned_separately {
+      above.commissioned_with
+    } else {
+      head
+    },
     customer: customer_contract(source, part, parent),
   }
 

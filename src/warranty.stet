@@ -1,9 +1,12 @@
 // One warranty on one place in the machine, and the rule that says whether it covers a fault.
+import json { Json }
 import time { Date }
 import ./calendar { Day, Hours, period_end }
 import ./terms { Contract }
 
 pub type Status = covered(Remaining) | not_started | expired(Expiry) | hours_used_up(HourLimit)
+
+pub Status is Json { tag = :member("state") }
 
 pub data Remaining {
   until: Date,  // The last covered day, unless the hours run out first.

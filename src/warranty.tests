@@ -1,4 +1,4 @@
-import ./helpers { date, day, one_year }
+import ./helpers { covered, day, expired, one_year }
 import ./terms { Period }
 
 fn on(text: Str, meter: Hours) -> Occasion { Occasion { day: day(text), meter } }
@@ -20,17 +20,13 @@ fn commissioned(final_limit: Period? = none) -> Warranty {
 
 fn Warranty.on(self, text: Str, meter: Hours) -> Status { @status(on(text, meter)) }
 
-fn covered(until: Str, hours_left: Int) -> Status {
-  :covered(Remaining { until: date(until), hours_left })
-}
-
 test "nothing is covered before commissioning" {
   expect delivered(none).on("2025-02-01", 0) == :not_started
 }
 
 test "the last day is covered, and the next isn't" {
   expect commissioned().on("2026-03-10", 50) == covered("2026-03-10", 4000)
-  expect commissioned().on("2026-03-11", 50) == :expired(Expiry { last_day: date("2026-03-10") })
+  expect commissioned().on("2026-03-11", 50) == expired("2026-03-10")
 }
 
 test "hours count from commissioning, and end when they're reached" {

@@ -1,0 +1,80 @@
+// The library's entry point. Make a Machine from a record once, and then ask it about any day.
+import json { Json }
+import time { Date }
+import ./calendar { Hours }
+import ./history { History }
+import ./meter
+import ./record { Reading, Record }
+import ./replay { Timeline }
+import ./tree { Position, Tree }
+import ./warranty { Occasion, Status, Warranty }
+
+pub type Machine { parts: Tree, events: History, timeline: Timeline }
+
+pub data Fault {
+  reported: Date,
+  part: Text? = none,    // None asks about the whole machine.
+  hours: Hours? = none,  // What the meter showed that day. None takes the last recorded reading.
+}
+
+pub data Answer {
+  reported: Date,
+  meter: Reading?,            // The reading that the hours were judged by.
+  parts: List<PartCoverage>,  // The part that was asked about, and then all that's inside it.
+}
+
+pub Answer is Json
+
+pub data PartCoverage {
+  id: Text,
+  name: Text?,
+  depth: Size,          // The machine itself has 0.
+  customer: Coverage?,  // None if the part is excluded.
+}
+
+pub data Coverage { warrantor: Text, status: Status }
+
+// Fails with a `problem.Problem` if the record contradicts itself.
+pub fn Machine.new(source: Record) -> Machine {
+  parts = Tree(source)
+  events = History(source, parts)
+  timeline = Timeline(parts, events)
+  Machine { parts, events, timeline }
+}
+
+pub fn Machine.coverage(self, fault: Fault) -> Answer {
+  assembly = if fault.part is some(id) { @parts.find(id) } else { @parts.nodes[0].assembly }
+  reading = @reading_for(fault)
+
+  // Commissioning takes a reading, so until there is one, no hours count.
+  at = Occasion { day: fault.reported.day_number(), meter: reading?.hours else 0 }
+  var parts = List<PartCoverage>()
+  for part in assembly.head..assembly.end { parts.push(@part_coverage(part, at)) }
+  Answer { reported: fault.reported, meter: reading, parts }
+}
+
+fn Machine.reading_for(self, fault: Fault) -> Reading? {
+  day = fault.reported.day_number()
+  if fault.hours is some(hours) {
+    @events.meter.check(meter.Reading { day, hours })
+    return Reading { date: fault.reported, hours }
+  }
+
+  latest = try @events.meter.latest(day)
+  Reading { date: Date.from_day_number(latest.day), hours: latest.hours }
+}
+
+fn Machine.part_coverage(self, part: Position, at: Occasion) -> PartCoverage {
+  node = @parts.nodes[part]
+  state = @timeline.on(part, at.day)
+  PartCoverage {
+    id: node.id,
+    name: node.name,
+    depth: node.depth,
+    customer: state.customer.map(held => judge(held, at)),
+  }
+}
+
+fn judge(held: Warranty, at: Occasion) -> Coverage {
+  Coverage { warrantor: held.contract.warrantor, status: held.status(at) }
+}

@@ -1,0 +1,53 @@
+// Replays the history through the tree, and keeps every state that each part has been in.
+import time { Date }
+import ./calendar { Day }
+import ./history { Change, History }
+import ./problem { Problem }
+import ./tree { Position, Tree }
+import ./warranty { Occasion, Warranty }
+
+// A part's warranties, from the day `since` until its next state.
+pub data State { since: Int, customer: Warranty? }
+
+pub type Timeline { states: List<List<State>> }  // By position, and then in order of time.
+
+pub fn Timeline.new(parts: Tree, events: History) -> Timeline {
+  var timeline = Timeline { states: [] }
+  for node in parts.nodes {
+    customer = node.customer.map(contract => Warranty(contract))
+    timeline.states.push([State { since: Int.min_value(), customer }])
+  }
+
+  for change in events.changes { timeline.commission(change, parts) }
+  timeline
+}
+
+pub fn Timeline.on(self, part: Position, day: Day) -> read State {
+  claim result.since <= day
+
+  states = @states[part]
+  states[states.partition_point(state => state.since <= day) - 1]
+}
+
+fn Timeline.latest(self, part: Position) -> State {
+  @states[part].last() else panic("every part has a first state")
+}
+
+fn Timeline.commission(edit self, change: Change, parts: Tree) {
+  for part in change.assembly.head..change.assembly.end {
+    if parts.nodes[part].commissioned_with > change.assembly.head { continue }
+    var state = State { ..@latest(part), since: change.day }
+    state.enter_service(change, parts.nodes[part].id)
+    @states[part].push(state)
+  }
+}
+
+fn State.enter_service(edit self, change: Change, id: Str) {
+  if edit @customer is some(held) {
+    if change.day < held.contract.delivered {
+      fail Problem.used_before_delivery(id, Date.from_day_number(change.day))
+    }
+
+    held.enter_service(Occasion { day: change.day, meter: change.meter })
+  }
+}
