@@ -4,10 +4,12 @@
   "final_limit": { "months": 30 },
   "terms": {
     "standard": {
-      "period": { "months": 24, "hours": 8000 }
+      "period": { "months": 24, "hours": 8000 },
+      "on_breakdown": "pause"
     },
     "short": {
-      "period": { "months": 12 }
+      "period": { "months": 12 },
+      "on_breakdown": "keep_running"
     }
   },
   "machine": {
@@ -24,6 +26,8 @@
   "history": [
     { "event": "commissioning", "date": "2025-03-10", "part": "cartoner", "hours": 40 },
     { "event": "commissioning", "date": "2025-06-02", "part": "labeller", "hours": 900 },
+    { "event": "breakdown", "date": "2026-10-05", "last_day": "2026-10-14", "stopped": "cartoner" },
+    { "event": "breakdown", "date": "2026-10-12", "last_day": "2026-10-16", "stopped": "drive" },
     { "event": "reading", "date": "2026-12-18", "hours": 6900 }
   ]
 }

@@ -6,7 +6,7 @@ import ./history { History }
 import ./meter
 import ./record { Reading, Record }
 import ./replay { Timeline }
-import ./tree { Position, Tree }
+import ./tree { Tree }
 import ./warranty { Occasion, Status, Warranty }
 
 pub type Machine { parts: Tree, events: History, timeline: Timeline }
@@ -47,9 +47,13 @@ pub fn Machine.coverage(self, fault: Fault) -> Answer {
   reading = @reading_for(fault)
 
   // Commissioning takes a reading, so until there is one, no hours count.
-  at = Occasion { day: fault.reported.day_number(), meter: reading?.hours else 0 }
+  hours = reading?.hours else 0
+  day = fault.reported.day_number()
   var parts = List<PartCoverage>()
-  for part in assembly.head..assembly.end { parts.push(@part_coverage(part, at)) }
+  for part in assembly.head..assembly.end {
+    parts.push(@part_coverage(Occasion { part, day, meter: hours }))
+  }
+
   Answer { reported: fault.reported, meter: reading, parts }
 }
 
@@ -64,17 +68,17 @@ fn Machine.reading_for(self, fault: Fault) -> Reading? {
   Reading { date: Date.from_day_number(latest.day), hours: latest.hours }
 }
 
-fn Machine.part_coverage(self, part: Position, at: Occasion) -> PartCoverage {
-  node = @parts.nodes[part]
-  state = @timeline.on(part, at.day)
+fn Machine.part_coverage(self, at: Occasion) -> PartCoverage {
+  node = @parts.nodes[at.part]
+  state = @timeline.on(at.part, at.day)
   PartCoverage {
     id: node.id,
     name: node.name,
     depth: node.depth,
-    customer: state.customer.map(held => judge(held, at)),
+    customer: state.customer.map(held => @judge(held, at)),
   }
 }
 
-fn judge(held: Warranty, at: Occasion) -> Coverage {
-  Coverage { warrantor: held.contract.warrantor, status: held.status(at) }
+fn Machine.judge(self, held: Warranty, at: Occasion) -> Coverage {
+  Coverage { warrantor: held.contract.warrantor, status: held.status(at, @events.setbacks) }
 }

@@ -1,5 +1,5 @@
 import ./helpers { cartoner, covered, date, expired, one_year }
-import ./record { Commissioning, Event }
+import ./record { Breakdown, Commissioning, Event }
 import ./terms { Terms }
 import ./warranty { HourLimit }
 
@@ -8,6 +8,10 @@ fn commissioning(part: Str, on: Str, hours: Hours) -> Event {
 }
 
 fn reading(on: Str, hours: Hours) -> Event { :reading(Reading { date: date(on), hours }) }
+
+fn breakdown(stopped: Str, first: Str, last: Str?) -> Event {
+  :breakdown(Breakdown { date: date(first), last_day: last.map(date), stopped })
+}
 
 // The cartoner, commissioned on 2025-03-10, and then with these events.
 fn running(events: List<Event>, standard: Terms = one_year) -> Record {
@@ -67,4 +71,57 @@ test "a history that can't have happened is refused" {
     "seal",
     _,
   )
+}
+
+test "overlapping breakdowns count each day once, even in different assemblies" {
+  source = running([
+    breakdown("gearbox", "2025-05-08", "2025-05-15"),
+    breakdown("cartoner", "2025-05-01", "2025-05-10"),
+    breakdown("cartoner", "2025-05-01", "2025-05-10"),
+    breakdown("bearing", "2025-05-03", "2025-05-04"),
+  ])
+  expect customer(source, "bearing", "2025-06-01") == covered("2026-03-25", 4000)
+  expect customer(source, "labeller", "2025-06-01") == covered("2026-03-20", 4000)
+}
+
+test "only the days lost by the day of the report count" {
+  source = running([breakdown("cartoner", "2025-05-01", each(none, "2025-05-20", "9999-12-31"))])
+  expect customer(source, "gearbox", "2025-04-30") == covered("2026-03-10", 4000)
+  expect customer(source, "gearbox", "2025-05-03") == covered("2026-03-13", 4000)
+}
+
+test "a breakdown on the last day extends a warranty, and one a day later doesn't revive it" {
+  in_time = running([breakdown("cartoner", "2026-03-10", "2026-03-19")])
+  expect customer(in_time, "gearbox", "2026-03-20") == covered("2026-03-20", 4000)
+  too_late = running([breakdown("cartoner", "2026-03-11", "2026-03-19")])
+  expect customer(too_late, "gearbox", "2026-03-11") == expired("2026-03-10")
+}
+
+test "a breakdown during an extension extends it again" {
+  source = running([
+    breakdown("cartoner", "2025-05-01", "2025-05-10"),
+    breakdown("cartoner", "2026-03-15", "2026-03-16"),
+  ])
+  expect customer(source, "gearbox", "2026-04-01") == expired("2026-03-22")
+}
+
+test "terms may keep running through a breakdown" {
+  source = running([breakdown("cartoner", "2025-05-01", none)], Terms {
+    ..one_year,
+    on_breakdown: :keep_running,
+  })
+
+  expect customer(source, "gearbox", "2026-03-11") == expired("2026-03-10")
+}
+
+test "a breakdown that never ends stops at the final limit" {
+  source = running([breakdown("cartoner", "2025-05-01", none)])
+  expect customer(source, "gearbox", "2027-01-15") == covered("2027-01-15", 4000)
+  expect customer(source, "gearbox", each("2027-01-16", "9999-12-31")) == expired("2027-01-15")
+}
+
+test "a breakdown can't end before it begins" {
+  expect Machine(running([
+    breakdown("seal", "2025-05-02", "2025-05-01"),
+  ])) fails :breakdown_ends_early(_)
 }

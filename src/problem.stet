@@ -9,6 +9,7 @@ pub type Problem =
   | excluded_with_terms(id: Text)
   | meter_runs_backward(date: Date, hours: Int, earlier_hours: Int)
   | used_before_delivery(id: Text, date: Date)
+  | breakdown_ends_early(date: Date)
 
 pub Problem is Shown {
   fn text(self) -> Text {
@@ -21,6 +22,7 @@ pub Problem is Shown {
       :meter_runs_backward(date, hours, earlier_hours) =>
         "the meter shows {hours} h on {date}, but had already shown {earlier_hours} h"
       :used_before_delivery(id, date) => "\"{id}\" is put to use on {date}, before its delivery"
+      :breakdown_ends_early(date) => "the breakdown of {date} ends before it begins"
     }
   }
 }

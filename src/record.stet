@@ -29,12 +29,18 @@ pub data Part {
 
 // An event that names a part is also about all that's inside it. `hours` is always what the
 // machine's hour meter showed.
-pub type Event = commissioning(Commissioning) | reading(Reading)
+pub type Event = commissioning(Commissioning) | reading(Reading) | breakdown(Breakdown)
 
 pub Event is Json { tag = :member("event") }
 
 pub data Commissioning { date: Date, part: Text, hours: Hours }
 pub data Reading { date: Date, hours: Hours }
+
+pub data Breakdown {
+  date: Date,  // The first lost day.
+  last_day: Date? = none,  // None while it's still standing.
+  stopped: Text,  // The assembly that stood still, which may be more than the part that failed.
+}
 
 // Unknown fields are refused, since a misspelled "hours" would otherwise mean unlimited hours.
 pub fn Record.from_json(source: [u8]) -> Record { json.decode_strict<Record>(source) }

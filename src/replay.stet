@@ -37,17 +37,17 @@ fn Timeline.commission(edit self, change: Change, parts: Tree) {
   for part in change.assembly.head..change.assembly.end {
     if parts.nodes[part].commissioned_with > change.assembly.head { continue }
     var state = State { ..@latest(part), since: change.day }
-    state.enter_service(change, parts.nodes[part].id)
+    state.enter_service(change.occasion(part), parts.nodes[part].id)
     @states[part].push(state)
   }
 }
 
-fn State.enter_service(edit self, change: Change, id: Str) {
+fn State.enter_service(edit self, at: Occasion, id: Str) {
   if edit @customer is some(held) {
-    if change.day < held.contract.delivered {
-      fail Problem.used_before_delivery(id, Date.from_day_number(change.day))
+    if at.day < held.contract.delivered {
+      fail Problem.used_before_delivery(id, Date.from_day_number(at.day))
     }
 
-    held.enter_service(Occasion { day: change.day, meter: change.meter })
+    held.enter_service(at)
   }
 }

@@ -4,7 +4,10 @@ import ./calendar { Day, Hours, Months }
 // A period ends when its months or its running hours are used up, whichever comes first.
 pub data Period { months: Months, hours: Hours? = none }
 
-pub data Terms { period: Period }
+// The rules have no defaults, since a guess would decide who pays.
+pub data Terms { period: Period, on_breakdown: BreakdownRule }
+
+pub type BreakdownRule = pause | keep_running
 
 pub data Contract {
   warrantor: Text,

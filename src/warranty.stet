@@ -2,7 +2,9 @@
 import json { Json }
 import time { Date }
 import ./calendar { Day, Hours, period_end }
+import ./downtime { Downtime }
 import ./terms { Contract }
+import ./tree { Position }
 
 pub type Status = covered(Remaining) | not_started | expired(Expiry) | hours_used_up(HourLimit)
 
@@ -16,8 +18,11 @@ pub data Remaining {
 pub data Expiry { last_day: Date }
 pub data HourLimit { at_meter: Int }
 
-// The day that a warranty is looked at, and what the machine's hour meter shows then.
-pub data Occasion { day: Day, meter: Hours }
+// A part on a certain day, and what the machine's hour meter shows then.
+pub data Occasion { part: Position, day: Day, meter: Hours }
+
+// All that has gone wrong with the machine, at any time and in any assembly.
+pub data Setbacks { downtime: Downtime }
 
 pub type Warranty {
   pub readonly contract: Contract,
@@ -25,8 +30,11 @@ pub type Warranty {
   service: Service? = none,  // None until the part is put to work.
 }
 
-// The readings of the hour meter at which the period and the final limit are used up.
-data Service { hours_end: Int?, final_meter: Int? }
+data Service {
+  since: Day,         // Setbacks before this day don't bear on the warranty.
+  hours_end: Int?,    // The meter reading at which the period's hours are used up.
+  final_meter: Int?,  // The same for the final limit.
+}
 
 pub fn Warranty.new(take contract: Contract) -> Warranty { Warranty { contract } }
 
@@ -38,16 +46,17 @@ pub fn Warranty.enter_service(edit self, at: Occasion) {
   period = @contract.terms.period
   @months_end = period_end(at.day, period.months)
   @service = Service {
+    since: at.day,
     hours_end: period.hours.map(hours => at.meter + hours),
     final_meter: @contract.final_limit?.hours.map(hours => at.meter + hours),
   }
 }
 
-pub fn Warranty.status(self, at: Occasion) -> Status {
+pub fn Warranty.status(self, at: Occasion, setbacks: Setbacks) -> Status {
   // Nothing is covered, or promised, past the final limit.
   claim if result is :covered(left) { at.day <= left.until.day_number() <= @contract.final_day() }
 
-  last_day = @last_day() else return :not_started
+  last_day = @last_day(at, setbacks.downtime) else return :not_started
   until = Date.from_day_number(last_day)
   proof time.date_round_trip_from_day(last_day)
   if at.day > last_day { return :expired(Expiry { last_day: until }) }
@@ -60,7 +69,16 @@ pub fn Warranty.status(self, at: Occasion) -> Status {
   :covered(Remaining { until, hours_left: meter_limit.map(limit => limit - at.meter) })
 }
 
-fn Warranty.last_day(self) -> Day? { min(try @months_end, @contract.final_day()) }
+fn Warranty.last_day(self, at: Occasion, lost: Downtime) -> Day? {
+  end = try @months_end
+  extended = if @service is some(service) and @contract.terms.on_breakdown is :pause {
+    lost.extend(at.part, service.since, end, at.day)
+  } else {
+    end
+  }
+
+  min(extended, @contract.final_day())
+}
 
 fn Warranty.meter_limit(self) -> Int? {
   service = try @service

@@ -1,7 +1,7 @@
 import ./helpers { covered, day, expired, one_year }
 import ./terms { Period }
 
-fn on(text: Str, meter: Hours) -> Occasion { Occasion { day: day(text), meter } }
+fn on(text: Str, meter: Hours) -> Occasion { Occasion { part: 0, day: day(text), meter } }
 
 fn delivered(final_limit: Period?) -> Warranty {
   Warranty(Contract {
@@ -18,7 +18,9 @@ fn commissioned(final_limit: Period? = none) -> Warranty {
   warranty
 }
 
-fn Warranty.on(self, text: Str, meter: Hours) -> Status { @status(on(text, meter)) }
+fn Warranty.on(self, text: Str, meter: Hours) -> Status {
+  @status(on(text, meter), Setbacks { downtime: Downtime([]) })
+}
 
 test "nothing is covered before commissioning" {
   expect delivered(none).on("2025-02-01", 0) == :not_started
