@@ -5,11 +5,13 @@
   "terms": {
     "standard": {
       "period": { "months": 24, "hours": 8000 },
-      "on_breakdown": "pause"
+      "on_breakdown": "pause",
+      "on_replacement": { "at_least": { "months": 12, "hours": 4000 } }
     },
     "short": {
       "period": { "months": 12 },
-      "on_breakdown": "keep_running"
+      "on_breakdown": "keep_running",
+      "on_replacement": "inherit"
     }
   },
   "machine": {
@@ -28,6 +30,7 @@
     { "event": "commissioning", "date": "2025-06-02", "part": "labeller", "hours": 900 },
     { "event": "breakdown", "date": "2026-10-05", "last_day": "2026-10-14", "stopped": "cartoner" },
     { "event": "breakdown", "date": "2026-10-12", "last_day": "2026-10-16", "stopped": "drive" },
+    { "event": "replacement", "date": "2026-10-16", "part": "gearbox", "hours": 6200, "reported": "2026-10-12" },
     { "event": "reading", "date": "2026-12-18", "hours": 6900 }
   ]
 }

@@ -35,7 +35,7 @@ pub spec fn paused_end(outages: [Outage], part: Position, since: Int, end: Int, 
 
 // Returns the last day of a warranty that would have run from `since` to `end`, as it's known
 // `today`.
-pub fn Downtime.extend(self, part: Position, since: Day, end: Day, today: Day) -> Int {
+pub fn Downtime.extend(self, part: Position, since: Int, end: Day, today: Day) -> Int {
   claim result == paused_end(@outages, part, since, end, today)
 
   // A warranty never loses days, or gains more than have passed.

@@ -14,7 +14,11 @@ pub fn covered(until: Str, hours_left: Int?) -> Status {
 
 pub fn expired(last_day: Str) -> Status { :expired(Expiry { last_day: date(last_day) }) }
 
-pub const one_year = Terms { period: Period { months: 12, hours: 4000 }, on_breakdown: :pause }
+pub const one_year = Terms {
+  period: Period { months: 12, hours: 4000 },
+  on_breakdown: :pause,
+  on_replacement: :restart,
+}
 
 // A small machine with no history yet. Its final limit is 2027-01-15.
 pub fn cartoner(standard: Terms = one_year) -> Record {

@@ -45,10 +45,8 @@ pub fn Machine.new(source: Record) -> Machine {
 pub fn Machine.coverage(self, fault: Fault) -> Answer {
   assembly = if fault.part is some(id) { @parts.find(id) } else { @parts.nodes[0].assembly }
   reading = @reading_for(fault)
-
-  // Commissioning takes a reading, so until there is one, no hours count.
-  hours = reading?.hours else 0
   day = fault.reported.day_number()
+  hours = fault.hours else @events.meter.hours_on(day)
   var parts = List<PartCoverage>()
   for part in assembly.head..assembly.end {
     parts.push(@part_coverage(Occasion { part, day, meter: hours }))

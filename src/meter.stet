@@ -38,6 +38,9 @@ pub fn Meter.latest(self, day: Int) -> Reading? {
   @readings[..@readings.partition_point(reading => reading.day <= day)].last()
 }
 
+// Nothing is estimated. Commissioning takes a reading, so until there is one, no hours count.
+pub fn Meter.hours_on(self, day: Day) -> Hours { @latest(day)?.hours else 0 }
+
 // Refuses a new reading that's below one from an earlier day.
 pub fn Meter.check(self, reading: Reading) {
   if @latest(reading.day - 1) is some(earlier) { check_order(earlier, reading) }

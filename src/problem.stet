@@ -10,6 +10,7 @@ pub type Problem =
   | meter_runs_backward(date: Date, hours: Int, earlier_hours: Int)
   | used_before_delivery(id: Text, date: Date)
   | breakdown_ends_early(date: Date)
+  | replaced_before_report(id: Text, date: Date)
 
 pub Problem is Shown {
   fn text(self) -> Text {
@@ -23,6 +24,8 @@ pub Problem is Shown {
         "the meter shows {hours} h on {date}, but had already shown {earlier_hours} h"
       :used_before_delivery(id, date) => "\"{id}\" is put to use on {date}, before its delivery"
       :breakdown_ends_early(date) => "the breakdown of {date} ends before it begins"
+      :replaced_before_report(id, date) =>
+        "\"{id}\" is replaced on {date}, before its fault was reported"
     }
   }
 }

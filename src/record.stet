@@ -29,7 +29,11 @@ pub data Part {
 
 // An event that names a part is also about all that's inside it. `hours` is always what the
 // machine's hour meter showed.
-pub type Event = commissioning(Commissioning) | reading(Reading) | breakdown(Breakdown)
+pub type Event =
+  | commissioning(Commissioning)
+  | reading(Reading)
+  | breakdown(Breakdown)
+  | replacement(Replacement)
 
 pub Event is Json { tag = :member("event") }
 
@@ -40,6 +44,13 @@ pub data Breakdown {
   date: Date,  // The first lost day.
   last_day: Date? = none,  // None while it's still standing.
   stopped: Text,  // The assembly that stood still, which may be more than the part that failed.
+}
+
+pub data Replacement {
+  date: Date,
+  part: Text,
+  hours: Hours,
+  reported: Date? = none,  // When the old part's fault was reported, if that was before `date`.
 }
 
 // Unknown fields are refused, since a misspelled "hours" would otherwise mean unlimited hours.

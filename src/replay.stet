@@ -18,7 +18,13 @@ pub fn Timeline.new(parts: Tree, events: History) -> Timeline {
     timeline.states.push([State { since: Int.min_value(), customer }])
   }
 
-  for change in events.changes { timeline.commission(change, parts) }
+  for change in events.changes {
+    match change.kind {
+      :commissioning => timeline.commission(change, parts)
+      :replacement(reported) => timeline.replace(change, reported, events)
+    }
+  }
+
   timeline
 }
 
@@ -40,6 +46,27 @@ fn Timeline.commission(edit self, change: Change, parts: Tree) {
     state.enter_service(change.occasion(part), parts.nodes[part].id)
     @states[part].push(state)
   }
+}
+
+// The part that failed decides whether the replacement is under warranty. If it is, each new part
+// inside it is renewed by its own terms.
+fn Timeline.replace(edit self, change: Change, reported: Day, events: History) {
+  head = change.assembly.head
+  fault = Occasion { part: head, day: reported, meter: events.meter.hours_on(reported) }
+  was_covered = covers(@on(head, reported).customer, fault, events)
+  for part in head..change.assembly.end {
+    // A fault that's reported on the day of the replacement is still the old part's.
+    var state = State { ..@latest(part), since: change.day + 1 }
+    if was_covered and edit state.customer is some(held) {
+      held.renew(change.occasion(part), events.setbacks.downtime)
+    }
+
+    @states[part].push(state)
+  }
+}
+
+fn covers(held: Warranty?, fault: Occasion, events: History) -> Bool {
+  held?.status(fault, events.setbacks) is some(:covered(_))
 }
 
 fn State.enter_service(edit self, at: Occasion, id: Str) {

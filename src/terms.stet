@@ -5,9 +5,24 @@ import ./calendar { Day, Hours, Months }
 pub data Period { months: Months, hours: Hours? = none }
 
 // The rules have no defaults, since a guess would decide who pays.
-pub data Terms { period: Period, on_breakdown: BreakdownRule }
+pub data Terms { period: Period, on_breakdown: BreakdownRule, on_replacement: ReplacementRule }
 
 pub type BreakdownRule = pause | keep_running
+
+// What a part gets when it replaces one that failed under warranty.
+pub type ReplacementRule =
+  | inherit           // what the old part had left
+  | restart           // the whole period again
+  | at_least(Period)  // what the old part had left, topped up to this
+
+// Returns the least that such a part gets, or none if it only inherits.
+pub fn Terms.renewal(self) -> Period? {
+  match @on_replacement {
+    :inherit => none
+    :restart => @period
+    :at_least(period) => period
+  }
+}
 
 pub data Contract {
   warrantor: Text,

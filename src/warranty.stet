@@ -29,9 +29,11 @@ pub type Warranty {
   months_end: Day? = none,   // None until the months start to run.
   service: Service? = none,  // None until the part is put to work.
 }
+  // No replacement changes the contract, and so none moves its final limit.
+  claim every method { @contract == old @contract }
 
 data Service {
-  since: Day,         // Setbacks before this day don't bear on the warranty.
+  since: Int,         // Setbacks before this day don't bear on the warranty.
   hours_end: Int?,    // The meter reading at which the period's hours are used up.
   final_meter: Int?,  // The same for the final limit.
 }
@@ -49,6 +51,23 @@ pub fn Warranty.enter_service(edit self, at: Occasion) {
     since: at.day,
     hours_end: period.hours.map(hours => at.meter + hours),
     final_meter: @contract.final_limit?.hours.map(hours => at.meter + hours),
+  }
+}
+
+// Hands the warranty on to a part that was fitted under it, and restarts or tops it up if the terms
+// say so.
+pub fn Warranty.renew(edit self, at: Occasion, lost: Downtime) {
+  claim @service?.final_meter == (old @service)?.final_meter
+  claim if @contract.terms.on_replacement is :inherit { self == old self }
+
+  period = @contract.terms.renewal() else return
+  inherited_end = @last_day(at, lost) else return
+  @months_end = max(inherited_end, period_end(at.day, period.months))
+
+  edit service = @service else return
+  service.since = at.day + 1  // The days lost until now are in `inherited_end`.
+  if service.hours_end is some(inherited) and period.hours is some(hours) {
+    service.hours_end = max(inherited, at.meter + hours)
   }
 }
 
