@@ -18,6 +18,7 @@ pub const one_year = Terms {
   period: Period { months: 12, hours: 4000 },
   on_breakdown: :pause,
   on_replacement: :restart,
+  on_missed_maintenance: :suspend,
 }
 
 // A small machine with no history yet. Its final limit is 2027-01-15.

@@ -1,6 +1,7 @@
 // A record's events, checked against the tree and put in order.
 import ./calendar { Day, Hours }
 import ./downtime { Downtime, Outage }
+import ./maintenance { Lapse }
 import ./meter { Meter, Reading }
 import ./problem { Problem }
 import ./record { Record }
@@ -19,13 +20,14 @@ pub data History { changes: List<Change>, meter: Meter, setbacks: Setbacks }
 
 pub fn History.new(source: Record, parts: Tree) -> History {
   var changes = List<Change>(), readings = List<Reading>()
-  var outages = List<Outage>()
+  var outages = List<Outage>(), lapses = List<Lapse>()
   for event in source.history {
     match event {
       :commissioning(entry) => changes.push(commissioning(entry, parts))
       :replacement(entry) => changes.push(replacement(entry, parts))
       :reading(entry) => readings.push(Reading { day: entry.date.day_number(), hours: entry.hours })
       :breakdown(entry) => outages.push(outage(entry, parts))
+      :missed_maintenance(entry) => lapses.append(lapses_of(entry, parts))
     }
   }
 
@@ -38,7 +40,8 @@ pub fn History.new(source: Record, parts: Tree) -> History {
     change => (change.day, change.kind is not :commissioning, change.assembly.head, change.meter)
   )
 
-  setbacks = Setbacks { downtime: Downtime(outages) }
+  for edit lapse in lapses { end_at_replacement(edit lapse, changes) }
+  setbacks = Setbacks { downtime: Downtime(outages), lapses }
   History { changes, meter: Meter(readings), setbacks }
 }
 
@@ -67,4 +70,25 @@ fn outage(entry: record.Breakdown, parts: Tree) -> Outage {
   last = entry.last_day?.day_number() else calendar.last_day
   if last < first { fail Problem.breakdown_ends_early(entry.date) }
   Outage { assembly: parts.find(entry.stopped), first, last }
+}
+
+fn lapses_of(entry: record.MissedMaintenance, parts: Tree) -> List<Lapse> {
+  if entry.parts.is_empty() { fail Problem.maintenance_without_parts(entry.date) }
+  if entry.made_up is some(done) and done <= entry.date {
+    fail Problem.maintenance_in_time(entry.date)
+  }
+
+  last = entry.made_up?.day_number() else calendar.last_day
+  entry.parts.map(id => Lapse { assembly: parts.find(id), due: entry.date.day_number(), last })
+}
+
+// A new assembly doesn't owe the old one's maintenance.
+fn end_at_replacement(edit lapse: Lapse, changes: [Change]) {
+  for change in changes {
+    if change.kind is :replacement(_)
+        and change.assembly.has(lapse.assembly.head)
+        and change.day >= lapse.due {
+      lapse.last = min(lapse.last, change.day)
+    }
+  }
 }

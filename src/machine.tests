@@ -1,7 +1,7 @@
 import ./helpers { cartoner, covered, date, expired, one_year }
-import ./record { Breakdown, Commissioning, Event, Replacement }
+import ./record { Breakdown, Commissioning, Event, MissedMaintenance, Replacement }
 import ./terms { Period, ReplacementRule, Terms }
-import ./warranty { HourLimit }
+import ./warranty { HourLimit, Missed }
 
 fn commissioning(part: Str, on: Str, hours: Hours) -> Event {
   :commissioning(Commissioning { date: date(on), part, hours })
@@ -16,6 +16,15 @@ fn breakdown(stopped: Str, first: Str, last: Str?) -> Event {
 fn replacement(part: Str, on: Str, hours: Hours, reported: Str? = none) -> Event {
   :replacement(Replacement { date: date(on), part, hours, reported: reported.map(date) })
 }
+
+fn missed(parts: List<Text>, due: Str, made_up: Str? = none) -> Event {
+  :missed_maintenance(MissedMaintenance { date: date(due), parts, made_up: made_up.map(date) })
+}
+
+fn suspended(due: Str) -> Status { :suspended(Missed { maintenance_due: date(due) }) }
+fn voided(due: Str) -> Status { :voided(Missed { maintenance_due: date(due) }) }
+
+const strict = Terms { ..one_year, on_missed_maintenance: :void }
 
 // The cartoner, commissioned on 2025-03-10, and then with these events.
 fn running(events: List<Event>, standard: Terms = one_year) -> Record {
@@ -213,4 +222,52 @@ test "a replacement on the calendar's last day" {
 test "a replacement can't come before its report" {
   source = running([replacement("seal", "2025-05-01", 0, reported: "2025-05-02")])
   expect Machine(source) fails :replaced_before_report("seal", _)
+}
+
+test "missed maintenance affects its assemblies, and nothing above or beside them" {
+  source = running([missed(["gearbox", "knife"], "2025-05-01")])
+  expect customer(source, each("gearbox", "bearing", "holder"), "2025-05-02")
+    == suspended("2025-05-01")
+  expect customer(source, each("cartoner", "labeller"), "2025-05-02") == covered("2026-03-10", 4000)
+}
+
+test "a suspension lasts from after the due day through the day it's made up, and adds no days" {
+  source = running([missed(["gearbox"], "2025-05-01", made_up: "2025-06-01")])
+  expect customer(source, "gearbox", each("2025-05-01", "2025-06-02"))
+    == covered("2026-03-10", 4000)
+  expect customer(source, "gearbox", each("2025-05-02", "2025-06-01")) == suspended("2025-05-01")
+}
+
+test "terms may ignore missed maintenance" {
+  source = running([missed(["gearbox"], "2025-05-01")], Terms {
+    ..one_year,
+    on_missed_maintenance: :ignore,
+  })
+
+  expect customer(source, "gearbox", "2025-06-01") == covered("2026-03-10", 4000)
+}
+
+test "neither making it up nor a paid replacement brings back a voided warranty" {
+  events: List<Event> = [
+    missed(["gearbox"], "2025-05-01", made_up: "2025-05-02"),
+    replacement("gearbox", "2025-06-01", 0),
+  ]
+  expect customer(running(events, strict), "gearbox", "2025-07-01") == voided("2025-05-01")
+}
+
+test "a new assembly doesn't owe the old one's maintenance, but a new part in the old one does" {
+  (replaced, expected) =
+    each(("gearbox", covered("2026-06-01", 4000)), ("bearing", voided("2025-05-01")))
+  events: List<Event> = [
+    missed(["gearbox"], "2025-05-01"),
+    replacement(replaced, "2025-06-01", 0, reported: "2025-04-28"),
+  ]
+  expect customer(running(events, strict), "bearing", "2025-07-01") == expected
+}
+
+test "maintenance that wasn't late, or concerns nothing, is refused" {
+  expect Machine(running([
+    missed(["seal"], "2025-05-01", "2025-05-01"),
+  ])) fails :maintenance_in_time(_)
+  expect Machine(running([missed([], "2025-05-01")])) fails :maintenance_without_parts(_)
 }

@@ -37,6 +37,8 @@ test "the answer says why a part isn't covered" with scenarios {
     ("--reported 2025-02-01", "The meter hadn't been read yet."),
     ("gluer --reported 2026-03-01 --hours 8040", "hours used up at 8040 h"),
     ("labeller --reported 2027-01-07", "expired after 2026-06-02"),
+    ("pump --reported 2027-01-07", "suspended, maintenance was due 2026-12-01"),
+    ("labeller --reported 2026-05-01", "void, maintenance was due 2026-04-01"),
   )
   with_tool(() => { expect run_command("in {arguments}").stdout.contains(words) })
 }

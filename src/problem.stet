@@ -11,6 +11,8 @@ pub type Problem =
   | used_before_delivery(id: Text, date: Date)
   | breakdown_ends_early(date: Date)
   | replaced_before_report(id: Text, date: Date)
+  | maintenance_in_time(due: Date)
+  | maintenance_without_parts(due: Date)
 
 pub Problem is Shown {
   fn text(self) -> Text {
@@ -26,6 +28,8 @@ pub Problem is Shown {
       :breakdown_ends_early(date) => "the breakdown of {date} ends before it begins"
       :replaced_before_report(id, date) =>
         "\"{id}\" is replaced on {date}, before its fault was reported"
+      :maintenance_in_time(due) => "the maintenance due on {due} was done in time, and not missed"
+      :maintenance_without_parts(due) => "the maintenance due on {due} names no parts"
     }
   }
 }

@@ -34,6 +34,7 @@ pub type Event =
   | reading(Reading)
   | breakdown(Breakdown)
   | replacement(Replacement)
+  | missed_maintenance(MissedMaintenance)
 
 pub Event is Json { tag = :member("event") }
 
@@ -51,6 +52,12 @@ pub data Replacement {
   part: Text,
   hours: Hours,
   reported: Date? = none,  // When the old part's fault was reported, if that was before `date`.
+}
+
+pub data MissedMaintenance {
+  date: Date,         // The last day on which it would have been in time.
+  parts: List<Text>,  // The assemblies that it concerns.
+  made_up: Date? = none,
 }
 
 // Unknown fields are refused, since a misspelled "hours" would otherwise mean unlimited hours.

@@ -33,6 +33,8 @@ fn describe(status: Status) -> Text {
     :not_started => "not started"
     :expired(expiry) => "expired after {expiry.last_day}"
     :hours_used_up(limit) => "hours used up at {limit.at_meter} h"
+    :suspended(missed) => "suspended, maintenance was due {missed.maintenance_due}"
+    :voided(missed) => "void, maintenance was due {missed.maintenance_due}"
   }
 }
 

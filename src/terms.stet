@@ -5,7 +5,12 @@ import ./calendar { Day, Hours, Months }
 pub data Period { months: Months, hours: Hours? = none }
 
 // The rules have no defaults, since a guess would decide who pays.
-pub data Terms { period: Period, on_breakdown: BreakdownRule, on_replacement: ReplacementRule }
+pub data Terms {
+  period: Period,
+  on_breakdown: BreakdownRule,
+  on_replacement: ReplacementRule,
+  on_missed_maintenance: MaintenanceRule,
+}
 
 pub type BreakdownRule = pause | keep_running
 
@@ -14,6 +19,11 @@ pub type ReplacementRule =
   | inherit           // what the old part had left
   | restart           // the whole period again
   | at_least(Period)  // what the old part had left, topped up to this
+
+pub type MaintenanceRule =
+  | ignore
+  | suspend  // nothing is covered while it's overdue, and the months keep running
+  | void     // making it up doesn't bring the warranty back
 
 // Returns the least that such a part gets, or none if it only inherits.
 pub fn Terms.renewal(self) -> Period? {

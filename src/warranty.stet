@@ -3,10 +3,17 @@ import json { Json }
 import time { Date }
 import ./calendar { Day, Hours, period_end }
 import ./downtime { Downtime }
+import ./maintenance { Lapse, first_overdue }
 import ./terms { Contract }
 import ./tree { Position }
 
-pub type Status = covered(Remaining) | not_started | expired(Expiry) | hours_used_up(HourLimit)
+pub type Status =
+  | covered(Remaining)
+  | not_started
+  | expired(Expiry)
+  | hours_used_up(HourLimit)
+  | suspended(Missed)
+  | voided(Missed)
 
 pub Status is Json { tag = :member("state") }
 
@@ -17,12 +24,13 @@ pub data Remaining {
 
 pub data Expiry { last_day: Date }
 pub data HourLimit { at_meter: Int }
+pub data Missed { maintenance_due: Date }
 
 // A part on a certain day, and what the machine's hour meter shows then.
 pub data Occasion { part: Position, day: Day, meter: Hours }
 
 // All that has gone wrong with the machine, at any time and in any assembly.
-pub data Setbacks { downtime: Downtime }
+pub data Setbacks { downtime: Downtime, lapses: List<Lapse> }
 
 pub type Warranty {
   pub readonly contract: Contract,
@@ -75,6 +83,11 @@ pub fn Warranty.status(self, at: Occasion, setbacks: Setbacks) -> Status {
   // Nothing is covered, or promised, past the final limit.
   claim if result is :covered(left) { at.day <= left.until.day_number() <= @contract.final_day() }
 
+  // Only maintenance that concerns this part, and was due before the report, is held against it.
+  claim if result is :suspended(_) | :voided(_) {
+    any lapse in setbacks.lapses { lapse.assembly.has(at.part) and lapse.due < at.day }
+  }
+
   last_day = @last_day(at, setbacks.downtime) else return :not_started
   until = Date.from_day_number(last_day)
   proof time.date_round_trip_from_day(last_day)
@@ -85,6 +98,7 @@ pub fn Warranty.status(self, at: Occasion, setbacks: Setbacks) -> Status {
     return :hours_used_up(HourLimit { at_meter: limit })
   }
 
+  if @forfeit(at, setbacks.lapses) is some(refusal) { return refusal }
   :covered(Remaining { until, hours_left: meter_limit.map(limit => limit - at.meter) })
 }
 
@@ -104,3 +118,15 @@ fn Warranty.meter_limit(self) -> Int? {
   hours_end = service.hours_end else return service.final_meter
   min(hours_end, service.final_meter else hours_end)
 }
+
+// Returns what missed maintenance has done to the warranty, if anything.
+fn Warranty.forfeit(self, at: Occasion, lapses: [Lapse]) -> Status? {
+  service = try @service
+  match @contract.terms.on_missed_maintenance {
+    :ignore => none
+    :suspend => :suspended(missed(try first_overdue(lapses, at.part, at.day, at.day)))
+    :void => :voided(missed(try first_overdue(lapses, at.part, service.since, at.day)))
+  }
+}
+
+fn missed(due: Day) -> Missed { Missed { maintenance_due: Date.from_day_number(due) } }

@@ -19,7 +19,7 @@ fn commissioned(final_limit: Period? = none) -> Warranty {
 }
 
 fn Warranty.on(self, text: Str, meter: Hours) -> Status {
-  @status(on(text, meter), Setbacks { downtime: Downtime([]) })
+  @status(on(text, meter), Setbacks { downtime: Downtime([]), lapses: [] })
 }
 
 test "nothing is covered before commissioning" {
