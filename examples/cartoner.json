@@ -14,16 +14,28 @@
       "on_breakdown": "keep_running",
       "on_replacement": "inherit",
       "on_missed_maintenance": "void"
+    },
+    "bought-in": {
+      "period": { "months": 24 },
+      "on_breakdown": "keep_running",
+      "on_replacement": "restart",
+      "on_missed_maintenance": "void"
     }
   },
   "machine": {
     "id": "cartoner", "name": "KP 400", "terms": "standard",
     "parts": [
       { "id": "drive", "parts": [
-        { "id": "gearbox", "parts": [{ "id": "bearing" }] },
-        { "id": "motor" }
+        { "id": "gearbox", "parts": [{ "id": "bearing" }],
+          "supplier": { "name": "Zahnwerk", "terms": "bought-in", "delivered": "2024-11-20", "starts": "delivery" } },
+        { "id": "motor",
+          "supplier": { "name": "Elmot", "terms": "bought-in", "delivered": "2024-10-01", "starts": "delivery" } }
       ] },
-      { "id": "gluer", "parts": [{ "id": "pump" }, { "id": "nozzle", "excluded": true }] },
+      { "id": "gluer", "parts": [
+        { "id": "pump",
+          "supplier": { "name": "Leimtec", "terms": "short", "delivered": "2024-12-02", "starts": "delivery" } },
+        { "id": "nozzle", "excluded": true }
+      ] },
       { "id": "labeller", "terms": "short", "commissioned_separately": true }
     ]
   },

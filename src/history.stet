@@ -5,12 +5,13 @@ import ./maintenance { Lapse }
 import ./meter { Meter, Reading }
 import ./problem { Problem }
 import ./record { Record }
+import ./terms { Contract }
 import ./tree { Assembly, Position, Tree }
 import ./warranty { Occasion, Setbacks }
 
 // An event that changes warranties, and so has to be replayed.
 pub data Change { day: Day, meter: Hours, assembly: Assembly, kind: ChangeKind }
-pub type ChangeKind = commissioning | replacement(reported: Day)
+pub type ChangeKind = commissioning | replacement(reported: Day, new_supplier: Contract?)
 
 pub fn Change.occasion(self, part: Position) -> Occasion {
   Occasion { part, day: @day, meter: @meter }
@@ -24,7 +25,7 @@ pub fn History.new(source: Record, parts: Tree) -> History {
   for event in source.history {
     match event {
       :commissioning(entry) => changes.push(commissioning(entry, parts))
-      :replacement(entry) => changes.push(replacement(entry, parts))
+      :replacement(entry) => changes.push(replacement(entry, parts, source))
       :reading(entry) => readings.push(Reading { day: entry.date.day_number(), hours: entry.hours })
       :breakdown(entry) => outages.push(outage(entry, parts))
       :missed_maintenance(entry) => lapses.append(lapses_of(entry, parts))
@@ -54,14 +55,19 @@ fn commissioning(entry: record.Commissioning, parts: Tree) -> Change {
   }
 }
 
-fn replacement(entry: record.Replacement, parts: Tree) -> Change {
+fn replacement(entry: record.Replacement, parts: Tree, source: Record) -> Change {
   reported = entry.reported else entry.date
   if reported > entry.date { fail Problem.replaced_before_report(entry.part, entry.date) }
+  if entry.supplier is some(supplier) and supplier.delivered > entry.date {
+    fail Problem.used_before_delivery(entry.part, entry.date)
+  }
+
+  new_supplier = entry.supplier.map(supplier => source.supplier_contract(supplier))
   Change {
     day: entry.date.day_number(),
     meter: entry.hours,
     assembly: parts.find(entry.part),
-    kind: :replacement(reported.day_number()),
+    kind: :replacement(reported.day_number(), new_supplier),
   }
 }
 
@@ -85,7 +91,7 @@ fn lapses_of(entry: record.MissedMaintenance, parts: Tree) -> List<Lapse> {
 // A new assembly doesn't owe the old one's maintenance.
 fn end_at_replacement(edit lapse: Lapse, changes: [Change]) {
   for change in changes {
-    if change.kind is :replacement(_)
+    if change.kind is :replacement(_, _)
         and change.assembly.has(lapse.assembly.head)
         and change.day >= lapse.due {
       lapse.last = min(lapse.last, change.day)

@@ -30,6 +30,7 @@ pub data PartCoverage {
   name: Text?,
   depth: Size,          // The machine itself has 0.
   customer: Coverage?,  // None if the part is excluded.
+  supplier: Coverage?,  // None if the record names no supplier for the part that's fitted.
 }
 
 pub data Coverage { warrantor: Text, status: Status }
@@ -74,6 +75,7 @@ fn Machine.part_coverage(self, at: Occasion) -> PartCoverage {
     name: node.name,
     depth: node.depth,
     customer: state.customer.map(held => @judge(held, at)),
+    supplier: state.supplier.map(held => @judge(held, at)),
   }
 }
 

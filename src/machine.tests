@@ -1,6 +1,6 @@
 import ./helpers { cartoner, covered, date, expired, one_year }
-import ./record { Breakdown, Commissioning, Event, MissedMaintenance, Replacement }
-import ./terms { Period, ReplacementRule, Terms }
+import ./record { Breakdown, Commissioning, Event, MissedMaintenance, Replacement, Supplier }
+import ./terms { Period, ReplacementRule, Start, Terms }
 import ./warranty { HourLimit, Missed }
 
 fn commissioning(part: Str, on: Str, hours: Hours) -> Event {
@@ -13,8 +13,20 @@ fn breakdown(stopped: Str, first: Str, last: Str?) -> Event {
   :breakdown(Breakdown { date: date(first), last_day: last.map(date), stopped })
 }
 
-fn replacement(part: Str, on: Str, hours: Hours, reported: Str? = none) -> Event {
-  :replacement(Replacement { date: date(on), part, hours, reported: reported.map(date) })
+fn replacement(
+  part: Str,
+  on: Str,
+  hours: Hours,
+  reported: Str? = none,
+  bought: Supplier? = none,
+) -> Event {
+  :replacement(Replacement {
+    date: date(on),
+    part,
+    hours,
+    reported: reported.map(date),
+    supplier: bought,
+  })
 }
 
 fn missed(parts: List<Text>, due: Str, made_up: Str? = none) -> Event {
@@ -37,6 +49,21 @@ fn ask(source: Record, part: Str, on: Str, hours: Hours? = none) -> PartCoverage
 
 fn customer(source: Record, part: Str, on: Str, hours: Hours? = none) -> Status? {
   ask(source, part, on, hours).customer?.status
+}
+
+fn supplier(source: Record, part: Str, on: Str) -> Status? {
+  ask(source, part, on).supplier?.status
+}
+
+fn purchase(name: Str, delivered: Str, starts: Start, terms_name: Str = "standard") -> Supplier {
+  Supplier { name, terms: terms_name, delivered: date(delivered), starts }
+}
+
+// The supplier's 12 months on the gearbox end on 2025-11-20.
+fn with_bought_gearbox(events: List<Event>, standard: Terms = one_year) -> Record {
+  var source = running(events, standard)
+  source.machine.parts[0].supplier = purchase("Gears", "2024-11-20", :delivery)
+  source
 }
 
 test "commissioning starts each part's own terms" {
@@ -270,4 +297,87 @@ test "maintenance that wasn't late, or concerns nothing, is refused" {
     missed(["seal"], "2025-05-01", "2025-05-01"),
   ])) fails :maintenance_in_time(_)
   expect Machine(running([missed([], "2025-05-01")])) fails :maintenance_without_parts(_)
+}
+
+test "a supplier's months may run from its delivery, and end before the customer's" {
+  source = with_bought_gearbox([])
+  expect supplier(source, "bearing", "2024-11-19") == :not_started
+  expect supplier(source, "bearing", "2025-02-01") == covered("2025-11-20", none)
+  expect supplier(source, "bearing", "2025-11-20") == covered("2025-11-20", 4000)
+  expect supplier(source, "bearing", "2025-11-21") == expired("2025-11-20")
+  expect supplier(source, each("cartoner", "labeller"), "2025-11-20") is none
+}
+
+test "a replacement renews the supplier's warranty only if that covered the fault" {
+  (reported, expected) =
+    each(("2025-11-20", covered("2026-12-01", 4000)), ("2025-11-21", expired("2025-11-20")))
+  source = with_bought_gearbox([replacement("gearbox", "2025-12-01", 0, reported)])
+  expect supplier(source, "bearing", "2025-12-02") == expected
+  expect customer(source, "bearing", "2025-12-02") == covered("2026-12-01", 4000)
+}
+
+test "a bought spare's warranty can outlast the customer's, but not its own final limit" {
+  spare = Supplier {
+    ..purchase("Cogs", "2026-06-01", :commissioning),
+    final_limit: Period { months: 15 },
+  }
+
+  source = with_bought_gearbox([replacement("gearbox", "2026-12-01", 0, bought: spare)])
+  expect ask(source, "bearing", "2027-02-01").supplier
+    == Coverage { warrantor: "Cogs", status: covered("2027-09-01", 4000) }
+  expect customer(source, "bearing", "2027-02-01") == expired("2026-03-10")
+}
+
+test "what happened while a spare was on the shelf neither extends nor voids its warranty" {
+  events: List<Event> = [
+    missed(["cartoner"], "2025-05-01", made_up: "2025-05-05"),
+    breakdown("cartoner", "2025-05-20", "2025-06-01"),
+    replacement("gearbox", "2025-06-01", 0, bought: purchase("Cogs", "2025-04-01", :delivery)),
+  ]
+  expect supplier(with_bought_gearbox(events, strict), "gearbox", "2025-07-01")
+    == covered("2026-04-01", 4000)
+}
+
+test "a claim against another supplier leaves with the old assembly" {
+  source = with_bought_gearbox([
+    replacement("bearing", "2025-05-01", 0, bought: purchase("Rolls", "2025-04-01", :delivery)),
+    replacement("gearbox", "2025-06-01", 0),
+    replacement("cartoner", "2025-07-01", 0),
+  ])
+  expect ask(source, "bearing", "2025-05-02").supplier?.warrantor == "Rolls"
+  expect ask(source, "bearing", "2025-06-02").supplier
+    == Coverage { warrantor: "Gears", status: covered("2026-06-01", 4000) }
+  expect supplier(source, "bearing", "2025-07-02") is none
+}
+
+test "a supplier's shorter terms for an inner part survive the assembly's replacement" {
+  var source = with_bought_gearbox([replacement("gearbox", "2025-06-01", 0)])
+  source.machine.parts[0].parts[1].supplier = purchase("Gears", "2024-11-20", :delivery, "short")
+  expect supplier(source, "seal", "2025-06-02") == covered("2025-09-01", none)
+}
+
+test "an entry for an inner part names its supplier, wherever it's listed on that day" {
+  source = with_bought_gearbox([
+    replacement("bearing", "2025-06-01", 0, bought: purchase("Rolls", "2025-04-01", :delivery)),
+    replacement("gearbox", "2025-06-01", 0),
+  ])
+  expect ask(source, "bearing", "2025-06-02").supplier?.warrantor == "Rolls"
+}
+
+test "a claim against the old supplier doesn't renew the new one's warranty" {
+  source = with_bought_gearbox([
+    replacement("gearbox", "2025-05-01", 0, bought: purchase("Cogs", "2025-04-01", :delivery)),
+    replacement("gearbox", "2025-06-01", 0, reported: "2025-04-20"),
+  ])
+  expect supplier(source, "gearbox", "2025-06-02") == covered("2026-04-01", 4000)
+}
+
+test "a part can't be put to use before its supplier delivers it" {
+  late = purchase("Cogs", "2025-06-02", :delivery)
+  expect Machine(running([
+    replacement("seal", "2025-06-01", 0, bought: late),
+  ])) fails :used_before_delivery("seal", _)
+  var source = running([])
+  source.machine.parts[0].supplier = late
+  expect Machine(source) fails :used_before_delivery("gearbox", _)
 }

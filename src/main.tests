@@ -19,10 +19,10 @@ test "a part is shown with what's inside it" with scenarios {
   expected = """
     Fault reported on 2025-07-01. The meter showed 1200 h on 2025-07-01.
 
-    PART        CUSTOMER'S COVERAGE
-      gluer     Kessler Pack: covered until 2027-03-10 or 6840 h more
-        pump    Kessler Pack: covered until 2027-03-10 or 6840 h more
-        nozzle  excluded
+    PART        CUSTOMER'S COVERAGE                                    CLAIM AGAINST SUPPLIER
+      gluer     Kessler Pack: covered until 2027-03-10 or 6840 h more  none
+        pump    Kessler Pack: covered until 2027-03-10 or 6840 h more  Leimtec: covered until 2025-12-02
+        nozzle  excluded                                               none
 
     """
   with_tool(() => {
@@ -46,7 +46,8 @@ test "the answer says why a part isn't covered" with scenarios {
 test "the answer in JSON" with scenarios {
   expected = `{"reported":"2025-07-01","meter":{"date":"2025-06-02","hours":900},"parts":[`
     + `{"id":"pump","depth":2,"customer":{"warrantor":"Kessler Pack","status":`
-    + `{"state":"covered","until":"2027-03-10","hours_left":7140}}}]}`
+    + `{"state":"covered","until":"2027-03-10","hours_left":7140}},`
+    + `"supplier":{"warrantor":"Leimtec","status":{"state":"covered","until":"2025-12-02"}}}]}`
   with_tool(() => {
     expect run_command("in pump --reported 2025-07-01 --json").stdout
       == json.pretty(expected) + "\n"

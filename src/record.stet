@@ -3,7 +3,7 @@ import json { Json }
 import time { Date }
 import ./calendar { Hours }
 import ./problem { Problem }
-import ./terms { Contract, Period, Terms }
+import ./terms { Contract, Period, Start, Terms }
 
 pub data Record {
   manufacturer: Text,
@@ -17,14 +17,24 @@ pub data Record {
 pub Record is Json
 
 // A place in the machine, which keeps its id when the part there is replaced. An assembly is a part
-// that has parts, and they have its terms unless they name others or are excluded.
+// that has parts, and they have its terms, exclusion and supplier unless they have their own.
 pub data Part {
   id: Text,
   name: Text? = none,
   terms: Text? = none,
   excluded: Bool = false,                 // The customer has no warranty on it.
   commissioned_separately: Bool = false,  // Commissioning an assembly around it leaves it out.
+  supplier: Supplier? = none,
   parts: List<Part> = [],
+}
+
+// The warranty that the manufacturer has on a part that it bought.
+pub data Supplier {
+  name: Text,
+  terms: Text,
+  delivered: Date,
+  starts: Start,
+  final_limit: Period? = none,
 }
 
 // An event that names a part is also about all that's inside it. `hours` is always what the
@@ -51,7 +61,8 @@ pub data Replacement {
   date: Date,
   part: Text,
   hours: Hours,
-  reported: Date? = none,  // When the old part's fault was reported, if that was before `date`.
+  reported: Date? = none,      // When the old part's fault was reported, if that was before `date`.
+  supplier: Supplier? = none,  // Given if the new part was bought with a warranty of its own.
 }
 
 pub data MissedMaintenance {
@@ -68,7 +79,18 @@ pub fn Record.customer_contract(self, terms_name: Str) -> Contract {
     warrantor: @manufacturer,
     terms: @terms_named(terms_name),
     delivered: @delivered.day_number(),
+    starts: :commissioning,
     final_limit: @final_limit,
+  }
+}
+
+pub fn Record.supplier_contract(self, supplier: Supplier) -> Contract {
+  Contract {
+    warrantor: supplier.name,
+    terms: @terms_named(supplier.terms),
+    delivered: supplier.delivered.day_number(),
+    starts: supplier.starts,
+    final_limit: supplier.final_limit,
   }
 }
 

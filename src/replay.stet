@@ -3,11 +3,12 @@ import time { Date }
 import ./calendar { Day }
 import ./history { Change, History }
 import ./problem { Problem }
+import ./terms { Contract }
 import ./tree { Position, Tree }
 import ./warranty { Occasion, Warranty }
 
 // A part's warranties, from the day `since` until its next state.
-pub data State { since: Int, customer: Warranty? }
+pub data State { since: Int, is_in_service: Bool = false, customer: Warranty?, supplier: Warranty? }
 
 pub type Timeline { states: List<List<State>> }  // By position, and then in order of time.
 
@@ -15,13 +16,14 @@ pub fn Timeline.new(parts: Tree, events: History) -> Timeline {
   var timeline = Timeline { states: [] }
   for node in parts.nodes {
     customer = node.customer.map(contract => Warranty(contract))
-    timeline.states.push([State { since: Int.min_value(), customer }])
+    supplier = node.supplier.map(contract => Warranty(contract))
+    timeline.states.push([State { since: Int.min_value(), customer, supplier }])
   }
 
   for change in events.changes {
     match change.kind {
       :commissioning => timeline.commission(change, parts)
-      :replacement(reported) => timeline.replace(change, reported, events)
+      :replacement(reported, supplier) => timeline.replace(change, reported, supplier, events)
     }
   }
 
@@ -43,24 +45,53 @@ fn Timeline.commission(edit self, change: Change, parts: Tree) {
   for part in change.assembly.head..change.assembly.end {
     if parts.nodes[part].commissioned_with > change.assembly.head { continue }
     var state = State { ..@latest(part), since: change.day }
-    state.enter_service(change.occasion(part), parts.nodes[part].id)
+    if is_delivered_after(state.customer, change.day)
+        or is_delivered_after(state.supplier, change.day) {
+      fail Problem.used_before_delivery(parts.nodes[part].id, Date.from_day_number(change.day))
+    }
+
+    state.enter_service(change.occasion(part))
     @states[part].push(state)
   }
 }
 
-// The part that failed decides whether the replacement is under warranty. If it is, each new part
-// inside it is renewed by its own terms.
-fn Timeline.replace(edit self, change: Change, reported: Day, events: History) {
+// The part that failed decides whether the replacement is under warranty, for the customer and
+// for the supplier separately. If it is, each new part inside it is renewed by its own terms.
+fn Timeline.replace(
+  edit self,
+  change: Change,
+  reported: Day,
+  new_supplier: Contract?,
+  events: History,
+) {
   head = change.assembly.head
+  lost = events.setbacks.downtime
   fault = Occasion { part: head, day: reported, meter: events.meter.hours_on(reported) }
-  was_covered = covers(@on(head, reported).customer, fault, events)
+  failed = @on(head, reported)
+  manufacturer_was_liable = covers(failed.customer, fault, events)
+
+  // A claim against an earlier supplier doesn't renew the present one's warranty.
+  var assembly_supplier = @latest(head).supplier
+  supplier_was_liable = covers(failed.supplier, fault, events)
+    and failed.supplier?.contract == assembly_supplier?.contract
+
   for part in head..change.assembly.end {
+    at = change.occasion(part)
+
     // A fault that's reported on the day of the replacement is still the old part's.
     var state = State { ..@latest(part), since: change.day + 1 }
-    if was_covered and edit state.customer is some(held) {
-      held.renew(change.occasion(part), events.setbacks.downtime)
+    if manufacturer_was_liable and edit state.customer is some(held) { held.renew(at, lost) }
+
+    if new_supplier is some(contract) {
+      state.supplier = Warranty(contract)
+    } else if state.supplier?.contract.warrantor != assembly_supplier?.contract.warrantor {
+      state.supplier = assembly_supplier  // Another supplier's part left with the old assembly.
+    } else if supplier_was_liable and edit state.supplier is some(held) {
+      held.renew(at, lost)
     }
 
+    if state.is_in_service { state.enter_service(at) }
+    if part == head { assembly_supplier = state.supplier }
     @states[part].push(state)
   }
 }
@@ -69,12 +100,12 @@ fn covers(held: Warranty?, fault: Occasion, events: History) -> Bool {
   held?.status(fault, events.setbacks) is some(:covered(_))
 }
 
-fn State.enter_service(edit self, at: Occasion, id: Str) {
-  if edit @customer is some(held) {
-    if at.day < held.contract.delivered {
-      fail Problem.used_before_delivery(id, Date.from_day_number(at.day))
-    }
+fn State.enter_service(edit self, at: Occasion) {
+  @is_in_service = true
+  if edit @customer is some(held) { held.enter_service(at, @since) }
+  if edit @supplier is some(held) { held.enter_service(at, @since) }
+}
 
-    held.enter_service(at)
-  }
+fn is_delivered_after(held: Warranty?, day: Day) -> Bool {
+  held is some(given) and given.contract.delivered > day
 }

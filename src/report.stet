@@ -4,9 +4,9 @@ import ./machine { Answer, Coverage, PartCoverage }
 import ./warranty { Remaining, Status }
 
 pub fn text(answer: Answer) -> Text {
-  var rows: List<List<Text>> = [["PART", "CUSTOMER'S COVERAGE"]]
+  var rows: List<List<Text>> = [["PART", "CUSTOMER'S COVERAGE", "CLAIM AGAINST SUPPLIER"]]
   for part in answer.parts {
-    rows.push([label(part), cell(part.customer) else "excluded"])
+    rows.push([label(part), cell(part.customer) else "excluded", cell(part.supplier) else "none"])
   }
 
   "{heading(answer)}\n\n{unicode.format_table(rows, [])}"

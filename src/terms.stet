@@ -34,10 +34,14 @@ pub fn Terms.renewal(self) -> Period? {
   }
 }
 
+// When the months start to run. The hours always start when the part is put to work.
+pub type Start = delivery | commissioning
+
 pub data Contract {
   warrantor: Text,
   terms: Terms,
   delivered: Day,
+  starts: Start,
   // Its months count from delivery, and its hours from when the first part entered service.
   final_limit: Period?,
 }

@@ -18,6 +18,7 @@ pub data Node {
   assembly: Assembly,
   commissioned_with: Position,  // The outermost assembly whose commissioning reaches this part.
   customer: Contract?,          // None if the part is excluded.
+  supplier: Contract?,          // For the part that the machine was delivered with.
 }
 
 pub type Tree { pub readonly nodes: List<Node>, positions: Map<Text, Position> }
@@ -47,6 +48,11 @@ fn Tree.add(edit self, source: Record, part: record.Part, parent: Node?) fails P
       head
     },
     customer: customer_contract(source, part, parent),
+    supplier: if part.supplier is some(own) {
+      source.supplier_contract(own)
+    } else {
+      parent?.supplier
+    },
   }
 
   @positions[part.id] = head

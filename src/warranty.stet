@@ -46,17 +46,25 @@ data Service {
   final_meter: Int?,  // The same for the final limit.
 }
 
-pub fn Warranty.new(take contract: Contract) -> Warranty { Warranty { contract } }
+pub fn Warranty.new(take contract: Contract) -> Warranty {
+  months_end: Day? = match contract.starts {
+    :delivery => period_end(contract.delivered, contract.terms.period.months)
+    :commissioning => none
+  }
 
-// Starts the months and the hours. Only the first call counts.
-pub fn Warranty.enter_service(edit self, at: Occasion) {
+  Warranty { contract, months_end }
+}
+
+// Starts the hours, and the months unless delivery did. Only the first call counts. `since` is
+// the first day on which faults are this part's.
+pub fn Warranty.enter_service(edit self, at: Occasion, since: Int) {
   claim if (old @service) is not none { self == old self }
 
   if @service is not none { return }
   period = @contract.terms.period
-  @months_end = period_end(at.day, period.months)
+  @months_end = @months_end else period_end(at.day, period.months)
   @service = Service {
-    since: at.day,
+    since,
     hours_end: period.hours.map(hours => at.meter + hours),
     final_meter: @contract.final_limit?.hours.map(hours => at.meter + hours),
   }
@@ -88,6 +96,7 @@ pub fn Warranty.status(self, at: Occasion, setbacks: Setbacks) -> Status {
     any lapse in setbacks.lapses { lapse.assembly.has(at.part) and lapse.due < at.day }
   }
 
+  if at.day < @contract.delivered { return :not_started }
   last_day = @last_day(at, setbacks.downtime) else return :not_started
   until = Date.from_day_number(last_day)
   proof time.date_round_trip_from_day(last_day)

@@ -8,13 +8,14 @@ fn delivered(final_limit: Period?) -> Warranty {
     warrantor: "Maker",
     terms: one_year,
     delivered: day("2025-01-15"),
+    starts: :commissioning,
     final_limit,
   })
 }
 
 fn commissioned(final_limit: Period? = none) -> Warranty {
   var warranty = delivered(final_limit)
-  warranty.enter_service(on("2025-03-10", 50))
+  warranty.enter_service(on("2025-03-10", 50), since: day("2025-03-10"))
   warranty
 }
 
