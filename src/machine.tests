@@ -350,6 +350,22 @@ test "a claim against another supplier leaves with the old assembly" {
   expect supplier(source, "bearing", "2025-07-02") is none
 }
 
+test "a part that takes over its assembly's claim takes it as it stands" {
+  (setback, expected) = each(
+    (breakdown("bearing", "2025-05-10", "2025-05-19"), covered("2025-11-20", 4000)),
+    (breakdown("gearbox", "2025-05-10", "2025-05-19"), covered("2025-11-30", 4000)),
+    (missed(["bearing"], "2025-05-10"), covered("2025-11-20", 4000)),
+    (missed(["gearbox"], "2025-05-10"), voided("2025-05-10")),
+  )
+  events: List<Event> = [
+    replacement("bearing", "2025-05-01", 0, bought: purchase("Rolls", "2025-04-01", :delivery)),
+    setback,
+    replacement("gearbox", "2025-06-01", 0),
+  ]
+  source = with_bought_gearbox(events, Terms { ..strict, on_replacement: :inherit })
+  expect supplier(source, "bearing", "2025-06-02") == expected
+}
+
 test "a supplier's shorter terms for an inner part survive the assembly's replacement" {
   var source = with_bought_gearbox([replacement("gearbox", "2025-06-01", 0)])
   source.machine.parts[0].parts[1].supplier = purchase("Gears", "2024-11-20", :delivery, "short")

@@ -91,7 +91,10 @@ fn Timeline.replace(
     }
 
     if state.is_in_service { state.enter_service(at) }
-    if part == head { assembly_supplier = state.supplier }
+    if part == head {
+      assembly_supplier = state.supplier?.handed_on(at, events.setbacks)
+    }
+
     @states[part].push(state)
   }
 }

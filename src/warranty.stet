@@ -41,9 +41,10 @@ pub type Warranty {
   claim every method { @contract == old @contract }
 
 data Service {
-  since: Int,         // Setbacks before this day don't bear on the warranty.
-  hours_end: Int?,    // The meter reading at which the period's hours are used up.
-  final_meter: Int?,  // The same for the final limit.
+  since: Int,                   // Setbacks before this day don't bear on the warranty.
+  hours_end: Int?,              // The meter reading at which the period's hours are used up.
+  final_meter: Int?,            // The same for the final limit.
+  missed_earlier: Day? = none,  // The due day of maintenance missed before it was handed on.
 }
 
 pub fn Warranty.new(take contract: Contract) -> Warranty {
@@ -82,8 +83,24 @@ pub fn Warranty.renew(edit self, at: Occasion, lost: Downtime) {
 
   edit service = @service else return
   service.since = at.day + 1  // The days lost until now are in `inherited_end`.
+  service.missed_earlier = none
   if service.hours_end is some(inherited) and period.hours is some(hours) {
     service.hours_end = max(inherited, at.meter + hours)
+  }
+}
+
+// Returns the warranty as it stands for `at.part` at the end of the day, for another part to carry
+// on. That part's own earlier setbacks mustn't count, since they befell a different warranty.
+pub fn Warranty.handed_on(self, at: Occasion, setbacks: Setbacks) -> Warranty {
+  service = @service else return self
+  Warranty {
+    ..self,
+    months_end: @last_day(at, setbacks.downtime),
+    service: Service {
+      ..service,
+      since: at.day + 1,
+      missed_earlier: service.first_missed(at, setbacks.lapses),
+    },
   }
 }
 
@@ -91,8 +108,9 @@ pub fn Warranty.status(self, at: Occasion, setbacks: Setbacks) -> Status {
   // Nothing is covered, or promised, past the final limit.
   claim if result is :covered(left) { at.day <= left.until.day_number() <= @contract.final_day() }
 
-  // Only maintenance that concerns this part, and was due before the report, is held against it.
-  claim if result is :suspended(_) | :voided(_) {
+  // Only maintenance that concerns this part, and was due before the report, is held against it,
+  // unless its warranty was already void when the assembly around it handed it on.
+  claim if result is :suspended(_) or (result is :voided(_) and @service?.missed_earlier is none) {
     any lapse in setbacks.lapses { lapse.assembly.has(at.part) and lapse.due < at.day }
   }
 
@@ -134,8 +152,12 @@ fn Warranty.forfeit(self, at: Occasion, lapses: [Lapse]) -> Status? {
   match @contract.terms.on_missed_maintenance {
     :ignore => none
     :suspend => :suspended(missed(try first_overdue(lapses, at.part, at.day, at.day)))
-    :void => :voided(missed(try first_overdue(lapses, at.part, service.since, at.day)))
+    :void => :voided(missed(try service.first_missed(at, lapses)))
   }
+}
+
+fn Service.first_missed(self, at: Occasion, lapses: [Lapse]) -> Day? {
+  @missed_earlier else first_overdue(lapses, at.part, @since, at.day)
 }
 
 fn missed(due: Day) -> Missed { Missed { maintenance_due: Date.from_day_number(due) } }

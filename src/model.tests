@@ -1,0 +1,218 @@
+// A slow model of the rules in README.md and NOTES.md. It lives through each day in turn and never
+// looks ahead. It shares the library's types for input and output, but calls none of its code.
+import time { Date }
+import ./machine { Coverage }
+import ./record { Part, Record, Replacement, Supplier }
+import ./terms { Period, Terms }
+import ./warranty { Expiry, HourLimit, Missed, Remaining, Status }
+
+pub data Verdict { customer: Coverage?, supplier: Coverage? }
+
+data Promise {
+  giver: Supplier,
+  rules: Terms,
+  until: Date?,
+  is_running: Bool = false,
+  meter_end: Int? = none,
+  final_meter: Int? = none,
+  voided_by: Date? = none,
+}
+
+// `path` has the ids from the machine down to the part itself.
+data Place {
+  path: List<Text>,
+  started_by: List<Text>,
+  is_running: Bool = false,
+  customer: Promise?,
+  supplier: Promise?,
+}
+
+data Overdue { part: Text, due: Date, made_up: Date? }
+
+pub type Model {
+  source: Record,
+  places: Map<Text, Place> = Map(),
+  meter: Int = 0,
+  overdue: List<Overdue> = [],
+  diary: Map<(Int, Text), (Verdict, Supplier?)> = Map(),
+}
+
+pub fn Model.new(source: Record) -> Model {
+  var model = Model { source }
+  model.add(source.machine, Place { path: [], started_by: [], customer: none, supplier: none })
+  model
+}
+
+fn Model.add(edit self, part: Part, above: Place) {
+  var place = copy above
+  place.path.push(part.id)
+  if part.commissioned_separately { place.started_by.clear() }
+  place.started_by.push(part.id)
+  if part.excluded { place.customer = none }
+  if part.terms is some(name) {
+    place.customer = @promise(Supplier {
+      name: @source.manufacturer,
+      terms: name,
+      delivered: @source.delivered,
+      starts: :commissioning,
+      final_limit: @source.final_limit,
+    })
+  }
+
+  if part.supplier is some(giver) { place.supplier = @promise(giver) }
+  @places[part.id] = place
+  for inner in part.parts { @add(inner, place) }
+}
+
+fn Model.promise(self, giver: Supplier) -> Promise {
+  rules = @source.terms.get(giver.terms) else panic("the record is valid")
+  until: Date? = if giver.starts is :delivery { after(giver.delivered, rules.period) } else { none }
+  Promise { giver, rules, until }
+}
+
+// Returns what a fault that's reported today would get, for each part.
+pub fn Model.live(edit self, today: Date) -> List<Verdict> {
+  @morning(today)
+  var verdicts = List<Verdict>()
+  for id in @places.keys() {
+    edit place = @places.get(id) else panic("it's a key")
+    is_stopped = @source.history.any(
+      event => event is :breakdown(entry)
+        and place.path.has(entry.stopped)
+        and entry.date <= today <= (entry.last_day else today)
+    )
+    due = @overdue.filter(item => place.path.has(item.part)).map(item => item.due).min()
+    var verdict = Verdict { customer: none, supplier: none }
+    if edit place.customer is some(held) {
+      verdict.customer = held.live(today, @meter, is_stopped, due)
+    }
+
+    if edit place.supplier is some(held) {
+      verdict.supplier = held.live(today, @meter, is_stopped, due)
+    }
+
+    @diary[(today.day_number(), id)] = (verdict, place.supplier?.giver)
+    verdicts.push(verdict)
+  }
+
+  @evening(today)
+  verdicts
+}
+
+fn Model.morning(edit self, today: Date) {
+  var starts = List<(Int, Int, Text)>()
+  for event in @source.history {
+    match event {
+      :reading(entry) if entry.date == today => @meter = max(@meter, entry.hours)
+      :replacement(entry) if entry.date == today => @meter = max(@meter, entry.hours)
+      :commissioning(entry) if entry.date == today => {
+        @meter = max(@meter, entry.hours)
+        starts.push((@place(entry.part).path.size, entry.hours, entry.part))
+      }
+      else => {}
+    }
+  }
+
+  for (_, hours, id) in starts.sorted() {
+    for _, edit place in @places {
+      if place.started_by.has(id) { place.start(today, hours) }
+    }
+  }
+}
+
+fn Model.evening(edit self, today: Date) {
+  @overdue.retain(item => item.made_up != today)
+  var swaps = List<Replacement>()
+  for event in @source.history {
+    if event is :replacement(entry) and entry.date == today { swaps.push(entry) }
+    if event is :missed_maintenance(entry) and entry.date == today {
+      for part in entry.parts {
+        @overdue.push(Overdue { part, due: today, made_up: entry.made_up })
+      }
+    }
+  }
+
+  for entry in swaps.sorted_by(entry => (@place(entry.part).path.size, entry.hours)) { @fit(entry) }
+}
+
+fn Model.fit(edit self, entry: Replacement) {
+  @overdue = @overdue.filter(item => not @place(item.part).path.has(entry.part))
+  reported = entry.reported else entry.date
+  (verdict, giver_then) =
+    @diary.get((reported.day_number(), entry.part)) else panic("that day was lived")
+  giver_now = @place(entry.part).supplier?.giver
+  for id in @places.keys() {
+    var place = @place(id)
+    if not place.path.has(entry.part) { continue }
+    if is_covered(verdict.customer) and edit place.customer is some(held) { held.renew(entry) }
+    if entry.supplier is some(giver) {
+      place.supplier = @promise(giver)
+    } else if place.supplier?.giver.name != giver_now?.name {
+      place.supplier = @place(entry.part).supplier
+    } else if is_covered(verdict.supplier) and giver_then == giver_now {
+      if edit place.supplier is some(held) { held.renew(entry) }
+    }
+
+    if place.is_running { place.start(entry.date, entry.hours) }
+    @places[id] = place
+  }
+}
+
+fn Model.place(self, id: Str) -> Place { @places.get(id) else panic("the record is valid") }
+
+fn Place.start(edit self, today: Date, meter: Int) {
+  @is_running = true
+  if edit @customer is some(held) { held.start(today, meter) }
+  if edit @supplier is some(held) { held.start(today, meter) }
+}
+
+fn Promise.start(edit self, today: Date, meter: Int) {
+  if @is_running { return }
+  @is_running = true
+  if @giver.starts is :commissioning { @until = after(today, @rules.period) }
+  if @rules.period.hours is some(hours) { @meter_end = meter + hours }
+  if @giver.final_limit?.hours is some(hours) { @final_meter = meter + hours }
+}
+
+fn Promise.renew(edit self, entry: Replacement) {
+  if @rules.on_replacement is :inherit { return }
+  @voided_by = none
+  period = if @rules.on_replacement is :at_least(least) { least } else { @rules.period }
+  if @until is some(end) and end < after(entry.date, period) { @until = after(entry.date, period) }
+  if @meter_end is some(end) and period.hours is some(hours) and end - entry.hours < hours {
+    @meter_end = entry.hours + hours
+  }
+}
+
+fn Promise.live(edit self, today: Date, meter: Int, is_stopped: Bool, due: Date?) -> Coverage {
+  if @is_running and @until is some(end) {
+    if is_stopped and @rules.on_breakdown is :pause and today <= end { @until = end.plus_days(1) }
+    if @rules.on_missed_maintenance is :void and @voided_by is none { @voided_by = due }
+  }
+
+  Coverage { warrantor: @giver.name, status: @status(today, meter, due) }
+}
+
+fn Promise.status(self, today: Date, meter: Int, due: Date?) -> Status {
+  if today < @giver.delivered { return :not_started }
+  var until = @until else return :not_started
+  if @giver.final_limit is some(limit) and after(@giver.delivered, limit) < until {
+    until = after(@giver.delivered, limit)
+  }
+
+  if today > until { return :expired(Expiry { last_day: until }) }
+  meter_end = [@meter_end, @final_meter].filter_map(end => end).min()
+  if meter_end is some(end) and meter >= end { return :hours_used_up(HourLimit { at_meter: end }) }
+  if @voided_by is some(maintenance_due) { return :voided(Missed { maintenance_due }) }
+  if @is_running and @rules.on_missed_maintenance is :suspend and due is some(maintenance_due) {
+    return :suspended(Missed { maintenance_due })
+  }
+
+  :covered(Remaining { until, hours_left: meter_end.map(end => end - meter) })
+}
+
+fn after(start: Date, period: Period) -> Date {
+  start.plus_months(period.months) else panic("the model's dates are near")
+}
+
+fn is_covered(coverage: Coverage?) -> Bool { coverage?.status is some(:covered(_)) }

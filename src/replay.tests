@@ -1,0 +1,225 @@
+// Checks the rules on random machines. Their warranties last a month or two, so that the events
+// often fall on the same day or on a warranty's last.
+import random { Rng }
+import ./helpers { date }
+import ./machine { Fault, Machine, PartCoverage }
+import ./model { Model, Verdict }
+import ./record {
+  Breakdown, Commissioning, Event, MissedMaintenance, Part, Reading, Record, Replacement, Supplier,
+}
+import ./terms { BreakdownRule, MaintenanceRule, Period, ReplacementRule, Start, Terms }
+
+const ids: List<Text> = ["machine", "drive", "gearbox", "bearing", "motor", "gluer"]
+const terms_names: List<Text> = ["a", "b", "c"]
+const days = 130
+
+fn nth_day(offset: Int) -> Date { date("2024-01-25").plus_days(offset) else panic("it's near") }
+
+fn pick<T: Copy>(edit rng: Rng, choices: [T]) -> T { choices[rng.below(choices.size)] }
+
+fn random_period(edit rng: Rng, scale: Int) -> Period {
+  Period {
+    months: rng.between(scale, 2 * scale),
+    hours: if rng.chance(0.5) { rng.between(200, 600) * scale } else { none },
+  }
+}
+
+fn random_terms(edit rng: Rng) -> Terms {
+  rules: List<ReplacementRule> = [:inherit, :restart, :at_least(random_period(edit rng, 1))]
+  Terms {
+    period: random_period(edit rng, 1),
+    on_breakdown: pick(edit rng, BreakdownRule.all),
+    on_replacement: pick(edit rng, rules),
+    on_missed_maintenance: pick(edit rng, MaintenanceRule.all),
+  }
+}
+
+fn random_supplier(edit rng: Rng, needed_by: Int) -> Supplier? {
+  if rng.chance(0.6) { return none }
+  Supplier {
+    name: "supplier {rng.below(3)}",
+    terms: pick(edit rng, terms_names),
+    delivered: nth_day(needed_by - rng.below(20)),
+    starts: pick(edit rng, Start.all),
+    final_limit: if rng.chance(0.5) { random_period(edit rng, 2) } else { none },
+  }
+}
+
+fn random_part(edit rng: Rng, id: Str, parts: List<Part> = []) -> Part {
+  has_terms = id == "machine" or rng.chance(0.4)
+  Part {
+    id,
+    terms: if has_terms { pick(edit rng, terms_names) } else { none },
+    excluded: not has_terms and rng.chance(0.1),
+    commissioned_separately: rng.chance(0.1),
+    supplier: random_supplier(edit rng, 0),
+    parts,
+  }
+}
+
+// `tick` counts the hours that the meter shows, at ten a day.
+fn random_event(edit rng: Rng, tick: Int) -> Event {
+  offset = tick / 10
+  on = nth_day(offset)
+  part = pick(edit rng, ids)
+  end: Date? = if rng.chance(0.9) { nth_day(offset + rng.below(12)) } else { none }
+  match rng.below(9) {
+    0 => :commissioning(Commissioning { date: on, part, hours: tick })
+    1 => :reading(Reading { date: on, hours: tick })
+    2 => :missed_maintenance(MissedMaintenance {
+      date: on,
+      parts: [part],
+      made_up: end?.plus_days(1),
+    })
+    3..=5 => :breakdown(Breakdown { date: on, last_day: end, stopped: part })
+    else => :replacement(Replacement {
+      date: on,
+      part,
+      hours: tick,
+      reported: nth_day(max(offset - rng.below(8), 0)),
+      supplier: random_supplier(edit rng, offset),
+    })
+  }
+}
+
+fn random_record(seed: u64) -> Record {
+  var rng = random.new(seed)
+  bearing = random_part(edit rng, "bearing")
+  gearbox = random_part(edit rng, "gearbox", [bearing])
+  motor = random_part(edit rng, "motor")
+  drive = random_part(edit rng, "drive", [gearbox, motor])
+  gluer = random_part(edit rng, "gluer")
+  start = rng.below(100)
+  var events: List<Event> = [
+    :commissioning(Commissioning { date: nth_day(start / 10), part: "machine", hours: start }),
+  ]
+  var tick = 0
+  while tick < days * 10 {
+    tick += if rng.chance(0.3) { 1 } else { rng.between(1, 120) }
+    events.push(random_event(edit rng, tick))
+  }
+
+  rng.shuffle(edit events)
+  Record {
+    manufacturer: "Maker",
+    delivered: nth_day(0),
+    final_limit: random_period(edit rng, 2),
+    terms: Map.of(terms_names, name => (name, random_terms(edit rng))),
+    machine: random_part(edit rng, "machine", [drive, gluer]),
+    history: events,
+  }
+}
+
+// Returns each part's coverage on each day, up to and including `last`.
+fn answers(source: Record, last: Int = days) -> List<PartCoverage> {
+  replayed = Machine(source)
+  nth_day(-1)
+    .through(nth_day(last))
+    .flat_map(reported => replayed.coverage(Fault { reported }).parts)
+}
+
+test "every part agrees with the model on every day" (seed: u64) {
+  source = random_record(seed)
+  replayed = Machine(source)
+  var lived = Model(source)
+  for reported in nth_day(-1).through(nth_day(days)) {
+    expected = lived.live(reported)
+    for at, part in replayed.coverage(Fault { reported }).parts {
+      verdict = Verdict { customer: part.customer, supplier: part.supplier }
+      expect (reported, part.id, verdict) == (reported, part.id, expected[at])
+    }
+  }
+}
+
+// Returns the event as it would have been on file at the end of `today`.
+fn as_known(event: Event, today: Date) -> Event? {
+  var known = event
+  began = match edit known {
+    :commissioning(entry) => entry.date
+    :reading(entry) => entry.date
+    :replacement(entry) => entry.date
+    :breakdown(entry) => {
+      if entry.last_day is some(end) and end > today { entry.last_day = none }
+      entry.date
+    }
+    :missed_maintenance(entry) => {
+      if entry.made_up is some(end) and end > today { entry.made_up = none }
+      entry.date
+    }
+  }
+
+  if began <= today { known } else { none }
+}
+
+test "nothing that happens after a report changes its answer" (seed: u64, offset: u8) {
+  last = Int(offset) % days
+  source = random_record(seed)
+  known = source.history.filter_map(event => as_known(event, nth_day(last)))
+  expect answers(Record { ..source, history: known }, last) == answers(source, last)
+}
+
+test "listing every breakdown twice, and the history backward, changes nothing" (seed: u64) {
+  source = random_record(seed)
+  doubled = source.history.reversed() + source.history.filter(event => event is :breakdown(_))
+  expect answers(Record { ..source, history: doubled }) == answers(source)
+}
+
+test "the customer is never promised a day past the record's final limit" (seed: u64) {
+  source = random_record(seed)
+  limit = source.delivered.plus_months(source.final_limit.months) else panic("it's near")
+  for part in answers(source) {
+    if part.customer?.status is some(:covered(left)) { expect left.until <= limit }
+  }
+}
+
+test "the customer would never have been better off without the replacements" (seed: u64) {
+  source = random_record(seed)
+  var unrepaired = copy source
+  for edit event in unrepaired.history {
+    if event is :replacement(entry) {
+      event = :reading(Reading { date: entry.date, hours: entry.hours })
+    }
+  }
+
+  repaired = answers(source)
+  for at, part in answers(unrepaired) {
+    some(:covered(least)) = part.customer?.status else continue
+    expect repaired[at].customer?.status is some(:covered(left))
+      and left.until >= least.until
+      and (left.hours_left else Int.max_value()) >= (least.hours_left else Int.max_value())
+  }
+}
+
+test "missing the gearbox's maintenance changes nothing outside it" (seed: u64, offset: u8) {
+  source = random_record(seed)
+  missed = MissedMaintenance { date: nth_day(Int(offset) % days), parts: ["gearbox"] }
+  neglected = answers(Record { ..source, history: source.history + [:missed_maintenance(missed)] })
+  for at, part in answers(source) {
+    expect part.id is "gearbox" | "bearing" or neglected[at] == part
+  }
+}
+
+fn remove_suppliers(edit part: Part) {
+  part.supplier = none
+  for edit inner in part.parts { remove_suppliers(edit inner) }
+}
+
+fn exclude(edit part: Part) {
+  part.terms = none
+  part.excluded = true
+  for edit inner in part.parts { exclude(edit inner) }
+}
+
+test "the customer's coverage and the supplier's don't depend on each other" (seed: u64) {
+  source = random_record(seed)
+  var unsupplied = copy source, excluded = copy source
+  exclude(edit excluded.machine)
+  remove_suppliers(edit unsupplied.machine)
+  for edit event in unsupplied.history {
+    if edit event is :replacement(entry) { entry.supplier = none }
+  }
+
+  both = answers(source)
+  expect answers(unsupplied).map(part => part.customer) == both.map(part => part.customer)
+  expect answers(excluded).map(part => part.supplier) == both.map(part => part.supplier)
+}
