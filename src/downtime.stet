@@ -89,6 +89,29 @@ pub proof fn only_lost_days_count(
   if today >= since { only_lost_days_count(a, b, part, since, end, today - 1) }
 }
 
+// A warranty that starts again after the day `handover`, with at least the end that it had reached
+// by then, never falls behind the original.
+pub proof fn carrying_over_loses_nothing(
+  outages: [Outage],
+  part: Position,
+  since: Int,
+  end: Int,
+  handover: Int,
+  new_end: Int,
+  today: Int,
+) {
+  claim if handover <= today and new_end >= paused_end(outages, part, since, end, handover) {
+    paused_end(outages, part, handover + 1, new_end, today)
+      >= paused_end(outages, part, since, end, today)
+  }
+
+  decreases today - handover
+
+  if handover < today {
+    carrying_over_loses_nothing(outages, part, since, end, handover, new_end, today - 1)
+  }
+}
+
 proof fn other_days_add_nothing(
   outages: [Outage],
   part: Position,

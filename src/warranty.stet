@@ -77,6 +77,29 @@ pub fn Warranty.renew(edit self, at: Occasion, lost: Downtime) {
   claim @service?.final_meter == (old @service)?.final_meter
   claim if @contract.terms.on_replacement is :inherit { self == old self }
 
+  // On no later day does the new part have fewer days or hours than the old one would have had.
+  claim if (old self).meter_limit() is some(before) {
+    @meter_limit() is some(after) and after >= before
+  } else {
+    @meter_limit() is none
+  }
+
+  claim every later: Occasion {
+    if later.part == at.part
+        and later.day > at.day
+        and (old self).last_day(later, lost) is some(before) {
+      @last_day(later, lost) is some(after) and after >= before
+    }
+  } by {
+    if (old @service) is some(was)
+        and (old @months_end) is some(end)
+        and @months_end is some(new_end) {
+      downtime.carrying_over_loses_nothing(
+        lost.outages, at.part, was.since, end, at.day, new_end, later.day,
+      )
+    }
+  }
+
   period = @contract.terms.renewal() else return
   inherited_end = @last_day(at, lost) else return
   @months_end = max(inherited_end, period_end(at.day, period.months))
@@ -108,6 +131,18 @@ pub fn Warranty.status(self, at: Occasion, setbacks: Setbacks) -> Status {
   // Nothing is covered, or promised, past the final limit.
   claim if result is :covered(left) { at.day <= left.until.day_number() <= @contract.final_day() }
 
+  // Nor once the meter has reached the period's hours, or the final limit's.
+  claim if result is :covered(left) and @service is some(service) {
+    every limit in [service.hours_end, service.final_meter] {
+      if limit is some(end) {
+        left.hours_left is some(hours) and 0 < hours <= end - at.meter
+      }
+    }
+  }
+
+  // A maintained part is covered for as long as it has both months and hours left.
+  claim if @is_sure_to_cover(at, setbacks.lapses) { result is :covered(_) }
+
   // Only maintenance that concerns this part, and was due before the report, is held against it,
   // unless its warranty was already void when the assembly around it handed it on.
   claim if result is :suspended(_) or (result is :voided(_) and @service?.missed_earlier is none) {
@@ -127,6 +162,16 @@ pub fn Warranty.status(self, at: Occasion, setbacks: Setbacks) -> Status {
 
   if @forfeit(at, setbacks.lapses) is some(refusal) { return refusal }
   :covered(Remaining { until, hours_left: meter_limit.map(limit => limit - at.meter) })
+}
+
+spec fn Warranty.is_sure_to_cover(self, at: Occasion, lapses: [Lapse]) -> Bool {
+  service = @service else return false
+  end = @months_end else return false
+  @contract.delivered <= at.day <= min(end, @contract.final_day())
+    and (if service.hours_end is some(limit) { at.meter < limit })
+    and (if service.final_meter is some(limit) { at.meter < limit })
+    and service.missed_earlier is none
+    and not any lapse in lapses { lapse.assembly.has(at.part) and lapse.due < at.day }
 }
 
 fn Warranty.last_day(self, at: Occasion, lost: Downtime) -> Day? {
