@@ -1,0 +1,33 @@
+#!/bin/sh
+# Runs a whole packaging line through the built program: 20,201 parts, and 6,001 events.
+set -eu
+
+awk 'function date(n) { return sprintf("%d-%02d-%02d", 2020 + int(n / 336), 1 + int(n / 28) % 12, 1 + n % 28) }
+BEGIN {
+  print "{\"manufacturer\":\"Maker\",\"delivered\":\"2020-01-01\",\"final_limit\":{\"months\":240},"
+  print "\"terms\":{\"t\":{\"period\":{\"months\":120},\"on_breakdown\":\"pause\","
+  print "\"on_replacement\":\"restart\",\"on_missed_maintenance\":\"suspend\"}},"
+  print "\"machine\":{\"id\":\"line\",\"terms\":\"t\",\"parts\":["
+  for (unit = 0; unit < 200; unit++) {
+    printf "%s{\"id\":\"u%d\",\"supplier\":{\"name\":\"S\",\"terms\":\"t\",", unit ? "," : "", unit
+    printf "\"delivered\":\"2019-12-01\",\"starts\":\"delivery\"},\"parts\":["
+    for (part = 0; part < 100; part++) printf "%s{\"id\":\"u%d-%d\"}", part ? "," : "", unit, part
+    print "]}"
+  }
+
+  print "]},\"history\":[{\"event\":\"commissioning\",\"date\":\"2020-01-01\",\"part\":\"line\",\"hours\":0}"
+  for (n = 0; n < 2000; n++) {
+    on = "\"date\":\"" date(n) "\""
+    print ",{\"event\":\"breakdown\"," on ",\"last_day\":\"" date(n) "\",\"stopped\":\"line\"}"
+    print ",{\"event\":\"replacement\"," on ",\"part\":\"u" n % 200 "\",\"hours\":" n "}"
+    print ",{\"event\":\"missed_maintenance\"," on ",\"parts\":[\"u" n % 199 "\"],\"made_up\":\"" date(n + 1) "\"}"
+  }
+
+  print "]}"
+}' > line.json
+
+"$PROGRAM" line.json --reported 2026-06-01 > out
+[ "$(grep -c 'Maker: covered.*S: covered' out)" = 20200 ]
+
+# Ten years from commissioning, and 2,000 lost days.
+grep -q '^line  *Maker: covered until 2035-06-24 ' out
