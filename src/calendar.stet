@@ -3,8 +3,13 @@ import time { Date }
 
 pub type Day = time.DayNumber
 
+pub const first_day: Day = -719_528  // 0000-01-01
+
 // 9999-12-31. No fault can be reported later, so whatever has no end lasts until this day.
 pub const last_day: Day = 2_932_896
+
+// The start of a day, from which something applies. It may be the day after the calendar's last.
+pub type DayStart = Int where first_day <= it <= last_day + 1
 
 // The upper limits are the length of the calendar, which has 10,000 years.
 pub type Months = Int where 1 <= it <= 120_000

@@ -1,5 +1,5 @@
 // The days that breakdowns have cost, and how far they move the end of a warranty.
-import ./calendar { Day }
+import ./calendar { Day, DayStart }
 import ./tree { Assembly, Position }
 
 // An assembly stood still from `first` to `last`, including both.
@@ -35,7 +35,7 @@ pub spec fn paused_end(outages: [Outage], part: Position, since: Int, end: Int, 
 
 // Returns the last day of a warranty that would have run from `since` to `end`, as it's known
 // `today`.
-pub fn Downtime.extend(self, part: Position, since: Int, end: Day, today: Day) -> Int {
+pub fn Downtime.extend(self, part: Position, since: DayStart, end: Day, today: Day) -> Int {
   claim result == paused_end(@outages, part, since, end, today)
 
   // A warranty never loses days, or gains more than have passed.
@@ -46,29 +46,22 @@ pub fn Downtime.extend(self, part: Position, since: Int, end: Day, today: Day) -
     invariant min(since - 1, today) <= counted_to <= today
     invariant end <= extended <= end + max(counted_to - since + 1, 0)
     invariant extended == paused_end(@outages, part, since, end, counted_to)
+
+    // No earlier outage has a day left that could still count.
     invariant every done in @outages[..at] {
       not done.assembly.has(part)
         or max(done.first, counted_to + 1) > min(min(done.last, today), extended)
     }
 
-    invariant every done in @outages[..at] {
-      not done.assembly.has(part)
-        or done.first > extended
-        or counted_to >= extended
-        or max(done.first, counted_to + 1) > min(done.last, today)
-    }
-
     first = max(outage.first, counted_to + 1)
     last = min(outage.last, today)
     if outage.assembly.has(part) and first <= last and first <= extended {
-      proof other_days_add_nothing(@outages, part, since, end, counted_to, first - 1)
       proof lost_days_add_up(@outages, part, since, end, first - 1, last)
       extended += last - first + 1
       counted_to = last
     }
   }
 
-  proof other_days_add_nothing(@outages, part, since, end, counted_to, today)
   extended
 }
 
@@ -109,27 +102,6 @@ pub proof fn carrying_over_loses_nothing(
 
   if handover < today {
     carrying_over_loses_nothing(outages, part, since, end, handover, new_end, today - 1)
-  }
-}
-
-proof fn other_days_add_nothing(
-  outages: [Outage],
-  part: Position,
-  since: Int,
-  end: Int,
-  after: Int,
-  to: Int,
-) {
-  require after <= to
-  require every day in after + 1..=to {
-    day > paused_end(outages, part, since, end, after) or not is_lost(outages, part, day)
-  }
-
-  claim paused_end(outages, part, since, end, to) == paused_end(outages, part, since, end, after)
-  decreases to - after
-
-  if after < to {
-    other_days_add_nothing(outages, part, since, end, after, to - 1)
   }
 }
 

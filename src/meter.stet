@@ -17,13 +17,7 @@ pub fn Meter.new(take readings: List<Reading>) -> Meter {
   claim if succeeds { is_permutation(result.readings, old readings) }
 
   readings.sort_by(reading => (reading.day, reading.hours))
-  for at in 1..readings.size {
-    invariant every j in 0..min(at, readings.size) {
-      every i in 0..j { readings[i].hours <= readings[j].hours }
-    }
-
-    check_order(readings[at - 1], readings[at])
-  }
+  for at in 1..readings.size { check_order(readings[at - 1], readings[at]) }
 
   Meter { readings }
 }

@@ -1,6 +1,6 @@
 // Replays the history through the tree, and keeps every state that each part has been in.
 import time { Date }
-import ./calendar { Day }
+import ./calendar { Day, DayStart }
 import ./history { Change, History }
 import ./problem { Problem }
 import ./terms { Contract }
@@ -8,7 +8,12 @@ import ./tree { Position, Tree }
 import ./warranty { Occasion, Warranty }
 
 // A part's warranties, from the day `since` until its next state.
-pub data State { since: Int, is_in_service: Bool = false, customer: Warranty?, supplier: Warranty? }
+pub data State {
+  since: DayStart,
+  is_in_service: Bool = false,
+  customer: Warranty?,
+  supplier: Warranty?,
+}
 
 pub type Timeline { states: List<List<State>> }  // By position, and then in order of time.
 
@@ -17,7 +22,7 @@ pub fn Timeline.new(parts: Tree, events: History) -> Timeline {
   for node in parts.nodes {
     customer = node.customer.map(contract => Warranty(contract))
     supplier = node.supplier.map(contract => Warranty(contract))
-    timeline.states.push([State { since: Int.min_value(), customer, supplier }])
+    timeline.states.push([State { since: calendar.first_day, customer, supplier }])
   }
 
   for change in events.changes {

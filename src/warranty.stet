@@ -1,7 +1,7 @@
 // One warranty on one place in the machine, and the rule that says whether it covers a fault.
 import json { Json }
 import time { Date }
-import ./calendar { Day, Hours, period_end }
+import ./calendar { Day, DayStart, Hours, period_end }
 import ./downtime { Downtime }
 import ./maintenance { Lapse, first_overdue }
 import ./terms { Contract }
@@ -41,7 +41,7 @@ pub type Warranty {
   claim every method { @contract == old @contract }
 
 data Service {
-  since: Int,                   // Setbacks before this day don't bear on the warranty.
+  since: DayStart,              // Setbacks before this day don't bear on the warranty.
   hours_end: Int?,              // The meter reading at which the period's hours are used up.
   final_meter: Int?,            // The same for the final limit.
   missed_earlier: Day? = none,  // The due day of maintenance missed before it was handed on.
@@ -58,7 +58,7 @@ pub fn Warranty.new(take contract: Contract) -> Warranty {
 
 // Starts the hours, and the months unless delivery did. Only the first call counts. `since` is
 // the first day on which faults are this part's.
-pub fn Warranty.enter_service(edit self, at: Occasion, since: Int) {
+pub fn Warranty.enter_service(edit self, at: Occasion, since: DayStart) {
   claim if (old @service) is not none { self == old self }
 
   if @service is not none { return }
@@ -94,6 +94,7 @@ pub fn Warranty.renew(edit self, at: Occasion, lost: Downtime) {
     if (old @service) is some(was)
         and (old @months_end) is some(end)
         and @months_end is some(new_end) {
+      // The days lost so far are carried over, and both warranties gain the later ones.
       downtime.carrying_over_loses_nothing(
         lost.outages, at.part, was.since, end, at.day, new_end, later.day,
       )
@@ -152,7 +153,6 @@ pub fn Warranty.status(self, at: Occasion, setbacks: Setbacks) -> Status {
   if at.day < @contract.delivered { return :not_started }
   last_day = @last_day(at, setbacks.downtime) else return :not_started
   until = Date.from_day_number(last_day)
-  proof time.date_round_trip_from_day(last_day)
   if at.day > last_day { return :expired(Expiry { last_day: until }) }
 
   meter_limit = @meter_limit()
