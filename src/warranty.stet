@@ -116,6 +116,8 @@ pub fn Warranty.renew(edit self, at: Occasion, lost: Downtime) {
 // Returns the warranty as it stands for `at.part` at the end of the day, for another part to carry
 // on. That part's own earlier setbacks mustn't count, since they befell a different warranty.
 pub fn Warranty.handed_on(self, at: Occasion, setbacks: Setbacks) -> Warranty {
+  claim result.contract == @contract and result.service?.final_meter == @service?.final_meter
+
   service = @service else return self
   Warranty {
     ..self,
@@ -139,6 +141,17 @@ pub fn Warranty.status(self, at: Occasion, setbacks: Setbacks) -> Status {
         left.hours_left is some(hours) and 0 < hours <= end - at.meter
       }
     }
+  }
+
+  // The promised day is the months' end, with each lost day added if the terms pause.
+  claim if result is :covered(left) and @months_end is some(end) {
+    extended = if @service is some(service) and @contract.terms.on_breakdown is :pause {
+      downtime.paused_end(setbacks.downtime.outages, at.part, service.since, end, at.day)
+    } else {
+      end
+    }
+
+    left.until.day_number() == min(extended, @contract.final_day())
   }
 
   // A maintained part is covered for as long as it has both months and hours left.
