@@ -16,3 +16,29 @@ SPEC.md is a brief, so these were decided without the owner.
 5. A replacement never leaves the customer with less coverage than the old part had.
 6. Missed maintenance affects only the assemblies it concerns, and the parts inside them.
 7. The customer's coverage and the claim against the supplier each follow their own terms. Neither changes the other.
+
+## Other rules
+**The day of the report**
+- Commissioning, a reading and a lost day count on their own day. A replacement, a missed due date and made-up maintenance count from the next, so work that's done in answer to a fault can't change its verdict.
+- A breakdown adds only the days lost up to the report, so "until" moves on while it lasts.
+- If several reasons apply, the answer gives the first of: not started, expired, hours used up, missed maintenance.
+
+**Hours**
+- A machine has one hour meter, which never runs backward. If it's swapped, the record has to carry on the count.
+- Hours count from the reading at commissioning or fitting, and are used up when the limit is reached.
+- Hours are never estimated. A day has the highest reading taken by its end, and that also decides whether an earlier fault was replaced under warranty. So record a reading when a fault is reported.
+- Hours given with a question replace that day's recorded reading, and are refused if they're below an earlier day's.
+
+**Commissioning**
+- The customer has no coverage before commissioning, and only a part's first commissioning counts.
+- Breakdowns and missed maintenance bear on a warranty only from when its part is in service.
+- A record in which a part is commissioned, or a bought spare fitted, before its delivery is refused.
+
+**Replacements**
+- Replacing an assembly replaces everything inside it. The assembly's own coverage decides whether that was under warranty. If so, each part inside follows its own terms, and one that restarts or is topped up is covered again even if it had expired or been voided.
+- A restart or a top-up takes the better of the old and the new, for the months and the hours separately. It never adds an hour limit to terms that have none.
+- A replacement's `supplier` covers the whole new assembly. Without one, an inner part from another supplier takes over the assembly's claim as it stands, or has none if the assembly has no supplier. To name its supplier, add a replacement for it on the same day.
+
+**Maintenance**
+- A suspension adds no days, but days lost to a breakdown during one still count.
+- Replacing the assembly that missed its maintenance, or one around it, settles what was overdue. Replacing a part inside it doesn't. A voided warranty that's merely inherited stays void.

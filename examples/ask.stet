@@ -1,0 +1,17 @@
+// Asks the library about one failed gearbox.
+import time { Date }
+import /src/machine { Fault, Machine }
+import /src/record { Record }
+
+const source: [u8] = embed "cartoner.json"
+
+fn main() {
+  cartoner = Machine(Record.from_json(source))
+  reported = Date.of(2027, 1, 7) else panic("that's a date")
+  gearbox = cartoner.coverage(Fault { reported, part: "gearbox", hours: 7050 }).parts[0]
+  if gearbox.customer is some(coverage) and coverage.status is :covered(left) {
+    Console.print("{coverage.warrantor} covers it until {left.until}")
+  } else {
+    Console.print("it isn't covered")
+  }
+}
