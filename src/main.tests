@@ -54,6 +54,25 @@ test "the answer in JSON" with scenarios {
   })
 }
 
+test "the answer in JSON is judged by the engineer's own hours too" with scenarios {
+  expected = `{"reported":"2025-07-01","meter":{"date":"2025-07-01","hours":8040},"parts":[`
+    + `{"id":"pump","depth":2,"customer":{"warrantor":"Kessler Pack","status":`
+    + `{"state":"hours_used_up","at_meter":8040}},`
+    + `"supplier":{"warrantor":"Leimtec","status":{"state":"covered","until":"2025-12-02"}}}]}`
+  with_tool(() => {
+    expect run_command("in pump --reported 2025-07-01 --hours 8040 --json")
+      == CommandResult { stdout: json.pretty(expected) + "\n" }
+  })
+}
+
+test "hours below an earlier day's are refused, in either format" with scenarios {
+  format = each("", " --json")
+  with_tool(() => {
+    expect run_command("in --reported 2025-07-01 --hours 899{format}")
+      == refusal("the meter shows 899 h on 2025-07-01, but had already shown 900 h")
+  })
+}
+
 test "a wrong record or question exits with 1, and says what's wrong" with scenarios {
   with_tool(() => {
     expect run_command("in wheel --reported 2027-01-07")

@@ -30,3 +30,11 @@ expect_text err 'no such file or folder'
 
 expect_exit 0 "$PROGRAM" --help
 expect_text out usage
+
+# Every write to /dev/full fails, as it would on a full disk.
+to_full_disk() { "$@" > /dev/full; }
+
+for format in '' --json; do
+  expect_exit 3 to_full_disk "$PROGRAM" in --reported 2025-07-01 $format
+  expect_text err 'the output is incomplete'
+done
