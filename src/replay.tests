@@ -9,7 +9,6 @@ import ./record {
 }
 import ./terms { BreakdownRule, MaintenanceRule, Period, ReplacementRule, Start, Terms }
 
-const ids: List<Text> = ["machine", "drive", "gearbox", "bearing", "motor", "gluer"]
 const terms_names: List<Text> = ["a", "b", "c"]
 const days = 130
 
@@ -45,20 +44,44 @@ fn random_supplier(edit rng: Rng, needed_by: Int) -> Supplier? {
   }
 }
 
-fn random_part(edit rng: Rng, id: Str, parts: List<Part> = []) -> Part {
-  has_terms = id == "machine" or rng.chance(0.4)
+fn part_id(number: Int) -> Text { "part {number}" }
+
+// Returns part `number` and all that's inside it. `parents` has each part's assembly.
+fn random_part(edit rng: Rng, number: Int, parents: [Int?]) -> Part {
+  var parts = List<Part>()
+  for inner, parent in parents {
+    if parent == number { parts.push(random_part(edit rng, inner, parents)) }
+  }
+
+  rng.shuffle(edit parts)
+  has_terms = rng.chance(if number == 0 { 0.95 } else { 0.4 })
   Part {
-    id,
+    id: part_id(number),
+    name: if rng.chance(0.5) { "name {number}" } else { none },
     terms: if has_terms { pick(edit rng, terms_names) } else { none },
-    excluded: not has_terms and rng.chance(0.1),
+    excluded: not has_terms and (number == 0 or rng.chance(0.1)),
     commissioned_separately: rng.chance(0.1),
     supplier: random_supplier(edit rng, 0),
     parts,
   }
 }
 
+// The tree may have any shape, from one flat assembly to a single chain.
+fn random_tree(edit rng: Rng) -> Part {
+  var parents: List<Int?> = [none]
+  for number in 1..rng.between(1, 10) {
+    parents.push(if rng.chance(0.3) { number - 1 } else { rng.below(number) })
+  }
+
+  random_part(edit rng, 0, parents)
+}
+
+fn parts_in(part: Part) -> List<Part> { [part] + part.parts.flat_map(inner => parts_in(inner)) }
+
+fn ids_in(part: Part) -> List<Text> { parts_in(part).map(inner => inner.id) }
+
 // `tick` counts the hours that the meter shows, at ten a day.
-fn random_event(edit rng: Rng, tick: Int) -> Event {
+fn random_event(edit rng: Rng, ids: [Text], tick: Int) -> Event {
   offset = tick / 10
   on = nth_day(offset)
   part = pick(edit rng, ids)
@@ -68,7 +91,7 @@ fn random_event(edit rng: Rng, tick: Int) -> Event {
     1 => :reading(Reading { date: on, hours: tick })
     2 => :missed_maintenance(MissedMaintenance {
       date: on,
-      parts: [part],
+      parts: if rng.chance(0.8) { [part] } else { [part, pick(edit rng, ids)] },
       made_up: end?.plus_days(1),
     })
     3..=5 => :breakdown(Breakdown { date: on, last_day: end, stopped: part })
@@ -84,19 +107,16 @@ fn random_event(edit rng: Rng, tick: Int) -> Event {
 
 fn random_record(seed: u64) -> Record {
   var rng = random.new(seed)
-  bearing = random_part(edit rng, "bearing")
-  gearbox = random_part(edit rng, "gearbox", [bearing])
-  motor = random_part(edit rng, "motor")
-  drive = random_part(edit rng, "drive", [gearbox, motor])
-  gluer = random_part(edit rng, "gluer")
+  whole = random_tree(edit rng)
+  ids = ids_in(whole)
   start = rng.below(100)
   var events: List<Event> = [
-    :commissioning(Commissioning { date: nth_day(start / 10), part: "machine", hours: start }),
+    :commissioning(Commissioning { date: nth_day(start / 10), part: whole.id, hours: start }),
   ]
   var tick = 0
   while tick < days * 10 {
     tick += if rng.chance(0.3) { 1 } else { rng.between(1, 120) }
-    events.push(random_event(edit rng, tick))
+    events.push(random_event(edit rng, ids, tick))
   }
 
   rng.shuffle(edit events)
@@ -105,7 +125,7 @@ fn random_record(seed: u64) -> Record {
     delivered: nth_day(0),
     final_limit: random_period(edit rng, 2),
     terms: Map.of(terms_names, name => (name, random_terms(edit rng))),
-    machine: random_part(edit rng, "machine", [drive, gluer]),
+    machine: whole,
     history: events,
   }
 }
@@ -190,13 +210,14 @@ test "the customer would never have been better off without the replacements" (s
   }
 }
 
-test "missing the gearbox's maintenance changes nothing outside it" (seed: u64, offset: u8) {
+test "missing an assembly's maintenance changes nothing outside it" (seed: u64, offset: u8) {
   source = random_record(seed)
-  missed = MissedMaintenance { date: nth_day(Int(offset) % days), parts: ["gearbox"] }
+  var rng = random.new(~seed)
+  assembly = pick(edit rng, parts_in(source.machine))
+  inside = ids_in(assembly)
+  missed = MissedMaintenance { date: nth_day(Int(offset) % days), parts: [assembly.id] }
   neglected = answers(Record { ..source, history: source.history + [:missed_maintenance(missed)] })
-  for at, part in answers(source) {
-    expect part.id is "gearbox" | "bearing" or neglected[at] == part
-  }
+  for at, part in answers(source) { expect inside.has(part.id) or neglected[at] == part }
 }
 
 fn remove_suppliers(edit part: Part) {
