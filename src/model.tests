@@ -1,12 +1,10 @@
 // A slow model of the rules in README.md and NOTES.md. It lives through each day in turn and never
 // looks ahead. It shares the library's types for input and output, but calls none of its code.
 import time { Date }
-import ./machine { Coverage }
-import ./record { Part, Record, Replacement, Supplier }
+import ./machine { Answer, Coverage, Fault, PartCoverage }
+import ./record { Part, Reading, Record, Replacement, Supplier }
 import ./terms { Period, Terms }
 import ./warranty { Expiry, HourLimit, Missed, Remaining, Status }
-
-pub data Verdict { customer: Coverage?, supplier: Coverage? }
 
 data Promise {
   giver: Supplier,
@@ -20,6 +18,7 @@ data Promise {
 
 // `path` has the ids from the machine down to the part itself.
 data Place {
+  name: Text? = none,
   path: List<Text>,
   started_by: List<Text>,
   is_running: Bool = false,
@@ -32,9 +31,9 @@ data Overdue { part: Text, due: Date, made_up: Date? }
 pub type Model {
   source: Record,
   places: Map<Text, Place> = Map(),
-  meter: Int = 0,
+  reading: Reading? = none,
   overdue: List<Overdue> = [],
-  diary: Map<(Int, Text), (Verdict, Supplier?)> = Map(),
+  diary: Map<(Int, Text), (PartCoverage, Supplier?)> = Map(),
 }
 
 pub fn Model.new(source: Record) -> Model {
@@ -45,6 +44,7 @@ pub fn Model.new(source: Record) -> Model {
 
 fn Model.add(edit self, part: Part, above: Place) {
   var place = copy above
+  place.name = part.name
   place.path.push(part.id)
   if part.commissioned_separately { place.started_by.clear() }
   place.started_by.push(part.id)
@@ -70,10 +70,14 @@ fn Model.promise(self, giver: Supplier) -> Promise {
   Promise { giver, rules, until }
 }
 
-// Returns what a fault that's reported today would get, for each part.
-pub fn Model.live(edit self, today: Date) -> List<Verdict> {
+// Lives through the day of the report, which has to be the next one, and returns what the fault
+// gets.
+pub fn Model.live(edit self, fault: Fault) -> Answer {
+  today = fault.reported
   @morning(today)
-  var verdicts = List<Verdict>()
+  if fault.hours is some(hours) { @reading = Reading { date: today, hours } }
+  meter = @meter()
+  var verdicts = List<PartCoverage>()
   for id in @places.keys() {
     edit place = @places.get(id) else panic("it's a key")
     is_stopped = @source.history.any(
@@ -82,31 +86,38 @@ pub fn Model.live(edit self, today: Date) -> List<Verdict> {
         and entry.date <= today <= (entry.last_day else today)
     )
     due = @overdue.filter(item => place.path.has(item.part)).map(item => item.due).min()
-    var verdict = Verdict { customer: none, supplier: none }
+    depth = place.path.size - 1
+    var verdict = PartCoverage { id, name: place.name, depth, customer: none, supplier: none }
     if edit place.customer is some(held) {
-      verdict.customer = held.live(today, @meter, is_stopped, due)
+      verdict.customer = held.live(today, meter, is_stopped, due)
     }
 
     if edit place.supplier is some(held) {
-      verdict.supplier = held.live(today, @meter, is_stopped, due)
+      verdict.supplier = held.live(today, meter, is_stopped, due)
     }
 
     @diary[(today.day_number(), id)] = (verdict, place.supplier?.giver)
-    verdicts.push(verdict)
+    if place.path.has(fault.part else @source.machine.id) { verdicts.push(verdict) }
   }
 
   @evening(today)
-  verdicts
+  Answer { reported: today, meter: @reading, parts: verdicts }
+}
+
+pub fn Model.meter(self) -> Int { @reading?.hours else 0 }
+
+fn read_meter(edit highest: Reading?, today: Date, hours: Int) {
+  highest = Reading { date: today, hours: max(highest?.hours else 0, hours) }
 }
 
 fn Model.morning(edit self, today: Date) {
   var starts = List<(Int, Int, Text)>()
   for event in @source.history {
     match event {
-      :reading(entry) if entry.date == today => @meter = max(@meter, entry.hours)
-      :replacement(entry) if entry.date == today => @meter = max(@meter, entry.hours)
+      :reading(entry) if entry.date == today => read_meter(edit @reading, today, entry.hours)
+      :replacement(entry) if entry.date == today => read_meter(edit @reading, today, entry.hours)
       :commissioning(entry) if entry.date == today => {
-        @meter = max(@meter, entry.hours)
+        read_meter(edit @reading, today, entry.hours)
         starts.push((@place(entry.part).path.size, entry.hours, entry.part))
       }
       else => {}

@@ -2,8 +2,8 @@
 // often fall on the same day or on a warranty's last.
 import random { Rng }
 import ./helpers { date }
-import ./machine { Fault, Machine, PartCoverage }
-import ./model { Model, Verdict }
+import ./machine { Answer, Fault, Machine, PartCoverage }
+import ./model { Model }
 import ./record {
   Breakdown, Commissioning, Event, MissedMaintenance, Part, Reading, Record, Replacement, Supplier,
 }
@@ -138,16 +138,50 @@ fn answers(source: Record, last: Int = days) -> List<PartCoverage> {
     .flat_map(reported => replayed.coverage(Fault { reported }).parts)
 }
 
+// Compares a part at a time, so that a failure shows just the one that differs.
+fn expect_same(answer: Answer, expected: Answer) {
+  expect Answer { ..answer, parts: [] } == Answer { ..expected, parts: [] }
+  expect answer.parts.map(part => part.id) == expected.parts.map(part => part.id)
+  for at, part in answer.parts {
+    expect (answer.reported, part) == (answer.reported, expected.parts[at])
+  }
+}
+
 test "every part agrees with the model on every day" (seed: u64) {
   source = random_record(seed)
   replayed = Machine(source)
   var lived = Model(source)
   for reported in nth_day(-1).through(nth_day(days)) {
-    expected = lived.live(reported)
-    for at, part in replayed.coverage(Fault { reported }).parts {
-      verdict = Verdict { customer: part.customer, supplier: part.supplier }
-      expect (reported, part.id, verdict) == (reported, part.id, expected[at])
+    expect_same(replayed.coverage(Fault { reported }), lived.live(Fault { reported }))
+  }
+}
+
+test "a question about one part, or with its own hours, agrees with the model" (seed: u64) {
+  source = random_record(seed)
+  replayed = Machine(source)
+  ids = ids_in(source.machine)
+  var lived = Model(source), rng = random.new(~seed)
+  for reported in nth_day(-1).through(nth_day(days)) {
+    if rng.chance(0.1) {
+      // The hours may be below those that the record has for the same day, but not an earlier
+      // day's.
+      earlier = lived.meter()
+      more = pick(edit rng, [0, rng.below(20), rng.below(600)])
+      fault = Fault {
+        reported,
+        part: if rng.chance(0.8) { pick(edit rng, ids) } else { none },
+        hours: if rng.chance(0.7) { earlier + more } else { none },
+      }
+
+      var asked = copy lived
+      expect_same(replayed.coverage(fault), asked.live(fault))
+      if earlier > 0 {
+        too_few = Fault { ..fault, hours: earlier - 1 }
+        expect replayed.coverage(too_few) fails :meter_runs_backward(_, _, _)
+      }
     }
+
+    _ = lived.live(Fault { reported })
   }
 }
 
