@@ -17,6 +17,12 @@ pub fn Change.occasion(self, part: Position) -> Occasion {
   Occasion { part, day: @day, meter: @meter }
 }
 
+// Within a day, commissioning comes first, and an assembly is replaced before the parts inside it.
+// Commissionings tie, so that the meter decides which was a part's first.
+fn Change.turn(self) -> Int {
+  if @kind is :commissioning { -1 } else { @assembly.head }
+}
+
 pub data History { changes: List<Change>, meter: Meter, setbacks: Setbacks }
 
 pub fn History.new(source: Record, parts: Tree) -> History {
@@ -36,11 +42,7 @@ pub fn History.new(source: Record, parts: Tree) -> History {
     readings.push(Reading { day: change.day, hours: change.meter })
   }
 
-  // Within a day, commissioning comes first, and an assembly comes before the parts inside it.
-  changes.sort_by(
-    change => (change.day, change.kind is not :commissioning, change.assembly.head, change.meter)
-  )
-
+  changes.sort_by(change => (change.day, change.turn(), change.meter))
   for edit lapse in lapses { end_at_replacement(edit lapse, changes) }
   setbacks = Setbacks { downtime: Downtime(outages), lapses }
   History { changes, meter: Meter(readings), setbacks }

@@ -80,6 +80,16 @@ test "commissioning a machine again doesn't restart it" {
   expect customer(source, "gearbox", "2025-10-01") == covered("2026-03-10", 3000)
 }
 
+test "a part's first commissioning counts, even if its assembly follows on the same day" {
+  var source = cartoner()
+  source.history = [
+    commissioning("gearbox", "2025-03-10", 2),
+    commissioning("cartoner", "2025-03-10", 9),
+  ]
+  expect customer(source, "bearing", "2025-03-11") == covered("2026-03-10", 3993)
+  expect customer(source, "labeller", "2025-03-11") == covered("2026-03-10", 4000)
+}
+
 test "an assembly that's commissioned separately waits for its own day" {
   var source = running([commissioning("gearbox", "2025-09-01", 1000)])
   source.machine.parts[0].commissioned_separately = true

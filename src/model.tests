@@ -111,20 +111,20 @@ fn read_meter(edit highest: Reading?, today: Date, hours: Int) {
 }
 
 fn Model.morning(edit self, today: Date) {
-  var starts = List<(Int, Int, Text)>()
+  var starts = List<(Int, Text)>()
   for event in @source.history {
     match event {
       :reading(entry) if entry.date == today => read_meter(edit @reading, today, entry.hours)
       :replacement(entry) if entry.date == today => read_meter(edit @reading, today, entry.hours)
       :commissioning(entry) if entry.date == today => {
         read_meter(edit @reading, today, entry.hours)
-        starts.push((@place(entry.part).path.size, entry.hours, entry.part))
+        starts.push((entry.hours, entry.part))
       }
       else => {}
     }
   }
 
-  for (_, hours, id) in starts.sorted() {
+  for (hours, id) in starts.sorted() {
     for _, edit place in @places {
       if place.started_by.has(id) { place.start(today, hours) }
     }
