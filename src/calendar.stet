@@ -15,9 +15,23 @@ pub type DayStart = Int where first_day <= it <= last_day + 1
 pub type Months = Int where 1 <= it <= 120_000
 pub type Hours = Int where 0 <= it <= 87_658_200
 
+// Says whether `date` is no more than `months` after `start`, as read off a calendar.
+pub spec fn is_within(date: Date, months: Int, start: Date) -> Bool {
+  passed = (date.year - start.year) * 12 + date.month - start.month
+  passed < months or (passed == months and date.day <= start.day)
+}
+
 // Returns the last day of a period that an event on `start` sets off, as BGB §§ 187 and 188 count
 // it: the day with the same number, or the end of a month that's too short to have one.
 pub fn period_end(start: Day, months: Months) -> Day {
+  claim every date: Date {
+    (date.day_number() <= result) == is_within(date, months, Date.from_day_number(start))
+  } by {
+    if Date.from_day_number(start).plus_months(months) is some(last) {
+      time.epoch_day_is_monotonic(last, date)
+    }
+  }
+
   end = Date.from_day_number(start).plus_months(months) else return last_day
   end.day_number()
 }

@@ -47,6 +47,11 @@ pub data Contract {
 }
 
 pub fn Contract.final_day(self) -> Day {
+  claim result == match @final_limit {
+    some(period) => calendar.period_end(@delivered, period.months)
+    none => calendar.last_day
+  }
+
   limit = @final_limit else return calendar.last_day
   calendar.period_end(@delivered, limit.months)
 }

@@ -39,6 +39,7 @@ pub type Warranty {
 }
   // No replacement changes the contract, and so none moves its final limit.
   claim every method { @contract == old @contract }
+  claim if @service is not none { @months_end is not none }
 
 data Service {
   since: DayStart,              // Setbacks before this day don't bear on the warranty.
@@ -48,6 +49,13 @@ data Service {
 }
 
 pub fn Warranty.new(take contract: Contract) -> Warranty {
+  claim result.contract == contract and result.service is none
+  claim if contract.starts is :delivery {
+    result.months_end == period_end(contract.delivered, contract.terms.period.months)
+  } else {
+    result.months_end is none
+  }
+
   months_end: Day? = match contract.starts {
     :delivery => period_end(contract.delivered, contract.terms.period.months)
     :commissioning => none
@@ -61,6 +69,16 @@ pub fn Warranty.new(take contract: Contract) -> Warranty {
 pub fn Warranty.enter_service(edit self, at: Occasion, since: DayStart) {
   claim if (old @service) is not none { self == old self }
 
+  // The months and both limits on hours are the contract's, counted from this day and reading.
+  claim @months_end == ((old @months_end) else period_end(at.day, @contract.terms.period.months))
+  claim if (old @service) is none {
+    @service is some(service)
+      and is_hours_after(service.hours_end, @contract.terms.period.hours, at.meter)
+      and is_hours_after(service.final_meter, @contract.final_limit?.hours, at.meter)
+      and service.since == since
+      and service.missed_earlier is none
+  }
+
   if @service is not none { return }
   period = @contract.terms.period
   @months_end = @months_end else period_end(at.day, period.months)
@@ -69,6 +87,10 @@ pub fn Warranty.enter_service(edit self, at: Occasion, since: DayStart) {
     hours_end: period.hours.map(hours => at.meter + hours),
     final_meter: @contract.final_limit?.hours.map(hours => at.meter + hours),
   }
+}
+
+spec fn is_hours_after(limit: Int?, hours: Hours?, start: Hours) -> Bool {
+  if hours is some(allowed) { limit is some(end) and end - start == allowed } else { limit is none }
 }
 
 // Hands the warranty on to a part that was fitted under it, and restarts or tops it up if the terms
