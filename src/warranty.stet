@@ -4,7 +4,7 @@ import time { Date }
 import ./calendar { Day, DayStart, Hours, period_end }
 import ./downtime { Downtime }
 import ./maintenance { Lapse, first_overdue }
-import ./terms { Contract }
+import ./terms { Contract, Period }
 import ./tree { Position }
 
 pub type Status =
@@ -97,7 +97,13 @@ spec fn is_hours_after(limit: Int?, hours: Hours?, start: Hours) -> Bool {
 // say so.
 pub fn Warranty.renew(edit self, at: Occasion, lost: Downtime) {
   claim @service?.final_meter == (old @service)?.final_meter
-  claim if @contract.terms.on_replacement is :inherit { self == old self }
+
+  // The new part gets what the terms promise, and no more. A warranty that hasn't started stays so.
+  claim match @contract.terms.on_replacement {
+    :inherit => self == old self
+    :restart => @is_topped_up(old self, @contract.terms.period, at, lost)
+    :at_least(least) => @is_topped_up(old self, least, at, lost)
+  }
 
   // On no later day does the new part have fewer days or hours than the old one would have had.
   claim if (old self).meter_limit() is some(before) {
@@ -135,10 +141,40 @@ pub fn Warranty.renew(edit self, at: Occasion, lost: Downtime) {
   }
 }
 
+// Says whether this has the better of what `before` had left and a whole `period`, for the months
+// and the hours separately, and counts setbacks afresh from the next day.
+spec fn Warranty.is_topped_up(
+  self,
+  before: Warranty,
+  period: Period,
+  at: Occasion,
+  lost: Downtime,
+) -> Bool {
+  inherited_end = before.promised_day(at, lost) else return self == before
+  has_months =
+    @months_end is some(end) and end == max(inherited_end, period_end(at.day, period.months))
+  was = before.service else return has_months and @service is none
+  now = @service else return false
+  has_hours = if was.hours_end is some(inherited) and period.hours is some(hours) {
+    now.hours_end is some(limit) and limit - at.meter == max(inherited - at.meter, hours)
+  } else {
+    now.hours_end == was.hours_end
+  }
+
+  has_months and has_hours and now.since == at.day + 1 and now.missed_earlier is none
+}
+
 // Returns the warranty as it stands for `at.part` at the end of the day, for another part to carry
 // on. That part's own earlier setbacks mustn't count, since they befell a different warranty.
 pub fn Warranty.handed_on(self, at: Occasion, setbacks: Setbacks) -> Warranty {
   claim result.contract == @contract and result.service?.final_meter == @service?.final_meter
+
+  // It neither gains nor loses a day or an hour.
+  claim result.service?.hours_end == @service?.hours_end
+  claim every other: Position {
+    result.promised_day(Occasion { ..at, part: other }, setbacks.downtime)
+      == @promised_day(at, setbacks.downtime)
+  }
 
   service = @service else return self
   Warranty {
@@ -165,15 +201,8 @@ pub fn Warranty.status(self, at: Occasion, setbacks: Setbacks) -> Status {
     }
   }
 
-  // The promised day is the months' end, with each lost day added if the terms pause.
-  claim if result is :covered(left) and @months_end is some(end) {
-    extended = if @service is some(service) and @contract.terms.on_breakdown is :pause {
-      downtime.paused_end(setbacks.downtime.outages, at.part, service.since, end, at.day)
-    } else {
-      end
-    }
-
-    left.until.day_number() == min(extended, @contract.final_day())
+  claim if result is :covered(left) {
+    @promised_day(at, setbacks.downtime) is some(last) and left.until.day_number() == last
   }
 
   // A maintained part is covered for as long as it has both months and hours left.
@@ -197,6 +226,18 @@ pub fn Warranty.status(self, at: Occasion, setbacks: Setbacks) -> Status {
 
   if @forfeit(at, setbacks.lapses) is some(refusal) { return refusal }
   :covered(Remaining { until, hours_left: meter_limit.map(limit => limit - at.meter) })
+}
+
+// The months' end, with each lost day added if the terms pause, and cut off at the final limit.
+spec fn Warranty.promised_day(self, at: Occasion, lost: Downtime) -> Int? {
+  end = try @months_end
+  extended = if @service is some(service) and @contract.terms.on_breakdown is :pause {
+    downtime.paused_end(lost.outages, at.part, service.since, end, at.day)
+  } else {
+    end
+  }
+
+  min(extended, @contract.final_day())
 }
 
 spec fn Warranty.is_sure_to_cover(self, at: Occasion, lapses: [Lapse]) -> Bool {
