@@ -3,7 +3,7 @@ import json { Json }
 import time { Date }
 import ./calendar { Day, DayStart, Hours, period_end }
 import ./downtime { Downtime }
-import ./maintenance { Lapse, first_overdue }
+import ./maintenance { Lapse, first_overdue, is_overdue }
 import ./terms { Contract, Period }
 import ./tree { Position }
 
@@ -169,11 +169,15 @@ spec fn Warranty.is_topped_up(
 pub fn Warranty.handed_on(self, at: Occasion, setbacks: Setbacks) -> Warranty {
   claim result.contract == @contract and result.service?.final_meter == @service?.final_meter
 
-  // It neither gains nor loses a day or an hour.
+  // It neither gains nor loses a day or an hour, and is void only if it was before.
   claim result.service?.hours_end == @service?.hours_end
   claim every other: Position {
     result.promised_day(Occasion { ..at, part: other }, setbacks.downtime)
       == @promised_day(at, setbacks.downtime)
+  }
+
+  claim every other: Position {
+    result.is_void(Occasion { ..at, part: other }, setbacks.lapses) == @is_void(at, setbacks.lapses)
   }
 
   service = @service else return self
@@ -214,6 +218,29 @@ pub fn Warranty.status(self, at: Occasion, setbacks: Setbacks) -> Status {
     any lapse in setbacks.lapses { lapse.assembly.has(at.part) and lapse.due < at.day }
   }
 
+  // Each answer is given exactly when its reason is the first that applies. So with no reason
+  // against it, a part is covered, even in an extension or after maintenance that was made up.
+  claim if at.day >= @contract.delivered and @promised_day(at, setbacks.downtime) is some(last) {
+    if at.day > last {
+      result is :expired(expiry) and expiry.last_day.day_number() == last
+    } else if not @has_hours_at(at.meter) {
+      result is :hours_used_up(limit) and @runs_out_at(limit.at_meter)
+    } else if @is_suspended(at, setbacks.lapses) {
+      result is :suspended(_)
+    } else if @is_void(at, setbacks.lapses) {
+      result is :voided(_)
+    } else {
+      result is :covered(_)
+    }
+  } else {
+    result is :not_started
+  }
+
+  // It promises all the hours that are left.
+  claim if result is :covered(left) and left.hours_left is some(hours) {
+    @runs_out_at(at.meter + hours)
+  }
+
   if at.day < @contract.delivered { return :not_started }
   last_day = @last_day(at, setbacks.downtime) else return :not_started
   until = Date.from_day_number(last_day)
@@ -238,6 +265,30 @@ spec fn Warranty.promised_day(self, at: Occasion, lost: Downtime) -> Int? {
   }
 
   min(extended, @contract.final_day())
+}
+
+spec fn Warranty.has_hours_at(self, meter: Int) -> Bool {
+  service = @service else return true
+  (if service.hours_end is some(limit) { meter < limit })
+    and (if service.final_meter is some(limit) { meter < limit })
+}
+
+spec fn Warranty.runs_out_at(self, meter: Int) -> Bool {
+  @has_hours_at(meter - 1) and not @has_hours_at(meter)
+}
+
+spec fn Warranty.is_suspended(self, at: Occasion, lapses: [Lapse]) -> Bool {
+  @contract.terms.on_missed_maintenance is :suspend
+    and @service is not none
+    and is_overdue(lapses, at.part, at.day)
+}
+
+// One overdue day since the part entered service, or was last renewed, is enough.
+spec fn Warranty.is_void(self, at: Occasion, lapses: [Lapse]) -> Bool {
+  service = @service else return false
+  @contract.terms.on_missed_maintenance is :void
+    and (service.missed_earlier is not none
+      or any day in service.since..=at.day { is_overdue(lapses, at.part, day) })
 }
 
 spec fn Warranty.is_sure_to_cover(self, at: Occasion, lapses: [Lapse]) -> Bool {
