@@ -1,4 +1,5 @@
 // The assembly tree as a list, in which each assembly is followed by all that's inside it.
+import ./places { Place, is_supplier_contract, place_of, places_in }
 import ./problem { Problem }
 import ./record { Record }
 import ./terms { Contract }
@@ -19,22 +20,66 @@ pub data Node {
   commissioned_with: Position,  // The outermost assembly whose commissioning reaches this part.
   customer: Contract?,          // None if the part is excluded.
   supplier: Contract?,          // For the part that the machine was delivered with.
+  place: ProofOnly<Place>,
 }
 
 pub type Tree { pub readonly nodes: List<Node>, positions: Map<Text, Position> }
+  claim every at, node in @nodes { @positions.get(node.id) == at and node.assembly.head == at }
+  claim every id, at in @positions { at < @nodes.size and @nodes[at].id == id }
+  claim every node in @nodes { node.has_path_in(@positions) }
 
 pub fn Tree.new(source: Record) -> Tree {
+  claim if succeeds { result.follows(source) }
+
   var tree = Tree { nodes: [], positions: Map() }
   tree.add(source, source.machine, none)
   tree
 }
 
+// The tree lists the record's parts under their own contracts, and each assembly has exactly the
+// parts that the record puts inside it.
+pub spec fn Tree.follows(self, source: Record) -> Bool {
+  @nodes.map(node => node.place) == places_in(source.machine, none)
+    and (every node in @nodes { node.follows(source) })
+    and are_complete(@nodes, 0)
+    and @nodes.first()?.assembly.end == @nodes.size
+}
+
 pub fn Tree.find(self, id: Str) -> Assembly {
+  claim succeeds == any node in @nodes { node.id == id }
+  claim if succeeds {
+    @nodes.get(result.head) is some(node) and node.id == id and node.assembly == result
+  }
+
   position = @positions.get(id) else fail Problem.unknown_part(id)
   @nodes[position].assembly
 }
 
 fn Tree.add(edit self, source: Record, part: record.Part, parent: Node?) fails Problem {
+  proved require if parent is some(above) {
+    above.follows(source) and above.has_path_in(@positions) and above.assembly.head < @nodes.size
+  }
+
+  spec first = old @nodes.size
+  claim if succeeds {
+    @nodes.size > first and every at in 0..first { @nodes[at] == (old @nodes)[at] }
+  }
+
+  claim if succeeds {
+    @nodes.map(node => node.place)
+      == (old @nodes).map(node => node.place) + places_in(part, parent?.place)
+  }
+
+  claim if succeeds {
+    every at in first..@nodes.size { @nodes[at].follows(source) }
+  }
+
+  claim if succeeds {
+    are_complete(@nodes, first) and @nodes[first].assembly.end == @nodes.size
+  }
+
+  claim if succeeds { are_inside(@nodes, first, parent?.place) }
+
   if @positions.has(part.id) { fail Problem.repeated_part(part.id) }
   head = @nodes.size
   node = Node {
@@ -53,11 +98,25 @@ fn Tree.add(edit self, source: Record, part: record.Part, parent: Node?) fails P
     } else {
       parent?.supplier
     },
+    place: proof_only(place_of(part, parent?.place)),
   }
 
   @positions[part.id] = head
   @nodes.push(node)
-  for inner in part.parts { @add(source, inner, node) }
+  for done, inner in part.parts {
+    invariant @nodes.size > head and @nodes[head] == node
+    invariant every at in 0..head { @nodes[at] == (old @nodes)[at] }
+    invariant @nodes.map(added => added.place)
+      == (old @nodes).map(added => added.place)
+        + [node.place]
+        + part.parts[..done].flat_map(earlier => places_in(earlier, node.place))
+    invariant every at in head..@nodes.size { @nodes[at].follows(source) }
+    invariant are_complete(@nodes, head + 1)
+    invariant are_inside(@nodes, head + 1, node.place)
+
+    @add(source, inner, node)
+  }
+
   @nodes[head].assembly.end = @nodes.size
 }
 
@@ -70,4 +129,43 @@ fn customer_contract(source: Record, part: record.Part, parent: Node?) -> Contra
   if part.excluded { return none }
   above = parent else fail Problem.machine_without_terms
   above.customer
+}
+
+pub spec fn Node.follows(self, source: Record) -> Bool {
+  @id == @place.id
+    and @place.has_customer_contract(@customer, source)
+    and is_supplier_contract(@supplier, @place.supplier, source)
+}
+
+// The assemblies around a part come before it, and those from `commissioned_with` on start it.
+spec fn Node.has_path_in(self, positions: Map<Text, Position>) -> Bool {
+  @commissioned_with <= @assembly.head
+    and (every id in @place.started_by { @place.path.has(id) })
+    and every id in @place.path {
+      positions.get(id) is some(at)
+        and at <= @assembly.head
+        and @place.started_by.has(id) == (@commissioned_with <= at)
+    }
+}
+
+// Each assembly from `first` on has exactly the parts whose path leads through it.
+spec fn are_complete(nodes: [Node], first: Size) -> Bool {
+  every head in first..nodes.size {
+    head < nodes[head].assembly.end <= nodes.size and every part in 0..nodes.size {
+      (head <= part < nodes[head].assembly.end) == nodes[part].place.path.has(nodes[head].id)
+        and if head <= part < nodes[head].assembly.end {
+          nodes[part].assembly.end <= nodes[head].assembly.end
+        }
+    }
+  }
+}
+
+// Of the assemblies before `first`, the later parts are in just those that lead to `around`.
+spec fn are_inside(nodes: [Node], first: Size, around: Place?) -> Bool {
+  every part in first..nodes.size {
+    every head in 0..first {
+      nodes[part].place.path.has(nodes[head].id)
+        == (around is some(place) and place.path.has(nodes[head].id))
+    }
+  }
 }

@@ -1,0 +1,49 @@
+// What a record's nested parts say, for claims to compare the code with. None of this ever runs.
+import ./record { Part, Record, Supplier }
+import ./terms { Contract }
+
+// A part, with all that the assemblies around it pass down.
+pub spec data Place {
+  id: Text,
+  path: List<Text>,        // The ids from the machine down to the part itself.
+  started_by: List<Text>,  // Those of them whose commissioning reaches it.
+  terms: Text?,            // None if it's excluded.
+  supplier: Supplier?,
+}
+
+pub spec fn place_of(part: Part, around: Place?) -> Place {
+  above = around else Place { id: "", path: [], started_by: [], terms: none, supplier: none }
+  Place {
+    id: part.id,
+    path: above.path + [part.id],
+    started_by: if part.commissioned_separately { [part.id] } else { above.started_by + [part.id] },
+    terms: if part.excluded { none } else { part.terms else above.terms },
+    supplier: part.supplier else above.supplier,
+  }
+}
+
+// Returns the part, and then all that's inside it.
+pub spec fn places_in(part: Part, around: Place?) -> [Place] {
+  here = place_of(part, around)
+  [here] + part.parts.flat_map(inner => places_in(inner, here))
+}
+
+pub spec fn Place.has_customer_contract(self, contract: Contract?, source: Record) -> Bool {
+  name = @terms else return contract is none
+  contract is some(given)
+    and given.warrantor == source.manufacturer
+    and source.terms.get(name) == given.terms
+    and given.delivered == source.delivered.day_number()
+    and given.starts is :commissioning
+    and given.final_limit == source.final_limit
+}
+
+pub spec fn is_supplier_contract(contract: Contract?, supplier: Supplier?, source: Record) -> Bool {
+  named = supplier else return contract is none
+  contract is some(given)
+    and given.warrantor == named.name
+    and source.terms.get(named.terms) == given.terms
+    and given.delivered == named.delivered.day_number()
+    and given.starts == named.starts
+    and given.final_limit == named.final_limit
+}
