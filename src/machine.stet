@@ -4,12 +4,20 @@ import time { Date }
 import ./calendar { Hours }
 import ./history { History }
 import ./meter
+import ./places { places_in }
+import ./promises { Case }
 import ./record { Reading, Record }
 import ./replay { Timeline }
 import ./tree { Tree }
 import ./warranty { Occasion, Status, Warranty }
 
-pub type Machine { parts: Tree, events: History, timeline: Timeline }
+pub type Machine {
+  parts: Tree,
+  events: History,
+  timeline: Timeline,
+  pub readonly source: ProofOnly<Record>,
+}
+  claim @parts.follows(@source) and @timeline.nodes == @parts.nodes
 
 pub data Fault {
   reported: Date,
@@ -37,19 +45,44 @@ pub data Coverage { warrantor: Text, status: Status }
 
 // Fails with a `problem.Problem` if the record contradicts itself.
 pub fn Machine.new(source: Record) -> Machine {
+  claim if succeeds { identical(result.source, source) }
+
   parts = Tree(source)
   events = History(source, parts)
   timeline = Timeline(parts, events)
-  Machine { parts, events, timeline }
+  Machine { parts, events, timeline, source: proof_only(source) }
 }
 
 pub fn Machine.coverage(self, fault: Fault) -> Answer {
+  spec asked = places_in(@source.machine, none).filter(place => place.is_in(fault.part))
+
+  // The answer has the part that was asked about and all that's inside it, in the record's order,
+  // and keeps the promises in promises.stet for each.
+  claim if succeeds {
+    hours = result.meter?.hours else 0
+    result.reported == fault.reported
+      and result.parts.size == asked.size
+      and every at, place in asked {
+        Case { source: @source, place, reported: fault.reported, hours }.is_answered_by(
+          result.parts[at]
+        )
+      }
+  }
+
   assembly = if fault.part is some(id) { @parts.find(id) } else { @parts.nodes[0].assembly }
+  proof tree.assembly_is_what_was_asked(@parts, @source, fault.part, assembly)
   reading = @reading_for(fault)
   day = fault.reported.day_number()
   hours = fault.hours else @events.meter.hours_on(day)
   var parts = List<PartCoverage>()
   for part in assembly.head..assembly.end {
+    invariant parts.size == part - assembly.head
+    invariant every at, answer in parts {
+      Case { source: @source, place: asked[at], reported: fault.reported, hours }.is_answered_by(
+        answer
+      )
+    }
+
     parts.push(@part_coverage(Occasion { part, day, meter: hours }))
   }
 
@@ -68,6 +101,9 @@ fn Machine.reading_for(self, fault: Fault) -> Reading? {
 }
 
 fn Machine.part_coverage(self, at: Occasion) -> PartCoverage {
+  require at.part < @parts.nodes.size
+  claim @case(at).is_answered_by(result)
+
   node = @parts.nodes[at.part]
   state = @timeline.on(at.part, at.day)
   PartCoverage {
@@ -81,4 +117,15 @@ fn Machine.part_coverage(self, at: Occasion) -> PartCoverage {
 
 fn Machine.judge(self, held: Warranty, at: Occasion) -> Coverage {
   Coverage { warrantor: held.contract.warrantor, status: held.status(at, @events.setbacks) }
+}
+
+spec fn Machine.case(self, at: Occasion) -> Case {
+  require at.part < @parts.nodes.size
+
+  Case {
+    source: @source,
+    place: @parts.nodes[at.part].place,
+    reported: Date.from_day_number(at.day),
+    hours: at.meter,
+  }
 }

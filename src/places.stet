@@ -28,6 +28,11 @@ pub spec fn places_in(part: Part, around: Place?) -> [Place] {
   [here] + part.parts.flat_map(inner => places_in(inner, here))
 }
 
+// None stands for the whole machine.
+pub spec fn Place.is_in(self, assembly: Text?) -> Bool {
+  if assembly is some(id) { @path.has(id) } else { true }
+}
+
 pub spec fn Place.has_customer_contract(self, contract: Contract?, source: Record) -> Bool {
   name = @terms else return contract is none
   contract is some(given)

@@ -4,7 +4,7 @@ import ./calendar { Day, DayStart }
 import ./history { Change, History }
 import ./problem { Problem }
 import ./terms { Contract }
-import ./tree { Position, Tree }
+import ./tree { Node, Position, Tree }
 import ./warranty { Occasion, Warranty }
 
 // A part's warranties, from the day `since` until its next state.
@@ -15,16 +15,27 @@ pub data State {
   supplier: Warranty?,
 }
 
-pub type Timeline { states: List<List<State>> }  // By position, and then in order of time.
+pub type Timeline {
+  states: List<List<State>>,  // By position, and then in order of time.
+  pub readonly nodes: ProofOnly<List<Node>>,
+}
+  claim @states.size == @nodes.size
+  // Whatever is replayed, a part stays under the contract that it was delivered with.
+  claim every part, states in @states {
+    every state in states { state.customer?.contract == @nodes[part].customer }
+  }
 
 pub fn Timeline.new(parts: Tree, events: History) -> Timeline {
-  var timeline = Timeline { states: [] }
+  claim if succeeds { result.nodes == parts.nodes }
+
+  var states = List<List<State>>()
   for node in parts.nodes {
     customer = node.customer.map(contract => Warranty(contract))
     supplier = node.supplier.map(contract => Warranty(contract))
-    timeline.states.push([State { since: calendar.first_day, customer, supplier }])
+    states.push([State { since: calendar.first_day, customer, supplier }])
   }
 
+  var timeline = Timeline { states, nodes: proof_only(parts.nodes) }
   for change in events.changes {
     match change.kind {
       :commissioning => timeline.commission(change, parts)

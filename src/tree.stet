@@ -131,6 +131,34 @@ fn customer_contract(source: Record, part: record.Part, parent: Node?) -> Contra
   above.customer
 }
 
+pub proof fn assembly_is_what_was_asked(
+  parts: Tree,
+  source: Record,
+  id: Text?,
+  assembly: Assembly,
+) {
+  require parts.follows(source)
+  require parts.nodes.get(assembly.head) is some(node)
+    and node.assembly == assembly
+    and if id is some(named) { node.id == named } else { assembly.head == 0 }
+
+  spec all = places_in(source.machine, none)
+  claim all.filter(place => place.is_in(id)) == all[assembly.head..assembly.end]
+
+  filter_keeps_run(all, id, assembly.head, assembly.end)
+}
+
+proof fn filter_keeps_run(all: [Place], id: Text?, head: Int, end: Int) {
+  require 0 <= head <= end <= all.size
+  require every at, place in all { place.is_in(id) == (head <= at < end) }
+  claim all.filter(place => place.is_in(id)) == all[head..end]
+
+  last = all.size - 1
+  if last >= 0 {
+    filter_keeps_run(all[..last], id, min(head, last), min(end, last))
+  }
+}
+
 pub spec fn Node.follows(self, source: Record) -> Bool {
   @id == @place.id
     and @place.has_customer_contract(@customer, source)

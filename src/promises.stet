@@ -1,0 +1,29 @@
+// What `Machine.coverage` promises of each part. It's put in terms of the record and the answer
+// alone, so that no limit comes from the code that it judges. None of this ever runs.
+import time { Date }
+import ./calendar { is_within }
+import ./machine { PartCoverage }
+import ./places { Place }
+import ./record { Record }
+
+// A question about one part.
+pub spec data Case { source: Record, place: Place, reported: Date, hours: Int }
+
+pub spec fn Case.is_answered_by(self, answer: PartCoverage) -> Bool {
+  opaque
+
+  answer.id == @place.id and @names_manufacturer(answer) and @keeps_final_day(answer)
+}
+
+// The manufacturer answers for every part that isn't excluded, and for no other.
+pub spec fn Case.names_manufacturer(self, answer: PartCoverage) -> Bool {
+  coverage = answer.customer else return @place.terms is none
+  @place.terms is not none and coverage.warrantor == @source.manufacturer
+}
+
+// Whatever the history, no day is covered or promised past the final limit's months from delivery.
+pub spec fn Case.keeps_final_day(self, answer: PartCoverage) -> Bool {
+  some(:covered(left)) = answer.customer?.status else return true
+  @source.delivered <= @reported <= left.until
+    and is_within(left.until, @source.final_limit.months, @source.delivered)
+}
