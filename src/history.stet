@@ -3,8 +3,9 @@ import ./calendar { Day, Hours }
 import ./downtime { Downtime, Outage }
 import ./maintenance { Lapse }
 import ./meter { Meter, Reading }
+import ./places { reading_of }
 import ./problem { Problem }
-import ./record { Record }
+import ./record { Event, Record }
 import ./terms { Contract }
 import ./tree { Assembly, Position, Tree }
 import ./warranty { Occasion, Setbacks }
@@ -26,9 +27,22 @@ fn Change.turn(self) -> Int {
 pub data History { changes: List<Change>, meter: Meter, setbacks: Setbacks }
 
 pub fn History.new(source: Record, parts: Tree) -> History {
+  claim if succeeds { are_readings_of(result.meter.readings, source.history) }
+
   var changes = List<Change>(), readings = List<Reading>()
   var outages = List<Outage>(), lapses = List<Lapse>()
-  for event in source.history {
+  for done, event in source.history {
+    invariant are_changes_of(changes, source.history[..done], parts)
+    invariant every taken in readings {
+      any earlier in source.history[..done] { is_reading_of(taken, earlier) }
+    }
+
+    invariant every earlier in source.history[..done] {
+      if earlier is :reading(_) {
+        any taken in readings { is_reading_of(taken, earlier) }
+      }
+    }
+
     match event {
       :commissioning(entry) => changes.push(commissioning(entry, parts))
       :replacement(entry) => changes.push(replacement(entry, parts, source))
@@ -38,9 +52,8 @@ pub fn History.new(source: Record, parts: Tree) -> History {
     }
   }
 
-  for change in changes {
-    readings.push(Reading { day: change.day, hours: change.meter })
-  }
+  readings.append(changes.map(change => Reading { day: change.day, hours: change.meter }))
+  prove are_readings_of(readings, source.history)
 
   changes.sort_by(change => (change.day, change.turn(), change.meter))
   for edit lapse in lapses { end_at_replacement(edit lapse, changes) }
@@ -98,5 +111,44 @@ fn end_at_replacement(edit lapse: Lapse, changes: [Change]) {
         and change.day >= lapse.due {
       lapse.last = min(lapse.last, change.day)
     }
+  }
+}
+
+// No reading is lost, and none is made up.
+pub spec fn are_readings_of(readings: [Reading], events: [Event]) -> Bool {
+  (every taken in readings {
+    any event in events { is_reading_of(taken, event) }
+  })
+    and every event in events {
+      if reading_of(event) is not none {
+        any taken in readings { is_reading_of(taken, event) }
+      }
+    }
+}
+
+spec fn is_reading_of(taken: Reading, event: Event) -> Bool {
+  reading_of(event) is some(entry)
+    and taken.day == entry.date.day_number()
+    and taken.hours == entry.hours
+}
+
+pub spec fn are_changes_of(changes: [Change], events: [Event], parts: Tree) -> Bool {
+  (every change in changes {
+    any event in events { is_change_of(change, event, parts) }
+  })
+    and every event in events {
+      if event is :commissioning(_) | :replacement(_) {
+        any change in changes { is_change_of(change, event, parts) }
+      }
+    }
+}
+
+spec fn is_change_of(change: Change, event: Event, parts: Tree) -> Bool {
+  is_reading_of(Reading { day: change.day, hours: change.meter }, event) and match event {
+    :commissioning(entry) =>
+      change.kind is :commissioning and parts.is_named(change.assembly, entry.part)
+    :replacement(entry) =>
+      change.kind is :replacement(_, _) and parts.is_named(change.assembly, entry.part)
+    else => false
   }
 }

@@ -4,8 +4,8 @@ import time { Date }
 import ./calendar { Hours }
 import ./history { History }
 import ./meter
-import ./places { places_in }
-import ./promises { Case }
+import ./places { places_in, reading_of }
+import ./promises { Case, is_reading_for }
 import ./record { Reading, Record }
 import ./replay { Timeline }
 import ./tree { Tree }
@@ -18,6 +18,7 @@ pub type Machine {
   pub readonly source: ProofOnly<Record>,
 }
   claim @parts.follows(@source) and @timeline.nodes == @parts.nodes
+  claim history.are_readings_of(@events.meter.readings, @source.history)
 
 pub data Fault {
   reported: Date,
@@ -55,6 +56,17 @@ pub fn Machine.new(source: Record) -> Machine {
 
 pub fn Machine.coverage(self, fault: Fault) -> Answer {
   spec asked = places_in(@source.machine, none).filter(place => place.is_in(fault.part))
+
+  // A question is refused only for an unknown part, or for hours below an earlier day's.
+  claim fails
+    == (asked.is_empty() or any event in @source.history {
+      reading_of(event) is some(taken)
+        and taken.date < fault.reported
+        and fault.hours is some(own)
+        and own < taken.hours
+    })
+
+  claim if succeeds { is_reading_for(result.meter, fault, @source) }
 
   // The answer has the part that was asked about and all that's inside it, in the record's order,
   // and keeps the promises in promises.stet for each.

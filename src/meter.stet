@@ -5,7 +5,7 @@ import ./problem { Problem }
 
 pub data Reading { day: Day, hours: Hours }
 
-pub type Meter { readings: List<Reading> }
+pub type Meter { pub readonly readings: List<Reading> }
   claim every j in 0..@readings.size {
     every i in 0..j {
       @readings[i].day <= @readings[j].day and @readings[i].hours <= @readings[j].hours

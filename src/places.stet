@@ -1,5 +1,5 @@
-// What a record's nested parts say, for claims to compare the code with. None of this ever runs.
-import ./record { Part, Record, Supplier }
+// What a record says of each part, for claims to compare the code with. None of this ever runs.
+import ./record { Event, Part, Reading, Record, Supplier }
 import ./terms { Contract }
 
 // A part, with all that the assemblies around it pass down.
@@ -51,4 +51,13 @@ pub spec fn is_supplier_contract(contract: Contract?, supplier: Supplier?, sourc
     and given.delivered == named.delivered.day_number()
     and given.starts == named.starts
     and given.final_limit == named.final_limit
+}
+
+pub spec fn reading_of(event: Event) -> Reading? {
+  match event {
+    :commissioning(entry) => Reading { date: entry.date, hours: entry.hours }
+    :replacement(entry) => Reading { date: entry.date, hours: entry.hours }
+    :reading(entry) => entry
+    :breakdown(_) | :missed_maintenance(_) => none
+  }
 }

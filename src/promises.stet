@@ -1,10 +1,24 @@
-// What `Machine.coverage` promises of each part. It's put in terms of the record and the answer
+// What `Machine.coverage` promises. It's put in terms of the record and the answer
 // alone, so that no limit comes from the code that it judges. None of this ever runs.
 import time { Date }
 import ./calendar { is_within }
-import ./machine { PartCoverage }
-import ./places { Place }
-import ./record { Record }
+import ./machine { Fault, PartCoverage }
+import ./places { Place, reading_of }
+import ./record { Reading, Record }
+
+// Hours are judged by the engineer's own reading, or else by the highest that had been recorded by
+// the day of the report.
+pub spec fn is_reading_for(used: Reading?, fault: Fault, source: Record) -> Bool {
+  if fault.hours is some(hours) { return used == Reading { date: fault.reported, hours } }
+  (if used is some(found) {
+    found.date <= fault.reported and any event in source.history { reading_of(event) == found }
+  })
+    and every event in source.history {
+      if reading_of(event) is some(taken) and taken.date <= fault.reported {
+        used is some(found) and found.hours >= taken.hours
+      }
+    }
+}
 
 // A question about one part.
 pub spec data Case { source: Record, place: Place, reported: Date, hours: Int }

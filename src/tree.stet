@@ -47,12 +47,14 @@ pub spec fn Tree.follows(self, source: Record) -> Bool {
 
 pub fn Tree.find(self, id: Str) -> Assembly {
   claim succeeds == any node in @nodes { node.id == id }
-  claim if succeeds {
-    @nodes.get(result.head) is some(node) and node.id == id and node.assembly == result
-  }
+  claim if succeeds { @is_named(result, id) }
 
   position = @positions.get(id) else fail Problem.unknown_part(id)
   @nodes[position].assembly
+}
+
+pub spec fn Tree.is_named(self, assembly: Assembly, id: Str) -> Bool {
+  @nodes.get(assembly.head) is some(node) and node.id == id and node.assembly == assembly
 }
 
 fn Tree.add(edit self, source: Record, part: record.Part, parent: Node?) fails Problem {
