@@ -7,7 +7,7 @@ import ./places { reading_of }
 import ./problem { Problem }
 import ./record { Event, Record }
 import ./terms { Contract }
-import ./tree { Assembly, Position, Tree }
+import ./tree { Assembly, Node, Position, Tree }
 import ./warranty { Occasion, Setbacks }
 
 // An event that changes warranties, and so has to be replayed.
@@ -28,6 +28,9 @@ pub data History { changes: List<Change>, meter: Meter, setbacks: Setbacks }
 
 pub fn History.new(source: Record, parts: Tree) -> History {
   claim if succeeds { are_readings_of(result.meter.readings, source.history) }
+  claim if succeeds {
+    are_changes_of(result.changes, source.history, parts) and are_in_order(result.changes)
+  }
 
   var changes = List<Change>(), readings = List<Reading>()
   var outages = List<Outage>(), lapses = List<Lapse>()
@@ -151,4 +154,27 @@ spec fn is_change_of(change: Change, event: Event, parts: Tree) -> Bool {
       change.kind is :replacement(_, _) and parts.is_named(change.assembly, entry.part)
     else => false
   }
+}
+
+pub spec fn are_in_order(changes: [Change]) -> Bool {
+  every j in 0..changes.size {
+    every i in 0..j { changes[i].may_precede(changes[j]) }
+  }
+}
+
+pub spec fn Change.may_precede(self, next: Change) -> Bool {
+  @day < next.day
+    or (@day == next.day
+      and if next.kind is :commissioning { @kind is :commissioning and @meter <= next.meter })
+}
+
+pub spec fn Change.starts(self, node: Node) -> Bool {
+  @kind is :commissioning
+    and @assembly.has(node.assembly.head)
+    and node.commissioned_with <= @assembly.head
+}
+
+pub spec fn first_commissioning(changes: [Change], node: Node) -> Change? {
+  at = try changes.find_where(change => change.starts(node))
+  changes[at]
 }

@@ -1,4 +1,6 @@
 // The library's entry point. Make a Machine from a record once, and then ask it about any day.
+part proofs/machine
+
 import json { Json }
 import time { Date }
 import ./calendar { Hours }
@@ -8,7 +10,7 @@ import ./places { places_in, reading_of }
 import ./promises { Case, is_reading_for }
 import ./record { Reading, Record }
 import ./replay { Timeline }
-import ./tree { Tree }
+import ./tree { Position, Tree }
 import ./warranty { Occasion, Status, Warranty }
 
 pub type Machine {
@@ -17,7 +19,9 @@ pub type Machine {
   timeline: Timeline,
   pub readonly source: ProofOnly<Record>,
 }
-  claim @parts.follows(@source) and @timeline.nodes == @parts.nodes
+  claim @parts.follows(@source) and @timeline.follows(@parts, @events.changes)
+  claim history.are_changes_of(@events.changes, @source.history, @parts)
+  claim history.are_in_order(@events.changes)
   claim history.are_readings_of(@events.meter.readings, @source.history)
 
 pub data Fault {
@@ -116,6 +120,7 @@ fn Machine.part_coverage(self, at: Occasion) -> PartCoverage {
   require at.part < @parts.nodes.size
   claim @case(at).is_answered_by(result)
 
+  proof start_is_first(self, at.part)
   node = @parts.nodes[at.part]
   state = @timeline.on(at.part, at.day)
   PartCoverage {
@@ -129,15 +134,4 @@ fn Machine.part_coverage(self, at: Occasion) -> PartCoverage {
 
 fn Machine.judge(self, held: Warranty, at: Occasion) -> Coverage {
   Coverage { warrantor: held.contract.warrantor, status: held.status(at, @events.setbacks) }
-}
-
-spec fn Machine.case(self, at: Occasion) -> Case {
-  require at.part < @parts.nodes.size
-
-  Case {
-    source: @source,
-    place: @parts.nodes[at.part].place,
-    reported: Date.from_day_number(at.day),
-    hours: at.meter,
-  }
 }

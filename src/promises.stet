@@ -26,7 +26,11 @@ pub spec data Case { source: Record, place: Place, reported: Date, hours: Int }
 pub spec fn Case.is_answered_by(self, answer: PartCoverage) -> Bool {
   opaque
 
-  answer.id == @place.id and @names_manufacturer(answer) and @keeps_final_day(answer)
+  answer.id == @place.id
+    and @names_manufacturer(answer)
+    and @keeps_final_day(answer)
+    and @starts_at_commissioning(answer)
+    and @keeps_final_hours(answer)
 }
 
 // The manufacturer answers for every part that isn't excluded, and for no other.
@@ -40,4 +44,27 @@ pub spec fn Case.keeps_final_day(self, answer: PartCoverage) -> Bool {
   some(:covered(left)) = answer.customer?.status else return true
   @source.delivered <= @reported <= left.until
     and is_within(left.until, @source.final_limit.months, @source.delivered)
+}
+
+// The customer's warranty has started exactly if the part has been commissioned.
+pub spec fn Case.starts_at_commissioning(self, answer: PartCoverage) -> Bool {
+  coverage = answer.customer else return true
+  is_commissioned = any event in @source.history {
+    event is :commissioning(entry) and @place.started_by.has(entry.part) and entry.date <= @reported
+  }
+
+  (coverage.status is not :not_started) == (is_commissioned and @source.delivered <= @reported)
+}
+
+// Whatever the history, no hour is covered or promised past the final limit's hours from any
+// commissioning of the part, and so from its first.
+pub spec fn Case.keeps_final_hours(self, answer: PartCoverage) -> Bool {
+  some(:covered(left)) = answer.customer?.status else return true
+  limit = @source.final_limit.hours else return true
+  more = left.hours_left else return false
+  more > 0 and every event in @source.history {
+    if event is :commissioning(entry) and @place.started_by.has(entry.part) {
+      @hours + more <= entry.hours + limit
+    }
+  }
 }

@@ -1,11 +1,13 @@
 // Replays the history through the tree, and keeps every state that each part has been in.
+part proofs/replay
+
 import time { Date }
-import ./calendar { Day, DayStart }
-import ./history { Change, History }
+import ./calendar { Day, DayStart, period_end }
+import ./history { Change, History, first_commissioning }
 import ./problem { Problem }
 import ./terms { Contract }
 import ./tree { Node, Position, Tree }
-import ./warranty { Occasion, Warranty }
+import ./warranty { Occasion, Warranty, is_hours_after }
 
 // A part's warranties, from the day `since` until its next state.
 pub data State {
@@ -18,15 +20,18 @@ pub data State {
 pub type Timeline {
   states: List<List<State>>,  // By position, and then in order of time.
   pub readonly nodes: ProofOnly<List<Node>>,
+  pub readonly starts: ProofOnly<List<Change?>>,  // Each part's first commissioning.
 }
-  claim @states.size == @nodes.size
+  claim @states.size == @nodes.size and @starts.size == @nodes.size
   // Whatever is replayed, a part stays under the contract that it was delivered with.
   claim every part, states in @states {
     every state in states { state.customer?.contract == @nodes[part].customer }
   }
+  claim every part, states in @states { are_from(states, @starts[part]) }
 
 pub fn Timeline.new(parts: Tree, events: History) -> Timeline {
-  claim if succeeds { result.nodes == parts.nodes }
+  proved require history.are_in_order(events.changes)
+  claim if succeeds { result.follows(parts, events.changes) }
 
   var states = List<List<State>>()
   for node in parts.nodes {
@@ -35,8 +40,14 @@ pub fn Timeline.new(parts: Tree, events: History) -> Timeline {
     states.push([State { since: calendar.first_day, customer, supplier }])
   }
 
-  var timeline = Timeline { states, nodes: proof_only(parts.nodes) }
-  for change in events.changes {
+  spec starts = parts.nodes.map(node => first_commissioning(events.changes, node))
+  var timeline = Timeline { states, nodes: proof_only(parts.nodes), starts: proof_only(starts) }
+  for done, change in events.changes {
+    invariant timeline.nodes == parts.nodes and timeline.starts == starts
+    invariant every part, node in parts.nodes {
+      has_reached(timeline.states[part], node, events.changes, done)
+    }
+
     match change.kind {
       :commissioning => timeline.commission(change, parts)
       :replacement(reported, supplier) => timeline.replace(change, reported, supplier, events)
@@ -46,8 +57,21 @@ pub fn Timeline.new(parts: Tree, events: History) -> Timeline {
   timeline
 }
 
+pub spec fn Timeline.follows(self, parts: Tree, changes: [Change]) -> Bool {
+  @nodes == parts.nodes and every part, node in @nodes {
+    @starts[part] == first_commissioning(changes, node)
+      and newest(@states[part]).is_in_service == (@starts[part] is not none)
+  }
+}
+
 pub fn Timeline.on(self, part: Position, day: Day) -> read State {
   claim result.since <= day
+  claim result.customer?.contract == @nodes[part].customer and result.is_from(@starts[part])
+  claim if @starts[part] is some(start)
+      and start.day <= day
+      and newest(@states[part]).is_in_service {
+    result.is_in_service
+  }
 
   states = @states[part]
   states[states.partition_point(state => state.since <= day) - 1]
@@ -58,7 +82,12 @@ fn Timeline.latest(self, part: Position) -> State {
 }
 
 fn Timeline.commission(edit self, change: Change, parts: Tree) {
+  proved require change.kind is :commissioning and @nodes == parts.nodes and @is_ready_for(change)
+  claim if succeeds { @has_applied(change, old self, change.assembly.end) }
+
   for part in change.assembly.head..change.assembly.end {
+    invariant @has_applied(change, old self, part)
+
     if parts.nodes[part].commissioned_with > change.assembly.head { continue }
     var state = State { ..@latest(part), since: change.day }
     if is_delivered_after(state.customer, change.day)
@@ -80,6 +109,9 @@ fn Timeline.replace(
   new_supplier: Contract?,
   events: History,
 ) {
+  proved require change.kind is :replacement(_, _) and @is_ready_for(change)
+  claim @has_applied(change, old self, change.assembly.end)
+
   head = change.assembly.head
   lost = events.setbacks.downtime
   fault = Occasion { part: head, day: reported, meter: events.meter.hours_on(reported) }
@@ -92,11 +124,15 @@ fn Timeline.replace(
     and failed.supplier?.contract == assembly_supplier?.contract
 
   for part in head..change.assembly.end {
+    invariant @has_applied(change, old self, part)
+
     at = change.occasion(part)
 
     // A fault that's reported on the day of the replacement is still the old part's.
     var state = State { ..@latest(part), since: change.day + 1 }
+    prove state.is_from(@starts[part])
     if manufacturer_was_liable and edit state.customer is some(held) { held.renew(at, lost) }
+    prove state.is_from(@starts[part])
 
     if new_supplier is some(contract) {
       state.supplier = Warranty(contract)
@@ -111,6 +147,8 @@ fn Timeline.replace(
       assembly_supplier = state.supplier?.handed_on(at, events.setbacks)
     }
 
+    prove state.is_from(@starts[part])
+    proof one_more_state(@states[part], state, @starts[part])
     @states[part].push(state)
   }
 }

@@ -34,14 +34,14 @@ pub data Setbacks { downtime: Downtime, lapses: List<Lapse> }
 
 pub type Warranty {
   pub readonly contract: Contract,
-  months_end: Day? = none,   // None until the months start to run.
-  service: Service? = none,  // None until the part is put to work.
+  pub readonly months_end: Day? = none,   // None until the months start to run.
+  pub readonly service: Service? = none,  // None until the part is put to work.
 }
   // No replacement changes the contract, and so none moves its final limit.
   claim every method { @contract == old @contract }
   claim if @service is not none { @months_end is not none }
 
-data Service {
+pub data Service {
   since: DayStart,              // Setbacks before this day don't bear on the warranty.
   hours_end: Int?,              // The meter reading at which the period's hours are used up.
   final_meter: Int?,            // The same for the final limit.
@@ -89,7 +89,7 @@ pub fn Warranty.enter_service(edit self, at: Occasion, since: DayStart) {
   }
 }
 
-spec fn is_hours_after(limit: Int?, hours: Hours?, start: Hours) -> Bool {
+pub spec fn is_hours_after(limit: Int?, hours: Hours?, start: Hours) -> Bool {
   if hours is some(allowed) { limit is some(end) and end - start == allowed } else { limit is none }
 }
 

@@ -1,0 +1,52 @@
+// From what the tree, the history and the replay claim, to the promises about the record.
+part of machine
+
+spec fn Machine.case(self, at: Occasion) -> Case {
+  require at.part < @parts.nodes.size
+
+  Case {
+    source: @source,
+    place: @parts.nodes[at.part].place,
+    reported: Date.from_day_number(at.day),
+    hours: at.meter,
+  }
+}
+
+// The commissioning that the replay starts a part at is the record's first, by day and by meter.
+proof fn start_is_first(machine: Machine, part: Position) {
+  require part < machine.parts.nodes.size
+
+  spec node = machine.parts.nodes[part]
+  spec start = machine.timeline.starts[part]
+  claim if start is some(first) {
+    any event in machine.source.history {
+      event is :commissioning(entry)
+        and node.place.started_by.has(entry.part)
+        and entry.date.day_number() == first.day
+        and entry.hours == first.meter
+    }
+  }
+
+  claim every event in machine.source.history {
+    if event is :commissioning(entry) and node.place.started_by.has(entry.part) {
+      start is some(first) and first.day <= entry.date.day_number() and first.meter <= entry.hours
+    }
+  }
+
+  prove every change in machine.events.changes {
+    any taken in machine.events.meter.readings {
+      taken.day == change.day and taken.hours == change.meter
+    }
+  }
+
+  prove every change in machine.events.changes {
+    if change.starts(node) {
+      start is some(first) and first.day <= change.day and first.meter <= change.meter
+    }
+  }
+
+  prove every outer in machine.parts.nodes {
+    node.place.started_by.has(outer.id)
+      == (outer.assembly.has(part) and node.commissioned_with <= outer.assembly.head)
+  }
+}

@@ -1,0 +1,93 @@
+// What the replay keeps true, from one change to the next.
+part of replay
+
+spec fn newest(states: [State]) -> State {
+  states.last() else State { since: calendar.first_day, customer: none, supplier: none }
+}
+
+// A part's states are in order of time, and it's in service from the day of `start` on.
+spec fn are_from(states: [State], start: Change?) -> Bool {
+  states.size > 0
+    and (every state in states { state.is_from(start) })
+    and every at in 1..states.size {
+      states[at - 1].since <= states[at].since
+        and if not states[at - 1].is_in_service and start is some(first) {
+          states[at].since <= first.day
+        }
+    }
+}
+
+// The customer's warranty starts at the part's first commissioning.
+pub spec fn State.is_from(self, start: Change?) -> Bool {
+  if not @is_in_service {
+    return if @customer is some(held) {
+      held.service is none and if held.contract.starts is :commissioning { held.months_end is none }
+    }
+  }
+
+  first = start else return false
+  first.day <= @since
+    and if @customer is some(held) {
+      keeps_first_terms(held, first) and held.service is some(service) and service.since <= @since
+    }
+}
+
+// The final hours still count from `start`, and none of the first period has been lost.
+pub spec fn keeps_first_terms(held: Warranty, start: Change) -> Bool {
+  service = held.service else return false
+  end = held.months_end else return false
+  period = held.contract.terms.period
+  is_hours_after(service.final_meter, held.contract.final_limit?.hours, start.meter)
+    and (if held.contract.starts is :commissioning {
+      end >= min(period_end(start.day, period.months), held.contract.final_day())
+    })
+    and (if period.hours is some(hours) {
+      service.hours_end is some(limit) and limit >= start.meter + hours
+    } else {
+      service.hours_end is none
+    })
+    and service.since >= start.day
+    and service.missed_earlier is none
+}
+
+// The part's newest state is that after the first `done` changes.
+spec fn has_reached(states: [State], node: Node, changes: [Change], done: Size) -> Bool {
+  require done <= changes.size
+
+  newest(states).is_in_service == (any at in 0..done { changes[at].starts(node) })
+    and every at in done..changes.size { newest(states).since <= takes_effect(changes[at]) }
+}
+
+spec fn takes_effect(change: Change) -> Int {
+  if change.kind is :commissioning { change.day } else { change.day + 1 }
+}
+
+// All that comes before `change` has been replayed, and nothing that comes after it.
+spec fn Timeline.is_ready_for(self, change: Change) -> Bool {
+  every part, states in @states {
+    newest(states).since <= takes_effect(change)
+      and if not newest(states).is_in_service {
+        (if change.starts(@nodes[part]) { @starts[part] == change })
+          and if @starts[part] is some(first) { takes_effect(change) <= first.day }
+      }
+  }
+}
+
+// `change` has been applied to the parts before `end`.
+spec fn Timeline.has_applied(self, change: Change, before: Timeline, end: Int) -> Bool {
+  @nodes == before.nodes and @starts == before.starts and every part, states in @states {
+    was = newest(before.states[part])
+    if part < end {
+      newest(states).since <= takes_effect(change)
+        and newest(states).is_in_service == (was.is_in_service or change.starts(@nodes[part]))
+    } else {
+      states == before.states[part]
+    }
+  }
+}
+
+proof fn one_more_state(states: [State], next: State, start: Change?) {
+  require are_from(states, start), next.is_from(start), newest(states).since <= next.since
+  require if not newest(states).is_in_service and start is some(first) { next.since <= first.day }
+  claim are_from(states + [next], start)
+}
