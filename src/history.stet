@@ -34,9 +34,14 @@ pub fn History.new(source: Record, parts: Tree) -> History {
     are_changes_of(result.changes, source.history, parts) and are_in_order(result.changes)
   }
 
+  claim if succeeds {
+    are_lapses_of(result.setbacks.lapses, source.history, parts, result.changes)
+  }
+
   var changes = List<Change>(), readings = List<Reading>()
   var outages = List<Outage>(), lapses = List<Lapse>()
   for done, event in source.history {
+    invariant are_lapses_of(lapses, source.history[..done], parts, [])
     invariant are_changes_of(changes, source.history[..done], parts)
     invariant every taken in readings {
       any earlier in source.history[..done] { is_reading_of(taken, earlier) }
@@ -61,7 +66,9 @@ pub fn History.new(source: Record, parts: Tree) -> History {
   prove are_readings_of(readings, source.history)
 
   changes.sort_by(change => (change.day, change.turn(), change.meter))
+  spec recorded = lapses
   for edit lapse in lapses { end_at_replacement(edit lapse, changes) }
+  proof settling_keeps_lapses(recorded, lapses, source.history, parts, changes)
   setbacks = Setbacks { downtime: Downtime(outages), lapses }
   History { changes, meter: Meter(readings), setbacks }
 }
@@ -99,6 +106,11 @@ fn outage(entry: record.Breakdown, parts: Tree) -> Outage {
 }
 
 fn lapses_of(entry: record.MissedMaintenance, parts: Tree) -> List<Lapse> {
+  claim if succeeds {
+    result.size == entry.parts.size
+      and every at, id in entry.parts { is_lapse_of(result[at], entry, id, parts, []) }
+  }
+
   if entry.parts.is_empty() { fail Problem.maintenance_without_parts(entry.date) }
   if entry.made_up is some(done) and done <= entry.date {
     fail Problem.maintenance_in_time(entry.date)
@@ -110,6 +122,8 @@ fn lapses_of(entry: record.MissedMaintenance, parts: Tree) -> List<Lapse> {
 
 // A new assembly doesn't owe the old one's maintenance.
 fn end_at_replacement(edit lapse: Lapse, changes: [Change]) {
+  claim is_settled(lapse, old lapse, changes)
+
   for change in changes {
     if change.kind is :replacement(_, _)
         and change.assembly.has(lapse.assembly.head)

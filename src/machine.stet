@@ -5,6 +5,7 @@ import json { Json }
 import time { Date }
 import ./calendar { Hours }
 import ./history { History }
+import ./maintenance
 import ./meter
 import ./places { places_in, reading_of }
 import ./promises { Case, is_reading_for }
@@ -21,6 +22,7 @@ pub type Machine {
 }
   claim @parts.follows(@source) and @timeline.follows(@parts, @events.changes)
   claim history.are_changes_of(@events.changes, @source.history, @parts)
+  claim history.are_lapses_of(@events.setbacks.lapses, @source.history, @parts, @events.changes)
   claim history.are_in_order(@events.changes)
   claim history.are_readings_of(@events.meter.readings, @source.history)
 
@@ -121,6 +123,7 @@ fn Machine.part_coverage(self, at: Occasion) -> PartCoverage {
   claim @case(at).is_answered_by(result)
 
   proof start_is_first(self, at.part)
+  proof overdue_days_match(self, at.part)
   node = @parts.nodes[at.part]
   state = @timeline.on(at.part, at.day)
   PartCoverage {

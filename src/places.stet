@@ -61,3 +61,27 @@ pub spec fn reading_of(event: Event) -> Reading? {
     :breakdown(_) | :missed_maintenance(_) => none
   }
 }
+
+// Says whether the part `id`, or an assembly around it, was replaced from `first` to before `end`.
+pub spec fn is_replaced(source: Record, id: Str, first: Int, end: Int) -> Bool {
+  any event in source.history {
+    event is :replacement(entry)
+      and first <= entry.date.day_number() < end
+      and any place in places_in(source.machine, none) {
+        place.id == id and place.path.has(entry.part)
+      }
+  }
+}
+
+// Says whether maintenance of the part, or of an assembly around it, was due before `day`, and
+// wasn't made up or settled by a replacement before `day`.
+pub spec fn is_overdue(source: Record, place: Place, day: Int) -> Bool {
+  any event in source.history {
+    event is :missed_maintenance(entry)
+      and entry.date.day_number() < day
+      and (if entry.made_up is some(done) { day <= done.day_number() })
+      and any id in entry.parts {
+        place.path.has(id) and not is_replaced(source, id, entry.date.day_number(), day)
+      }
+  }
+}

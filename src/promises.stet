@@ -1,10 +1,11 @@
 // What `Machine.coverage` promises. It's put in terms of the record and the answer
 // alone, so that no limit comes from the code that it judges. None of this ever runs.
 import time { Date }
-import ./calendar { is_within }
+import ./calendar { Day, is_within }
 import ./machine { Fault, PartCoverage }
-import ./places { Place, reading_of }
+import ./places { Place, is_overdue, reading_of }
 import ./record { Reading, Record }
+import ./terms { Terms }
 
 // Hours are judged by the engineer's own reading, or else by the highest that had been recorded by
 // the day of the report.
@@ -31,6 +32,7 @@ pub spec fn Case.is_answered_by(self, answer: PartCoverage) -> Bool {
     and @keeps_final_day(answer)
     and @starts_at_commissioning(answer)
     and @keeps_final_hours(answer)
+    and @heeds_maintenance(answer)
 }
 
 // The manufacturer answers for every part that isn't excluded, and for no other.
@@ -68,3 +70,20 @@ pub spec fn Case.keeps_final_hours(self, answer: PartCoverage) -> Bool {
     }
   }
 }
+
+// Overdue maintenance stops the customer's coverage unless the terms ignore it. Nothing else
+// suspends or voids it, so maintenance that concerns other assemblies doesn't.
+pub spec fn Case.heeds_maintenance(self, answer: PartCoverage) -> Bool {
+  coverage = answer.customer else return true
+  rule = @terms()?.on_missed_maintenance else return false
+  today = @reported.day_number()
+  match coverage.status {
+    :covered(_) => rule is :ignore or not is_overdue(@source, @place, today)
+    :suspended(_) => rule is :suspend and is_overdue(@source, @place, today)
+    :voided(_) => rule is :void
+      and any day in calendar.first_day..=today { is_overdue(@source, @place, day) }
+    :not_started | :expired(_) | :hours_used_up(_) => true
+  }
+}
+
+pub spec fn Case.terms(self) -> Terms? { @source.terms.get(try @place.terms) }

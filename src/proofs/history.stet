@@ -62,3 +62,73 @@ pub spec fn first_commissioning(changes: [Change], node: Node) -> Change? {
   at = try changes.find_where(change => change.starts(node))
   changes[at]
 }
+
+// There's a lapse for each assembly that missed maintenance names, and no other.
+pub spec fn are_lapses_of(
+  lapses: [Lapse],
+  events: [Event],
+  parts: Tree,
+  changes: [Change],
+) -> Bool {
+  (every lapse in lapses {
+    any event in events {
+      event is :missed_maintenance(entry)
+        and any id in entry.parts { is_lapse_of(lapse, entry, id, parts, changes) }
+    }
+  })
+    and every event in events {
+      if event is :missed_maintenance(entry) {
+        every id in entry.parts {
+          any lapse in lapses { is_lapse_of(lapse, entry, id, parts, changes) }
+        }
+      }
+    }
+}
+
+spec fn is_lapse_of(
+  lapse: Lapse,
+  entry: record.MissedMaintenance,
+  id: Str,
+  parts: Tree,
+  changes: [Change],
+) -> Bool {
+  recorded = Lapse {
+    assembly: lapse.assembly,
+    due: entry.date.day_number(),
+    last: entry.made_up?.day_number() else calendar.last_day,
+  }
+
+  parts.is_named(lapse.assembly, id) and is_settled(lapse, recorded, changes)
+}
+
+// `lapse` is `recorded`, cut short at the first replacement that settles it.
+spec fn is_settled(lapse: Lapse, recorded: Lapse, changes: [Change]) -> Bool {
+  lapse.assembly == recorded.assembly
+    and lapse.due == recorded.due
+    and lapse.last <= recorded.last
+    and (every change in changes {
+      if change.settles(lapse) { lapse.last <= change.day }
+    })
+    and (lapse.last == recorded.last
+      or any change in changes { change.settles(lapse) and lapse.last == change.day })
+}
+
+pub spec fn Change.settles(self, lapse: Lapse) -> Bool {
+  @replaces(lapse.assembly.head) and @day >= lapse.due
+}
+
+pub spec fn Change.replaces(self, part: Position) -> Bool {
+  @kind is :replacement(_, _) and @assembly.has(part)
+}
+
+proof fn settling_keeps_lapses(
+  recorded: [Lapse],
+  settled: [Lapse],
+  events: [Event],
+  parts: Tree,
+  changes: [Change],
+) {
+  require are_lapses_of(recorded, events, parts, []), settled.size == recorded.size
+  require every at, lapse in settled { is_settled(lapse, recorded[at], changes) }
+  claim are_lapses_of(settled, events, parts, changes)
+}

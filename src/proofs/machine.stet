@@ -50,3 +50,40 @@ proof fn start_is_first(machine: Machine, part: Position) {
       == (outer.assembly.has(part) and node.commissioned_with <= outer.assembly.head)
   }
 }
+
+proof fn replacements_match(machine: Machine, part: Position, first: Int, end: Int) {
+  require part < machine.parts.nodes.size
+  claim places.is_replaced(machine.source, machine.parts.nodes[part].id, first, end)
+    == any change in machine.events.changes { change.replaces(part) and first <= change.day < end }
+
+  spec node = machine.parts.nodes[part]
+  spec all = places_in(machine.source.machine, none)
+  prove all[part] == node.place
+  prove every place in all {
+    if place.id == node.id { place == node.place }
+  }
+}
+
+proof fn overdue_day_matches(machine: Machine, part: Position, day: Int) {
+  require part < machine.parts.nodes.size, day <= calendar.last_day
+  claim maintenance.is_overdue(machine.events.setbacks.lapses, part, day)
+    == places.is_overdue(machine.source, machine.parts.nodes[part].place, day)
+
+  prove every lapse in machine.events.setbacks.lapses {
+    machine.parts.nodes.get(lapse.assembly.head) is some(node)
+      and places.is_replaced(machine.source, node.id, lapse.due, day)
+        == any change in machine.events.changes { change.settles(lapse) and change.day < day }
+  } by {
+    replacements_match(machine, lapse.assembly.head, lapse.due, day)
+  }
+}
+
+proof fn overdue_days_match(machine: Machine, part: Position) {
+  require part < machine.parts.nodes.size
+  claim every day in calendar.first_day..=calendar.last_day {
+    maintenance.is_overdue(machine.events.setbacks.lapses, part, day)
+      == places.is_overdue(machine.source, machine.parts.nodes[part].place, day)
+  } by {
+    overdue_day_matches(machine, part, day)
+  }
+}
