@@ -38,10 +38,15 @@ pub fn History.new(source: Record, parts: Tree) -> History {
     are_lapses_of(result.setbacks.lapses, source.history, parts, result.changes)
   }
 
+  claim if succeeds {
+    are_outages_of(result.setbacks.downtime.outages, source.history, parts)
+  }
+
   var changes = List<Change>(), readings = List<Reading>()
   var outages = List<Outage>(), lapses = List<Lapse>()
   for done, event in source.history {
     invariant are_lapses_of(lapses, source.history[..done], parts, [])
+    invariant are_outages_of(outages, source.history[..done], parts)
     invariant are_changes_of(changes, source.history[..done], parts)
     invariant every taken in readings {
       any earlier in source.history[..done] { is_reading_of(taken, earlier) }

@@ -4,6 +4,7 @@ part proofs/machine
 import json { Json }
 import time { Date }
 import ./calendar { Hours }
+import ./downtime
 import ./history { History }
 import ./maintenance
 import ./meter
@@ -23,6 +24,7 @@ pub type Machine {
   claim @parts.follows(@source) and @timeline.follows(@parts, @events.changes)
   claim history.are_changes_of(@events.changes, @source.history, @parts)
   claim history.are_lapses_of(@events.setbacks.lapses, @source.history, @parts, @events.changes)
+  claim history.are_outages_of(@events.setbacks.downtime.outages, @source.history, @parts)
   claim history.are_in_order(@events.changes)
   claim history.are_readings_of(@events.meter.readings, @source.history)
 
@@ -123,6 +125,8 @@ fn Machine.part_coverage(self, at: Occasion) -> PartCoverage {
   claim @case(at).is_answered_by(result)
 
   proof start_is_first(self, at.part)
+  proof replacements_match(self, at.part, calendar.first_day, at.day)
+  proof extensions_match(self, at.part, at.day)
   proof overdue_days_match(self, at.part)
   node = @parts.nodes[at.part]
   state = @timeline.on(at.part, at.day)

@@ -1,5 +1,5 @@
 // What a record says of each part, for claims to compare the code with. None of this ever runs.
-import ./record { Event, Part, Reading, Record, Supplier }
+import ./record { Commissioning, Event, Part, Reading, Record, Supplier }
 import ./terms { Contract }
 
 // A part, with all that the assemblies around it pass down.
@@ -84,4 +84,32 @@ pub spec fn is_overdue(source: Record, place: Place, day: Int) -> Bool {
         place.path.has(id) and not is_replaced(source, id, entry.date.day_number(), day)
       }
   }
+}
+
+// Says whether `start` reaches the part, and no commissioning does on an earlier day or reading.
+pub spec fn is_first_start(source: Record, place: Place, start: Commissioning) -> Bool {
+  place.started_by.has(start.part) and every event in source.history {
+    if event is :commissioning(other) and place.started_by.has(other.part) {
+      start.date <= other.date and start.hours <= other.hours
+    }
+  }
+}
+
+pub spec fn is_stopped(source: Record, place: Place, day: Int) -> Bool {
+  any event in source.history {
+    event is :breakdown(entry)
+      and place.path.has(entry.stopped)
+      and entry.date.day_number() <= day
+      and if entry.last_day is some(last) { day <= last.day_number() }
+  }
+}
+
+// Returns `end`, moved by one for each day from `since` to `today` on which the part stood still
+// before the end had passed.
+pub spec fn extended_end(source: Record, place: Place, since: Int, end: Int, today: Int) -> Int {
+  decreases today - since + 1
+
+  if today < since { return end }
+  so_far = extended_end(source, place, since, end, today - 1)
+  if today <= so_far and is_stopped(source, place, today) { so_far + 1 } else { so_far }
 }

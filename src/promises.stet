@@ -1,11 +1,12 @@
 // What `Machine.coverage` promises. It's put in terms of the record and the answer
 // alone, so that no limit comes from the code that it judges. None of this ever runs.
 import time { Date }
-import ./calendar { Day, is_within }
+import ./calendar { is_within, period_end }
 import ./machine { Fault, PartCoverage }
-import ./places { Place, is_overdue, reading_of }
-import ./record { Reading, Record }
+import ./places { Place, extended_end, is_first_start, is_overdue, is_replaced, reading_of }
+import ./record { Commissioning, Reading, Record }
 import ./terms { Terms }
+import ./warranty { Status }
 
 // Hours are judged by the engineer's own reading, or else by the highest that had been recorded by
 // the day of the report.
@@ -33,6 +34,7 @@ pub spec fn Case.is_answered_by(self, answer: PartCoverage) -> Bool {
     and @starts_at_commissioning(answer)
     and @keeps_final_hours(answer)
     and @heeds_maintenance(answer)
+    and @follows_first_period(answer)
 }
 
 // The manufacturer answers for every part that isn't excluded, and for no other.
@@ -84,6 +86,74 @@ pub spec fn Case.heeds_maintenance(self, answer: PartCoverage) -> Bool {
       and any day in calendar.first_day..=today { is_overdue(@source, @place, day) }
     :not_started | :expired(_) | :hours_used_up(_) => true
   }
+}
+
+// A part always gets the period that its commissioning set off. It gets just that, and its lost
+// days, until it's replaced under terms that restart it or top it up.
+pub spec fn Case.follows_first_period(self, answer: PartCoverage) -> Bool {
+  status = answer.customer?.status else return true
+  rules = @terms() else return false
+  may_be_renewed = rules.on_replacement is not :inherit
+    and is_replaced(@source, @place.id, calendar.first_day, @reported.day_number())
+  every event in @source.history {
+    if event is :commissioning(start) and is_first_start(@source, @place, start) {
+      @has_first_period(status, rules, start)
+        and (may_be_renewed or @has_only_first_period(status, rules, start))
+    }
+  }
+}
+
+pub spec fn Case.has_first_period(
+  self,
+  status: Status,
+  rules: Terms,
+  start: Commissioning,
+) -> Bool {
+  least = min(period_end(start.date.day_number(), rules.period.months), @final_day())
+  match status {
+    :covered(left) => left.until.day_number() >= least
+      and if left.hours_left is some(more) { @uses_up(rules, @hours + more - start.hours) }
+    :expired(expiry) => least <= expiry.last_day.day_number() < @reported.day_number()
+    :hours_used_up(_) => @uses_up(rules, @hours - start.hours)
+    :not_started | :suspended(_) | :voided(_) => true
+  }
+}
+
+pub spec fn Case.has_only_first_period(
+  self,
+  status: Status,
+  rules: Terms,
+  start: Commissioning,
+) -> Bool {
+  since = start.date.day_number()
+  today = @reported.day_number()
+  end = period_end(since, rules.period.months)
+  extended = if rules.on_breakdown is :pause {
+    extended_end(@source, @place, since, end, today)
+  } else {
+    end
+  }
+
+  last = min(extended, @final_day())
+  if status is :expired(expiry) { return expiry.last_day.day_number() == last }
+  :covered(left) = status else return true
+  keeps_hours = if rules.period.hours is some(limit) {
+    left.hours_left is some(more) and 0 < more <= start.hours + limit - @hours
+  }
+
+  is_void = rules.on_missed_maintenance is :void
+    and any day in since..=today { is_overdue(@source, @place, day) }
+  left.until.day_number() == last and keeps_hours and not is_void
+}
+
+// Says whether so many hours from commissioning use up the period's, or the final limit's.
+pub spec fn Case.uses_up(self, rules: Terms, hours_run: Int) -> Bool {
+  (rules.period.hours is some(limit) and hours_run >= limit)
+    or (@source.final_limit.hours is some(final) and hours_run >= final)
+}
+
+pub spec fn Case.final_day(self) -> Int {
+  period_end(@source.delivered.day_number(), @source.final_limit.months)
 }
 
 pub spec fn Case.terms(self) -> Terms? { @source.terms.get(try @place.terms) }

@@ -20,6 +20,7 @@ pub data State {
 pub type Timeline {
   states: List<List<State>>,  // By position, and then in order of time.
   pub readonly nodes: ProofOnly<List<Node>>,
+  pub readonly changes: ProofOnly<List<Change>>,
   pub readonly starts: ProofOnly<List<Change?>>,  // Each part's first commissioning.
 }
   claim @states.size == @nodes.size and @starts.size == @nodes.size
@@ -28,6 +29,9 @@ pub type Timeline {
     every state in states { state.customer?.contract == @nodes[part].customer }
   }
   claim every part, states in @states { are_from(states, @starts[part]) }
+  claim every part, states in @states {
+    every state in states { state.is_renewed_only_by(@changes, part, @starts[part]) }
+  }
 
 pub fn Timeline.new(parts: Tree, events: History) -> Timeline {
   proved require history.are_in_order(events.changes)
@@ -41,9 +45,16 @@ pub fn Timeline.new(parts: Tree, events: History) -> Timeline {
   }
 
   spec starts = parts.nodes.map(node => first_commissioning(events.changes, node))
-  var timeline = Timeline { states, nodes: proof_only(parts.nodes), starts: proof_only(starts) }
+  var timeline = Timeline {
+    states,
+    nodes: proof_only(parts.nodes),
+    changes: proof_only(events.changes),
+    starts: proof_only(starts),
+  }
+
   for done, change in events.changes {
     invariant timeline.nodes == parts.nodes and timeline.starts == starts
+    invariant timeline.changes == events.changes
     invariant every part, node in parts.nodes {
       has_reached(timeline.states[part], node, events.changes, done)
     }
@@ -58,7 +69,7 @@ pub fn Timeline.new(parts: Tree, events: History) -> Timeline {
 }
 
 pub spec fn Timeline.follows(self, parts: Tree, changes: [Change]) -> Bool {
-  @nodes == parts.nodes and every part, node in @nodes {
+  @nodes == parts.nodes and @changes == changes and every part, node in @nodes {
     @starts[part] == first_commissioning(changes, node)
       and newest(@states[part]).is_in_service == (@starts[part] is not none)
   }
@@ -67,6 +78,7 @@ pub spec fn Timeline.follows(self, parts: Tree, changes: [Change]) -> Bool {
 pub fn Timeline.on(self, part: Position, day: Day) -> read State {
   claim result.since <= day
   claim result.customer?.contract == @nodes[part].customer and result.is_from(@starts[part])
+  claim result.is_renewed_only_by(@changes, part, @starts[part])
   claim if @starts[part] is some(start)
       and start.day <= day
       and newest(@states[part]).is_in_service {
@@ -109,7 +121,9 @@ fn Timeline.replace(
   new_supplier: Contract?,
   events: History,
 ) {
-  proved require change.kind is :replacement(_, _) and @is_ready_for(change)
+  proved require change.kind is :replacement(_, _)
+    and @changes.has(change)
+    and @is_ready_for(change)
   claim @has_applied(change, old self, change.assembly.end)
 
   head = change.assembly.head
@@ -148,6 +162,7 @@ fn Timeline.replace(
     }
 
     prove state.is_from(@starts[part])
+    prove state.is_renewed_only_by(@changes, part, @starts[part])
     proof one_more_state(@states[part], state, @starts[part])
     @states[part].push(state)
   }

@@ -132,3 +132,22 @@ proof fn settling_keeps_lapses(
   require every at, lapse in settled { is_settled(lapse, recorded[at], changes) }
   claim are_lapses_of(settled, events, parts, changes)
 }
+
+// There's an outage for each breakdown, and no other.
+pub spec fn are_outages_of(outages: [Outage], events: [Event], parts: Tree) -> Bool {
+  (every stop in outages {
+    any event in events { is_outage_of(stop, event, parts) }
+  })
+    and every event in events {
+      if event is :breakdown(_) {
+        any stop in outages { is_outage_of(stop, event, parts) }
+      }
+    }
+}
+
+spec fn is_outage_of(stop: Outage, event: Event, parts: Tree) -> Bool {
+  event is :breakdown(entry)
+    and parts.is_named(stop.assembly, entry.stopped)
+    and stop.first == entry.date.day_number()
+    and stop.last == (entry.last_day?.day_number() else calendar.last_day)
+}

@@ -87,3 +87,29 @@ proof fn overdue_days_match(machine: Machine, part: Position) {
     overdue_day_matches(machine, part, day)
   }
 }
+
+proof fn extension_matches(machine: Machine, part: Position, since: Int, end: Int, today: Int) {
+  require part < machine.parts.nodes.size, today <= calendar.last_day
+
+  spec outages = machine.events.setbacks.downtime.outages
+  spec place = machine.parts.nodes[part].place
+  claim downtime.paused_end(outages, part, since, end, today)
+    == places.extended_end(machine.source, place, since, end, today)
+
+  decreases today - since + 1
+
+  prove downtime.is_lost(outages, part, today) == places.is_stopped(machine.source, place, today)
+  if today >= since { extension_matches(machine, part, since, end, today - 1) }
+}
+
+proof fn extensions_match(machine: Machine, part: Position, today: calendar.Day) {
+  require part < machine.parts.nodes.size
+  claim every since: calendar.Day {
+    every end: calendar.Day {
+      downtime.paused_end(machine.events.setbacks.downtime.outages, part, since, end, today)
+        == places.extended_end(machine.source, machine.parts.nodes[part].place, since, end, today)
+    }
+  } by {
+    extension_matches(machine, part, since, end, today)
+  }
+}

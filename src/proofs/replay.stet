@@ -50,6 +50,28 @@ pub spec fn keeps_first_terms(held: Warranty, start: Change) -> Bool {
     and service.missed_earlier is none
 }
 
+// The customer's warranty is as commissioning left it, unless a replacement may have renewed it.
+pub spec fn State.is_renewed_only_by(
+  self,
+  changes: [Change],
+  part: Position,
+  start: Change?,
+) -> Bool {
+  held = @customer else return true
+  service = held.service else return true
+  first = start else return false
+  period = held.contract.terms.period
+  is_untouched = service.since == first.day
+    and is_hours_after(service.hours_end, period.hours, first.meter)
+    and if held.contract.starts is :commissioning {
+      held.months_end == period_end(first.day, period.months)
+    }
+
+  is_untouched
+    or (held.contract.terms.on_replacement is not :inherit
+      and any change in changes { change.replaces(part) and change.day < @since })
+}
+
 // The part's newest state is that after the first `done` changes.
 spec fn has_reached(states: [State], node: Node, changes: [Change], done: Size) -> Bool {
   require done <= changes.size
@@ -75,15 +97,18 @@ spec fn Timeline.is_ready_for(self, change: Change) -> Bool {
 
 // `change` has been applied to the parts before `end`.
 spec fn Timeline.has_applied(self, change: Change, before: Timeline, end: Int) -> Bool {
-  @nodes == before.nodes and @starts == before.starts and every part, states in @states {
-    was = newest(before.states[part])
-    if part < end {
-      newest(states).since <= takes_effect(change)
-        and newest(states).is_in_service == (was.is_in_service or change.starts(@nodes[part]))
-    } else {
-      states == before.states[part]
+  @nodes == before.nodes
+    and @changes == before.changes
+    and @starts == before.starts
+    and every part, states in @states {
+      was = newest(before.states[part])
+      if part < end {
+        newest(states).since <= takes_effect(change)
+          and newest(states).is_in_service == (was.is_in_service or change.starts(@nodes[part]))
+      } else {
+        states == before.states[part]
+      }
     }
-  }
 }
 
 proof fn one_more_state(states: [State], next: State, start: Change?) {
