@@ -31,7 +31,7 @@ pub data History { changes: List<Change>, meter: Meter, setbacks: Setbacks }
 pub fn History.new(source: Record, parts: Tree) -> History {
   claim if succeeds { are_readings_of(result.meter.readings, source.history) }
   claim if succeeds {
-    are_changes_of(result.changes, source.history, parts) and are_in_order(result.changes)
+    are_changes_of(result.changes, source.history, parts, source) and are_in_order(result.changes)
   }
 
   claim if succeeds {
@@ -47,7 +47,7 @@ pub fn History.new(source: Record, parts: Tree) -> History {
   for done, event in source.history {
     invariant are_lapses_of(lapses, source.history[..done], parts, [])
     invariant are_outages_of(outages, source.history[..done], parts)
-    invariant are_changes_of(changes, source.history[..done], parts)
+    invariant are_changes_of(changes, source.history[..done], parts, source)
     invariant every taken in readings {
       any earlier in source.history[..done] { is_reading_of(taken, earlier) }
     }

@@ -11,7 +11,7 @@ import ./meter
 import ./places { places_in, reading_of }
 import ./promises { Case, is_reading_for }
 import ./record { Reading, Record }
-import ./replay { Timeline }
+import ./replay { State, Timeline }
 import ./tree { Position, Tree }
 import ./warranty { Occasion, Status, Warranty }
 
@@ -22,7 +22,7 @@ pub type Machine {
   pub readonly source: ProofOnly<Record>,
 }
   claim @parts.follows(@source) and @timeline.follows(@parts, @events.changes)
-  claim history.are_changes_of(@events.changes, @source.history, @parts)
+  claim history.are_changes_of(@events.changes, @source.history, @parts, @source)
   claim history.are_lapses_of(@events.setbacks.lapses, @source.history, @parts, @events.changes)
   claim history.are_outages_of(@events.setbacks.downtime.outages, @source.history, @parts)
   claim history.are_in_order(@events.changes)
@@ -89,6 +89,7 @@ pub fn Machine.coverage(self, fault: Fault) -> Answer {
       }
   }
 
+  proof tree.unknown_part_holds_nothing(@parts, @source, fault.part)
   assembly = if fault.part is some(id) { @parts.find(id) } else { @parts.nodes[0].assembly }
   proof tree.assembly_is_what_was_asked(@parts, @source, fault.part, assembly)
   reading = @reading_for(fault)
@@ -124,19 +125,18 @@ fn Machine.part_coverage(self, at: Occasion) -> PartCoverage {
   require at.part < @parts.nodes.size
   claim @case(at).is_answered_by(result)
 
-  proof start_is_first(self, at.part)
-  proof replacements_match(self, at.part, calendar.first_day, at.day)
-  proof extensions_match(self, at.part, at.day)
-  proof overdue_days_match(self, at.part)
   node = @parts.nodes[at.part]
   state = @timeline.on(at.part, at.day)
-  PartCoverage {
+  answer = PartCoverage {
     id: node.id,
     name: node.name,
     depth: node.depth,
     customer: state.customer.map(held => @judge(held, at)),
     supplier: state.supplier.map(held => @judge(held, at)),
   }
+
+  proof keeps_promises(self, at, state, answer)
+  answer
 }
 
 fn Machine.judge(self, held: Warranty, at: Occasion) -> Coverage {

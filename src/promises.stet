@@ -2,9 +2,11 @@
 // alone, so that no limit comes from the code that it judges. None of this ever runs.
 import time { Date }
 import ./calendar { is_within, period_end }
-import ./machine { Fault, PartCoverage }
-import ./places { Place, extended_end, is_first_start, is_overdue, is_replaced, reading_of }
-import ./record { Commissioning, Reading, Record }
+import ./machine { Coverage, Fault, PartCoverage }
+import ./places {
+  Place, extended_end, is_first_start, is_overdue, is_replaced, places_in, reading_of,
+}
+import ./record { Commissioning, Reading, Record, Supplier }
 import ./terms { Terms }
 import ./warranty { Status }
 
@@ -35,6 +37,7 @@ pub spec fn Case.is_answered_by(self, answer: PartCoverage) -> Bool {
     and @keeps_final_hours(answer)
     and @heeds_maintenance(answer)
     and @follows_first_period(answer)
+    and @names_own_supplier(answer)
 }
 
 // The manufacturer answers for every part that isn't excluded, and for no other.
@@ -154,6 +157,37 @@ pub spec fn Case.uses_up(self, rules: Terms, hours_run: Int) -> Bool {
 
 pub spec fn Case.final_day(self) -> Int {
   period_end(@source.delivered.day_number(), @source.final_limit.months)
+}
+
+// A part keeps the supplier that it was delivered with until it's replaced. After that, any claim
+// is against one that the record names for it or for an assembly around it.
+pub spec fn Case.names_own_supplier(self, answer: PartCoverage) -> Bool {
+  is_new = is_replaced(@source, @place.id, calendar.first_day, @reported.day_number())
+  coverage = answer.supplier else return is_new or @place.supplier is none
+  if not is_new { return @is_claim_against(coverage, @place.supplier) }
+  (any outer in places_in(@source.machine, none) {
+    @place.path.has(outer.id) and @is_claim_against(coverage, outer.supplier)
+  })
+    or any event in @source.history {
+      event is :replacement(entry)
+        and @place.path.has(entry.part)
+        and entry.date < @reported
+        and @is_claim_against(coverage, entry.supplier)
+    }
+}
+
+// The claim keeps to the months of that supplier's own final limit, and is only suspended while the
+// part's maintenance is overdue.
+pub spec fn Case.is_claim_against(self, coverage: Coverage, supplier: Supplier?) -> Bool {
+  named = supplier else return false
+  coverage.warrantor == named.name and match coverage.status {
+    :covered(left) => named.delivered <= @reported <= left.until
+      and if named.final_limit is some(limit) {
+        is_within(left.until, limit.months, named.delivered)
+      }
+    :suspended(_) => is_overdue(@source, @place, @reported.day_number())
+    :not_started | :expired(_) | :hours_used_up(_) | :voided(_) => true
+  }
 }
 
 pub spec fn Case.terms(self) -> Terms? { @source.terms.get(try @place.terms) }

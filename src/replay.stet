@@ -32,8 +32,16 @@ pub type Timeline {
   claim every part, states in @states {
     every state in states { state.is_renewed_only_by(@changes, part, @starts[part]) }
   }
+  claim every part, states in @states {
+    every state in states { state.has_own_supplier(@nodes, @changes, part) }
+  }
 
 pub fn Timeline.new(parts: Tree, events: History) -> Timeline {
+  proved require every part, node in parts.nodes { node.assembly.has(part) }
+  proved require every change in events.changes {
+    is_nested(change.assembly, parts.nodes, events.changes)
+  }
+
   proved require history.are_in_order(events.changes)
   claim if succeeds { result.follows(parts, events.changes) }
 
@@ -78,6 +86,7 @@ pub spec fn Timeline.follows(self, parts: Tree, changes: [Change]) -> Bool {
 pub fn Timeline.on(self, part: Position, day: Day) -> read State {
   claim result.since <= day
   claim result.customer?.contract == @nodes[part].customer and result.is_from(@starts[part])
+  claim result.has_own_supplier(@nodes, @changes, part)
   claim result.is_renewed_only_by(@changes, part, @starts[part])
   claim if @starts[part] is some(start)
       and start.day <= day
@@ -121,9 +130,8 @@ fn Timeline.replace(
   new_supplier: Contract?,
   events: History,
 ) {
-  proved require change.kind is :replacement(_, _)
-    and @changes.has(change)
-    and @is_ready_for(change)
+  proved require change.kind == :replacement(reported, new_supplier) and @changes.has(change)
+  proved require @is_ready_for(change) and is_nested(change.assembly, @nodes, @changes)
   claim @has_applied(change, old self, change.assembly.end)
 
   head = change.assembly.head
@@ -139,6 +147,7 @@ fn Timeline.replace(
 
   for part in head..change.assembly.end {
     invariant @has_applied(change, old self, part)
+    invariant is_named_for(assembly_supplier?.contract, @nodes, @changes, head, change.day + 1)
 
     at = change.occasion(part)
 
@@ -163,6 +172,7 @@ fn Timeline.replace(
 
     prove state.is_from(@starts[part])
     prove state.is_renewed_only_by(@changes, part, @starts[part])
+    prove state.has_own_supplier(@nodes, @changes, part)
     proof one_more_state(@states[part], state, @starts[part])
     @states[part].push(state)
   }

@@ -19,23 +19,29 @@ spec fn is_reading_of(taken: Reading, event: Event) -> Bool {
     and taken.hours == entry.hours
 }
 
-pub spec fn are_changes_of(changes: [Change], events: [Event], parts: Tree) -> Bool {
+pub spec fn are_changes_of(
+  changes: [Change],
+  events: [Event],
+  parts: Tree,
+  source: Record,
+) -> Bool {
   (every change in changes {
-    any event in events { is_change_of(change, event, parts) }
+    any event in events { is_change_of(change, event, parts, source) }
   })
     and every event in events {
       if event is :commissioning(_) | :replacement(_) {
-        any change in changes { is_change_of(change, event, parts) }
+        any change in changes { is_change_of(change, event, parts, source) }
       }
     }
 }
 
-spec fn is_change_of(change: Change, event: Event, parts: Tree) -> Bool {
+spec fn is_change_of(change: Change, event: Event, parts: Tree, source: Record) -> Bool {
   is_reading_of(Reading { day: change.day, hours: change.meter }, event) and match event {
     :commissioning(entry) =>
       change.kind is :commissioning and parts.is_named(change.assembly, entry.part)
-    :replacement(entry) =>
-      change.kind is :replacement(_, _) and parts.is_named(change.assembly, entry.part)
+    :replacement(entry) => change.kind is :replacement(_, bought)
+      and places.is_supplier_contract(bought, entry.supplier, source)
+      and parts.is_named(change.assembly, entry.part)
     else => false
   }
 }

@@ -12,6 +12,86 @@ spec fn Machine.case(self, at: Occasion) -> Case {
   }
 }
 
+// `answer` judges the warranties of `state`, which the replay has left the part in.
+spec fn Machine.is_judged(self, at: Occasion, state: State, answer: PartCoverage) -> Bool {
+  node = @parts.nodes.get(at.part) else return false
+  start = @timeline.starts[at.part]
+  answer.id == node.id
+    and state.since <= at.day
+    and state.customer?.contract == node.customer
+    and state.is_from(start)
+    and (if start is some(first) and first.day <= at.day { state.is_in_service })
+    and state.is_renewed_only_by(@events.changes, at.part, start)
+    and state.has_own_supplier(@parts.nodes, @events.changes, at.part)
+    and answer.customer == state.customer.map(held => @judge(held, at))
+    and answer.supplier == state.supplier.map(held => @judge(held, at))
+}
+
+proof fn keeps_promises(machine: Machine, at: Occasion, state: State, answer: PartCoverage) {
+  require machine.is_judged(at, state, answer)
+
+  spec case = machine.case(at)
+  claim case.is_answered_by(answer)
+
+  // A step for each promise keeps the search short, and shows which one a change has broken.
+  prove case.names_manufacturer(answer)
+  prove case.keeps_final_day(answer)
+  prove case.starts_at_commissioning(answer) by { start_is_first(machine, at.part) }
+  prove case.keeps_final_hours(answer) by { start_is_first(machine, at.part) }
+  prove case.heeds_maintenance(answer) by { overdue_days_match(machine, at.part) }
+  prove case.follows_first_period(answer) by {
+    first_period_is_followed(machine, at, state, answer)
+  }
+
+  prove case.names_own_supplier(answer) by { own_supplier_is_named(machine, at, state, answer) }
+}
+
+proof fn first_period_is_followed(
+  machine: Machine,
+  at: Occasion,
+  state: State,
+  answer: PartCoverage,
+) {
+  require machine.is_judged(at, state, answer)
+  claim machine.case(at).follows_first_period(answer)
+
+  start_is_first(machine, at.part)
+  replacements_match(machine, at.part, calendar.first_day, at.day)
+  extensions_match(machine, at.part, at.day)
+  overdue_days_match(machine, at.part)
+}
+
+proof fn own_supplier_is_named(machine: Machine, at: Occasion, state: State, answer: PartCoverage) {
+  require machine.is_judged(at, state, answer)
+
+  spec case = machine.case(at)
+  claim case.names_own_supplier(answer)
+
+  replacements_match(machine, at.part, calendar.first_day, at.day)
+  overdue_day_matches(machine, at.part, at.day)
+  if state.supplier is some(held) and answer.supplier is some(coverage) {
+    prove every named: record.Supplier? {
+      if places.is_supplier_contract(held.contract, named, machine.source) {
+        case.is_claim_against(coverage, named)
+      }
+    }
+
+    if machine.parts.nodes.find_where(
+      node => node.assembly.has(at.part) and node.supplier == held.contract
+    ) is some(head) {
+      outer = places_in(machine.source.machine, none)[head]
+      prove case.place.path.has(outer.id) and case.is_claim_against(coverage, outer.supplier)
+    } else {
+      prove any event in machine.source.history {
+        event is :replacement(entry)
+          and case.place.path.has(entry.part)
+          and entry.date.day_number() < at.day
+          and places.is_supplier_contract(held.contract, entry.supplier, machine.source)
+      }
+    }
+  }
+}
+
 // The commissioning that the replay starts a part at is the record's first, by day and by meter.
 proof fn start_is_first(machine: Machine, part: Position) {
   require part < machine.parts.nodes.size

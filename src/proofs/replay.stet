@@ -72,6 +72,42 @@ pub spec fn State.is_renewed_only_by(
       and any change in changes { change.replaces(part) and change.day < @since })
 }
 
+// Only a replacement changes a part's supplier, and only to one that's named for it.
+pub spec fn State.has_own_supplier(self, nodes: [Node], changes: [Change], part: Position) -> Bool {
+  node = nodes.get(part) else return false
+  is_named_for(@supplier?.contract, nodes, changes, part, @since)
+    and (@supplier?.contract == node.supplier
+      or any change in changes { change.replaces(part) and change.day < @since })
+}
+
+// The contract came with the part or an assembly around it, or with a spare fitted before `day`.
+pub spec fn is_named_for(
+  contract: Contract?,
+  nodes: [Node],
+  changes: [Change],
+  part: Position,
+  day: Int,
+) -> Bool {
+  contract is none
+    or (any node in nodes { node.assembly.has(part) and node.supplier == contract })
+    or any change in changes {
+      change.kind is :replacement(_, bought)
+        and bought == contract
+        and change.assembly.has(part)
+        and change.day < day
+    }
+}
+
+// An assembly that has the head of `inner` has all of it.
+pub spec fn is_nested(inner: tree.Assembly, nodes: [Node], changes: [Change]) -> Bool {
+  (every node in nodes {
+    if node.assembly.has(inner.head) { inner.end <= node.assembly.end }
+  })
+    and every change in changes {
+      if change.assembly.has(inner.head) { inner.end <= change.assembly.end }
+    }
+}
+
 // The part's newest state is that after the first `done` changes.
 spec fn has_reached(states: [State], node: Node, changes: [Change], done: Size) -> Bool {
   require done <= changes.size

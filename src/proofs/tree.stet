@@ -18,6 +18,17 @@ pub proof fn assembly_is_what_was_asked(
   filter_keeps_run(all, id, assembly.head, assembly.end)
 }
 
+pub proof fn unknown_part_holds_nothing(parts: Tree, source: Record, id: Text?) {
+  require parts.follows(source)
+
+  spec all = places_in(source.machine, none)
+  claim if id is some(named) and not any node in parts.nodes { node.id == named } {
+    all.filter(place => place.is_in(id)).is_empty()
+  } by {
+    filter_keeps_run(all, id, 0, 0)
+  }
+}
+
 proof fn filter_keeps_run(all: [Place], id: Text?, head: Int, end: Int) {
   require 0 <= head <= end <= all.size
   require every at, place in all { place.is_in(id) == (head <= at < end) }
