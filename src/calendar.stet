@@ -26,10 +26,6 @@ pub spec fn is_within(date: Date, months: Int, start: Date) -> Bool {
 pub fn period_end(start: Day, months: Months) -> Day {
   claim every date: Date {
     (date.day_number() <= result) == is_within(date, months, Date.from_day_number(start))
-  } by {
-    if Date.from_day_number(start).plus_months(months) is some(last) {
-      time.epoch_day_is_monotonic(last, date)
-    }
   }
 
   end = Date.from_day_number(start).plus_months(months) else return last_day

@@ -61,8 +61,6 @@ pub fn Timeline.new(parts: Tree, events: History) -> Timeline {
   }
 
   for done, change in events.changes {
-    invariant timeline.nodes == parts.nodes and timeline.starts == starts
-    invariant timeline.changes == events.changes
     invariant every part, node in parts.nodes {
       has_reached(timeline.states[part], node, events.changes, done)
     }
@@ -146,7 +144,10 @@ fn Timeline.replace(
     and failed.supplier?.contract == assembly_supplier?.contract
 
   for part in head..change.assembly.end {
+    // The parts from `part` on are as they were, and so are still ready for this change.
     invariant @has_applied(change, old self, part)
+
+    // The parts inside may take over the assembly's supplier, which is named for them too.
     invariant is_named_for(assembly_supplier?.contract, @nodes, @changes, head, change.day + 1)
 
     at = change.occasion(part)
@@ -170,10 +171,7 @@ fn Timeline.replace(
       assembly_supplier = state.supplier?.handed_on(at, events.setbacks)
     }
 
-    prove state.is_from(@starts[part])
-    prove state.is_renewed_only_by(@changes, part, @starts[part])
     prove state.has_own_supplier(@nodes, @changes, part)
-    proof one_more_state(@states[part], state, @starts[part])
     @states[part].push(state)
   }
 }

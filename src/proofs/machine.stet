@@ -37,7 +37,7 @@ proof fn keeps_promises(machine: Machine, at: Occasion, state: State, answer: Pa
   prove case.names_manufacturer(answer)
   prove case.keeps_final_day(answer)
   prove case.starts_at_commissioning(answer) by { start_is_first(machine, at.part) }
-  prove case.keeps_final_hours(answer) by { start_is_first(machine, at.part) }
+  prove case.keeps_final_hours(answer)
   prove case.heeds_maintenance(answer) by { overdue_days_match(machine, at.part) }
   prove case.follows_first_period(answer) by {
     first_period_is_followed(machine, at, state, answer)
@@ -178,7 +178,6 @@ proof fn extension_matches(machine: Machine, part: Position, since: Int, end: In
 
   decreases today - since + 1
 
-  prove downtime.is_lost(outages, part, today) == places.is_stopped(machine.source, place, today)
   if today >= since { extension_matches(machine, part, since, end, today - 1) }
 }
 

@@ -146,9 +146,3 @@ spec fn Timeline.has_applied(self, change: Change, before: Timeline, end: Int) -
       }
     }
 }
-
-proof fn one_more_state(states: [State], next: State, start: Change?) {
-  require are_from(states, start), next.is_from(start), newest(states).since <= next.since
-  require if not newest(states).is_in_service and start is some(first) { next.since <= first.day }
-  claim are_from(states + [next], start)
-}
