@@ -138,15 +138,19 @@ pub spec fn Case.has_only_first_period(
   }
 
   last = min(extended, @final_day())
-  if status is :expired(expiry) { return expiry.last_day.day_number() == last }
-  :covered(left) = status else return true
-  keeps_hours = if rules.period.hours is some(limit) {
-    left.hours_left is some(more) and 0 < more <= start.hours + limit - @hours
-  }
-
   is_void = rules.on_missed_maintenance is :void
     and any day in since..=today { is_overdue(@source, @place, day) }
-  left.until.day_number() == last and keeps_hours and not is_void
+  match status {
+    :covered(left) => left.until.day_number() == last
+      and not is_void
+      and if rules.period.hours is some(limit) {
+        left.hours_left is some(more) and 0 < more <= start.hours + limit - @hours
+      }
+    :expired(expiry) => expiry.last_day.day_number() == last
+    :voided(_) => today <= last and is_void
+    :hours_used_up(_) | :suspended(_) => today <= last
+    :not_started => true
+  }
 }
 
 // Says whether so many hours from commissioning use up the period's, or the final limit's.
