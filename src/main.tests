@@ -84,6 +84,29 @@ test "a wrong record or question exits with 1, and says what's wrong" with scena
   })
 }
 
+test "each kind of contradiction in a record is named" with scenarios {
+  (before, after, message) = each(
+    (`"id": "motor"`, `"id": "pump"`, `two parts have the id "pump"`),
+    (`"terms": "standard"`, `"terms": "gold"`, `there are no terms named "gold"`),
+    (`"terms": "standard",`, "", "the machine has to name its terms, or be excluded"),
+    (`"excluded"`, `"terms": "short", "excluded"`, `"nozzle" is excluded, but also names terms`),
+    ("2025-03-10", "2025-01-14", `"cartoner" is put to use on 2025-01-14, before its delivery`),
+    ("2026-10-14", "2026-10-04", "the breakdown of 2026-10-05 ends before it begins"),
+    (
+      `"2026-10-12" }`,
+      `"2026-10-17" }`,
+      `"gearbox" is replaced on 2026-10-16, before its fault was reported`,
+    ),
+    (
+      "2026-04-20",
+      "2026-04-01",
+      "the maintenance due on 2026-04-01 was done in time, and not missed",
+    ),
+    (`["gluer"]`, "[]", "the maintenance due on 2026-12-01 names no parts"),
+  )
+  with_tool(() => { expect run_edited(before, after) == refusal(message) })
+}
+
 test "a wrong command line or a missing file exits with 2" with scenarios {
   with_tool(() => {
     expect run_command("in").exit_code == 2
