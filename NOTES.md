@@ -19,7 +19,7 @@ SPEC.md is a brief, so these were decided without the owner.
 
 ## Other rules
 **The day of the report**
-- Commissioning, a reading and a lost day count on their own day. A replacement, a missed due date and made-up maintenance count from the next, so work that's done in answer to a fault can't change its verdict.
+- Commissioning, a reading and a lost day count on their own day. A replacement, a missed due date and made-up maintenance count from the next, so work that's done in answer to a fault can't change its verdict. But a replacement's hours are a reading, and do count on its own day.
 - A breakdown adds only the days lost up to the report, so "until" moves on while it lasts.
 - If several reasons apply, the answer gives the first of: not started, expired, hours used up, missed maintenance.
 
@@ -30,7 +30,7 @@ SPEC.md is a brief, so these were decided without the owner.
 - Hours given with a question replace that day's recorded reading, and are refused if they're below an earlier day's.
 
 **Commissioning**
-- The customer has no coverage before commissioning, and only a part's first commissioning counts.
+- The customer has no coverage before commissioning, and only a part's first commissioning counts. Of two on the same day, that's the one with the lower reading.
 - Breakdowns and missed maintenance bear on a warranty only from when its part is in service.
 - A record in which a part is commissioned, or a bought spare fitted, before its delivery is refused.
 

@@ -51,16 +51,30 @@ To use the library, make a `Machine` from a `Record`, and ask for its `coverage`
 [NOTES.md](NOTES.md) has the finer rules, and the questions that the brief left open.
 
 ## What's proved, and what's tested
-These are proved of a single warranty, for every call that returns:
-- It never covers a fault, or promises a day, past its contract's final day, and no replacement moves its final day or hours.
-- It covers nothing once the meter has reached its limit. It does cover a maintained part that's in service and has months and hours left.
-- A pause adds exactly one day for each day that was lost while the warranty ran, up to the report, however the breakdowns overlap. Only the final limit cuts that short.
-- A restart or a top-up never leaves it with fewer days or hours.
-- It's suspended or voided only by maintenance that concerns the part and was due before the report. The exception is a supplier's warranty that was already void when the part took it over from its assembly.
+The proofs cover every call that returns. They don't rule out a panic.
 
-It's also proved that looking up a day's hours finds the highest reading taken by then.
+**Proved of `Machine.coverage`,** for any record that loads and any question. [src/promises.stet](src/promises.stet) states these in terms of the record's own parts, months, hours and events.
+- The answer lists exactly the part that was asked about and those that the record puts inside it. A question is refused exactly if the part is unknown or the hours are below an earlier day's.
+- Hours are judged by the engineer's reading, or else by the highest recorded up to the report.
+- The manufacturer answers for every part that isn't excluded, from the part's first commissioning.
+- No history covers the customer, or promises a day or an hour, past the record's final limit.
+- A part never expires, or runs out of hours, before its first period or the final limit ends. Until it's replaced under terms that restart it or top it up, it gets no more hours than that, and if its terms pause, exactly one more day for each day lost while it ran, however the breakdowns overlap.
+- The customer isn't covered while maintenance of the part, or of an assembly around it, is overdue, unless the terms ignore that. No other maintenance suspends or voids that warranty. A suspension ends once nothing is overdue, and a voided warranty doesn't cover again unless a replacement may have renewed it.
+- A part keeps its supplier until it's replaced, and after that can only have one that the record names for it or for an assembly around it. No claim passes the months of that supplier's own final limit, or is suspended unless the part's maintenance is overdue.
 
-The rest is only tested: turning the terms' months and hours into those limits, which parts an assembly contains, and the replay, which decides what warranty each part holds. Random machines are compared with a day-by-day model. They also check that later events never change an answer, and that the customer's coverage and the supplier's don't depend on each other. Reading and printing have example tests.
+**Proved of a single warranty,** the customer's or a supplier's:
+- Its months and hours are the contract's, and a period ends on the day with the same number, or with a month that's too short.
+- It has not started, has expired, has used up its hours, or is suspended or void, exactly when that's the first reason that applies. Otherwise it covers, for all the days and hours that are left. That includes an extension, maintenance that was made up under terms that suspend, and terms that ignore it.
+- A restart or a top-up gives exactly the better of what was left and what the terms promise, for the months and the hours separately. It never leaves fewer days or hours later on, or moves the final limit.
+- On the day that an inner part takes it over from its assembly, it has the same last day and hours, and is void exactly if it was before.
+
+**Only tested:**
+- Whether a replacement was under warranty, and so which warranties it renews, on which day and reading, and which supplier's claim each new part gets. For a renewed part, the proofs about the whole machine only put its end between its first period's and the final limit.
+- The replay of a supplier's own period, hours, final hours and voiding.
+- That later events never change an answer, that replacements never cost the customer an extension anywhere in a machine, and that the customer's coverage and the supplier's don't depend on each other.
+- That a sound record is accepted, and the names, depths and due dates in an answer.
+
+Those are tested on random machines of up to ten parts, in trees of any shape, which are also compared with a day-by-day model: for the whole machine, for one part, and with the engineer's own hours. Reading JSON, printing and the exit codes only have example tests.
 
 Each record is checked as it's loaded, for unknown fields, parts and terms, dates in the wrong order and a meter that runs backward.
 

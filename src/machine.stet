@@ -21,6 +21,7 @@ pub type Machine {
   timeline: Timeline,
   pub readonly source: ProofOnly<Record>,
 }
+  // The tree and the events are the record's, with nothing lost and nothing made up.
   claim @parts.follows(@source) and @timeline.follows(@parts, @events.changes)
   claim history.are_changes_of(@events.changes, @source.history, @parts, @source)
   claim history.are_lapses_of(@events.setbacks.lapses, @source.history, @parts, @events.changes)

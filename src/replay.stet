@@ -28,6 +28,8 @@ pub type Timeline {
   claim every part, states in @states {
     every state in states { state.customer?.contract == @nodes[part].customer }
   }
+  // Its warranty starts at its first commissioning, and only its replacements change that or its
+  // supplier.
   claim every part, states in @states { are_from(states, @starts[part]) }
   claim every part, states in @states {
     every state in states { state.is_renewed_only_by(@changes, part, @starts[part]) }
