@@ -26,7 +26,7 @@ Name a part to see just that assembly. Hours are judged by the last recorded rea
 
 It exits with 0 for any answer, 1 if the record or the question is refused, 2 for a wrong command line or an unreadable file, and 3 if output was lost.
 
-To use the library, make a `Machine` from a `Record`, and ask for its `coverage` of a `Fault`, as [examples/ask.stet](examples/ask.stet) does. [src/machine.stet](src/machine.stet) is the entry point.
+To use the library, run `stet add DIR kessler/warranty` in your project, and import `kessler/warranty`. Make a `Machine` from a `Record`, and ask for its `coverage` of a `Fault`, as [examples/ask.stet](examples/ask.stet) does. [warranty.stet](warranty.stet) lists what it exports.
 
 ## The record
 [examples/cartoner.json](examples/cartoner.json) is one to start from, and [src/record.stet](src/record.stet) has every field. A `?` marks those that can be left out. A *period* has `months` and `hours?`, and ends with whichever is used up first.

@@ -1,7 +1,6 @@
 // Asks the library about one failed gearbox.
 import time { Date }
-import /src/machine { Fault, Machine }
-import /src/record { Record }
+import warranty { Fault, Machine, Record }
 
 const source: [u8] = embed "cartoner.json"
 

@@ -1,4 +1,4 @@
-// The library's entry point. Make a Machine from a record once, and then ask it about any day.
+// Make a Machine from a record once, and then ask it about any day.
 part proofs/machine
 
 import json { Json }
@@ -9,6 +9,7 @@ import ./history { History }
 import ./maintenance
 import ./meter
 import ./places { places_in, reading_of }
+import ./problem { Problem }
 import ./promises { Case, is_reading_for }
 import ./record { Reading, Record }
 import ./replay { State, Timeline }
@@ -53,8 +54,8 @@ pub data PartCoverage {
 
 pub data Coverage { warrantor: Text, status: Status }
 
-// Fails with a `problem.Problem` if the record contradicts itself.
-pub fn Machine.new(source: Record) -> Machine {
+// Fails if the record contradicts itself.
+pub fn Machine.new(source: Record) -> Machine fails Problem {
   claim if succeeds { identical(result.source, source) }
 
   parts = Tree(source)
@@ -63,7 +64,7 @@ pub fn Machine.new(source: Record) -> Machine {
   Machine { parts, events, timeline, source: proof_only(source) }
 }
 
-pub fn Machine.coverage(self, fault: Fault) -> Answer {
+pub fn Machine.coverage(self, fault: Fault) -> Answer fails Problem {
   spec asked = places_in(@source.machine, none).filter(place => place.is_in(fault.part))
 
   // A question is refused only for an unknown part, or for hours below an earlier day's.

@@ -72,9 +72,11 @@ pub data MissedMaintenance {
 }
 
 // Unknown fields are refused, since a misspelled "hours" would otherwise mean unlimited hours.
-pub fn Record.from_json(source: [u8]) -> Record { json.decode_strict<Record>(source) }
+pub fn Record.from_json(source: [u8]) -> Record fails json.Error {
+  json.decode_strict<Record>(source)
+}
 
-pub fn Record.customer_contract(self, terms_name: Str) -> Contract {
+internal fn Record.customer_contract(self, terms_name: Str) -> Contract {
   Contract {
     warrantor: @manufacturer,
     terms: @terms_named(terms_name),
@@ -84,7 +86,7 @@ pub fn Record.customer_contract(self, terms_name: Str) -> Contract {
   }
 }
 
-pub fn Record.supplier_contract(self, supplier: Supplier) -> Contract {
+internal fn Record.supplier_contract(self, supplier: Supplier) -> Contract {
   Contract {
     warrantor: supplier.name,
     terms: @terms_named(supplier.terms),
