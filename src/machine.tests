@@ -390,6 +390,15 @@ test "an entry for an inner part names its supplier, wherever it's listed on tha
   expect ask(source, "bearing", "2025-06-02").supplier?.warrantor == "Rolls"
 }
 
+test "a spare leaves with its assembly, even if it was fitted earlier that day" {
+  source = with_bought_gearbox([
+    replacement("bearing", "2025-06-01", 100, bought: purchase("Rolls", "2025-05-01", :delivery)),
+    replacement("gearbox", "2025-06-01", 108, bought: purchase("Cogs", "2025-04-01", :delivery)),
+  ])
+  expect ask(source, "bearing", "2025-06-02").supplier
+    == Coverage { warrantor: "Cogs", status: covered("2026-04-01", 4000) }
+}
+
 test "a claim against the old supplier doesn't renew the new one's warranty" {
   source = with_bought_gearbox([
     replacement("gearbox", "2025-05-01", 0, bought: purchase("Cogs", "2025-04-01", :delivery)),
