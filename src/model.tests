@@ -143,7 +143,7 @@ fn Model.evening(edit self, today: Date) {
     }
   }
 
-  for entry in swaps.sorted_by(entry => (@place(entry.part).path.size, entry.hours)) { @fit(entry) }
+  for entry in swaps.sorted_by(entry => (entry.hours, @place(entry.part).path.size)) { @fit(entry) }
 }
 
 fn Model.fit(edit self, entry: Replacement) {

@@ -52,10 +52,12 @@ pub spec fn are_in_order(changes: [Change]) -> Bool {
   }
 }
 
+// Changes of one kind are never replayed against the order that their days and hours show.
 pub spec fn Change.may_precede(self, next: Change) -> Bool {
+  is_same_kind = (@kind is :commissioning) == (next.kind is :commissioning)
   @day < next.day
     or (@day == next.day
-      and if next.kind is :commissioning { @kind is :commissioning and @meter <= next.meter })
+      and if is_same_kind { @meter <= next.meter } else { @kind is :commissioning })
 }
 
 pub spec fn Change.starts(self, node: Node) -> Bool {
