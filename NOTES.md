@@ -37,7 +37,8 @@ SPEC.md is a brief, so these were decided without the owner.
 **Replacements**
 - Replacing an assembly replaces everything inside it. The assembly's own coverage decides whether that was under warranty. If so, each part inside follows its own terms, and one that restarts or is topped up is covered again even if it had expired or been voided.
 - A restart or a top-up takes the better of the old and the new, for the months and the hours separately. It never adds an hour limit to terms that have none.
-- A replacement's `supplier` covers the whole new assembly. Without one, an inner part from another supplier takes over the assembly's claim as it stands, or has none if the assembly has no supplier. To name its supplier, add a replacement for it on the same day.
+- A replacement's `supplier` covers the whole new assembly. Without one, an inner part from another supplier takes over the assembly's claim as it stands, or has none if the assembly has no supplier. To name its supplier, add a replacement for it with the same day and hours.
+- A day's replacements come after its commissionings, in the order of their hours. At the same hours, an assembly is replaced before the parts inside it.
 
 **Maintenance**
 - A suspension adds no days, but days lost to a breakdown during one still count.

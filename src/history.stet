@@ -20,10 +20,10 @@ pub fn Change.occasion(self, part: Position) -> Occasion {
   Occasion { part, day: @day, meter: @meter }
 }
 
-// Within a day, commissioning comes first, and an assembly is replaced before the parts inside it.
-// Commissionings tie, so that the meter decides which was a part's first.
-fn Change.turn(self) -> Int {
-  if @kind is :commissioning { -1 } else { @assembly.head }
+// Within a day, commissioning comes first, and then the meter decides. At the same reading, an
+// assembly is replaced before the parts inside it.
+fn Change.turn(self) -> (Day, Bool, Hours, Position) {
+  (@day, @kind is not :commissioning, @meter, @assembly.head)
 }
 
 pub data History { changes: List<Change>, meter: Meter, setbacks: Setbacks }
@@ -70,7 +70,7 @@ pub fn History.new(source: Record, parts: Tree) -> History {
   readings.append(changes.map(change => Reading { day: change.day, hours: change.meter }))
   prove are_readings_of(readings, source.history)
 
-  changes.sort_by(change => (change.day, change.turn(), change.meter))
+  changes.sort_by(change => change.turn())
   spec recorded = lapses
   for edit lapse in lapses { end_at_replacement(edit lapse, changes) }
   proof settling_keeps_lapses(recorded, lapses, source.history, parts, changes)
