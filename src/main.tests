@@ -107,6 +107,18 @@ test "each kind of contradiction in a record is named" with scenarios {
   with_tool(() => { expect run_edited(before, after) == refusal(message) })
 }
 
+test "two spares for one place are refused if nothing shows which came last" with scenarios {
+  rival = `{ "event": "replacement", "date": "2026-10-16", "part": "gearbox", "hours": 6200, `
+    + `"supplier": { "name": "Cogs", "terms": "short", "delivered": "2026-10-01", `
+    + `"starts": "delivery" } }, `
+  neighbor = each(`{ "event": "replacement"`, `{ "event": "reading"`)
+  message = `"gearbox" is replaced twice at 6200 h on 2026-10-16, with different suppliers. `
+    + "Keep the entry for the part that stayed in"
+  with_tool(() => {
+    expect run_edited(neighbor, rival + neighbor) == refusal(message)
+  })
+}
+
 test "a wrong command line or a missing file exits with 2" with scenarios {
   with_tool(() => {
     expect run_command("in").exit_code == 2
