@@ -147,13 +147,16 @@ fn expect_same(answer: Answer, expected: Answer) {
   }
 }
 
-test "every part agrees with the model on every day" (seed: u64) {
-  source = random_record(seed)
+fn expect_same_as_model(source: Record) {
   replayed = Machine(source)
   var lived = Model(source)
   for reported in nth_day(-1).through(nth_day(days)) {
     expect_same(replayed.coverage(Fault { reported }), lived.live(Fault { reported }))
   }
+}
+
+test "every part agrees with the model on every day" (seed: u64) {
+  expect_same_as_model(random_record(seed))
 }
 
 test "a question about one part, or with its own hours, agrees with the model" (seed: u64) {
@@ -216,6 +219,36 @@ test "listing every breakdown twice, and the history backward, changes nothing" 
   source = random_record(seed)
   doubled = source.history.reversed() + source.history.filter(event => event is :breakdown(_))
   expect answers(Record { ..source, history: doubled }) == answers(source)
+}
+
+// The meter stands still during a repair, so that many events can have the same day and hours.
+test "events that tie mean the same in any order, or are refused" (seed: u64) {
+  var source = random_record(seed), rng = random.new(~seed)
+  tick = rng.below(days * 10)
+  for _ in 0..rng.between(2, 12) {
+    source.history.push(random_event(edit rng, ids_in(source.machine), tick))
+  }
+
+  backward = Record { ..source, history: source.history.reversed() }
+  if has_rival_spares(source) {
+    expect Machine(source) fails _
+    expect Machine(backward) fails _
+  } else {
+    expect answers(backward) == answers(source)
+    expect_same_as_model(source)
+  }
+}
+
+fn has_rival_spares(source: Record) -> Bool {
+  var spares = Map<(Text, Int, Int), terms.Contract?>()
+  for event in source.history {
+    :replacement(entry) = event else continue
+    fitting = (entry.part, entry.date.day_number(), entry.hours)
+    contract = entry.supplier.map(supplier => source.supplier_contract(supplier))
+    if spares.get_or_insert(fitting, contract) != contract { return true }
+  }
+
+  false
 }
 
 test "the customer is never promised a day past the record's final limit" (seed: u64) {
