@@ -39,6 +39,7 @@ SPEC.md is a brief, so these were decided without the owner.
 - A restart or a top-up takes the better of the old and the new, for the months and the hours separately. It never adds an hour limit to terms that have none.
 - A replacement's `supplier` covers the whole new assembly. Without one, an inner part from another supplier takes over the assembly's claim as it stands, or has none if the assembly has no supplier. To name its supplier, add a replacement for it with the same day and hours.
 - A day's replacements come after its commissionings, in the order of their hours. At the same hours, an assembly is replaced before the parts inside it.
+- A record is refused if it replaces one part twice at the same day and hours, unless both entries have the same `supplier` or neither has one.
 
 **Maintenance**
 - A suspension adds no days, but days lost to a breakdown during one still count.

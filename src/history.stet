@@ -1,6 +1,7 @@
 // A record's events, checked against the tree and put in order.
 part proofs/history
 
+import time { Date }
 import ./calendar { Day, Hours }
 import ./downtime { Downtime, Outage }
 import ./maintenance { Lapse }
@@ -71,6 +72,7 @@ pub fn History.new(source: Record, parts: Tree) -> History {
   prove are_readings_of(readings, source.history)
 
   changes.sort_by(change => change.turn())
+  refuse_rival_spares(changes, parts)
   spec recorded = lapses
   for edit lapse in lapses { end_at_replacement(edit lapse, changes) }
   proof settling_keeps_lapses(recorded, lapses, source.history, parts, changes)
@@ -100,6 +102,21 @@ fn replacement(entry: record.Replacement, parts: Tree, source: Record) -> Change
     meter: entry.hours,
     assembly: parts.find(entry.part),
     kind: :replacement(reported.day_number(), new_supplier),
+  }
+}
+
+// A history may be in any order, so if two replacements have the same turn, nothing says whose
+// spare stayed in. `changes` has to be sorted by turn.
+fn refuse_rival_spares(changes: [Change], parts: Tree) {
+  for at in 1..changes.size {
+    change = changes[at]
+    if change.turn() == changes[at - 1].turn()
+        and change.kind is :replacement(_, supplier)
+        and changes[at - 1].kind is :replacement(_, rival)
+        and supplier != rival {
+      id = parts.nodes[change.assembly.head].id
+      fail Problem.rival_spares(id, Date.from_day_number(change.day), change.meter)
+    }
   }
 }
 

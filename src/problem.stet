@@ -11,6 +11,7 @@ pub type Problem =
   | used_before_delivery(id: Text, date: Date)
   | breakdown_ends_early(date: Date)
   | replaced_before_report(id: Text, date: Date)
+  | rival_spares(id: Text, date: Date, hours: Int)
   | maintenance_in_time(due: Date)
   | maintenance_without_parts(due: Date)
 
@@ -28,6 +29,9 @@ pub Problem is Shown {
       :breakdown_ends_early(date) => "the breakdown of {date} ends before it begins"
       :replaced_before_report(id, date) =>
         "\"{id}\" is replaced on {date}, before its fault was reported"
+      :rival_spares(id, date, hours) =>
+        "\"{id}\" is replaced twice at {hours} h on {date}, with different suppliers. "
+          + "Keep the entry for the part that stayed in"
       :maintenance_in_time(due) => "the maintenance due on {due} was done in time, and not missed"
       :maintenance_without_parts(due) => "the maintenance due on {due} names no parts"
     }

@@ -231,8 +231,8 @@ test "events that tie mean the same in any order, or are refused" (seed: u64) {
 
   backward = Record { ..source, history: source.history.reversed() }
   if has_rival_spares(source) {
-    expect Machine(source) fails _
-    expect Machine(backward) fails _
+    expect Machine(source) fails :rival_spares(_, _, _)
+    expect Machine(backward) fails :rival_spares(_, _, _)
   } else {
     expect answers(backward) == answers(source)
     expect_same_as_model(source)
