@@ -215,6 +215,12 @@ test "hours that are run while waiting for the spare don't cost the claim" {
   expect customer(source, "gearbox", "2025-12-10") == covered("2026-12-09", 4000)
 }
 
+test "a repair on the day of the report doesn't cost the claim either" {
+  source = running([reading("2025-12-01", 3995), replacement("gearbox", "2025-12-01", 4002)])
+  expect customer(source, "gearbox", "2025-12-01") == covered("2026-03-10", 5)
+  expect customer(source, "gearbox", "2025-12-02") == covered("2026-12-01", 4000)
+}
+
 test "an assembly that the customer pays for restarts nothing inside it" {
   source = running([replacement("knife", "2025-05-01", 500)])
   expect customer(source, "holder", "2025-05-02") == covered("2025-06-10", none)
