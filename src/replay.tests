@@ -215,6 +215,18 @@ test "nothing that happens after a report changes its answer" (seed: u64, offset
   expect answers(Record { ..source, history: known }, last) == answers(source, last)
 }
 
+test "once the meter is read for a fault, no repair that day changes the answer" (seed: u64) {
+  var source = random_record(seed), rng = random.new(~seed)
+  offset = rng.below(days)
+  fault = Fault { reported: nth_day(offset) }
+  source.history.push(:reading(Reading { date: fault.reported, hours: offset * 10 }))
+  var unrepaired = copy source
+  unrepaired.history.retain(
+    event => not (event is :replacement(entry) and entry.date == fault.reported)
+  )
+  expect_same(Machine(source).coverage(fault), Machine(unrepaired).coverage(fault))
+}
+
 test "listing every breakdown twice, and the history backward, changes nothing" (seed: u64) {
   source = random_record(seed)
   doubled = source.history.reversed() + source.history.filter(event => event is :breakdown(_))
