@@ -19,14 +19,15 @@ SPEC.md is a brief, so these were decided without the owner.
 
 ## Other rules
 **The day of the report**
-- Commissioning, a reading and a lost day count on their own day. A replacement, a missed due date and made-up maintenance count from the next, so work that's done in answer to a fault can't change its verdict. But a replacement's hours are a reading, and do count on its own day.
+- Commissioning, a reading and a lost day count on their own day. A replacement, a missed due date and made-up maintenance count from the next, so work that's done in answer to a fault can't change its verdict.
+- The hours of a commissioning or a replacement are a reading too. They count from the next day if their own day has a `reading`, and otherwise at once.
 - A breakdown adds only the days lost up to the report, so "until" moves on while it lasts.
 - If several reasons apply, the answer gives the first of: not started, expired, hours used up, missed maintenance.
 
 **Hours**
 - A machine has one hour meter, which never runs backward. If it's swapped, the record has to carry on the count.
 - Hours count from the reading at commissioning or fitting, and are used up when the limit is reached.
-- Hours are never estimated. A day has the highest reading taken by its end, and that also decides whether an earlier fault was replaced under warranty. So record a reading when a fault is reported.
+- Hours are never estimated. A day has the highest reading that counts by its end, and that also decides whether an earlier fault was replaced under warranty. So record a reading when a fault is reported.
 - Hours given with a question replace that day's recorded reading, and are refused if they're below an earlier day's.
 
 **Commissioning**

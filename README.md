@@ -55,7 +55,7 @@ The proofs cover every call that returns. They don't rule out a panic.
 
 **Proved of `Machine.coverage`,** for any record that loads and any question. [src/promises.stet](src/promises.stet) states these in terms of the record's own parts, months, hours and events.
 - The answer lists exactly the part that was asked about and those that the record puts inside it. A question is refused exactly if the part is unknown or the hours are below an earlier day's.
-- Hours are judged by the engineer's reading, or else by the highest recorded up to the report.
+- Hours are judged by the engineer's reading, or else by the highest `reading` of the report's day, or else by the highest hours recorded up to that day.
 - The manufacturer answers for every part that isn't excluded, from the part's first commissioning.
 - No history covers the customer, or promises a day or an hour, past the record's final limit.
 - A part never expires, or runs out of hours, before its first period or the final limit ends. Until it's replaced under terms that restart it or top it up, it gets no more hours than that, and if its terms pause, exactly one more day for each day lost while it ran, however the breakdowns overlap.

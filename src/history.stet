@@ -21,6 +21,8 @@ pub fn Change.occasion(self, part: Position) -> Occasion {
   Occasion { part, day: @day, meter: @meter }
 }
 
+fn Change.reading(self) -> Reading { Reading { day: @day, hours: @meter, is_from_work: true } }
+
 // Within a day, commissioning comes first, and then the meter decides. At the same reading, an
 // assembly is replaced before the parts inside it.
 fn Change.turn(self) -> (Day, Bool, Hours, Position) {
@@ -68,7 +70,7 @@ pub fn History.new(source: Record, parts: Tree) -> History {
     }
   }
 
-  readings.append(changes.map(change => Reading { day: change.day, hours: change.meter }))
+  readings.append(changes.map(change => change.reading()))
   prove are_readings_of(readings, source.history)
 
   changes.sort_by(change => change.turn())

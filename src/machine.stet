@@ -13,6 +13,7 @@ import ./problem { Problem }
 import ./promises { Case, is_reading_for }
 import ./record { Reading, Record }
 import ./replay { State, Timeline }
+import ./terms
 import ./tree { Position, Tree }
 import ./warranty { Occasion, Status, Warranty }
 
@@ -119,8 +120,8 @@ fn Machine.reading_for(self, fault: Fault) -> Reading? {
     return Reading { date: fault.reported, hours }
   }
 
-  latest = try @events.meter.latest(day)
-  Reading { date: Date.from_day_number(latest.day), hours: latest.hours }
+  taken = try @events.meter.for_fault(day)
+  Reading { date: Date.from_day_number(taken.day), hours: taken.hours }
 }
 
 fn Machine.part_coverage(self, at: Occasion) -> PartCoverage {

@@ -3,7 +3,11 @@ import time { Date }
 import ./calendar { Day, Hours }
 import ./problem { Problem }
 
-pub data Reading { day: Day, hours: Hours }
+pub data Reading {
+  day: Day,
+  hours: Hours,
+  is_from_work: Bool = false,  // It was logged with a commissioning or a replacement.
+}
 
 pub type Meter { pub readonly readings: List<Reading> }
   claim every j in 0..@readings.size {
@@ -23,7 +27,7 @@ pub fn Meter.new(take readings: List<Reading>) -> Meter {
 }
 
 // Returns the highest reading that had been taken by the end of `day`.
-pub fn Meter.latest(self, day: Int) -> Reading? {
+fn Meter.latest(self, day: Int) -> Reading? {
   claim if result is some(found) { found.day <= day and @readings.has(found) }
   claim every reading in @readings {
     if reading.day <= day { result is some(found) and found.hours >= reading.hours }
@@ -32,8 +36,29 @@ pub fn Meter.latest(self, day: Int) -> Reading? {
   @readings[..@readings.partition_point(reading => reading.day <= day)].last()
 }
 
+// Returns the reading that a fault on `day` is judged by. That day's work may have been done in
+// answer to the fault, so its hours only count if the meter wasn't otherwise read.
+pub fn Meter.for_fault(self, day: Day) -> Reading? {
+  spec is_read = any reading in @readings { reading.day == day and not reading.is_from_work }
+  claim if is_read {
+    result is some(found)
+      and @readings.has(found)
+      and found.day == day
+      and not found.is_from_work
+      and every reading in @readings {
+        if reading.day < day or (reading.day == day and not reading.is_from_work) {
+          found.hours >= reading.hours
+        }
+      }
+  } else {
+    result == @latest(day)
+  }
+
+  @readings.last_where(reading => reading.day == day and not reading.is_from_work) else @latest(day)
+}
+
 // Nothing is estimated. Commissioning takes a reading, so until there is one, no hours count.
-pub fn Meter.hours_on(self, day: Day) -> Hours { @latest(day)?.hours else 0 }
+pub fn Meter.hours_on(self, day: Day) -> Hours { @for_fault(day)?.hours else 0 }
 
 // Refuses a new reading that's below one from an earlier day.
 pub fn Meter.check(self, reading: Reading) {

@@ -100,8 +100,9 @@ pub fn Model.live(edit self, fault: Fault) -> Answer {
     if place.path.has(fault.part else @source.machine.id) { verdicts.push(verdict) }
   }
 
+  answer = Answer { reported: today, meter: @reading, parts: verdicts }
   @evening(today)
-  Answer { reported: today, meter: @reading, parts: verdicts }
+  answer
 }
 
 pub fn Model.meter(self) -> Int { @reading?.hours else 0 }
@@ -110,20 +111,27 @@ fn read_meter(edit highest: Reading?, today: Date, hours: Int) {
   highest = Reading { date: today, hours: max(highest?.hours else 0, hours) }
 }
 
+fn Model.log_work(edit self, today: Date) {
+  for event in @source.history {
+    match event {
+      :commissioning(entry) if entry.date == today => read_meter(edit @reading, today, entry.hours)
+      :replacement(entry) if entry.date == today => read_meter(edit @reading, today, entry.hours)
+      else => {}
+    }
+  }
+}
+
 fn Model.morning(edit self, today: Date) {
   var starts = List<(Int, Text)>()
   for event in @source.history {
     match event {
       :reading(entry) if entry.date == today => read_meter(edit @reading, today, entry.hours)
-      :replacement(entry) if entry.date == today => read_meter(edit @reading, today, entry.hours)
-      :commissioning(entry) if entry.date == today => {
-        read_meter(edit @reading, today, entry.hours)
-        starts.push((entry.hours, entry.part))
-      }
+      :commissioning(entry) if entry.date == today => starts.push((entry.hours, entry.part))
       else => {}
     }
   }
 
+  if @reading?.date != today { @log_work(today) }
   for (hours, id) in starts.sorted() {
     for _, edit place in @places {
       if place.started_by.has(id) { place.start(today, hours) }
@@ -132,6 +140,7 @@ fn Model.morning(edit self, today: Date) {
 }
 
 fn Model.evening(edit self, today: Date) {
+  @log_work(today)
   @overdue.retain(item => item.made_up != today)
   var swaps = List<Replacement>()
   for event in @source.history {

@@ -6,7 +6,7 @@ import ./machine { Coverage, Fault, PartCoverage }
 import ./places {
   Place, extended_end, is_first_start, is_overdue, is_replaced, places_in, reading_of,
 }
-import ./record { Commissioning, Reading, Record, Supplier }
+import ./record { Commissioning, Event, Reading, Record, Supplier }
 import ./terms { Terms }
 import ./warranty { Status }
 
@@ -15,13 +15,22 @@ import ./warranty { Status }
 pub spec fn is_reading_for(used: Reading?, fault: Fault, source: Record) -> Bool {
   if fault.hours is some(hours) { return used == Reading { date: fault.reported, hours } }
   (if used is some(found) {
-    found.date <= fault.reported and any event in source.history { reading_of(event) == found }
+    any event in source.history {
+      reading_of(event) == found and is_read_by(event, fault.reported, source)
+    }
   })
     and every event in source.history {
-      if reading_of(event) is some(taken) and taken.date <= fault.reported {
+      if reading_of(event) is some(taken) and is_read_by(event, fault.reported, source) {
         used is some(found) and found.hours >= taken.hours
       }
     }
+}
+
+// If the day has a reading of its own, the hours of that day's work count from the next.
+spec fn is_read_by(event: Event, reported: Date, source: Record) -> Bool {
+  taken = reading_of(event) else return false
+  has_own = any other in source.history { other is :reading(entry) and entry.date == reported }
+  taken.date < reported or (taken.date == reported and (event is :reading(_) or not has_own))
 }
 
 // A question about one part.

@@ -280,12 +280,17 @@ test "the customer would never have been better off without the replacements" (s
     }
   }
 
-  repaired = answers(source)
-  for at, part in answers(unrepaired) {
-    some(:covered(least)) = part.customer?.status else continue
-    expect repaired[at].customer?.status is some(:covered(left))
-      and left.until >= least.until
-      and (left.hours_left else Int.max_value()) >= (least.hours_left else Int.max_value())
+  with_repairs = Machine(source)
+  without_repairs = Machine(unrepaired)
+  for reported in nth_day(-1).through(nth_day(days)) {
+    repaired = with_repairs.coverage(Fault { reported })
+    same_fault = Fault { reported, hours: repaired.meter?.hours }
+    for at, part in without_repairs.coverage(same_fault).parts {
+      some(:covered(least)) = part.customer?.status else continue
+      expect repaired.parts[at].customer?.status is some(:covered(left))
+        and left.until >= least.until
+        and (left.hours_left else Int.max_value()) >= (least.hours_left else Int.max_value())
+    }
   }
 }
 

@@ -17,6 +17,7 @@ spec fn is_reading_of(taken: Reading, event: Event) -> Bool {
   reading_of(event) is some(entry)
     and taken.day == entry.date.day_number()
     and taken.hours == entry.hours
+    and taken.is_from_work == (event is not :reading(_))
 }
 
 pub spec fn are_changes_of(
@@ -36,7 +37,7 @@ pub spec fn are_changes_of(
 }
 
 spec fn is_change_of(change: Change, event: Event, parts: Tree, source: Record) -> Bool {
-  is_reading_of(Reading { day: change.day, hours: change.meter }, event) and match event {
+  is_reading_of(change.reading(), event) and match event {
     :commissioning(entry) =>
       change.kind is :commissioning and parts.is_named(change.assembly, entry.part)
     :replacement(entry) => change.kind is :replacement(_, bought)

@@ -82,13 +82,25 @@ proof fn own_supplier_is_named(machine: Machine, at: Occasion, state: State, ans
       outer = places_in(machine.source.machine, none)[head]
       prove case.place.path.has(outer.id) and case.is_claim_against(coverage, outer.supplier)
     } else {
-      prove any event in machine.source.history {
-        event is :replacement(entry)
-          and case.place.path.has(entry.part)
-          and entry.date.day_number() < at.day
-          and places.is_supplier_contract(held.contract, entry.supplier, machine.source)
-      }
+      spare_is_recorded(machine, at, held.contract)
     }
+  }
+}
+
+proof fn spare_is_recorded(machine: Machine, at: Occasion, contract: terms.Contract) {
+  require at.part < machine.parts.nodes.size
+  require any change in machine.events.changes {
+    change.kind is :replacement(_, bought)
+      and bought == contract
+      and change.assembly.has(at.part)
+      and change.day < at.day
+  }
+
+  claim any event in machine.source.history {
+    event is :replacement(entry)
+      and machine.parts.nodes[at.part].place.path.has(entry.part)
+      and entry.date.day_number() < at.day
+      and places.is_supplier_contract(contract, entry.supplier, machine.source)
   }
 }
 
