@@ -221,6 +221,11 @@ test "a repair on the day of the report doesn't cost the claim either" {
   expect customer(source, "gearbox", "2025-12-02") == covered("2026-12-01", 4000)
 }
 
+test "a stale reading renews nothing if the hours must have run out before the report" {
+  source = running([replacement("gearbox", "2026-01-05", 7000, reported: "2026-01-04")])
+  expect customer(source, "gearbox", "2026-01-06") == :hours_used_up(HourLimit { at_meter: 4000 })
+}
+
 test "an assembly that the customer pays for restarts nothing inside it" {
   source = running([replacement("knife", "2025-05-01", 500)])
   expect customer(source, "holder", "2025-05-02") == covered("2025-06-10", none)
