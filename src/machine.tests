@@ -226,6 +226,30 @@ test "a stale reading renews nothing if the hours must have run out before the r
   expect customer(source, "gearbox", "2026-01-06") == :hours_used_up(HourLimit { at_meter: 4000 })
 }
 
+// The test knows what the meter really showed, and the record has no reading for the report.
+test "the true hours bound a renewal" (reported: u8, wait: u8, pace: u8, is_nonstop: Bool) {
+  daily = if is_nonstop { 24 } else { Int(pace) % 24 }
+  stopped = Int(reported) + 1 + Int(wait) % 30
+  fitted = stopped + Int(wait) / 30
+  hours = daily * (stopped + 1)
+  source = with_bought_gearbox([
+    reading(day_in_service(stopped), hours),
+    replacement("gearbox", day_in_service(fitted), hours, reported: day_in_service(reported)),
+  ])
+
+  gearbox = ask(source, "gearbox", day_in_service(fitted + 1))
+  for coverage in [gearbox.customer, gearbox.supplier] {
+    is_renewed = coverage?.status is some(:covered(left)) and left.hours_left == 4000
+
+    // An honest claim is never lost. A late one can only be told for sure at the fastest pace.
+    if daily * reported < 4000 { expect is_renewed } else if is_nonstop { expect not is_renewed }
+  }
+}
+
+fn day_in_service(offset: Int) -> Text {
+  "{date("2025-03-10").plus_days(offset) else panic("it's near")}"
+}
+
 test "an assembly that the customer pays for restarts nothing inside it" {
   source = running([replacement("knife", "2025-05-01", 500)])
   expect customer(source, "holder", "2025-05-02") == covered("2025-06-10", none)
