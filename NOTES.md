@@ -28,6 +28,7 @@ SPEC.md is a brief, so these were decided without the owner.
 - A machine has one hour meter, which never runs backward. If it's swapped, the record has to carry on the count.
 - Hours count from the reading at commissioning or fitting, and are used up when the limit is reached.
 - Hours are never estimated. A day has the highest reading that counts by its end, and that also decides whether an earlier fault was replaced under warranty. So record a reading when a fault is reported.
+- Without one, a replacement renews nothing if the readings up to its day show that the hours must have been used up before the report, even if the machine then ran around the clock. The answer for the report's own day stays as it was.
 - Hours given with a question replace that day's recorded reading, and are refused if they're below an earlier day's.
 
 **Commissioning**

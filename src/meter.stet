@@ -60,6 +60,22 @@ pub fn Meter.for_fault(self, day: Day) -> Reading? {
 // Nothing is estimated. Commissioning takes a reading, so until there is one, no hours count.
 pub fn Meter.hours_on(self, day: Day) -> Hours { @for_fault(day)?.hours else 0 }
 
+// Returns the hours of a fault on `day`, as they're known at the end of `today`. If the meter
+// wasn't read on that day, later readings may show that it must have passed the last one.
+pub fn Meter.hours_in_hindsight(self, day: Day, today: Day) -> Hours {
+  var least = @hours_on(day)
+  if @latest(day)?.day == day { return least }
+  for later in @readings {
+    if day < later.day <= today {
+      // Both days count in full, and there's an hour more if the clocks went back.
+      most_run = 24 * (later.day - day + 1) + 1
+      least = max(least, later.hours - most_run)
+    }
+  }
+
+  least
+}
+
 // Refuses a new reading that's below one from an earlier day.
 pub fn Meter.check(self, reading: Reading) {
   if @latest(reading.day - 1) is some(earlier) { check_order(earlier, reading) }

@@ -34,6 +34,7 @@ pub type Model {
   reading: Reading? = none,
   overdue: List<Overdue> = [],
   diary: Map<(Int, Text), (PartCoverage, Supplier?)> = Map(),
+  evening_readings: List<Reading> = [],
 }
 
 pub fn Model.new(source: Record) -> Model {
@@ -141,6 +142,7 @@ fn Model.morning(edit self, today: Date) {
 
 fn Model.evening(edit self, today: Date) {
   @log_work(today)
+  if @reading is some(last) and last.date == today { @evening_readings.push(last) }
   @overdue.retain(item => item.made_up != today)
   var swaps = List<Replacement>()
   for event in @source.history {
@@ -160,22 +162,41 @@ fn Model.fit(edit self, entry: Replacement) {
   reported = entry.reported else entry.date
   (verdict, giver_then) =
     @diary.get((reported.day_number(), entry.part)) else panic("that day was lived")
+  unseen = @unseen_hours(reported)
   giver_now = @place(entry.part).supplier?.giver
   for id in @places.keys() {
     var place = @place(id)
     if not place.path.has(entry.part) { continue }
-    if is_covered(verdict.customer) and edit place.customer is some(held) { held.renew(entry) }
+    if is_covered(verdict.customer, unseen) and edit place.customer is some(held) {
+      held.renew(entry)
+    }
+
     if entry.supplier is some(giver) {
       place.supplier = @promise(giver)
     } else if place.supplier?.giver.name != giver_now?.name {
       place.supplier = @place(entry.part).supplier
-    } else if is_covered(verdict.supplier) and giver_then == giver_now {
+    } else if is_covered(verdict.supplier, unseen) and giver_then == giver_now {
       if edit place.supplier is some(held) { held.renew(entry) }
     }
 
     if place.is_running { place.start(entry.date, entry.hours) }
     @places[id] = place
   }
+}
+
+// Winds the meter back as fast as a machine can run, and returns how far it stays above the reading
+// that the verdict on `reported` went by.
+fn Model.unseen_hours(self, reported: Date) -> Int {
+  seen = @evening_readings.last_where(taken => taken.date <= reported)
+  if seen?.date == reported { return 0 }
+  var unseen = 0
+  for taken in @evening_readings.filter(later => later.date > reported) {
+    var hours: Int = taken.hours - 1
+    for _ in reported.through(taken.date) { hours -= 24 }
+    unseen = max(unseen, hours - (seen?.hours else 0))
+  }
+
+  unseen
 }
 
 fn Model.place(self, id: Str) -> Place { @places.get(id) else panic("the record is valid") }
@@ -235,4 +256,8 @@ fn after(start: Date, period: Period) -> Date {
   start.plus_months(period.months) else panic("the model's dates are near")
 }
 
-fn is_covered(coverage: Coverage?) -> Bool { coverage?.status is some(:covered(_)) }
+fn is_covered(coverage: Coverage?, unseen_hours: Int) -> Bool {
+  some(:covered(left)) = coverage?.status else return false
+  hours = left.hours_left else return true
+  hours > unseen_hours
+}

@@ -136,7 +136,8 @@ fn Timeline.replace(
 
   head = change.assembly.head
   lost = events.setbacks.downtime
-  fault = Occasion { part: head, day: reported, meter: events.meter.hours_on(reported) }
+  hours = events.meter.hours_in_hindsight(reported, change.day)
+  fault = Occasion { part: head, day: reported, meter: hours }
   failed = @on(head, reported)
   manufacturer_was_liable = covers(failed.customer, fault, events)
 
