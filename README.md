@@ -68,8 +68,10 @@ The proofs cover every call that returns. They don't rule out a panic.
 - A restart or a top-up gives exactly the better of what was left and what the terms promise, for the months and the hours separately. It never leaves fewer days or hours later on, or moves the final limit.
 - On the day that an inner part takes it over from its assembly, it has the same last day and hours, and is void exactly if it was before.
 
+**Proved of one replacement,** as it's replayed: if the customer's warranty on the replaced assembly covered the fault, each new part gets just what its terms promise, from that day and reading. If not, their warranties stay as they were. Finding that fault's day and hours in the record is only tested.
+
 **Only tested:**
-- Whether a replacement was under warranty, and so which warranties it renews, on which day and reading, and which supplier's claim each new part gets. For a renewed part, the proofs about the whole machine only put its end between its first period's and the final limit.
+- Which suppliers' warranties a replacement renews, and which supplier's claim each new part gets. For a renewed part, the proofs about the whole machine only put its end between its first period's and the final limit.
 - The replay of a supplier's own period, hours, final hours and voiding.
 - That later events never change an answer, that replacements never cost the customer an extension anywhere in a machine, and that the customer's coverage and the supplier's don't depend on each other.
 - That a sound record is accepted, and the names, depths and due dates in an answer.

@@ -134,6 +134,10 @@ fn Timeline.replace(
   proved require @is_ready_for(change) and is_nested(change.assembly, @nodes, @changes)
   claim @has_applied(change, old self, change.assembly.end)
 
+  // Each new part is renewed for the customer if the fault was covered, and gains nothing if not.
+  spec was_covered = (old self).covered_fault(change, reported, events)
+  claim @has_renewed(change, old self, change.assembly.end, was_covered, events)
+
   head = change.assembly.head
   lost = events.setbacks.downtime
   hours = events.meter.hours_in_hindsight(reported, change.day)
@@ -149,6 +153,7 @@ fn Timeline.replace(
   for part in head..change.assembly.end {
     // The parts from `part` on are as they were, and so are still ready for this change.
     invariant @has_applied(change, old self, part)
+    invariant @has_renewed(change, old self, part, was_covered, events)
 
     // The parts inside may take over the assembly's supplier, which is named for them too.
     invariant is_named_for(assembly_supplier?.contract, @nodes, @changes, head, change.day + 1)

@@ -99,11 +99,7 @@ pub fn Warranty.renew(edit self, at: Occasion, lost: Downtime) {
   claim @service?.final_meter == (old @service)?.final_meter
 
   // The new part gets what the terms promise, and no more. A warranty that hasn't started stays so.
-  claim match @contract.terms.on_replacement {
-    :inherit => self == old self
-    :restart => @is_topped_up(old self, @contract.terms.period, at, lost)
-    :at_least(least) => @is_topped_up(old self, least, at, lost)
-  }
+  claim @is_renewal_of(old self, at, lost)
 
   // On no later day does the new part have fewer days or hours than the old one would have had.
   claim if (old self).meter_limit() is some(before) {
@@ -138,6 +134,14 @@ pub fn Warranty.renew(edit self, at: Occasion, lost: Downtime) {
   service.missed_earlier = none
   if service.hours_end is some(inherited) and period.hours is some(hours) {
     service.hours_end = max(inherited, at.meter + hours)
+  }
+}
+
+pub spec fn Warranty.is_renewal_of(self, before: Warranty, at: Occasion, lost: Downtime) -> Bool {
+  match @contract.terms.on_replacement {
+    :inherit => self == before
+    :restart => @is_topped_up(before, @contract.terms.period, at, lost)
+    :at_least(least) => @is_topped_up(before, least, at, lost)
   }
 }
 

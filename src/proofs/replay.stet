@@ -146,3 +146,32 @@ spec fn Timeline.has_applied(self, change: Change, before: Timeline, end: Int) -
       }
     }
 }
+
+// Says whether the customer's warranty on the replaced assembly covered it on the day `reported`.
+spec fn Timeline.covered_fault(self, change: Change, reported: Day, events: History) -> Bool {
+  head = change.assembly.head
+  held = @on(head, reported).customer else return false
+  meter = events.meter.hours_in_hindsight(reported, change.day)
+  held.status(Occasion { part: head, day: reported, meter }, events.setbacks) is :covered(_)
+}
+
+// The customer's warranties on the new parts before `end` are renewed, or else left as they were.
+spec fn Timeline.has_renewed(
+  self,
+  change: Change,
+  before: Timeline,
+  end: Int,
+  was_covered: Bool,
+  events: History,
+) -> Bool {
+  every part, states in @states {
+    if change.assembly.head <= part < end and newest(before.states[part]).customer is some(was) {
+      newest(states).customer is some(held)
+        and if was_covered {
+          held.is_renewal_of(was, change.occasion(part), events.setbacks.downtime)
+        } else {
+          held == was
+        }
+    }
+  }
+}
