@@ -226,6 +226,16 @@ test "a stale reading renews nothing if the hours must have run out before the r
   expect customer(source, "gearbox", "2026-01-06") == :hours_used_up(HourLimit { at_meter: 4000 })
 }
 
+test "no later reading undoes a renewal, or overrules the reading at the report" {
+  repair = replacement("gearbox", "2026-01-05", 3990, reported: "2026-01-04")
+  expect customer(running([repair, reading("2026-01-06", 7000)]), "gearbox", "2026-01-06")
+    == covered("2027-01-05", 990)
+
+  leap = replacement("gearbox", "2026-01-05", 7000, reported: "2026-01-04")
+  expect customer(running([reading("2026-01-04", 3990), leap]), "gearbox", "2026-01-06")
+    == covered("2027-01-05", 4000)
+}
+
 // The test knows what the meter really showed, and the record has no reading for the report.
 test "the true hours bound a renewal" (reported: u8, wait: u8, pace: u8, is_nonstop: Bool) {
   daily = if is_nonstop { 24 } else { Int(pace) % 24 }

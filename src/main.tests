@@ -43,6 +43,13 @@ test "the answer says why a part isn't covered" with scenarios {
   with_tool(() => { expect run_command("in {arguments}").stdout.contains(words) })
 }
 
+test "the answer shows a part's name, and how old the reading is" with scenarios {
+  words = each("\ncartoner (KP 400)  ", "on 2027-01-07. The meter showed 6900 h on 2026-12-18.\n")
+  with_tool(() => {
+    expect run_command("in --reported 2027-01-07").stdout.contains(words)
+  })
+}
+
 test "the answer in JSON" with scenarios {
   expected = `{"reported":"2025-07-01","meter":{"date":"2025-06-02","hours":900},"parts":[`
     + `{"id":"pump","depth":2,"customer":{"warrantor":"Kessler Pack","status":`

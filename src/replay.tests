@@ -99,7 +99,7 @@ fn random_event(edit rng: Rng, ids: [Text], tick: Int) -> Event {
       date: on,
       part,
       hours: tick,
-      reported: nth_day(max(offset - rng.below(8), 0)),
+      reported: if rng.chance(0.8) { nth_day(max(offset - rng.below(8), 0)) } else { none },
       supplier: random_supplier(edit rng, offset),
     })
   }
