@@ -3,10 +3,14 @@
 ## Open questions
 SPEC.md is a brief, so these were decided without the owner.
 
-- **Where does the final limit count from?** Its months count from delivery, and its hours, if it has any, from commissioning. It stops extensions for downtime as well as replacements.
+- **Where does the final limit count from?** Its months count from delivery, and its hours, if it has any, from each part's first commissioning. It stops extensions for downtime as well as replacements.
 - **Does it bind suppliers?** No. A supplier has its own contract, with its own final limit or none, so a claim against a supplier can outlast the customer's coverage.
 - **Is the anniversary covered?** Yes, as German periods are counted (BGB §§ 187, 188): 12 months from 10 March end with 10 March, and a month from 31 January ends with February. An end on a weekend or a holiday isn't moved.
 - **Does a spare that the customer paid for get a new warranty?** Not under this contract. It carries on with whatever the old part had.
+- **Should a replacement have to give the hours at its report?** It doesn't, so any doubt goes to the claimant. A part with 4,000 h of warranty that was last read at 0 h, and is replaced at 4,200 h ten days after its report, is renewed. The alternative is to refuse a record without that reading.
+- **Does a bought spare's claim outlive its assembly, if both are from one supplier?** Yes. If a Gears bearing is bought for a Gears gearbox, and Gears then replaces the gearbox, the new bearing carries on the spare's contract, and so can pass the gearbox's final limit. The alternative is that it takes over the gearbox's claim, as another supplier's would.
+- **Can an entry just name an inner part's supplier?** No, it's a replacement like any other. So if the customer pays for an expired gearbox, naming the supplier of its still covered bearing also renews the customer's warranty on that bearing, against the intent of rule 7. The alternative is a list of inner suppliers in the assembly's entry.
+- **Can one report justify several replacements?** Yes, however late, as when a stopgap is followed by the proper spare. Each renews the warranty, up to the final limit. The alternative is that the first replacement settles the report.
 
 ## Rules that must always hold
 1. A fault is judged as of the day it was reported. Nothing that happens later changes the answer.
@@ -33,7 +37,7 @@ SPEC.md is a brief, so these were decided without the owner.
 
 **Commissioning**
 - The customer has no coverage before commissioning, and only a part's first commissioning counts. Of two on the same day, that's the one with the lower reading.
-- Breakdowns and missed maintenance bear on a warranty only from when its part is in service.
+- Breakdowns and missed maintenance bear on a warranty only from when its part is in service. A claim that's taken over from an assembly in service is already running, even for a part that isn't.
 - A record in which a part is commissioned, or a bought spare fitted, before its delivery is refused.
 
 **Replacements**

@@ -51,7 +51,7 @@ To use the library, run `stet add DIR kessler/warranty` in your project, and imp
 [NOTES.md](NOTES.md) has the finer rules, and the questions that the brief left open.
 
 ## What's proved, and what's tested
-The proofs cover every call that returns. They don't rule out a panic.
+The proofs cover every call that returns. They don't rule out a panic. The only one known is running out of stack on a tree that's built in code with many thousands of levels. As JSON, such a tree is refused.
 
 **Proved of `Machine.coverage`,** for any record that loads and any question. [src/promises.stet](src/promises.stet) states these in terms of the record's own parts, months, hours and events.
 - The answer lists exactly the part that was asked about and those that the record puts inside it. A question is refused exactly if the part is unknown or the hours are below an earlier day's.
@@ -60,7 +60,7 @@ The proofs cover every call that returns. They don't rule out a panic.
 - No history covers the customer, or promises a day or an hour, past the record's final limit.
 - A part never expires, or runs out of hours, before its first period or the final limit ends. Until it's replaced under terms that restart it or top it up, it gets no more hours than that, and if its terms pause, exactly one more day for each day lost while it ran, however the breakdowns overlap.
 - The customer isn't covered while maintenance of the part, or of an assembly around it, is overdue, unless the terms ignore that. No other maintenance suspends or voids that warranty. A suspension ends once nothing is overdue, and a voided warranty doesn't cover again unless a replacement may have renewed it.
-- A part keeps its supplier until it's replaced, and after that can only have one that the record names for it or for an assembly around it. No claim passes the months of that supplier's own final limit, or is suspended unless the part's maintenance is overdue.
+- A part keeps its supplier until it's replaced, and after that can only have one that the record names for it or for an assembly around it. No claim passes the months of that supplier's own final limit, or is suspended unless the part's maintenance is overdue. If those suppliers include several purchases under one name, it's only tested that the right one's limit applies.
 
 **Proved of a single warranty,** the customer's or a supplier's:
 - Its months and hours are the contract's, and a period ends on the day with the same number, or with a month that's too short.
@@ -78,6 +78,6 @@ The proofs cover every call that returns. They don't rule out a panic.
 
 Those are tested on random machines of up to ten parts, in trees of any shape, which are also compared with a day-by-day model: for the whole machine, for one part, and with the engineer's own hours. Reading JSON, printing and the exit codes only have example tests.
 
-Each record is checked as it's loaded, for unknown fields, parts and terms, dates in the wrong order and a meter that runs backward.
+Each record is checked as it's loaded, for unknown fields, parts and terms, dates in the wrong order, a meter that runs backward, and two suppliers' spares fitted in one place at once.
 
-A line of 20,000 parts with 6,000 events takes about 2 seconds. Time grows with the parts times the events.
+A line of 20,000 parts with 6,000 events takes about 2 seconds. Time grows with the parts times the events. Each commissioning or replacement also keeps about 450 bytes for every part in its assembly, and a replacement looks through the breakdowns for each. So replacing that whole line 100 times takes about 900 MB.
