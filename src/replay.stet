@@ -153,7 +153,6 @@ fn Timeline.replace(
   for part in head..change.assembly.end {
     // The parts from `part` on are as they were, and so are still ready for this change.
     invariant @has_applied(change, old self, part)
-    invariant @has_renewed(change, old self, part, was_covered, events)
 
     // The parts inside may take over the assembly's supplier, which is named for them too.
     invariant is_named_for(assembly_supplier?.contract, @nodes, @changes, head, change.day + 1)
