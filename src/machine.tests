@@ -435,6 +435,65 @@ test "an entry for an inner part names its supplier, wherever it's listed on tha
   expect ask(source, "bearing", "2025-06-02").supplier?.warrantor == "Rolls"
 }
 
+const sample: Str = embed "../examples/cartoner.json"
+
+// The sample machine, commissioned on 2025-03-10 at 40 h, and then with these events.
+fn sample_with(events: List<Event>) -> Record {
+  source = Record.from_json(sample)
+  Record { ..source, history: [source.history[0]] + events }
+}
+
+fn zahnwerk(delivered: Str, terms_name: Str = "bought-in") -> Supplier {
+  purchase("Zahnwerk", delivered, :delivery, terms_name)
+}
+
+fn against_zahnwerk(until: Str) -> Coverage {
+  Coverage { warrantor: "Zahnwerk", status: covered(until, none) }
+}
+
+// The drive has expired when it's replaced, though the gearbox inside it hasn't.
+fn with_paid_drive(inner: Event) -> Record {
+  drive = replacement("drive", "2026-10-16", 6200)
+  var source = sample_with(if each(true, false) { [drive, inner] } else { [inner, drive] })
+  source.machine.parts[0].terms = "short"
+  source.machine.parts[0].parts[0].terms = "standard"
+  source
+}
+
+test "naming a supplier inside a replaced assembly doesn't renew the customer's warranty" {
+  source =
+    with_paid_drive(replacement("gearbox", "2026-10-16", 6200, bought: zahnwerk("2026-10-01")))
+  answer = ask(source, each("gearbox", "bearing"), "2027-05-01")
+  expect answer.customer?.status == expired("2027-03-10")
+  expect answer.supplier == against_zahnwerk("2028-10-01")
+}
+
+test "an entry inside a replaced assembly changes nothing if it names no supplier" {
+  source = with_paid_drive(replacement("gearbox", "2026-10-16", 6200, reported: "2026-10-12"))
+  answer = ask(source, each("gearbox", "bearing"), "2027-05-01")
+  expect answer.customer?.status == expired("2027-03-10")
+  expect answer.supplier is none
+}
+
+test "an entry inside a replaced assembly is a repair of its own at other hours or on another day" {
+  (on, hours) = each(("2026-10-16", 6203), ("2026-10-17", 6200))
+  source = with_paid_drive(replacement("gearbox", on, hours, bought: zahnwerk("2026-10-01")))
+  answer = ask(source, each("gearbox", "bearing"), "2027-05-01")
+  expect answer.customer?.status == covered("2027-07-15", 4000)
+  expect answer.supplier == against_zahnwerk("2028-10-01")
+}
+
+test "an entry inside a replaced assembly is checked like any other" {
+  early = replacement("gearbox", "2026-10-16", 6200, reported: "2026-10-17")
+  expect Machine(with_paid_drive(early)) fails :replaced_before_report("gearbox", _)
+  undelivered = replacement("gearbox", "2026-10-16", 6200, bought: zahnwerk("2026-10-17"))
+  expect Machine(with_paid_drive(undelivered)) fails :used_before_delivery("gearbox", _)
+
+  var rivals = with_paid_drive(replacement("gearbox", "2026-10-16", 6200))
+  rivals.history.push(replacement("gearbox", "2026-10-16", 6200, bought: zahnwerk("2026-10-01")))
+  expect Machine(rivals) fails :rival_spares("gearbox", _, 6200)
+}
+
 test "a spare leaves with its assembly, even if it was fitted earlier that day" {
   source = with_bought_gearbox([
     replacement("bearing", "2025-06-01", 100, bought: purchase("Rolls", "2025-05-01", :delivery)),
