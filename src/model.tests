@@ -154,7 +154,26 @@ fn Model.evening(edit self, today: Date) {
     }
   }
 
-  for entry in swaps.sorted_by(entry => (entry.hours, @place(entry.part).path.size)) { @fit(entry) }
+  for entry in swaps.sorted_by(entry => (entry.hours, @place(entry.part).path.size)) {
+    if swaps.any(job => job.hours == entry.hours and @is_inside(entry.part, job.part)) {
+      @name_supplier(entry)
+    } else {
+      @fit(entry)
+    }
+  }
+}
+
+fn Model.is_inside(self, id: Str, assembly: Str) -> Bool {
+  id != assembly and @place(id).path.has(assembly)
+}
+
+fn Model.name_supplier(edit self, entry: Replacement) {
+  bought = @promise(entry.supplier else return)
+  for _, edit place in @places {
+    if not place.path.has(entry.part) { continue }
+    place.supplier = bought
+    if place.is_running { place.start(entry.date, entry.hours) }
+  }
 }
 
 fn Model.fit(edit self, entry: Replacement) {

@@ -135,8 +135,13 @@ fn Timeline.replace(
   claim @has_applied(change, old self, change.assembly.end)
 
   // Each new part is renewed for the customer if the fault was covered, and gains nothing if not.
-  spec was_covered = (old self).covered_fault(change, reported, events)
-  claim @has_renewed(change, old self, change.assembly.end, was_covered, events)
+  // An entry that's part of a larger job never changes the customer's coverage.
+  spec is_own_job = not any job in events.changes { change.is_part_of(job) }
+  spec is_renewal = is_own_job and (old self).covered_fault(change, reported, events)
+  claim @has_renewed(change, old self, change.assembly.end, is_renewal, events)
+
+  // Unless it names a supplier, such an entry changes nothing at all.
+  claim if not is_own_job and new_supplier is none { @states == old @states }
 
   head = change.assembly.head
   lost = events.setbacks.downtime

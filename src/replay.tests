@@ -95,13 +95,18 @@ fn random_event(edit rng: Rng, ids: [Text], tick: Int) -> Event {
       made_up: end?.plus_days(1),
     })
     3..=5 => :breakdown(Breakdown { date: on, last_day: end, stopped: part })
-    else => :replacement(Replacement {
-      date: on,
-      part,
-      hours: tick,
-      reported: if rng.chance(0.8) { nth_day(max(offset - rng.below(8), 0)) } else { none },
-      supplier: random_supplier(edit rng, offset),
-    })
+    else => :replacement(random_replacement(edit rng, part, tick))
+  }
+}
+
+fn random_replacement(edit rng: Rng, part: Str, tick: Int) -> Replacement {
+  offset = tick / 10
+  Replacement {
+    date: nth_day(offset),
+    part,
+    hours: tick,
+    reported: if rng.chance(0.8) { nth_day(max(offset - rng.below(8), 0)) } else { none },
+    supplier: random_supplier(edit rng, offset),
   }
 }
 
@@ -249,6 +254,44 @@ test "events that tie mean the same in any order, or are refused" (seed: u64) {
     expect answers(backward) == answers(source)
     expect_same_as_model(source)
   }
+}
+
+// Returns the ids at any depth inside the assembly, without its own.
+fn ids_inside(source: Record, assembly: Str) -> List<Text> {
+  found = parts_in(source.machine).first_where(part => part.id == assembly) else panic("it's known")
+  found.parts.flat_map(inner => ids_in(inner))
+}
+
+// Returns entries for some of the parts inside each replaced assembly, with its day and hours.
+fn random_inner_entries(edit rng: Rng, source: Record) -> List<Replacement> {
+  var entries = List<Replacement>()
+  for event in source.history {
+    :replacement(job) = event else continue
+    for id in ids_inside(source, job.part) {
+      if rng.chance(0.4) { entries.push(random_replacement(edit rng, id, job.hours)) }
+    }
+  }
+
+  entries
+}
+
+fn with_entries(edit rng: Rng, source: Record, entries: [Replacement]) -> Record {
+  var history = source.history + entries.map(entry => Event.replacement(entry))
+  rng.shuffle(edit history)
+  Record { ..source, history }
+}
+
+test "an entry inside a replaced assembly does nothing but name a supplier" (seed: u64) {
+  source = random_record(seed)
+  var rng = random.new(~seed)
+  entries = random_inner_entries(edit rng, source)
+  detailed = with_entries(edit rng, source, entries)
+  plain = answers(source)
+  for at, part in answers(detailed) { expect part.customer == plain[at].customer }
+
+  unnamed = entries.filter(entry => entry.supplier is none)
+  expect answers(with_entries(edit rng, source, unnamed)) == plain
+  expect_same_as_model(detailed)
 }
 
 fn has_rival_spares(source: Record) -> Bool {

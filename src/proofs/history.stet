@@ -130,6 +130,14 @@ pub spec fn Change.replaces(self, part: Position) -> Bool {
   @kind is :replacement(_, _) and @assembly.has(part)
 }
 
+// `job` replaces an assembly around this one, on the same day and at the same hours.
+pub spec fn Change.is_part_of(self, job: Change) -> Bool {
+  job.day == @day
+    and job.meter == @meter
+    and job.replaces(@assembly.head)
+    and job.assembly.head != @assembly.head
+}
+
 proof fn settling_keeps_lapses(
   recorded: [Lapse],
   settled: [Lapse],

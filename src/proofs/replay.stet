@@ -161,13 +161,13 @@ spec fn Timeline.has_renewed(
   change: Change,
   before: Timeline,
   end: Int,
-  was_covered: Bool,
+  is_renewal: Bool,
   events: History,
 ) -> Bool {
   every part, states in @states {
     if change.assembly.head <= part < end and newest(before.states[part]).customer is some(was) {
       newest(states).customer is some(held)
-        and if was_covered {
+        and if is_renewal {
           held.is_renewal_of(was, change.occasion(part), events.setbacks.downtime)
         } else {
           held == was
