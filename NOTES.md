@@ -9,7 +9,6 @@ SPEC.md is a brief, so these were decided without the owner.
 - **Does a spare that the customer paid for get a new warranty?** Not under this contract. It carries on with whatever the old part had.
 - **Should a replacement have to give the hours at its report?** It doesn't, so any doubt goes to the claimant. A part with 4,000 h of warranty that was last read at 0 h, and is replaced at 4,200 h ten days after its report, is renewed. The alternative is to refuse a record without that reading.
 - **Does a bought spare's claim outlive its assembly, if both are from one supplier?** Yes. If a Gears bearing is bought for a Gears gearbox, and Gears then replaces the gearbox, the new bearing carries on the spare's contract, and so can pass the gearbox's final limit. The alternative is that it takes over the gearbox's claim, as another supplier's would.
-- **Can an entry just name an inner part's supplier?** No, it's a replacement like any other. So if the customer pays for an expired gearbox, naming the supplier of its still covered bearing also renews the customer's warranty on that bearing, against the intent of rule 7. The alternative is a list of inner suppliers in the assembly's entry.
 - **Can one report justify several replacements?** Yes, however late, as when a stopgap is followed by the proper spare. Each renews the warranty, up to the final limit. The alternative is that the first replacement settles the report.
 
 ## Rules that must always hold
@@ -20,6 +19,7 @@ SPEC.md is a brief, so these were decided without the owner.
 5. A replacement never leaves the customer with less coverage than the old part had.
 6. Missed maintenance affects only the assemblies it concerns, and the parts inside them.
 7. The customer's coverage and the claim against the supplier each follow their own terms. Neither changes the other.
+8. Naming a supplier for a part inside a replaced assembly never changes the customer's coverage.
 
 ## Other rules
 **The day of the report**
@@ -44,8 +44,8 @@ SPEC.md is a brief, so these were decided without the owner.
 - Replacing an assembly replaces everything inside it. The assembly's own coverage decides whether that was under warranty. If so, each part inside follows its own terms, and one that restarts or is topped up is covered again even if it had expired or been voided.
 - A restart or a top-up takes the better of the old and the new, for the months and the hours separately. It never adds an hour limit to terms that have none.
 - A replacement's `supplier` covers the whole new assembly. Without one, an inner part from another supplier takes over the assembly's claim as it stands, or has none if the assembly has no supplier. To name its supplier, add a replacement for it with the same day and hours.
-- A day's replacements come after its commissionings, in the order of their hours. At the same hours, an assembly is replaced before the parts inside it.
-- A record is refused if it replaces one part twice at the same day and hours, unless both entries have the same `supplier` or neither has one.
+- A day's replacements come after its commissionings, in the order of their hours. Where one job names suppliers for an assembly and for a part inside it, the part has its own.
+- A record is refused if it replaces one part twice at the same day and hours, unless both entries have the same `supplier` or neither has one. That goes for the entries inside a replaced assembly too, as does every other check.
 
 **Maintenance**
 - A suspension adds no days, but days lost to a breakdown during one still count.

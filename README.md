@@ -48,6 +48,8 @@ To use the library, run `stet add DIR kessler/warranty` in your project, and imp
 | `replacement` | `date`, `part`, `hours`, when the fault was `reported?`, and a bought spare's `supplier?` |
 | `missed_maintenance` | the `date` it was due, the `parts` it concerns, and when it was `made_up?` |
 
+A `replacement` of a part at any depth inside an assembly that's replaced on the same day, at the same hours, is part of that one job. Its `supplier` names the supplier of that part and all that's inside it. It does nothing else, whatever its `reported` says, and without a `supplier` it changes nothing. **So a record can't show a second repair inside that assembly at the same day and hours.** At other hours or on another day, the entry is a replacement of its own, and may renew the customer's warranty.
+
 [NOTES.md](NOTES.md) has the finer rules, and the questions that the brief left open.
 
 ## What's proved, and what's tested
@@ -68,7 +70,7 @@ The proofs cover every call that returns. They don't rule out a panic. The only 
 - A restart or a top-up gives exactly the better of what was left and what the terms promise, for the months and the hours separately. It never leaves fewer days or hours later on, or moves the final limit.
 - On the day that an inner part takes it over from its assembly, it has the same last day and hours, and is void exactly if it was before.
 
-**Proved of one replacement,** as it's replayed: if the customer's warranty on the replaced assembly covered the fault, each new part gets just what its terms promise, from that day and reading. If not, their warranties stay as they were. Finding that fault's day and hours in the record is only tested.
+**Proved of one replacement,** as it's replayed: if the customer's warranty on the replaced assembly covered the fault, each new part gets just what its terms promise, from that day and reading. If not, their warranties stay as they were. An entry that's part of a larger job leaves the customer's warranties on its parts as they were, and without a `supplier` changes nothing. Finding a fault's day and hours in the record is only tested.
 
 **Only tested:**
 - Which suppliers' warranties a replacement renews, and which supplier's claim each new part gets. For a renewed part, the proofs about the whole machine only put its end between its first period's and the final limit.

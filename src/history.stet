@@ -21,6 +21,10 @@ pub fn Change.occasion(self, part: Position) -> Occasion {
   Occasion { part, day: @day, meter: @meter }
 }
 
+fn Change.replaces_around(self, part: Position) -> Bool {
+  @kind is :replacement(_, _) and @assembly.head < part < @assembly.end
+}
+
 fn Change.reading(self) -> Reading { Reading { day: @day, hours: @meter, is_from_work: true } }
 
 // Within a day, commissioning comes first, and then the meter decides. At the same reading, an
@@ -80,6 +84,21 @@ pub fn History.new(source: Record, parts: Tree) -> History {
   proof settling_keeps_lapses(recorded, lapses, source.history, parts, changes)
   setbacks = Setbacks { downtime: Downtime(outages), lapses }
   History { changes, meter: Meter(readings), setbacks }
+}
+
+// An entry for a part inside an assembly that's replaced on the same day, at the same hours, is
+// part of that one job.
+pub fn History.is_part_of_job(self, change: Change) -> Bool {
+  proved require are_in_order(@changes)
+  claim result == any job in @changes { change.is_part_of(job) }
+
+  @changes_on(change.day, change.day)
+    .any(job => job.meter == change.meter and job.replaces_around(change.assembly.head))
+}
+
+fn History.changes_on(self, first: Day, last: Day) -> [Change] {
+  later = @changes[@changes.partition_point(change => change.day < first)..]
+  later[..later.partition_point(change => change.day <= last)]
 }
 
 fn commissioning(entry: record.Commissioning, parts: Tree) -> Change {

@@ -132,6 +132,7 @@ fn Timeline.replace(
 ) {
   proved require change.kind == :replacement(reported, new_supplier) and @changes.has(change)
   proved require @is_ready_for(change) and is_nested(change.assembly, @nodes, @changes)
+  proved require history.are_in_order(events.changes)
   claim @has_applied(change, old self, change.assembly.end)
 
   // Each new part is renewed for the customer if the fault was covered, and gains nothing if not.
@@ -143,12 +144,15 @@ fn Timeline.replace(
   // Unless it names a supplier, such an entry changes nothing at all.
   claim if not is_own_job and new_supplier is none { @states == old @states }
 
+  is_part_of_job = events.is_part_of_job(change)
+  if is_part_of_job and new_supplier is none { return }
+
   head = change.assembly.head
   lost = events.setbacks.downtime
   hours = events.meter.hours_in_hindsight(reported, change.day)
   fault = Occasion { part: head, day: reported, meter: hours }
   failed = @on(head, reported)
-  manufacturer_was_liable = covers(failed.customer, fault, events)
+  manufacturer_was_liable = not is_part_of_job and covers(failed.customer, fault, events)
 
   // A claim against an earlier supplier doesn't renew the present one's warranty.
   var assembly_supplier = @latest(head).supplier
