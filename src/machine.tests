@@ -503,6 +503,75 @@ test "a spare leaves with its assembly, even if it was fitted earlier that day" 
     == Coverage { warrantor: "Cogs", status: covered("2026-04-01", 4000) }
 }
 
+// The bearing is replaced by `spare`, and later the whole gearbox.
+fn with_old_spare(spare: Supplier) -> Record {
+  sample_with([
+    replacement("bearing", "2025-06-01", 800, bought: spare),
+    replacement("gearbox", "2026-10-16", 6200),
+  ])
+}
+
+test "a spare's claim ends with its assembly, even if both are from one supplier" {
+  source = with_old_spare(zahnwerk("2025-05-20", "short"))
+  answer = ask(source, each("gearbox", "bearing"), "2027-01-07")
+  expect answer.customer?.status == covered("2027-07-15", 4000)
+  expect answer.supplier == against_zahnwerk("2028-10-16")
+}
+
+test "a spare that has left doesn't take a new part past its assembly's final limit" {
+  var source = with_old_spare(zahnwerk("2025-05-20"))
+  source.machine.parts[0].parts[0].supplier = Supplier {
+    ..zahnwerk("2024-11-20"),
+    final_limit: Period { months: 30 },
+  }
+
+  answer = ask(source, each("gearbox", "bearing"), "2027-01-07")
+  expect answer.customer?.status == covered("2027-07-15", 4000)
+  expect answer.supplier == against_zahnwerk("2027-05-20")
+}
+
+test "a spare for the replaced assembly, or for one around it, carries on under its own terms" {
+  source = sample_with([
+    replacement(
+      each("gearbox", "drive"),
+      "2025-06-01",
+      800,
+      bought: zahnwerk("2025-05-20", "short"),
+    ),
+    replacement("gearbox", "2026-02-01", 3000),
+  ])
+  expect ask(source, each("gearbox", "bearing"), "2026-03-01").supplier
+    == against_zahnwerk("2026-05-20")
+}
+
+test "a spare's claim that a part has taken over still ends with the assembly around the spare" {
+  var source = sample_with([
+    replacement("gearbox", "2025-06-01", 800, bought: zahnwerk("2025-05-20", "short")),
+    replacement("bearing", "2025-07-01", 900, bought: purchase("Rolls", "2025-06-20", :delivery)),
+    replacement("gearbox", "2025-08-01", 1000),
+    replacement("drive", "2026-10-16", 6200),
+  ])
+  source.machine.parts[0].supplier = zahnwerk("2024-11-20")
+  expect ask(source, each("gearbox", "bearing"), "2027-01-07").supplier
+    == against_zahnwerk("2028-10-16")
+}
+
+test "the tree's terms for an inner part don't come back once a spare has taken their place" {
+  var source = with_old_spare(zahnwerk("2025-05-20", "standard"))
+  source.machine.parts[0].parts[0].parts[0].supplier = zahnwerk("2024-11-20", "short")
+  expect ask(source, "bearing", "2027-01-07").supplier == against_zahnwerk("2028-10-16")
+}
+
+test "a report on a spare that left with its assembly renews nothing from the same delivery" {
+  delivery = zahnwerk("2024-11-20")
+  source = sample_with([
+    replacement("bearing", "2025-06-01", 800, bought: delivery),
+    replacement("gearbox", "2026-02-01", 3000),
+    replacement("bearing", "2026-08-01", 5000, reported: each("2026-01-20", "2026-02-01")),
+  ])
+  expect ask(source, "bearing", "2026-09-01").supplier == against_zahnwerk("2028-02-01")
+}
+
 test "a claim against the old supplier doesn't renew the new one's warranty" {
   source = with_bought_gearbox([
     replacement("gearbox", "2025-05-01", 0, bought: purchase("Cogs", "2025-04-01", :delivery)),
