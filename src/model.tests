@@ -14,6 +14,7 @@ data Promise {
   meter_end: Int? = none,
   final_meter: Int? = none,
   voided_by: Date? = none,
+  spare_for: Text? = none,  // The part that it was bought for, unless it's the tree's.
 }
 
 // `path` has the ids from the machine down to the part itself.
@@ -33,7 +34,7 @@ pub type Model {
   places: Map<Text, Place> = Map(),
   reading: Reading? = none,
   overdue: List<Overdue> = [],
-  diary: Map<(Int, Text), (PartCoverage, Supplier?)> = Map(),
+  diary: Map<(Int, Text), (PartCoverage, Promise?)> = Map(),
   evening_readings: List<Reading> = [],
 }
 
@@ -97,7 +98,7 @@ pub fn Model.live(edit self, fault: Fault) -> Answer {
       verdict.supplier = held.live(today, meter, is_stopped, due)
     }
 
-    @diary[(today.day_number(), id)] = (verdict, place.supplier?.giver)
+    @diary[(today.day_number(), id)] = (verdict, place.supplier)
     if place.path.has(fault.part else @source.machine.id) { verdicts.push(verdict) }
   }
 
@@ -168,7 +169,7 @@ fn Model.is_inside(self, id: Str, assembly: Str) -> Bool {
 }
 
 fn Model.name_supplier(edit self, entry: Replacement) {
-  bought = @promise(entry.supplier else return)
+  bought = Promise { ..@promise(entry.supplier else return), spare_for: entry.part }
   for _, edit place in @places {
     if not place.path.has(entry.part) { continue }
     place.supplier = bought
@@ -178,8 +179,15 @@ fn Model.name_supplier(edit self, entry: Replacement) {
 
 fn Model.fit(edit self, entry: Replacement) {
   @overdue = @overdue.filter(item => not @place(item.part).path.has(entry.part))
+
+  // The old assembly's spares leave with it, so not even an earlier report can rest on them.
+  inside = @places.keys().filter(id => @is_inside(id, entry.part))
+  for _, edit page in @diary {
+    if is_spare_for(page.1, inside) { page.1 = none }
+  }
+
   reported = entry.reported else entry.date
-  (verdict, giver_then) =
+  (verdict, held_then) =
     @diary.get((reported.day_number(), entry.part)) else panic("that day was lived")
   unseen = @unseen_hours(reported)
   giver_now = @place(entry.part).supplier?.giver
@@ -191,10 +199,11 @@ fn Model.fit(edit self, entry: Replacement) {
     }
 
     if entry.supplier is some(giver) {
-      place.supplier = @promise(giver)
-    } else if place.supplier?.giver.name != giver_now?.name {
+      place.supplier = Promise { ..@promise(giver), spare_for: entry.part }
+    } else if is_spare_for(place.supplier, inside)
+        or place.supplier?.giver.name != giver_now?.name {
       place.supplier = @place(entry.part).supplier
-    } else if is_covered(verdict.supplier, unseen) and giver_then == giver_now {
+    } else if is_covered(verdict.supplier, unseen) and held_then?.giver == giver_now {
       if edit place.supplier is some(held) { held.renew(entry) }
     }
 
@@ -274,6 +283,8 @@ fn Promise.status(self, today: Date, meter: Int, due: Date?) -> Status {
 fn after(start: Date, period: Period) -> Date {
   start.plus_months(period.months) else panic("the model's dates are near")
 }
+
+fn is_spare_for(held: Promise?, ids: [Text]) -> Bool { held?.spare_for is some(id) and ids.has(id) }
 
 fn is_covered(coverage: Coverage?, unseen_hours: Int) -> Bool {
   some(:covered(left)) = coverage?.status else return false

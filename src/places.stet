@@ -1,5 +1,5 @@
 // What a record says of each part, for claims to compare the code with. None of this ever runs.
-import ./record { Commissioning, Event, Part, Reading, Record, Supplier }
+import ./record { Commissioning, Event, Part, Reading, Record, Replacement, Supplier }
 import ./terms { Contract }
 
 // A part, with all that the assemblies around it pass down.
@@ -69,6 +69,20 @@ pub spec fn is_replaced(source: Record, id: Str, first: Int, end: Int) -> Bool {
       and first <= entry.date.day_number() < end
       and any place in places_in(source.machine, none) {
         place.id == id and place.path.has(entry.part)
+      }
+  }
+}
+
+// Says whether an assembly around the part that `spare` fitted was replaced after that, and before
+// `day`.
+pub spec fn has_left(source: Record, spare: Replacement, day: Int) -> Bool {
+  any event in source.history {
+    event is :replacement(later)
+      and (later.date > spare.date or (later.date == spare.date and later.hours > spare.hours))
+      and later.date.day_number() < day
+      and later.part != spare.part
+      and any place in places_in(source.machine, none) {
+        place.id == spare.part and place.path.has(later.part)
       }
   }
 }

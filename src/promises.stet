@@ -4,7 +4,7 @@ import time { Date }
 import ./calendar { is_within, period_end }
 import ./machine { Coverage, Fault, PartCoverage }
 import ./places {
-  Place, extended_end, is_first_start, is_overdue, is_replaced, places_in, reading_of,
+  Place, extended_end, has_left, is_first_start, is_overdue, is_replaced, places_in, reading_of,
 }
 import ./record { Commissioning, Event, Reading, Record, Supplier }
 import ./terms { Terms }
@@ -173,7 +173,8 @@ pub spec fn Case.final_day(self) -> Int {
 }
 
 // A part keeps the supplier that it was delivered with until it's replaced. After that, any claim
-// is against one that the record names for it or for an assembly around it.
+// is against one that the record names for it or for an assembly around it, and never rests on
+// a spare that has left with its assembly.
 pub spec fn Case.names_own_supplier(self, answer: PartCoverage) -> Bool {
   is_new = is_replaced(@source, @place.id, calendar.first_day, @reported.day_number())
   coverage = answer.supplier else return is_new or @place.supplier is none
@@ -185,6 +186,7 @@ pub spec fn Case.names_own_supplier(self, answer: PartCoverage) -> Bool {
       event is :replacement(entry)
         and @place.path.has(entry.part)
         and entry.date < @reported
+        and not has_left(@source, entry, @reported.day_number())
         and @is_claim_against(coverage, entry.supplier)
     }
 }

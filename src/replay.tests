@@ -294,6 +294,59 @@ test "an entry inside a replaced assembly does nothing but name a supplier" (see
   expect_same_as_model(detailed)
 }
 
+fn buy_from(edit rng: Rng, edit part: Part, purchases: [Supplier]) {
+  if rng.chance(0.6) { part.supplier = pick(edit rng, purchases) }
+  for edit inner in part.parts { buy_from(edit rng, edit inner, purchases) }
+}
+
+// Returns a record in which many parts and spares are from the same two deliveries of one supplier.
+fn record_with_few_purchases(seed: u64) -> Record {
+  var source = random_record(seed), rng = random.new(~seed)
+  var purchases = List<Supplier>()
+  while purchases.size < 2 {
+    drawn = random_supplier(edit rng, 0) else continue
+    purchases.push(Supplier { ..drawn, name: "regular" })
+  }
+
+  source = with_entries(edit rng, source, random_inner_entries(edit rng, source))
+  buy_from(edit rng, edit source.machine, purchases)
+  for edit event in source.history {
+    if edit event is :replacement(entry) and entry.supplier is not none and rng.chance(0.8) {
+      entry.supplier = pick(edit rng, purchases)
+    }
+  }
+
+  source
+}
+
+test "parts and spares from the same deliveries agree with the model" (seed: u64) {
+  expect_same_as_model(record_with_few_purchases(seed))
+}
+
+test "once an assembly is replaced, it doesn't matter who sold the old one's spares" (seed: u64) {
+  source = record_with_few_purchases(seed)
+  original = Machine(source)
+  stranger = Supplier { name: "stranger", terms: "a", delivered: nth_day(0), starts: :delivery }
+  for event in source.history {
+    :replacement(job) = event else continue
+    inside = ids_inside(source, job.part)
+    var resold = copy source
+    for edit earlier in resold.history {
+      :replacement(entry) = edit earlier else continue
+      if entry.supplier is not none and entry.hours < job.hours and inside.has(entry.part) {
+        entry.supplier = stranger
+      }
+    }
+
+    if resold.history == source.history { continue }
+    changed = Machine(resold)
+    for offset in job.hours / 10 + 1..=days {
+      fault = Fault { reported: nth_day(offset) }
+      expect_same(original.coverage(fault), changed.coverage(fault))
+    }
+  }
+}
+
 fn has_rival_spares(source: Record) -> Bool {
   var spares = Map<(Text, Int, Int), terms.Contract?>()
   for event in source.history {
