@@ -8,7 +8,6 @@ SPEC.md is a brief, so these were decided without the owner.
 - **Is the anniversary covered?** Yes, as German periods are counted (BGB §§ 187, 188): 12 months from 10 March end with 10 March, and a month from 31 January ends with February. An end on a weekend or a holiday isn't moved.
 - **Does a spare that the customer paid for get a new warranty?** Not under this contract. It carries on with whatever the old part had.
 - **Should a replacement have to give the hours at its report?** It doesn't, so any doubt goes to the claimant. A part with 4,000 h of warranty that was last read at 0 h, and is replaced at 4,200 h ten days after its report, is renewed. The alternative is to refuse a record without that reading.
-- **Does a bought spare's claim outlive its assembly, if both are from one supplier?** Yes. If a Gears bearing is bought for a Gears gearbox, and Gears then replaces the gearbox, the new bearing carries on the spare's contract, and so can pass the gearbox's final limit. The alternative is that it takes over the gearbox's claim, as another supplier's would.
 - **Can one report justify several replacements?** Yes, however late, as when a stopgap is followed by the proper spare. Each renews the warranty, up to the final limit. The alternative is that the first replacement settles the report.
 
 ## Rules that must always hold
@@ -20,6 +19,7 @@ SPEC.md is a brief, so these were decided without the owner.
 6. Missed maintenance affects only the assemblies it concerns, and the parts inside them.
 7. The customer's coverage and the claim against the supplier each follow their own terms. Neither changes the other.
 8. Naming a supplier for a part inside a replaced assembly never changes the customer's coverage.
+9. Once an assembly is replaced, no claim rests on the purchase of a spare that was inside the old one.
 
 ## Other rules
 **The day of the report**
@@ -44,6 +44,8 @@ SPEC.md is a brief, so these were decided without the owner.
 - Replacing an assembly replaces everything inside it. The assembly's own coverage decides whether that was under warranty. If so, each part inside follows its own terms, and one that restarts or is topped up is covered again even if it had expired or been voided.
 - A restart or a top-up takes the better of the old and the new, for the months and the hours separately. It never adds an hour limit to terms that have none.
 - A replacement's `supplier` covers the whole new assembly. Without one, an inner part from another supplier takes over the assembly's claim as it stands, or has none if the assembly has no supplier. To name its supplier, add a replacement for it with the same day and hours.
+- A claim that came with a spare bought for a place inside an assembly ends when that assembly is replaced, whoever supplied it. Each new part there gets what it would if the spare had been another supplier's. From then on, a fault that was reported on that spare renews no supplier's warranty.
+- A spare bought for the replaced assembly itself, or for one around it, carries on under its own terms. An inner part keeps the terms that the tree gives it from its assembly's supplier, unless a spare has since taken their place.
 - A day's replacements come after its commissionings, in the order of their hours. Where one job names suppliers for an assembly and for a part inside it, the part has its own.
 - A record is refused if it replaces one part twice at the same day and hours, unless both entries have the same `supplier` or neither has one. That goes for the entries inside a replaced assembly too, as does every other check.
 

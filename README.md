@@ -62,7 +62,7 @@ The proofs cover every call that returns. They don't rule out a panic. The only 
 - No history covers the customer, or promises a day or an hour, past the record's final limit.
 - A part never expires, or runs out of hours, before its first period or the final limit ends. Until it's replaced under terms that restart it or top it up, it gets no more hours than that, and if its terms pause, exactly one more day for each day lost while it ran, however the breakdowns overlap.
 - The customer isn't covered while maintenance of the part, or of an assembly around it, is overdue, unless the terms ignore that. No other maintenance suspends or voids that warranty. A suspension ends once nothing is overdue, and a voided warranty doesn't cover again unless a replacement may have renewed it.
-- A part keeps its supplier until it's replaced, and after that can only have one that the record names for it or for an assembly around it. No claim passes the months of that supplier's own final limit, or is suspended unless the part's maintenance is overdue. If those suppliers include several purchases under one name, it's only tested that the right one's limit applies.
+- A part keeps its supplier until it's replaced, and after that can only have one that the record names for it or for an assembly around it. A spare doesn't count as one of those once an assembly around it has been replaced. No claim passes the months of that supplier's own final limit, or is suspended unless the part's maintenance is overdue. If those suppliers include several purchases under one name, it's only tested that the right one's limit applies.
 
 **Proved of a single warranty,** the customer's or a supplier's:
 - Its months and hours are the contract's, and a period ends on the day with the same number, or with a month that's too short.

@@ -96,6 +96,13 @@ pub fn History.is_part_of_job(self, change: Change) -> Bool {
     .any(job => job.meter == change.meter and job.replaces_around(change.assembly.head))
 }
 
+// Says whether a spare that was in the machine on the day `seen` has left with an assembly around
+// it by the time of `change`.
+pub fn History.has_left(self, spare: Occasion, seen: Day, change: Change) -> Bool {
+  @changes_on(seen, change.day)
+    .any(job => job.meter <= change.meter and job.replaces_around(spare.part))
+}
+
 fn History.changes_on(self, first: Day, last: Day) -> [Change] {
   later = @changes[@changes.partition_point(change => change.day < first)..]
   later[..later.partition_point(change => change.day <= last)]

@@ -15,6 +15,7 @@ pub data State {
   is_in_service: Bool = false,
   customer: Warranty?,
   supplier: Warranty?,
+  spare: Occasion? = none,  // Where and when the spare that `supplier` came with was fitted.
 }
 
 pub type Timeline {
@@ -36,6 +37,10 @@ pub type Timeline {
   }
   claim every part, states in @states {
     every state in states { state.has_own_supplier(@nodes, @changes, part) }
+  }
+  // No state outlasts the spare that its claim came with.
+  claim every states in @states {
+    every at in 1..states.size { states[at - 1].keeps_spare(@changes, states[at].since - 1) }
   }
 
 pub fn Timeline.new(parts: Tree, events: History) -> Timeline {
@@ -80,6 +85,7 @@ pub spec fn Timeline.follows(self, parts: Tree, changes: [Change]) -> Bool {
   @nodes == parts.nodes and @changes == changes and every part, node in @nodes {
     @starts[part] == first_commissioning(changes, node)
       and newest(@states[part]).is_in_service == (@starts[part] is not none)
+      and newest(@states[part]).keeps_spare(changes, calendar.last_day)
   }
 }
 
@@ -94,6 +100,8 @@ pub fn Timeline.on(self, part: Position, day: Day) -> read State {
     result.is_in_service
   }
 
+  claim if newest(@states[part]).keeps_spare(@changes, day) { result.keeps_spare(@changes, day) }
+
   states = @states[part]
   states[states.partition_point(state => state.since <= day) - 1]
 }
@@ -105,6 +113,7 @@ fn Timeline.latest(self, part: Position) -> State {
 fn Timeline.commission(edit self, change: Change, parts: Tree) {
   proved require change.kind is :commissioning and @nodes == parts.nodes and @is_ready_for(change)
   claim if succeeds { @has_applied(change, old self, change.assembly.end) }
+  claim every part, states in @states { newest(states).spare == newest((old @states)[part]).spare }
 
   for part in change.assembly.head..change.assembly.end {
     invariant @has_applied(change, old self, part)
@@ -144,6 +153,11 @@ fn Timeline.replace(
   // Unless it names a supplier, such an entry changes nothing at all.
   claim if not is_own_job and new_supplier is none { @states == old @states }
 
+  // Otherwise, no new part's claim rests on a spare that was inside the old assembly.
+  claim if is_own_job or new_supplier is not none {
+    @has_no_old_spare(change, old self, change.assembly.end)
+  }
+
   is_part_of_job = events.is_part_of_job(change)
   if is_part_of_job and new_supplier is none { return }
 
@@ -154,17 +168,29 @@ fn Timeline.replace(
   failed = @on(head, reported)
   manufacturer_was_liable = not is_part_of_job and covers(failed.customer, fault, events)
 
-  // A claim against an earlier supplier doesn't renew the present one's warranty.
+  // A claim against an earlier supplier doesn't renew the present one's warranty, and nor does one
+  // on a spare that has since left with its assembly.
   var assembly_supplier = @latest(head).supplier
+  assembly_spare = @latest(head).spare
   supplier_was_liable = covers(failed.supplier, fault, events)
     and failed.supplier?.contract == assembly_supplier?.contract
+    and not (failed.spare is some(spare) and events.has_left(spare, reported, change))
 
   for part in head..change.assembly.end {
     // The parts from `part` on are as they were, and so are still ready for this change.
     invariant @has_applied(change, old self, part)
 
     // The parts inside may take over the assembly's supplier, which is named for them too.
-    invariant is_named_for(assembly_supplier?.contract, @nodes, @changes, head, change.day + 1)
+    invariant new_supplier is not none
+      or is_named_for(
+        assembly_supplier?.contract,
+        assembly_spare,
+        @nodes,
+        @changes,
+        head,
+        change.day + 1,
+      )
+    invariant @has_no_old_spare(change, old self, part)
 
     at = change.occasion(part)
 
@@ -176,8 +202,12 @@ fn Timeline.replace(
 
     if new_supplier is some(contract) {
       state.supplier = Warranty(contract)
-    } else if state.supplier?.contract.warrantor != assembly_supplier?.contract.warrantor {
-      state.supplier = assembly_supplier  // Another supplier's part left with the old assembly.
+      state.spare = change.occasion(head)
+    } else if (state.spare is some(spare) and spare.part > head)
+        or state.supplier?.contract.warrantor != assembly_supplier?.contract.warrantor {
+      // An inner spare, or another supplier's part, left with the old assembly.
+      state.supplier = assembly_supplier
+      state.spare = assembly_spare
     } else if supplier_was_liable and edit state.supplier is some(held) {
       held.renew(at, lost)
     }

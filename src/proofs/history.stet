@@ -53,12 +53,17 @@ pub spec fn are_in_order(changes: [Change]) -> Bool {
   }
 }
 
-// Changes of one kind are never replayed against the order that their days and hours show.
+// Changes of one kind are never replayed against the order that their days and hours show. If
+// those are the same, an assembly comes before the parts inside it.
 pub spec fn Change.may_precede(self, next: Change) -> Bool {
   is_same_kind = (@kind is :commissioning) == (next.kind is :commissioning)
   @day < next.day
     or (@day == next.day
-      and if is_same_kind { @meter <= next.meter } else { @kind is :commissioning })
+      and if is_same_kind {
+        @meter < next.meter or (@meter == next.meter and @assembly.head <= next.assembly.head)
+      } else {
+        @kind is :commissioning
+      })
 }
 
 pub spec fn Change.starts(self, node: Node) -> Bool {
@@ -136,6 +141,13 @@ pub spec fn Change.is_part_of(self, job: Change) -> Bool {
     and job.meter == @meter
     and job.replaces(@assembly.head)
     and job.assembly.head != @assembly.head
+}
+
+// This replaces an assembly around a spare that was fitted earlier.
+pub spec fn Change.removes(self, spare: Occasion) -> Bool {
+  @replaces(spare.part)
+    and @assembly.head != spare.part
+    and (@day > spare.day or (@day == spare.day and @meter > spare.meter))
 }
 
 proof fn settling_keeps_lapses(

@@ -23,6 +23,7 @@ spec fn Machine.is_judged(self, at: Occasion, state: State, answer: PartCoverage
     and (if start is some(first) and first.day <= at.day { state.is_in_service })
     and state.is_renewed_only_by(@events.changes, at.part, start)
     and state.has_own_supplier(@parts.nodes, @events.changes, at.part)
+    and state.keeps_spare(@events.changes, at.day)
     and answer.customer == state.customer.map(held => @judge(held, at))
     and answer.supplier == state.supplier.map(held => @judge(held, at))
 }
@@ -76,31 +77,49 @@ proof fn own_supplier_is_named(machine: Machine, at: Occasion, state: State, ans
       }
     }
 
-    if machine.parts.nodes.find_where(
+    if state.spare is some(fitted) {
+      spare_is_recorded(machine, at, held.contract, fitted)
+    } else if machine.parts.nodes.find_where(
       node => node.assembly.has(at.part) and node.supplier == held.contract
     ) is some(head) {
       outer = places_in(machine.source.machine, none)[head]
       prove case.place.path.has(outer.id) and case.is_claim_against(coverage, outer.supplier)
-    } else {
-      spare_is_recorded(machine, at, held.contract)
     }
   }
 }
 
-proof fn spare_is_recorded(machine: Machine, at: Occasion, contract: terms.Contract) {
+proof fn spare_is_recorded(
+  machine: Machine,
+  at: Occasion,
+  contract: terms.Contract,
+  fitted: Occasion,
+) {
   require at.part < machine.parts.nodes.size
-  require any change in machine.events.changes {
-    change.kind is :replacement(_, bought)
-      and bought == contract
-      and change.assembly.has(at.part)
-      and change.day < at.day
+  require replay.is_named_for(
+    contract, fitted, machine.parts.nodes, machine.events.changes, at.part, at.day,
+  )
+  require every change in machine.events.changes {
+    if change.day < at.day { not change.removes(fitted) }
   }
 
   claim any event in machine.source.history {
     event is :replacement(entry)
       and machine.parts.nodes[at.part].place.path.has(entry.part)
       and entry.date.day_number() < at.day
+      and not places.has_left(machine.source, entry, at.day)
       and places.is_supplier_contract(contract, entry.supplier, machine.source)
+  }
+
+  spec node = machine.parts.nodes[fitted.part]
+  prove every event in machine.source.history {
+    if event is :replacement(entry)
+        and entry.part == node.id
+        and entry.date.day_number() == fitted.day
+        and entry.hours == fitted.meter {
+      not places.has_left(machine.source, entry, at.day)
+    }
+  } by {
+    place_is_unique(machine, fitted.part)
   }
 }
 
@@ -148,10 +167,16 @@ proof fn replacements_match(machine: Machine, part: Position, first: Int, end: I
   claim places.is_replaced(machine.source, machine.parts.nodes[part].id, first, end)
     == any change in machine.events.changes { change.replaces(part) and first <= change.day < end }
 
+  place_is_unique(machine, part)
+}
+
+proof fn place_is_unique(machine: Machine, part: Position) {
+  require part < machine.parts.nodes.size
+
   spec node = machine.parts.nodes[part]
   spec all = places_in(machine.source.machine, none)
-  prove all[part] == node.place
-  prove every place in all {
+  claim all[part] == node.place
+  claim every place in all {
     if place.id == node.id { place == node.place }
   }
 }

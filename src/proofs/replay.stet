@@ -75,27 +75,39 @@ pub spec fn State.is_renewed_only_by(
 // Only a replacement changes a part's supplier, and only to one that's named for it.
 pub spec fn State.has_own_supplier(self, nodes: [Node], changes: [Change], part: Position) -> Bool {
   node = nodes.get(part) else return false
-  is_named_for(@supplier?.contract, nodes, changes, part, @since)
+  is_named_for(@supplier?.contract, @spare, nodes, changes, part, @since)
     and (@supplier?.contract == node.supplier
       or any change in changes { change.replaces(part) and change.day < @since })
 }
 
-// The contract came with the part or an assembly around it, or with a spare fitted before `day`.
+// The contract came with the part or an assembly around it, or with `spare`, fitted before `day`.
 pub spec fn is_named_for(
   contract: Contract?,
+  spare: Occasion?,
   nodes: [Node],
   changes: [Change],
   part: Position,
   day: Int,
 ) -> Bool {
-  contract is none
-    or (any node in nodes { node.assembly.has(part) and node.supplier == contract })
-    or any change in changes {
+  if spare is some(fitted) {
+    any change in changes {
       change.kind is :replacement(_, bought)
         and bought == contract
+        and change.occasion(change.assembly.head) == fitted
         and change.assembly.has(part)
         and change.day < day
     }
+  } else {
+    contract is none or any node in nodes { node.assembly.has(part) and node.supplier == contract }
+  }
+}
+
+// If the claim came with a spare, none of `changes` took that out with its assembly before `day`.
+pub spec fn State.keeps_spare(self, changes: [Change], day: Int) -> Bool {
+  fitted = @spare else return true
+  every change in changes {
+    if change.day < day { not change.removes(fitted) }
+  }
 }
 
 // An assembly that has the head of `inner` has all of it.
@@ -113,7 +125,10 @@ spec fn has_reached(states: [State], node: Node, changes: [Change], done: Size) 
   require done <= changes.size
 
   newest(states).is_in_service == (any at in 0..done { changes[at].starts(node) })
-    and every at in done..changes.size { newest(states).since <= takes_effect(changes[at]) }
+    and (every at in done..changes.size { newest(states).since <= takes_effect(changes[at]) })
+    and if newest(states).spare is some(fitted) {
+      every at in 0..done { not changes[at].removes(fitted) }
+    }
 }
 
 spec fn takes_effect(change: Change) -> Int {
@@ -124,6 +139,7 @@ spec fn takes_effect(change: Change) -> Int {
 spec fn Timeline.is_ready_for(self, change: Change) -> Bool {
   every part, states in @states {
     newest(states).since <= takes_effect(change)
+      and newest(states).keeps_spare(@changes, change.day)
       and if not newest(states).is_in_service {
         (if change.starts(@nodes[part]) { @starts[part] == change })
           and if @starts[part] is some(first) { takes_effect(change) <= first.day }
@@ -145,6 +161,25 @@ spec fn Timeline.has_applied(self, change: Change, before: Timeline, end: Int) -
         states == before.states[part]
       }
     }
+}
+
+// Each part before `end` in the assembly has the spare that `change` fitted, or one that the
+// assembly or the part had before and that isn't inside the assembly. The other parts keep theirs.
+spec fn Timeline.has_no_old_spare(self, change: Change, before: Timeline, end: Int) -> Bool {
+  head = change.assembly.head
+  every part, states in @states {
+    spare = newest(states).spare
+    if head <= part < end {
+      if spare is some(fitted) {
+        fitted.part <= head
+          and (fitted == change.occasion(head)
+            or spare == newest(before.states[part]).spare
+            or any outer, was in before.states { outer == head and spare == newest(was).spare })
+      }
+    } else {
+      spare == newest(before.states[part]).spare
+    }
+  }
 }
 
 // Says whether the customer's warranty on the replaced assembly covered it on the day `reported`.
