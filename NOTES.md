@@ -43,6 +43,7 @@ SPEC.md is a brief, so these were decided without the owner.
 **Replacements**
 - Replacing an assembly replaces everything inside it. The assembly's own coverage decides whether that was under warranty. If so, each part inside follows its own terms, and one that restarts or is topped up is covered again even if it had expired or been voided.
 - A restart or a top-up takes the better of the old and the new, for the months and the hours separately. It never adds an hour limit to terms that have none.
+- A bought spare has a warranty of its own, even if the part that it replaces came from the same delivery.
 - A replacement's `supplier` covers the whole new assembly. Without one, an inner part from another supplier takes over the assembly's claim as it stands, or has none if the assembly has no supplier. To name its supplier, add a replacement for it with the same day and hours.
 - A claim that came with a spare bought for a place inside an assembly ends when that assembly is replaced, whoever supplied it. Each new part there gets what it would if the spare had been another supplier's. From then on, a fault that was reported on that spare renews no supplier's warranty.
 - A spare bought for the replaced assembly itself, or for one around it, carries on under its own terms. An inner part keeps the terms that the tree gives it from its assembly's supplier, unless a spare has since taken their place.

@@ -70,7 +70,7 @@ The proofs cover every call that returns. They don't rule out a panic. The only 
 - A restart or a top-up gives exactly the better of what was left and what the terms promise, for the months and the hours separately. It never leaves fewer days or hours later on, or moves the final limit.
 - On the day that an inner part takes it over from its assembly, it has the same last day and hours, and is void exactly if it was before.
 
-**Proved of one replacement,** as it's replayed: if the customer's warranty on the replaced assembly covered the fault, each new part gets just what its terms promise, from that day and reading. If not, their warranties stay as they were. An entry that's part of a larger job leaves the customer's warranties on its parts as they were, and without a `supplier` changes nothing. Finding a fault's day and hours in the record is only tested.
+**Proved of one replacement,** as it's replayed: if the customer's warranty on the replaced assembly covered the fault, each new part gets just what its terms promise, from that day and reading. If not, their warranties stay as they were. An entry that's part of a larger job leaves the customer's warranties on its parts as they were, and without a `supplier` changes nothing. A bought spare, and each part inside it, gets the whole of its supplier's warranty, whatever the old part had. Finding a fault's day and hours in the record is only tested.
 
 **Only tested:**
 - Which suppliers' warranties a replacement renews, and which supplier's claim each new part gets. For a renewed part, the proofs about the whole machine only put its end between its first period's and the final limit.

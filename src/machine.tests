@@ -383,6 +383,17 @@ test "a bought spare's warranty can outlast the customer's, but not its own fina
   expect customer(source, "bearing", "2027-02-01") == expired("2026-03-10")
 }
 
+test "each spare of a pair has a warranty of its own" {
+  pair = purchase("Zahnwerk", "2026-01-10", :commissioning, "bought-in")
+  source = sample_with([
+    replacement("gearbox", "2026-02-01", 3000, bought: pair),
+    replacement("gearbox", "2026-08-01", 5000, bought: pair),
+  ])
+  answer = ask(source, each("gearbox", "bearing"), "2026-09-01")
+  expect answer.customer?.status == covered("2027-07-15", 4000)
+  expect answer.supplier == against_zahnwerk("2028-08-01")
+}
+
 test "what happened while a spare was on the shelf neither extends nor voids its warranty" {
   events: List<Event> = [
     missed(["cartoner"], "2025-05-01", made_up: "2025-05-05"),

@@ -158,6 +158,11 @@ fn Timeline.replace(
     @has_no_old_spare(change, old self, change.assembly.end)
   }
 
+  // A bought spare has a warranty of its own, whatever the old part had.
+  claim if new_supplier is some(contract) {
+    @has_own_warranties(change, contract, change.assembly.end)
+  }
+
   is_part_of_job = events.is_part_of_job(change)
   if is_part_of_job and new_supplier is none { return }
 

@@ -182,6 +182,34 @@ spec fn Timeline.has_no_old_spare(self, change: Change, before: Timeline, end: I
   }
 }
 
+// The new parts before `end` have the whole of `contract`, with nothing from the parts they
+// replace.
+spec fn Timeline.has_own_warranties(self, change: Change, contract: Contract, end: Int) -> Bool {
+  every part, states in @states {
+    if change.assembly.head <= part < end { newest(states).has_new_warranty(contract, change) }
+  }
+}
+
+// The months count from delivery or from `fitting`, and the hours and setbacks from `fitting`.
+spec fn State.has_new_warranty(self, contract: Contract, fitting: Change) -> Bool {
+  held = @supplier else return false
+  period = contract.terms.period
+  has_months = match contract.starts {
+    :delivery => held.months_end == period_end(contract.delivered, period.months)
+    :commissioning if @is_in_service => held.months_end == period_end(fitting.day, period.months)
+    :commissioning => held.months_end is none
+  }
+
+  held.contract == contract and has_months and match held.service {
+    some(service) => @is_in_service
+      and is_hours_after(service.hours_end, period.hours, fitting.meter)
+      and is_hours_after(service.final_meter, contract.final_limit?.hours, fitting.meter)
+      and service.since == fitting.day + 1
+      and service.missed_earlier is none
+    none => not @is_in_service
+  }
+}
+
 // Says whether the customer's warranty on the replaced assembly covered it on the day `reported`.
 spec fn Timeline.covered_fault(self, change: Change, reported: Day, events: History) -> Bool {
   head = change.assembly.head
