@@ -299,7 +299,8 @@ fn buy_from(edit rng: Rng, edit part: Part, purchases: [Supplier]) {
   for edit inner in part.parts { buy_from(edit rng, edit inner, purchases) }
 }
 
-// Returns a record in which many parts and spares are from the same two deliveries of one supplier.
+// Returns a record in which many parts and spares are from the same two deliveries of one supplier,
+// and many a replacement cites a report on a part that's long gone.
 fn record_with_few_purchases(seed: u64) -> Record {
   var source = random_record(seed), rng = random.new(~seed)
   var purchases = List<Supplier>()
@@ -311,9 +312,9 @@ fn record_with_few_purchases(seed: u64) -> Record {
   source = with_entries(edit rng, source, random_inner_entries(edit rng, source))
   buy_from(edit rng, edit source.machine, purchases)
   for edit event in source.history {
-    if edit event is :replacement(entry) and entry.supplier is not none and rng.chance(0.8) {
-      entry.supplier = pick(edit rng, purchases)
-    }
+    :replacement(entry) = edit event else continue
+    if entry.supplier is not none and rng.chance(0.8) { entry.supplier = pick(edit rng, purchases) }
+    if rng.chance(0.5) { entry.reported = nth_day(rng.between(0, entry.hours / 10)) }
   }
 
   source
