@@ -1,14 +1,7 @@
 # Notes
 
 ## Open questions
-SPEC.md is a brief, so these were decided without the owner.
-
-- **Where does the final limit count from?** Its months count from delivery, and its hours, if it has any, from each part's first commissioning. It stops extensions for downtime as well as replacements.
-- **Does it bind suppliers?** No. A supplier has its own contract, with its own final limit or none, so a claim against a supplier can outlast the customer's coverage.
-- **Is the anniversary covered?** Yes, as German periods are counted (BGB §§ 187, 188): 12 months from 10 March end with 10 March, and a month from 31 January ends with February. An end on a weekend or a holiday isn't moved.
-- **Does a spare that the customer paid for get a new warranty?** Not under this contract. It carries on with whatever the old part had.
-- **Should a replacement have to give the hours at its report?** It doesn't, so any doubt goes to the claimant. A part with 4,000 h of warranty that was last read at 0 h, and is replaced at 4,200 h ten days after its report, is renewed. The alternative is to refuse a record without that reading.
-- **Can one report justify several replacements?** Yes, however late, as when a stopgap is followed by the proper spare. Each renews the warranty, up to the final limit. The alternative is that the first replacement settles the report.
+- **Should a report on one spare of a pair renew the other's warranty?** It can. If a second spare from the same delivery takes the first one's place, and is then replaced on the strength of the first one's report, the supplier's warranty is renewed. From another delivery it wouldn't be. The alternative is that only a report on the present spare counts.
 
 ## Rules that must always hold
 1. A fault is judged as of the day it was reported. Nothing that happens later changes the answer.
@@ -22,6 +15,11 @@ SPEC.md is a brief, so these were decided without the owner.
 9. Once an assembly is replaced, no claim rests on the purchase of a spare that was inside the old one.
 
 ## Other rules
+**Periods and the final limit**
+- The anniversary is covered, as German periods are counted (BGB §§ 187, 188): 12 months from 10 March end with 10 March, and a month from 31 January ends with February. An end on a weekend or a holiday isn't moved.
+- The final limit's months count from delivery, and its hours, if it has any, from each part's first commissioning. It stops extensions for downtime as well as replacements.
+- It doesn't bind suppliers. A supplier has its own contract, with its own final limit or none, so a claim against a supplier can outlast the customer's coverage.
+
 **The day of the report**
 - Commissioning, a reading and a lost day count on their own day. A replacement, a missed due date and made-up maintenance count from the next, so work that's done in answer to a fault can't change its verdict.
 - The hours of a commissioning or a replacement are a reading too. They count from the next day if their own day has a `reading`, and otherwise at once.
@@ -31,6 +29,7 @@ SPEC.md is a brief, so these were decided without the owner.
 **Hours**
 - A machine has one hour meter, which never runs backward. If it's swapped, the record has to carry on the count.
 - Hours count from the reading at commissioning or fitting, and are used up when the limit is reached.
+- A replacement needn't give the hours at its report, so any doubt goes to the claimant. A part with 4,000 h of warranty that was last read at 0 h, and is replaced at 4,200 h ten days after its report, is renewed.
 - Hours are never estimated. A day has the highest reading that counts by its end, and that also decides whether an earlier fault was replaced under warranty. So record a reading when a fault is reported.
 - Without one, a replacement renews nothing if the readings up to its day show that the hours must have been used up before the report, even if the machine then ran around the clock. The answer for the report's own day stays as it was.
 - Hours given with a question replace that day's recorded reading, and are refused if they're below an earlier day's.
@@ -42,6 +41,8 @@ SPEC.md is a brief, so these were decided without the owner.
 
 **Replacements**
 - Replacing an assembly replaces everything inside it. The assembly's own coverage decides whether that was under warranty. If so, each part inside follows its own terms, and one that restarts or is topped up is covered again even if it had expired or been voided.
+- A spare that the customer paid for gets no new warranty from the manufacturer. It carries on with whatever the old part had.
+- One report may justify several replacements, however late, as when a stopgap is followed by the proper spare. Each renews the warranty, up to the final limit.
 - A restart or a top-up takes the better of the old and the new, for the months and the hours separately. It never adds an hour limit to terms that have none.
 - A bought spare has a warranty of its own, even if the part that it replaces came from the same delivery.
 - A replacement's `supplier` covers the whole new assembly. Without one, an inner part from another supplier takes over the assembly's claim as it stands, or has none if the assembly has no supplier. To name its supplier, add a replacement for it with the same day and hours.
