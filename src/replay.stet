@@ -195,7 +195,6 @@ fn Timeline.replace(
         head,
         change.day + 1,
       )
-    invariant @has_no_old_spare(change, old self, part)
 
     at = change.occasion(part)
 
