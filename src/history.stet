@@ -86,26 +86,57 @@ pub fn History.new(source: Record, parts: Tree) -> History {
   History { changes, meter: Meter(readings), setbacks }
 }
 
-// An entry for a part inside an assembly that's replaced on the same day, at the same hours, is
-// part of that one job.
-pub fn History.is_part_of_job(self, change: Change) -> Bool {
+// Says of each change whether it's part of a larger job, which replaces an assembly around it on
+// the same day and at the same hours.
+pub fn History.mark_parts_of_jobs(self) -> List<Bool> {
   proved require are_in_order(@changes)
-  claim result == any job in @changes { change.is_part_of(job) }
+  proved require every outer in @changes {
+    outer.assembly.head < outer.assembly.end and every inner in @changes {
+      if outer.assembly.has(inner.assembly.head) { inner.assembly.end <= outer.assembly.end }
+    }
+  }
 
-  @changes_on(change.day, change.day)
-    .any(job => job.meter == change.meter and job.replaces_around(change.assembly.head))
+  claim result.size == @changes.size and every at, change in @changes {
+    if change.kind is :replacement(_, _) {
+      result[at] == any job in @changes { change.is_part_of(job) }
+    }
+  }
+
+  var marks = List<Bool>(), current: Change? = none
+  for done, change in @changes {
+    invariant marks.size == done and every at in 0..done {
+      if @changes[at].kind is :replacement(_, _) {
+        marks[at] == any job in @changes { @changes[at].is_part_of(job) }
+      }
+    }
+
+    invariant if current is some(job) { @changes[..done].has(job) }
+    invariant every at in 0..done {
+      every next in done..@changes.size {
+        if @changes[next].is_part_of(@changes[at]) {
+          current is some(job) and @changes[next].is_part_of(job)
+        }
+      }
+    }
+
+    is_part_of_job = current is some(job)
+      and job.day == change.day
+      and job.meter == change.meter
+      and job.replaces_around(change.assembly.head)
+    marks.push(is_part_of_job)
+    if not is_part_of_job { current = change }
+  }
+
+  marks
 }
 
 // Says whether a spare that was in the machine on the day `seen` has left with an assembly around
 // it by the time of `change`.
 pub fn History.has_left(self, spare: Occasion, seen: Day, change: Change) -> Bool {
-  @changes_on(seen, change.day)
-    .any(job => job.meter <= change.meter and job.replaces_around(spare.part))
-}
-
-fn History.changes_on(self, first: Day, last: Day) -> [Change] {
-  later = @changes[@changes.partition_point(change => change.day < first)..]
-  later[..later.partition_point(change => change.day <= last)]
+  later = @changes[@changes.partition_point(job => job.day < seen)..]
+  later[..later.partition_point(job => job.turn() < change.turn())].any(
+    job => job.replaces_around(spare.part)
+  )
 }
 
 fn commissioning(entry: record.Commissioning, parts: Tree) -> Change {

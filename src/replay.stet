@@ -46,7 +46,8 @@ pub type Timeline {
 pub fn Timeline.new(parts: Tree, events: History) -> Timeline {
   proved require every part, node in parts.nodes { node.assembly.has(part) }
   proved require every change in events.changes {
-    is_nested(change.assembly, parts.nodes, events.changes)
+    change.assembly.head < change.assembly.end
+      and is_nested(change.assembly, parts.nodes, events.changes)
   }
 
   proved require history.are_in_order(events.changes)
@@ -67,6 +68,7 @@ pub fn Timeline.new(parts: Tree, events: History) -> Timeline {
     starts: proof_only(starts),
   }
 
+  is_part_of_job = events.mark_parts_of_jobs()
   for done, change in events.changes {
     invariant every part, node in parts.nodes {
       has_reached(timeline.states[part], node, events.changes, done)
@@ -74,7 +76,8 @@ pub fn Timeline.new(parts: Tree, events: History) -> Timeline {
 
     match change.kind {
       :commissioning => timeline.commission(change, parts)
-      :replacement(reported, supplier) => timeline.replace(change, reported, supplier, events)
+      :replacement(reported, supplier) =>
+        timeline.replace(change, reported, supplier, is_part_of_job[done], events)
     }
   }
 
@@ -137,24 +140,24 @@ fn Timeline.replace(
   change: Change,
   reported: Day,
   new_supplier: Contract?,
+  is_part_of_job: Bool,
   events: History,
 ) {
   proved require change.kind == :replacement(reported, new_supplier) and @changes.has(change)
   proved require @is_ready_for(change) and is_nested(change.assembly, @nodes, @changes)
-  proved require history.are_in_order(events.changes)
+  proved require is_part_of_job == any job in events.changes { change.is_part_of(job) }
   claim @has_applied(change, old self, change.assembly.end)
 
   // Each new part is renewed for the customer if the fault was covered, and gains nothing if not.
   // An entry that's part of a larger job never changes the customer's coverage.
-  spec is_own_job = not any job in events.changes { change.is_part_of(job) }
-  spec is_renewal = is_own_job and (old self).covered_fault(change, reported, events)
+  spec is_renewal = not is_part_of_job and (old self).covered_fault(change, reported, events)
   claim @has_renewed(change, old self, change.assembly.end, is_renewal, events)
 
   // Unless it names a supplier, such an entry changes nothing at all.
-  claim if not is_own_job and new_supplier is none { @states == old @states }
+  claim if is_part_of_job and new_supplier is none { @states == old @states }
 
   // Otherwise, no new part's claim rests on a spare that was inside the old assembly.
-  claim if is_own_job or new_supplier is not none {
+  claim if not is_part_of_job or new_supplier is not none {
     @has_no_old_spare(change, old self, change.assembly.end)
   }
 
@@ -163,7 +166,6 @@ fn Timeline.replace(
     @has_own_warranties(change, contract, change.assembly.end)
   }
 
-  is_part_of_job = events.is_part_of_job(change)
   if is_part_of_job and new_supplier is none { return }
 
   head = change.assembly.head
@@ -179,7 +181,9 @@ fn Timeline.replace(
   assembly_spare = @latest(head).spare
   supplier_was_liable = covers(failed.supplier, fault, events)
     and failed.supplier?.contract == assembly_supplier?.contract
-    and not (failed.spare is some(spare) and events.has_left(spare, reported, change))
+    and not (failed.spare is some(spare)
+      and spare != assembly_spare
+      and events.has_left(spare, reported, change))
 
   for part in head..change.assembly.end {
     // The parts from `part` on are as they were, and so are still ready for this change.
