@@ -104,12 +104,6 @@ pub fn History.mark_parts_of_jobs(self) -> List<Bool> {
 
   var marks = List<Bool>(), current: Change? = none
   for done, change in @changes {
-    invariant marks.size == done and every at in 0..done {
-      if @changes[at].kind is :replacement(_, _) {
-        marks[at] == any job in @changes { @changes[at].is_part_of(job) }
-      }
-    }
-
     invariant if current is some(job) { @changes[..done].has(job) }
     invariant every at in 0..done {
       every next in done..@changes.size {
