@@ -50,7 +50,7 @@ To use the library, run `stet add DIR kessler/warranty` in your project, and imp
 
 A `replacement` of a part at any depth inside an assembly that's replaced on the same day, at the same hours, is part of that one job. Its `supplier` names the supplier of that part and all that's inside it. It does nothing else, whatever its `reported` says, and without a `supplier` it changes nothing. **So a record can't show a second repair inside that assembly at the same day and hours.** At other hours or on another day, the entry is a replacement of its own, and may renew the customer's warranty.
 
-[NOTES.md](NOTES.md) has the finer rules, and the questions that the brief left open.
+[NOTES.md](NOTES.md) has the finer rules, and any open questions.
 
 ## What's proved, and what's tested
 The proofs cover every call that returns. They don't rule out a panic. The only one known is running out of stack on a tree that's built in code with many thousands of levels. As JSON, such a tree is refused.
@@ -62,7 +62,7 @@ The proofs cover every call that returns. They don't rule out a panic. The only 
 - No history covers the customer, or promises a day or an hour, past the record's final limit.
 - A part never expires, or runs out of hours, before its first period or the final limit ends. Until it's replaced under terms that restart it or top it up, it gets no more hours than that, and if its terms pause, exactly one more day for each day lost while it ran, however the breakdowns overlap.
 - The customer isn't covered while maintenance of the part, or of an assembly around it, is overdue, unless the terms ignore that. No other maintenance suspends or voids that warranty. A suspension ends once nothing is overdue, and a voided warranty doesn't cover again unless a replacement may have renewed it.
-- A part keeps its supplier until it's replaced, and after that can only have one that the record names for it or for an assembly around it. A spare doesn't count as one of those once an assembly around it has been replaced. No claim passes the months of that supplier's own final limit, or is suspended unless the part's maintenance is overdue. If those suppliers include several purchases under one name, it's only tested that the right one's limit applies.
+- A part keeps its supplier until it's replaced, and after that can only have one that the record names for it or for an assembly around it. A spare doesn't count as one of those once an assembly around it has been replaced. No claim passes the months of that supplier's own final limit, or is suspended unless the part's maintenance is overdue. If those suppliers include several purchases under one name, it's only tested that the right one's terms and limit apply.
 
 **Proved of a single warranty,** the customer's or a supplier's:
 - Its months and hours are the contract's, and a period ends on the day with the same number, or with a month that's too short.
@@ -70,12 +70,17 @@ The proofs cover every call that returns. They don't rule out a panic. The only 
 - A restart or a top-up gives exactly the better of what was left and what the terms promise, for the months and the hours separately. It never leaves fewer days or hours later on, or moves the final limit.
 - On the day that an inner part takes it over from its assembly, it has the same last day and hours, and is void exactly if it was before.
 
-**Proved of one replacement,** as it's replayed: if the customer's warranty on the replaced assembly covered the fault, each new part gets just what its terms promise, from that day and reading. If not, their warranties stay as they were. An entry that's part of a larger job leaves the customer's warranties on its parts as they were, and without a `supplier` changes nothing. A bought spare, and each part inside it, gets the whole of its supplier's warranty, whatever the old part had. Finding a fault's day and hours in the record is only tested.
+**Proved of one replacement,** as it's replayed:
+- If the customer's warranty on the replaced assembly covered the fault, each new part gets just what its terms promise, from that day and reading. If not, their warranties stay as they were. Finding that fault's day and hours in the record is only tested.
+- An entry that's part of a larger job instead leaves the customer's warranties on its parts as they were, and without a `supplier` changes nothing.
+- No new part's claim comes from a spare that was inside the old assembly, even one from the same supplier.
+- A bought spare, and each part inside it, gets the whole of its supplier's warranty, whatever the old part had.
 
 **Only tested:**
 - Which suppliers' warranties a replacement renews, and which supplier's claim each new part gets. For a renewed part, the proofs about the whole machine only put its end between its first period's and the final limit.
 - The replay of a supplier's own period, hours, final hours and voiding.
 - That later events never change an answer, that replacements never cost the customer an extension anywhere in a machine, and that the customer's coverage and the supplier's don't depend on each other.
+- That naming an inner part's supplier changes no later answer for the customer, and that once an assembly is replaced, it makes no difference who sold the old one's spares.
 - That a sound record is accepted, and the names, depths and due dates in an answer.
 
 Those are tested on random machines of up to ten parts, in trees of any shape, which are also compared with a day-by-day model: for the whole machine, for one part, and with the engineer's own hours. Reading JSON, printing and the exit codes only have example tests.
