@@ -1,18 +1,21 @@
 # Notes
 
 ## Open questions
-- **Should a report on one spare of a pair renew the other's warranty?** It can. If a second spare from the same delivery takes the first one's place, and is then replaced on the strength of the first one's report, the supplier's warranty is renewed. From another delivery it wouldn't be. The alternative is that only a report on the present spare counts.
+- **Is a spare another purchase than the machine's original part, if both came from one delivery?** It's taken to be, like the second spare of a pair, so a report on the original no longer renews the spare's warranty. The alternative is to keep that renewal, and refuse it only between two spares.
 
 ## Rules that must always hold
 1. A fault is judged as of the day it was reported. Nothing that happens later changes the answer.
 2. A part is covered until its months or its running hours are used up, whichever comes first, and no longer.
 3. A day lost to breakdowns extends a warranty once, however many breakdowns overlap on it. A breakdown never revives a warranty that has ended.
-4. No chain of replacements or breakdowns takes coverage past the contract's final limit.
-5. A replacement never leaves the customer with less coverage than the old part had.
+4. No chain of replacements or breakdowns takes the machine's warranty past the contract's final limit.
+5. A replacement never leaves the customer with less coverage than the old part had. The one exception is a paid one, whose spare warranty takes the place of an earlier one even if that was longer.
 6. Missed maintenance affects only the assemblies it concerns, and the parts inside them.
 7. The customer's coverage and the claim against the supplier each follow their own terms. Neither changes the other.
 8. Naming a supplier for a part inside a replaced assembly never changes the customer's coverage.
-9. Once an assembly is replaced, no claim rests on the purchase of a spare that was inside the old one.
+9. Once an assembly is replaced, no claim against a supplier rests on the purchase of a spare that was inside the old one.
+10. Only paying starts a spare warranty, and no chain of free replacements or breakdowns takes it past its own final limit.
+11. A paid or goodwill replacement never moves the end of the machine's warranty, in days or hours.
+12. `billing` never changes a claim against a supplier.
 
 ## Other rules
 **Periods and the final limit**
@@ -35,21 +38,31 @@
 - Hours given with a question replace that day's recorded reading, and are refused if they're below an earlier day's.
 
 **Commissioning**
-- The customer has no coverage before commissioning, and only a part's first commissioning counts. Of two on the same day, that's the one with the lower reading.
+- The customer has no coverage before commissioning, even on a paid spare, and only a part's first commissioning counts. Of two on the same day, that's the one with the lower reading.
 - Breakdowns and missed maintenance bear on a warranty only from when its part is in service. A claim that's taken over from an assembly in service is already running, even for a part that isn't.
 - A record in which a part is commissioned, or a bought spare fitted, before its delivery is refused.
 
 **Replacements**
-- Replacing an assembly replaces everything inside it. The assembly's own coverage decides whether that was under warranty. If so, each part inside follows its own terms, and one that restarts or is topped up is covered again even if it had expired or been voided.
-- A spare that the customer paid for gets no new warranty from the manufacturer. It carries on with whatever the old part had.
-- One report may justify several replacements, however late, as when a stopgap is followed by the proper spare. Each renews the warranty, up to the final limit.
+- Replacing an assembly replaces everything inside it. The assembly's own coverage decides whether that was under warranty, for the machine's warranty, the spare warranty and the supplier's separately. If so, each part inside follows its own terms, and one that restarts or is topped up is covered again even if it had expired or been voided.
+- A replacement without `billing`, for a fault that wasn't covered, gets no new warranty from the manufacturer. It carries on with whatever the old part had.
+- One report may justify several replacements, however late, as when a stopgap is followed by the proper spare. Each that has no `billing` renews the warranty, up to the final limit.
+- A report renews a spare warranty, or a supplier's, only if the purchase that covered it is still the one in place. A second spare from the same delivery is another purchase. What the tree gives from one delivery is a single purchase.
 - A restart or a top-up takes the better of the old and the new, for the months and the hours separately. It never adds an hour limit to terms that have none.
 - A bought spare has a warranty of its own, even if the part that it replaces came from the same delivery.
 - A replacement's `supplier` covers the whole new assembly. Without one, an inner part from another supplier takes over the assembly's claim as it stands, or has none if the assembly has no supplier. To name its supplier, add a replacement for it with the same day and hours.
 - A claim that came with a spare bought for a place inside an assembly ends when that assembly is replaced, whoever supplied it. Each new part there gets what it would if the spare had been another supplier's. From then on, a fault that was reported on that spare renews no supplier's warranty.
 - A spare bought for the replaced assembly itself, or for one around it, carries on under its own terms. An inner part keeps the terms that the tree gives it from its assembly's supplier, unless a spare has since taken their place.
 - A day's replacements come after its commissionings, in the order of their hours. Where one job names suppliers for an assembly and for a part inside it, the part has its own.
-- A record is refused if it replaces one part twice at the same day and hours, unless both entries have the same `supplier` or neither has one. That goes for the entries inside a replaced assembly too, as does every other check.
+- A record is refused if it replaces one part twice at the same day and hours, unless both entries have the same `supplier` or neither has one, and likewise for `billing`. That goes for the entries inside a replaced assembly too, as does every other check.
+- A record is refused if an entry that's part of a larger job has a `billing` that the job's outermost entry doesn't have. Repeating that one adds nothing.
+
+**Paid and goodwill replacements**
+- Neither renews the machine's warranty, even if the fault was covered. Both settle overdue maintenance.
+- A paid one gives a spare warranty to each part in the assembly that isn't excluded, even if the assembly itself is. Its period and final limit count from that day and reading, and the machine's final limit doesn't bind it.
+- If the part isn't commissioned yet, the period and all hours start at commissioning. The final limit's months still count from the replacement.
+- If the replaced part's spare warranty covered the fault, a replacement without `billing` renews every spare warranty in that assembly, each up to its own final limit. That includes one that was bought for an inner part after the report.
+- Otherwise spare warranties carry on unchanged, also after goodwill or the replacement of an assembly around them.
+- A record is refused if `spare_sales` names unknown terms, even if nothing was paid for, or if it has a paid replacement and no `spare_sales`, even of an excluded part.
 
 **Maintenance**
 - A suspension adds no days, but days lost to a breakdown during one still count.
