@@ -124,15 +124,6 @@ pub fn History.mark_parts_of_jobs(self) -> List<Bool> {
   marks
 }
 
-// Says whether a spare that was in the machine on the day `seen` has left with an assembly around
-// it by the time of `change`.
-pub fn History.has_left(self, spare: Occasion, seen: Day, change: Change) -> Bool {
-  later = @changes[@changes.partition_point(job => job.day < seen)..]
-  later[..later.partition_point(job => job.turn() < change.turn())].any(
-    job => job.replaces_around(spare.part)
-  )
-}
-
 fn commissioning(entry: record.Commissioning, parts: Tree) -> Change {
   Change {
     day: entry.date.day_number(),

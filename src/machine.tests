@@ -394,6 +394,26 @@ test "each spare of a pair has a warranty of its own" {
   expect answer.supplier == against_zahnwerk("2028-08-01")
 }
 
+test "a report on one spare of a pair doesn't renew the other's warranty" {
+  (reported, until) =
+    each(("2026-07-25", "2028-08-01"), ("2026-08-01", "2028-08-01"), ("2026-08-02", "2028-09-01"))
+  pair = purchase("Zahnwerk", "2026-01-10", :commissioning, "bought-in")
+  source = sample_with([
+    replacement("gearbox", "2026-02-01", 3000, bought: pair),
+    replacement("gearbox", "2026-08-01", 5000, bought: pair),
+    replacement("gearbox", "2026-09-01", 5200, reported),
+  ])
+  expect ask(source, each("gearbox", "bearing"), "2026-10-01").supplier == against_zahnwerk(until)
+}
+
+test "a report on the original part doesn't renew a spare from the same delivery" {
+  source = sample_with([
+    replacement("gearbox", "2026-08-01", 5000, bought: zahnwerk("2024-11-20")),
+    replacement("gearbox", "2026-09-01", 5200, reported: "2026-07-25"),
+  ])
+  expect ask(source, "gearbox", "2026-10-01").supplier == against_zahnwerk("2026-11-20")
+}
+
 test "what happened while a spare was on the shelf neither extends nor voids its warranty" {
   events: List<Event> = [
     missed(["cartoner"], "2025-05-01", made_up: "2025-05-05"),

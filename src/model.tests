@@ -6,6 +6,8 @@ import ./record { Part, Reading, Record, Replacement, Supplier }
 import ./terms { Period, Terms }
 import ./warranty { Expiry, HourLimit, Missed, Remaining, Status }
 
+data Purchase { part: Text, date: Date, hours: Int }
+
 data Promise {
   giver: Supplier,
   rules: Terms,
@@ -14,7 +16,7 @@ data Promise {
   meter_end: Int? = none,
   final_meter: Int? = none,
   voided_by: Date? = none,
-  spare_for: Text? = none,  // The part that it was bought for, unless it's the tree's.
+  purchase: Purchase? = none,  // None if it's the tree's.
 }
 
 // `path` has the ids from the machine down to the part itself.
@@ -168,8 +170,15 @@ fn Model.is_inside(self, id: Str, assembly: Str) -> Bool {
   id != assembly and @place(id).path.has(assembly)
 }
 
+fn Model.buy(self, giver: Supplier, entry: Replacement) -> Promise {
+  Promise {
+    ..@promise(giver),
+    purchase: Purchase { part: entry.part, date: entry.date, hours: entry.hours },
+  }
+}
+
 fn Model.name_supplier(edit self, entry: Replacement) {
-  bought = Promise { ..@promise(entry.supplier else return), spare_for: entry.part }
+  bought = @buy(entry.supplier else return, entry)
   for _, edit place in @places {
     if not place.path.has(entry.part) { continue }
     place.supplier = bought
@@ -180,17 +189,12 @@ fn Model.name_supplier(edit self, entry: Replacement) {
 fn Model.fit(edit self, entry: Replacement) {
   @overdue = @overdue.filter(item => not @place(item.part).path.has(entry.part))
 
-  // The old assembly's spares leave with it, so not even an earlier report can rest on them.
   inside = @places.keys().filter(id => @is_inside(id, entry.part))
-  for _, edit page in @diary {
-    if is_spare_for(page.1, inside) { page.1 = none }
-  }
-
   reported = entry.reported else entry.date
   (verdict, held_then) =
     @diary.get((reported.day_number(), entry.part)) else panic("that day was lived")
   unseen = @unseen_hours(reported)
-  giver_now = @place(entry.part).supplier?.giver
+  held_now = @place(entry.part).supplier
   for id in @places.keys() {
     var place = @place(id)
     if not place.path.has(entry.part) { continue }
@@ -199,11 +203,11 @@ fn Model.fit(edit self, entry: Replacement) {
     }
 
     if entry.supplier is some(giver) {
-      place.supplier = Promise { ..@promise(giver), spare_for: entry.part }
+      place.supplier = @buy(giver, entry)
     } else if is_spare_for(place.supplier, inside)
-        or place.supplier?.giver.name != giver_now?.name {
+        or place.supplier?.giver.name != held_now?.giver.name {
       place.supplier = @place(entry.part).supplier
-    } else if is_covered(verdict.supplier, unseen) and held_then?.giver == giver_now {
+    } else if is_covered(verdict.supplier, unseen) and is_same_purchase(held_then, held_now) {
       if edit place.supplier is some(held) { held.renew(entry) }
     }
 
@@ -284,7 +288,13 @@ fn after(start: Date, period: Period) -> Date {
   start.plus_months(period.months) else panic("the model's dates are near")
 }
 
-fn is_spare_for(held: Promise?, ids: [Text]) -> Bool { held?.spare_for is some(id) and ids.has(id) }
+fn is_spare_for(held: Promise?, ids: [Text]) -> Bool {
+  held?.purchase is some(bought) and ids.has(bought.part)
+}
+
+fn is_same_purchase(a: Promise?, b: Promise?) -> Bool {
+  a?.giver == b?.giver and a?.purchase == b?.purchase
+}
 
 fn is_covered(coverage: Coverage?, unseen_hours: Int) -> Bool {
   some(:covered(left)) = coverage?.status else return false

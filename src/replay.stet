@@ -175,15 +175,13 @@ fn Timeline.replace(
   failed = @on(head, reported)
   manufacturer_was_liable = not is_part_of_job and covers(failed.customer, fault, events)
 
-  // A claim against an earlier supplier doesn't renew the present one's warranty, and nor does one
-  // on a spare that has since left with its assembly.
+  // A report only renews the purchase that covered it. Two spares from one delivery have the same
+  // contract, but are two purchases.
   var assembly_supplier = @latest(head).supplier
   assembly_spare = @latest(head).spare
   supplier_was_liable = covers(failed.supplier, fault, events)
     and failed.supplier?.contract == assembly_supplier?.contract
-    and not (failed.spare is some(spare)
-      and spare != assembly_spare
-      and events.has_left(spare, reported, change))
+    and failed.spare == assembly_spare
 
   for part in head..change.assembly.end {
     // The parts from `part` on are as they were, and so are still ready for this change.
