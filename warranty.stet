@@ -16,6 +16,7 @@ pub type Problem = problem.Problem
 pub type Record = record.Record
 pub type Part = record.Part
 pub type Supplier = record.Supplier
+pub type SpareSales = record.SpareSales
 pub type Start = terms.Start
 pub type Terms = terms.Terms
 pub type Period = terms.Period
@@ -31,6 +32,7 @@ pub type Commissioning = record.Commissioning
 pub type Reading = record.Reading
 pub type Breakdown = record.Breakdown
 pub type Replacement = record.Replacement
+pub type Billing = record.Billing
 pub type MissedMaintenance = record.MissedMaintenance
 
 // A question, and its answer.

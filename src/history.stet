@@ -14,8 +14,18 @@ import ./tree { Assembly, Node, Position, Tree }
 import ./warranty { Occasion, Setbacks }
 
 // An event that changes warranties, and so has to be replayed.
-pub data Change { day: Day, meter: Hours, assembly: Assembly, kind: ChangeKind }
+pub data Change {
+  day: Day,
+  meter: Hours,
+  assembly: Assembly,
+  kind: ChangeKind,
+  bill: Bill? = none,  // Only a replacement has one.
+}
+
 pub type ChangeKind = commissioning | replacement(reported: Day, new_supplier: Contract?)
+
+// A replacement's `billing`, with the contract that paying buys.
+pub type Bill = paid(Contract) | goodwill
 
 pub fn Change.occasion(self, part: Position) -> Occasion {
   Occasion { part, day: @day, meter: @meter }
@@ -48,6 +58,9 @@ pub fn History.new(source: Record, parts: Tree) -> History {
   claim if succeeds {
     are_outages_of(result.setbacks.downtime.outages, source.history, parts)
   }
+
+  // The terms for spares have to be known, even if none has been sold yet.
+  _ = source.spare_contract(source.delivered)
 
   var changes = List<Change>(), readings = List<Reading>()
   var outages = List<Outage>(), lapses = List<Lapse>()
@@ -146,6 +159,17 @@ fn replacement(entry: record.Replacement, parts: Tree, source: Record) -> Change
     meter: entry.hours,
     assembly: parts.find(entry.part),
     kind: :replacement(reported.day_number(), new_supplier),
+    bill: bill_for(entry, source),
+  }
+}
+
+fn bill_for(entry: record.Replacement, source: Record) -> Bill? {
+  match try entry.billing {
+    :goodwill => :goodwill
+    :paid => :paid(
+      source.spare_contract(entry.date)
+        else fail Problem.paid_without_spare_sales(entry.part, entry.date)
+    )
   }
 }
 

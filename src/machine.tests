@@ -1,5 +1,7 @@
 import ./helpers { cartoner, covered, date, expired, one_year }
-import ./record { Breakdown, Commissioning, Event, MissedMaintenance, Replacement, Supplier }
+import ./record {
+  Billing, SpareSales, Breakdown, Commissioning, Event, MissedMaintenance, Replacement, Supplier,
+}
 import ./terms { Period, ReplacementRule, Start, Terms }
 import ./warranty { HourLimit, Missed }
 
@@ -19,6 +21,7 @@ fn replacement(
   hours: Hours,
   reported: Str? = none,
   bought: Supplier? = none,
+  billing: Billing? = none,
 ) -> Event {
   :replacement(Replacement {
     date: date(on),
@@ -26,6 +29,7 @@ fn replacement(
     hours,
     reported: reported.map(date),
     supplier: bought,
+    billing,
   })
 }
 
@@ -260,7 +264,7 @@ fn day_in_service(offset: Int) -> Text {
   "{date("2025-03-10").plus_days(offset) else panic("it's near")}"
 }
 
-test "an assembly that the customer pays for restarts nothing inside it" {
+test "an assembly that isn't covered restarts nothing inside it" {
   source = running([replacement("knife", "2025-05-01", 500)])
   expect customer(source, "holder", "2025-05-02") == covered("2025-06-10", none)
 }
@@ -329,7 +333,7 @@ test "terms may ignore missed maintenance" {
   expect customer(source, "gearbox", "2025-06-01") == covered("2026-03-10", 4000)
 }
 
-test "neither making it up nor a paid replacement brings back a voided warranty" {
+test "neither making it up nor a later replacement brings back a voided warranty" {
   events: List<Event> = [
     missed(["gearbox"], "2025-05-01", made_up: "2025-05-02"),
     replacement("gearbox", "2025-06-01", 0),
@@ -483,7 +487,7 @@ fn against_zahnwerk(until: Str) -> Coverage {
 }
 
 // The drive has expired when it's replaced, though the gearbox inside it hasn't.
-fn with_paid_drive(inner: Event) -> Record {
+fn with_expired_drive(inner: Event) -> Record {
   drive = replacement("drive", "2026-10-16", 6200)
   var source = sample_with(if each(true, false) { [drive, inner] } else { [inner, drive] })
   source.machine.parts[0].terms = "short"
@@ -493,14 +497,14 @@ fn with_paid_drive(inner: Event) -> Record {
 
 test "naming a supplier inside a replaced assembly doesn't renew the customer's warranty" {
   source =
-    with_paid_drive(replacement("gearbox", "2026-10-16", 6200, bought: zahnwerk("2026-10-01")))
+    with_expired_drive(replacement("gearbox", "2026-10-16", 6200, bought: zahnwerk("2026-10-01")))
   answer = ask(source, each("gearbox", "bearing"), "2027-05-01")
   expect answer.customer?.status == expired("2027-03-10")
   expect answer.supplier == against_zahnwerk("2028-10-01")
 }
 
 test "an entry inside a replaced assembly changes nothing if it names no supplier" {
-  source = with_paid_drive(replacement("gearbox", "2026-10-16", 6200, reported: "2026-10-12"))
+  source = with_expired_drive(replacement("gearbox", "2026-10-16", 6200, reported: "2026-10-12"))
   answer = ask(source, each("gearbox", "bearing"), "2027-05-01")
   expect answer.customer?.status == expired("2027-03-10")
   expect answer.supplier is none
@@ -508,7 +512,7 @@ test "an entry inside a replaced assembly changes nothing if it names no supplie
 
 test "an entry inside a replaced assembly is a repair of its own at other hours or on another day" {
   (on, hours) = each(("2026-10-16", 6203), ("2026-10-17", 6200))
-  source = with_paid_drive(replacement("gearbox", on, hours, bought: zahnwerk("2026-10-01")))
+  source = with_expired_drive(replacement("gearbox", on, hours, bought: zahnwerk("2026-10-01")))
   answer = ask(source, each("gearbox", "bearing"), "2027-05-01")
   expect answer.customer?.status == covered("2027-07-15", 4000)
   expect answer.supplier == against_zahnwerk("2028-10-01")
@@ -516,11 +520,11 @@ test "an entry inside a replaced assembly is a repair of its own at other hours 
 
 test "an entry inside a replaced assembly is checked like any other" {
   early = replacement("gearbox", "2026-10-16", 6200, reported: "2026-10-17")
-  expect Machine(with_paid_drive(early)) fails :replaced_before_report("gearbox", _)
+  expect Machine(with_expired_drive(early)) fails :replaced_before_report("gearbox", _)
   undelivered = replacement("gearbox", "2026-10-16", 6200, bought: zahnwerk("2026-10-17"))
-  expect Machine(with_paid_drive(undelivered)) fails :used_before_delivery("gearbox", _)
+  expect Machine(with_expired_drive(undelivered)) fails :used_before_delivery("gearbox", _)
 
-  var rivals = with_paid_drive(replacement("gearbox", "2026-10-16", 6200))
+  var rivals = with_expired_drive(replacement("gearbox", "2026-10-16", 6200))
   rivals.history.push(replacement("gearbox", "2026-10-16", 6200, bought: zahnwerk("2026-10-01")))
   expect Machine(rivals) fails :rival_spares("gearbox", _, 6200)
 }
@@ -619,4 +623,46 @@ test "a part can't be put to use before its supplier delivers it" {
   var source = running([])
   source.machine.parts[0].supplier = late
   expect Machine(source) fails :used_before_delivery("gearbox", _)
+}
+
+// The sample machine, whose spares are sold with 12 months or 4000 h, and at most 18 months.
+fn selling_spares(events: List<Event>) -> Record {
+  var source = sample_with(events)
+  source.terms["spares"] = strict
+  source.spare_sales = SpareSales { terms: "spares", final_limit: Period { months: 18 } }
+  source
+}
+
+fn paid(part: Str, on: Str, hours: Hours) -> Event { replacement(part, on, hours, billing: :paid) }
+
+test "a billed replacement leaves the machine's warranty as it was, and renews the supplier's" {
+  billing: Billing? = each(none, :goodwill, :paid)
+  source = selling_spares([replacement("gearbox", "2026-10-16", 6200, billing: billing)])
+  answer = ask(source, each("gearbox", "bearing"), "2027-06-01")
+  expect answer.supplier == against_zahnwerk("2028-10-16")
+  expect answer.customer?.status
+    == if billing is none { covered("2027-07-15", 4000) } else { expired("2027-03-10") }
+}
+
+test "a billed replacement settles overdue maintenance" {
+  source = selling_spares([
+    missed(["gluer"], "2026-04-01"),
+    replacement("gluer", "2026-05-01", 4000, billing: each(Billing.all)),
+  ])
+  expect customer(source, "pump", "2026-05-01") == suspended("2026-04-01")
+  expect customer(source, "pump", "2026-05-02") == covered("2027-03-10", 4040)
+}
+
+test "paying needs spare_sales, even for an excluded part, and goodwill doesn't" {
+  part = each("gearbox", "nozzle")
+  expect Machine(sample_with([paid(part, "2027-04-01", 7500)])) fails :paid_without_spare_sales(
+    _, _,
+  )
+  _ = Machine(sample_with([replacement(part, "2027-04-01", 7500, billing: :goodwill)]))
+}
+
+test "spare_sales has to name known terms, even if nothing was paid for" {
+  var source = selling_spares([])
+  source.spare_sales = SpareSales { terms: "nope", final_limit: Period { months: 18 } }
+  expect Machine(source) fails :unknown_terms("nope")
 }

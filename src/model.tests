@@ -198,7 +198,9 @@ fn Model.fit(edit self, entry: Replacement) {
   for id in @places.keys() {
     var place = @place(id)
     if not place.path.has(entry.part) { continue }
-    if is_covered(verdict.customer, unseen) and edit place.customer is some(held) {
+    if entry.billing is none
+        and is_covered(verdict.customer, unseen)
+        and edit place.customer is some(held) {
       held.renew(entry)
     }
 

@@ -12,6 +12,7 @@ pub type Problem =
   | breakdown_ends_early(date: Date)
   | replaced_before_report(id: Text, date: Date)
   | rival_spares(id: Text, date: Date, hours: Int)
+  | paid_without_spare_sales(id: Text, date: Date)
   | maintenance_in_time(due: Date)
   | maintenance_without_parts(due: Date)
 
@@ -32,6 +33,8 @@ pub Problem is Shown {
       :rival_spares(id, date, hours) =>
         "\"{id}\" is replaced twice at {hours} h on {date}, with different suppliers. "
           + "Keep the entry for the part that stayed in"
+      :paid_without_spare_sales(id, date) =>
+        "the replacement of \"{id}\" on {date} is paid, but the record has no spare_sales"
       :maintenance_in_time(due) => "the maintenance due on {due} was done in time, and not missed"
       :maintenance_without_parts(due) => "the maintenance due on {due} names no parts"
     }

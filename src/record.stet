@@ -10,11 +10,15 @@ pub data Record {
   delivered: Date,
   final_limit: Period,
   terms: Map<Text, Terms>,  // By the names that parts refer to.
+  spare_sales: SpareSales? = none,
   machine: Part,
   history: List<Event> = [],  // In any order.
 }
 
 pub Record is Json
+
+// The warranty that the manufacturer gives on a spare that it sells.
+pub data SpareSales { terms: Text, final_limit: Period }
 
 // A place in the machine, which keeps its id when the part there is replaced. An assembly is a part
 // that has parts, and they have its terms, exclusion and supplier unless they have their own.
@@ -63,7 +67,11 @@ pub data Replacement {
   hours: Hours,
   reported: Date? = none,      // When the old part's fault was reported, if that was before `date`.
   supplier: Supplier? = none,  // Given if the new part was bought with a warranty of its own.
+  billing: Billing? = none,    // None leaves it to each warranty whether the fault was covered.
 }
+
+// Neither renews the machine's warranty, or says anything of what the supplier did.
+pub type Billing = paid | goodwill
 
 pub data MissedMaintenance {
   date: Date,         // The last day on which it would have been in time.
@@ -93,6 +101,18 @@ internal fn Record.supplier_contract(self, supplier: Supplier) -> Contract {
     delivered: supplier.delivered.day_number(),
     starts: supplier.starts,
     final_limit: supplier.final_limit,
+  }
+}
+
+// Returns the contract for a spare that's sold on the day `sold`, or none if no spares are sold.
+internal fn Record.spare_contract(self, sold: Date) -> Contract? {
+  sales = try @spare_sales
+  Contract {
+    warrantor: @manufacturer,
+    terms: @terms_named(sales.terms),
+    delivered: sold.day_number(),
+    starts: :commissioning,
+    final_limit: sales.final_limit,
   }
 }
 

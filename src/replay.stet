@@ -149,8 +149,10 @@ fn Timeline.replace(
   claim @has_applied(change, old self, change.assembly.end)
 
   // Each new part is renewed for the customer if the fault was covered, and gains nothing if not.
-  // An entry that's part of a larger job never changes the customer's coverage.
-  spec is_renewal = not is_part_of_job and (old self).covered_fault(change, reported, events)
+  // An entry that's billed, or part of a larger job, never changes the machine's warranty.
+  spec is_renewal = change.bill is none
+    and not is_part_of_job
+    and (old self).covered_fault(change, reported, events)
   claim @has_renewed(change, old self, change.assembly.end, is_renewal, events)
 
   // Unless it names a supplier, such an entry changes nothing at all.
@@ -173,7 +175,8 @@ fn Timeline.replace(
   hours = events.meter.hours_in_hindsight(reported, change.day)
   fault = Occasion { part: head, day: reported, meter: hours }
   failed = @on(head, reported)
-  manufacturer_was_liable = not is_part_of_job and covers(failed.customer, fault, events)
+  may_renew = change.bill is none and not is_part_of_job
+  manufacturer_was_liable = may_renew and covers(failed.customer, fault, events)
 
   // A report only renews the purchase that covered it. Two spares from one delivery have the same
   // contract, but are two purchases.

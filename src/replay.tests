@@ -5,7 +5,8 @@ import ./helpers { date }
 import ./machine { Answer, Fault, Machine, PartCoverage }
 import ./model { Model }
 import ./record {
-  Breakdown, Commissioning, Event, MissedMaintenance, Part, Reading, Record, Replacement, Supplier,
+  Billing, SpareSales, Breakdown, Commissioning, Event, MissedMaintenance, Part, Reading, Record,
+  Replacement, Supplier,
 }
 import ./terms { BreakdownRule, MaintenanceRule, Period, ReplacementRule, Start, Terms }
 
@@ -110,6 +111,16 @@ fn random_replacement(edit rng: Rng, part: Str, tick: Int) -> Replacement {
   }
 }
 
+// Gives each replacement a `billing` by this chance.
+fn bill_some(edit rng: Rng, edit events: [Event], chance: F64) {
+  for edit event in events {
+    :replacement(entry) = edit event else continue
+    if rng.chance(chance) {
+      entry.billing = if rng.chance(0.7) { :paid } else { :goodwill }
+    }
+  }
+}
+
 fn random_record(seed: u64) -> Record {
   var rng = random.new(seed)
   whole = random_tree(edit rng)
@@ -124,12 +135,17 @@ fn random_record(seed: u64) -> Record {
     events.push(random_event(edit rng, ids, tick))
   }
 
+  bill_some(edit rng, edit events, pick(edit rng, [0.0, 0.25, 0.5]))
   rng.shuffle(edit events)
   Record {
     manufacturer: "Maker",
     delivered: nth_day(0),
     final_limit: random_period(edit rng, 2),
     terms: Map.of(terms_names, name => (name, random_terms(edit rng))),
+    spare_sales: SpareSales {
+      terms: pick(edit rng, terms_names),
+      final_limit: random_period(edit rng, rng.between(1, 2)),
+    },
     machine: whole,
     history: events,
   }
@@ -424,4 +440,34 @@ test "the customer's coverage and the supplier's don't depend on each other" (se
   both = answers(source)
   expect answers(unsupplied).map(part => part.customer) == both.map(part => part.customer)
   expect answers(excluded).map(part => part.supplier) == both.map(part => part.supplier)
+}
+
+test "billing never changes a claim against a supplier" (seed: u64) {
+  source = record_with_few_purchases(seed)
+  var unbilled = copy source
+  for edit event in unbilled.history {
+    if edit event is :replacement(entry) { entry.billing = none }
+  }
+
+  expect answers(source).map(part => part.supplier) == answers(unbilled).map(part => part.supplier)
+}
+
+// No maintenance is missed, since a replacement would settle that.
+test "to the machine's warranty, a billed replacement is only a reading" (seed: u64) {
+  var source = random_record(seed)
+  source.history.retain(event => event is not :missed_maintenance(_))
+
+  // A day's own reading would hide the hours of its work.
+  for event in copy source.history {
+    if event is :replacement(entry) and entry.billing is not none {
+      source.history.push(:reading(Reading { date: entry.date, hours: entry.hours }))
+    }
+  }
+
+  var unrepaired = copy source
+  unrepaired.history.retain(
+    event => not (event is :replacement(entry) and entry.billing is not none)
+  )
+  expect answers(source).map(part => part.customer)
+    == answers(unrepaired).map(part => part.customer)
 }
