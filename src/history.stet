@@ -31,8 +31,12 @@ pub fn Change.occasion(self, part: Position) -> Occasion {
   Occasion { part, day: @day, meter: @meter }
 }
 
-fn Change.replaces_around(self, part: Position) -> Bool {
-  @kind is :replacement(_, _) and @assembly.head < part < @assembly.end
+// Says whether this replaces an assembly around `inner`, on the same day and at the same hours.
+fn Change.includes(self, inner: Change) -> Bool {
+  @kind is :replacement(_, _)
+    and @day == inner.day
+    and @meter == inner.meter
+    and @assembly.head < inner.assembly.head < @assembly.end
 }
 
 fn Change.reading(self) -> Reading { Reading { day: @day, hours: @meter, is_from_work: true } }
@@ -91,7 +95,8 @@ pub fn History.new(source: Record, parts: Tree) -> History {
   prove are_readings_of(readings, source.history)
 
   changes.sort_by(change => change.turn())
-  refuse_rival_spares(changes, parts)
+  refuse_rival_entries(changes, parts)
+  refuse_billing_unlike_job(changes, parts)
   spec recorded = lapses
   for edit lapse in lapses { end_at_replacement(edit lapse, changes) }
   proof settling_keeps_lapses(recorded, lapses, source.history, parts, changes)
@@ -126,10 +131,7 @@ pub fn History.mark_parts_of_jobs(self) -> List<Bool> {
       }
     }
 
-    is_part_of_job = current is some(job)
-      and job.day == change.day
-      and job.meter == change.meter
-      and job.replaces_around(change.assembly.head)
+    is_part_of_job = current is some(job) and job.includes(change)
     marks.push(is_part_of_job)
     if not is_part_of_job { current = change }
   }
@@ -174,16 +176,33 @@ fn bill_for(entry: record.Replacement, source: Record) -> Bill? {
 }
 
 // A history may be in any order, so if two replacements have the same turn, nothing says whose
-// spare stayed in. `changes` has to be sorted by turn.
-fn refuse_rival_spares(changes: [Change], parts: Tree) {
+// spare stayed in, or who paid for it. `changes` has to be sorted by turn.
+fn refuse_rival_entries(changes: [Change], parts: Tree) {
   for at in 1..changes.size {
     change = changes[at]
     if change.turn() == changes[at - 1].turn()
         and change.kind is :replacement(_, supplier)
-        and changes[at - 1].kind is :replacement(_, rival)
-        and supplier != rival {
+        and changes[at - 1].kind is :replacement(_, rival) {
       id = parts.nodes[change.assembly.head].id
-      fail Problem.rival_spares(id, Date.from_day_number(change.day), change.meter)
+      date = Date.from_day_number(change.day)
+      if supplier != rival { fail Problem.rival_spares(id, date, change.meter) }
+      if change.bill != changes[at - 1].bill { fail Problem.rival_billing(id, date, change.meter) }
+    }
+  }
+}
+
+// A job is billed as a whole, by its outermost entry. `changes` has to be sorted by turn.
+fn refuse_billing_unlike_job(changes: [Change], parts: Tree) {
+  var job = changes.first() else return
+  for change in changes {
+    if not job.includes(change) {
+      job = change
+    } else if change.bill is not none and change.bill != job.bill {
+      fail Problem.billing_unlike_job(
+        parts.nodes[change.assembly.head].id,
+        Date.from_day_number(change.day),
+        parts.nodes[job.assembly.head].id,
+      )
     }
   }
 }

@@ -666,3 +666,33 @@ test "spare_sales has to name known terms, even if nothing was paid for" {
   source.spare_sales = SpareSales { terms: "nope", final_limit: Period { months: 18 } }
   expect Machine(source) fails :unknown_terms("nope")
 }
+
+test "two entries for one part need the same billing, even inside a larger job" {
+  first: Billing? = each(none, :goodwill, :paid)
+  second: Billing? = each(none, :goodwill, :paid)
+  source = selling_spares([
+    replacement("gearbox", "2027-04-01", 7500, billing: first),
+    replacement(each("drive", "gluer"), "2027-04-01", 7500, billing: first),
+    replacement("gearbox", "2027-04-01", 7500, billing: second),
+  ])
+  if first == second {
+    _ = Machine(source)
+  } else {
+    expect Machine(source) fails :rival_billing("gearbox", _, 7500)
+  }
+}
+
+test "an entry in a larger job may only repeat the billing of the outermost" {
+  outer: Billing? = each(none, :goodwill, :paid)
+  inner: Billing? = each(none, :goodwill, :paid)
+  source = selling_spares([
+    replacement("bearing", "2027-04-01", 7500, billing: inner),
+    replacement("gearbox", "2027-04-01", 7500),
+    replacement("drive", "2027-04-01", 7500, billing: outer),
+  ])
+  if inner is none or inner == outer {
+    _ = Machine(source)
+  } else {
+    expect Machine(source) fails :billing_unlike_job("bearing", _, "drive")
+  }
+}

@@ -12,6 +12,8 @@ pub type Problem =
   | breakdown_ends_early(date: Date)
   | replaced_before_report(id: Text, date: Date)
   | rival_spares(id: Text, date: Date, hours: Int)
+  | rival_billing(id: Text, date: Date, hours: Int)
+  | billing_unlike_job(id: Text, date: Date, assembly: Text)
   | paid_without_spare_sales(id: Text, date: Date)
   | maintenance_in_time(due: Date)
   | maintenance_without_parts(due: Date)
@@ -33,6 +35,11 @@ pub Problem is Shown {
       :rival_spares(id, date, hours) =>
         "\"{id}\" is replaced twice at {hours} h on {date}, with different suppliers. "
           + "Keep the entry for the part that stayed in"
+      :rival_billing(id, date, hours) =>
+        "\"{id}\" is replaced twice at {hours} h on {date}, with different billing"
+      :billing_unlike_job(id, date, assembly) =>
+        "\"{id}\" is replaced with \"{assembly}\" on {date}, "
+          + "but has a billing that the entry for \"{assembly}\" doesn't have"
       :paid_without_spare_sales(id, date) =>
         "the replacement of \"{id}\" on {date} is paid, but the record has no spare_sales"
       :maintenance_in_time(due) => "the maintenance due on {due} was done in time, and not missed"

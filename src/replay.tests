@@ -262,6 +262,11 @@ test "events that tie mean the same in any order, or are refused" (seed: u64) {
     source.history.push(random_event(edit rng, ids_in(source.machine), tick))
   }
 
+  // The record's own replacement at that reading, if any, is unbilled like the new ones.
+  for edit event in source.history {
+    if edit event is :replacement(entry) and entry.hours == tick { entry.billing = none }
+  }
+
   backward = Record { ..source, history: source.history.reversed() }
   if has_rival_spares(source) {
     expect Machine(source) fails :rival_spares(_, _, _)
@@ -272,6 +277,44 @@ test "events that tie mean the same in any order, or are refused" (seed: u64) {
   }
 }
 
+test "billed entries that tie mean the same in any order, or are refused" (seed: u64) {
+  var source = random_record(seed), rng = random.new(~seed)
+  tick = rng.below(days * 10)
+  var ties = List<Event>()
+  for _ in 0..rng.between(2, 5) {
+    ties.push(
+      :replacement(random_replacement(edit rng, pick(edit rng, ids_in(source.machine)), tick))
+    )
+  }
+
+  bill_some(edit rng, edit ties, pick(edit rng, [0.3, 1.0]))
+  source.history.append(ties)
+  for edit event in source.history {
+    if edit event is :replacement(entry) and entry.hours == tick { entry.supplier = none }
+  }
+
+  backward = Record { ..source, history: source.history.reversed() }
+  entries = replacements_in(source).filter(entry => entry.hours == tick)
+  if entries.any(a => entries.any(b => a.part == b.part and a.billing != b.billing)) {
+    expect Machine(each(source, backward)) fails :rival_billing(_, _, _)
+  } else if entries.any(entry => is_billed_unlike_job(source, entry, entries)) {
+    expect Machine(each(source, backward)) fails :billing_unlike_job(_, _, _)
+  } else {
+    expect answers(backward) == answers(source)
+    expect_same_as_model(source)
+  }
+}
+
+fn replacements_in(source: Record) -> List<Replacement> {
+  source.history.filter_map(event => if event is :replacement(entry) { entry } else { none })
+}
+
+fn is_billed_unlike_job(source: Record, entry: Replacement, ties: [Replacement]) -> Bool {
+  jobs = ties.filter(job => ids_inside(source, job.part).has(entry.part))
+  outermost = jobs.max_by(job => ids_inside(source, job.part).size) else return false
+  entry.billing is not none and entry.billing != outermost.billing
+}
+
 // Returns the ids at any depth inside the assembly, without its own.
 fn ids_inside(source: Record, assembly: Str) -> List<Text> {
   found = parts_in(source.machine).first_where(part => part.id == assembly) else panic("it's known")
@@ -279,12 +322,15 @@ fn ids_inside(source: Record, assembly: Str) -> List<Text> {
 }
 
 // Returns entries for some of the parts inside each replaced assembly, with its day and hours.
+// Some repeat its billing.
 fn random_inner_entries(edit rng: Rng, source: Record) -> List<Replacement> {
   var entries = List<Replacement>()
   for event in source.history {
     :replacement(job) = event else continue
     for id in ids_inside(source, job.part) {
-      if rng.chance(0.4) { entries.push(random_replacement(edit rng, id, job.hours)) }
+      if not rng.chance(0.4) { continue }
+      billing = if rng.chance(0.5) { job.billing } else { none }
+      entries.push(Replacement { ..random_replacement(edit rng, id, job.hours), billing })
     }
   }
 
