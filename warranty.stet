@@ -40,6 +40,7 @@ pub type Fault = machine.Fault
 pub type Answer = machine.Answer
 pub type PartCoverage = machine.PartCoverage
 pub type Coverage = machine.Coverage
+pub type SpareCoverage = machine.SpareCoverage
 pub type Status = warranty.Status
 pub type Remaining = warranty.Remaining
 pub type Expiry = warranty.Expiry

@@ -48,12 +48,16 @@ pub Answer is Json
 pub data PartCoverage {
   id: Text,
   name: Text?,
-  depth: Size,          // The machine itself has 0.
-  customer: Coverage?,  // None if the part is excluded.
-  supplier: Coverage?,  // None if the record names no supplier for the part that's fitted.
+  depth: Size,                   // The machine itself has 0.
+  customer: Coverage?,           // The machine's warranty. None if the part is excluded.
+  spare: SpareCoverage? = none,  // None unless the customer has paid for a spare there.
+  supplier: Coverage?,           // None if the record names no supplier for the part that's fitted.
 }
 
 pub data Coverage { warrantor: Text, status: Status }
+
+// `sold` is the day of the paid replacement, even after renewals.
+pub data SpareCoverage { warrantor: Text, sold: Date, status: Status }
 
 // Fails if the record contradicts itself.
 pub fn Machine.new(source: Record) -> Machine fails Problem {
@@ -135,6 +139,7 @@ fn Machine.part_coverage(self, at: Occasion) -> PartCoverage {
     name: node.name,
     depth: node.depth,
     customer: state.customer.map(held => @judge(held, at)),
+    spare: state.spare_warranty.map(held => @judge_spare(held.value, at)),
     supplier: state.supplier.map(held => @judge(held, at)),
   }
 
@@ -144,4 +149,12 @@ fn Machine.part_coverage(self, at: Occasion) -> PartCoverage {
 
 fn Machine.judge(self, held: Warranty, at: Occasion) -> Coverage {
   Coverage { warrantor: held.contract.warrantor, status: held.status(at, @events.setbacks) }
+}
+
+fn Machine.judge_spare(self, held: Warranty, at: Occasion) -> SpareCoverage {
+  SpareCoverage {
+    warrantor: held.contract.warrantor,
+    sold: Date.from_day_number(held.contract.delivered),
+    status: held.status(at, @events.setbacks),
+  }
 }

@@ -1,7 +1,7 @@
 // A slow model of the rules in README.md and NOTES.md. It lives through each day in turn and never
 // looks ahead. It shares the library's types for input and output, but calls none of its code.
 import time { Date }
-import ./machine { Answer, Coverage, Fault, PartCoverage }
+import ./machine { Answer, Coverage, Fault, PartCoverage, SpareCoverage }
 import ./record { Part, Reading, Record, Replacement, Supplier }
 import ./terms { Period, Terms }
 import ./warranty { Expiry, HourLimit, Missed, Remaining, Status }
@@ -26,6 +26,7 @@ data Place {
   started_by: List<Text>,
   is_running: Bool = false,
   customer: Promise?,
+  spare: Promise? = none,
   supplier: Promise?,
 }
 
@@ -36,7 +37,7 @@ pub type Model {
   places: Map<Text, Place> = Map(),
   reading: Reading? = none,
   overdue: List<Overdue> = [],
-  diary: Map<(Int, Text), (PartCoverage, Promise?)> = Map(),
+  diary: Map<(Int, Text), (PartCoverage, Place)> = Map(),
   evening_readings: List<Reading> = [],
 }
 
@@ -96,11 +97,20 @@ pub fn Model.live(edit self, fault: Fault) -> Answer {
       verdict.customer = held.live(today, meter, is_stopped, due)
     }
 
+    if edit place.spare is some(held) {
+      status = held.live(today, meter, is_stopped, due).status
+      verdict.spare = SpareCoverage {
+        warrantor: held.giver.name,
+        sold: held.giver.delivered,
+        status,
+      }
+    }
+
     if edit place.supplier is some(held) {
       verdict.supplier = held.live(today, meter, is_stopped, due)
     }
 
-    @diary[(today.day_number(), id)] = (verdict, place.supplier)
+    @diary[(today.day_number(), id)] = (verdict, place)
     if place.path.has(fault.part else @source.machine.id) { verdicts.push(verdict) }
   }
 
@@ -177,6 +187,19 @@ fn Model.buy(self, giver: Supplier, entry: Replacement) -> Promise {
   }
 }
 
+fn Model.sell(self, entry: Replacement) -> Promise {
+  sales = @source.spare_sales else panic("the record is valid")
+  seller = Supplier {
+    name: @source.manufacturer,
+    terms: sales.terms,
+    delivered: entry.date,
+    starts: :commissioning,
+    final_limit: sales.final_limit,
+  }
+
+  @buy(seller, entry)
+}
+
 fn Model.name_supplier(edit self, entry: Replacement) {
   bought = @buy(entry.supplier else return, entry)
   for _, edit place in @places {
@@ -191,25 +214,34 @@ fn Model.fit(edit self, entry: Replacement) {
 
   inside = @places.keys().filter(id => @is_inside(id, entry.part))
   reported = entry.reported else entry.date
-  (verdict, held_then) =
-    @diary.get((reported.day_number(), entry.part)) else panic("that day was lived")
+  (verdict, then) = @diary.get((reported.day_number(), entry.part)) else panic("that day was lived")
   unseen = @unseen_hours(reported)
-  held_now = @place(entry.part).supplier
+  now = @place(entry.part)
   for id in @places.keys() {
     var place = @place(id)
     if not place.path.has(entry.part) { continue }
     if entry.billing is none
-        and is_covered(verdict.customer, unseen)
+        and is_covered(verdict.customer?.status, unseen)
         and edit place.customer is some(held) {
       held.renew(entry)
+    }
+
+    match entry.billing {
+      some(:paid) => if place.customer is not none { place.spare = @sell(entry) }
+      some(:goodwill) => {}
+      none => if is_covered(verdict.spare?.status, unseen)
+          and is_same_purchase(then.spare, now.spare) {
+        if edit place.spare is some(held) { held.renew(entry) }
+      }
     }
 
     if entry.supplier is some(giver) {
       place.supplier = @buy(giver, entry)
     } else if is_spare_for(place.supplier, inside)
-        or place.supplier?.giver.name != held_now?.giver.name {
+        or place.supplier?.giver.name != now.supplier?.giver.name {
       place.supplier = @place(entry.part).supplier
-    } else if is_covered(verdict.supplier, unseen) and is_same_purchase(held_then, held_now) {
+    } else if is_covered(verdict.supplier?.status, unseen)
+        and is_same_purchase(then.supplier, now.supplier) {
       if edit place.supplier is some(held) { held.renew(entry) }
     }
 
@@ -238,6 +270,7 @@ fn Model.place(self, id: Str) -> Place { @places.get(id) else panic("the record 
 fn Place.start(edit self, today: Date, meter: Int) {
   @is_running = true
   if edit @customer is some(held) { held.start(today, meter) }
+  if edit @spare is some(held) { held.start(today, meter) }
   if edit @supplier is some(held) { held.start(today, meter) }
 }
 
@@ -298,8 +331,8 @@ fn is_same_purchase(a: Promise?, b: Promise?) -> Bool {
   a?.giver == b?.giver and a?.purchase == b?.purchase
 }
 
-fn is_covered(coverage: Coverage?, unseen_hours: Int) -> Bool {
-  some(:covered(left)) = coverage?.status else return false
+fn is_covered(status: Status?, unseen_hours: Int) -> Bool {
+  some(:covered(left)) = status else return false
   hours = left.hours_left else return true
   hours > unseen_hours
 }

@@ -16,6 +16,8 @@ pub data State {
   customer: Warranty?,
   supplier: Warranty?,
   spare: Occasion? = none,  // Where and when the spare that `supplier` came with was fitted.
+  // What the customer got by paying. Most parts have none, so a box keeps their states small.
+  spare_warranty: Box<Warranty>? = none,
 }
 
 pub type Timeline {
@@ -133,8 +135,8 @@ fn Timeline.commission(edit self, change: Change, parts: Tree) {
   }
 }
 
-// The part that failed decides whether the replacement is under warranty, for the customer and
-// for the supplier separately. If it is, each new part inside it is renewed by its own terms.
+// The part that failed decides whether the replacement is under warranty, for each of its three
+// warranties separately. If it is, each new part inside it is renewed by its own terms.
 fn Timeline.replace(
   edit self,
   change: Change,
@@ -186,6 +188,11 @@ fn Timeline.replace(
     and failed.supplier?.contract == assembly_supplier?.contract
     and failed.spare == assembly_spare
 
+  // A spare that the customer has paid for since the report has a contract from a later day.
+  spare_was_covered = may_renew
+    and covers(failed.spare_warranty?.value, fault, events)
+    and failed.spare_warranty?.contract == @latest(head).spare_warranty?.contract
+
   for part in head..change.assembly.end {
     // The parts from `part` on are as they were, and so are still ready for this change.
     invariant @has_applied(change, old self, part)
@@ -208,6 +215,12 @@ fn Timeline.replace(
     prove state.is_from(@starts[part])
     if manufacturer_was_liable and edit state.customer is some(held) { held.renew(at, lost) }
     prove state.is_from(@starts[part])
+
+    if change.bill is some(:paid(contract)) and not is_part_of_job and state.customer is not none {
+      state.spare_warranty = Box.of(Warranty(contract))
+    } else if spare_was_covered and edit state.spare_warranty is some(held) {
+      held.renew(at, lost)
+    }
 
     if new_supplier is some(contract) {
       state.supplier = Warranty(contract)
@@ -239,6 +252,7 @@ fn State.enter_service(edit self, at: Occasion) {
   @is_in_service = true
   if edit @customer is some(held) { held.enter_service(at, @since) }
   if edit @supplier is some(held) { held.enter_service(at, @since) }
+  if edit @spare_warranty is some(held) { held.enter_service(at, @since) }
 }
 
 fn is_delivered_after(held: Warranty?, day: Day) -> Bool {

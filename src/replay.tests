@@ -349,7 +349,9 @@ test "an entry inside a replaced assembly does nothing but name a supplier" (see
   entries = random_inner_entries(edit rng, source)
   detailed = with_entries(edit rng, source, entries)
   plain = answers(source)
-  for at, part in answers(detailed) { expect part.customer == plain[at].customer }
+  for at, part in answers(detailed) {
+    expect part.customer == plain[at].customer and part.spare == plain[at].spare
+  }
 
   unnamed = entries.filter(entry => entry.supplier is none)
   expect answers(with_entries(edit rng, source, unnamed)) == plain
@@ -484,7 +486,8 @@ test "the customer's coverage and the supplier's don't depend on each other" (se
   }
 
   both = answers(source)
-  expect answers(unsupplied).map(part => part.customer) == both.map(part => part.customer)
+  expect answers(unsupplied).map(part => (part.customer, part.spare))
+    == both.map(part => (part.customer, part.spare))
   expect answers(excluded).map(part => part.supplier) == both.map(part => part.supplier)
 }
 
