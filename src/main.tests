@@ -126,6 +126,103 @@ test "two spares for one place are refused if nothing shows which came last" wit
   })
 }
 
+// The sample machine with its commissioning, a gearbox that's paid for, and then `more` events.
+fn with_paid_gearbox(more: Str = "") -> Text {
+  (start, _) = sample.cut_text(`"history"`)
+  terms = `"terms": { "spares": { "period": { "months": 12, "hours": 4000 }, `
+    + `"on_breakdown": "pause", "on_replacement": "restart", "on_missed_maintenance": "void" },`
+  start.replace(`"terms": {`, terms)
+    + spare_sales
+    + `"history": [`
+    + `{ "event": "commissioning", "date": "2025-03-10", "part": "cartoner", "hours": 40 }`
+    + entry_for("gearbox", "paid")
+    + more
+    + "] }"
+}
+
+const spare_sales: Str = `"spare_sales": { "terms": "spares", "final_limit": { "months": 18 } },`
+
+fn entry_for(part: Str, billing: Str? = none) -> Text {
+  var entry = `, { "event": "replacement", "date": "2027-04-01", "hours": 7500, "part": `
+  entry.add(json.quote(part))
+  if billing is some(word) { entry.add(", \"billing\": \"{word}\"") }
+  entry + " }"
+}
+
+test "a spare warranty has a second line, with only the customer's column" with scenarios {
+  expected = """
+    Fault reported on 2027-04-22. The meter showed 7700 h on 2027-04-22.
+
+    PART           CUSTOMER'S COVERAGE                                                         CLAIM AGAINST SUPPLIER
+      drive        Kessler Pack: expired after 2027-03-10                                      none
+        gearbox    Kessler Pack: expired after 2027-03-10                                      Zahnwerk: expired after 2026-11-20
+                   Kessler Pack, spare of 2027-04-01: covered until 2028-04-01 or 3800 h more
+          bearing  Kessler Pack: expired after 2027-03-10                                      Zahnwerk: expired after 2026-11-20
+                   Kessler Pack, spare of 2027-04-01: covered until 2028-04-01 or 3800 h more
+        motor      Kessler Pack: expired after 2027-03-10                                      Elmot: expired after 2026-10-01
+
+    """
+  input = with_paid_gearbox(each("", entry_for("bearing"), entry_for("bearing", "paid")))
+  with_tool(() => {
+    expect run_command("- drive --reported 2027-04-22 --hours 7700", input: input)
+      == CommandResult { stdout: expected }
+  })
+}
+
+test "a spare warranty that has ended keeps its line" with scenarios {
+  with_tool(() => {
+    expect run_command("- bearing --reported 2028-04-02", input: with_paid_gearbox()).stdout
+      .ends_with("  Kessler Pack, spare of 2027-04-01: expired after 2028-04-01\n")
+  })
+}
+
+test "a spare warranty in JSON" with scenarios {
+  expected = `{"reported":"2027-04-22","meter":{"date":"2027-04-01","hours":7500},"parts":[`
+    + `{"id":"bearing","depth":3,"customer":{"warrantor":"Kessler Pack","status":`
+    + `{"state":"expired","last_day":"2027-03-10"}},`
+    + `"spare":{"warrantor":"Kessler Pack","sold":"2027-04-01","status":`
+    + `{"state":"covered","until":"2028-04-01","hours_left":4000}},`
+    + `"supplier":{"warrantor":"Zahnwerk","status":{"state":"expired","last_day":"2026-11-20"}}}]}`
+  with_tool(() => {
+    expect run_command("- bearing --reported 2027-04-22 --json", input: with_paid_gearbox())
+      == CommandResult { stdout: json.pretty(expected) + "\n" }
+  })
+}
+
+test "each kind of unsound billing is named" with scenarios {
+  sound = with_paid_gearbox()
+  (input, message) = each(
+    (
+      sound.replace(spare_sales, ""),
+      `the replacement of "gearbox" on 2027-04-01 is paid, but the record has no spare_sales`,
+    ),
+    (sound.replace(`"terms": "spares"`, `"terms": "nope"`), `there are no terms named "nope"`),
+    (sound.replace(`"terms": "spares",`, ""), `"spare_sales.terms": is needed`),
+    (
+      sound.replace(`, "final_limit": { "months": 18 }`, ""),
+      `"spare_sales.final_limit": is needed`,
+    ),
+    (sound.replace(`"paid"`, `"free"`), `"history[1].billing": must be paid or goodwill`),
+    (
+      with_paid_gearbox(entry_for("gearbox")),
+      `"gearbox" is replaced twice at 7500 h on 2027-04-01, with different billing`,
+    ),
+    (
+      with_paid_gearbox(entry_for("bearing", "goodwill")),
+      `"bearing" is replaced with "gearbox" on 2027-04-01, `
+        + `but has a billing that the entry for "gearbox" doesn't have`,
+    ),
+    (
+      with_paid_gearbox(entry_for("drive")),
+      `"gearbox" is replaced with "drive" on 2027-04-01, `
+        + `but has a billing that the entry for "drive" doesn't have`,
+    ),
+  )
+  with_tool(() => {
+    expect run_command("- --reported 2027-04-22", input: input) == refusal(message)
+  })
+}
+
 test "a wrong command line or a missing file exits with 2" with scenarios {
   with_tool(() => {
     expect run_command("in").exit_code == 2

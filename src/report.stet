@@ -7,6 +7,9 @@ pub fn text(answer: Answer) -> Text {
   var rows: List<List<Text>> = [["PART", "CUSTOMER'S COVERAGE", "CLAIM AGAINST SUPPLIER"]]
   for part in answer.parts {
     rows.push([label(part), cell(part.customer) else "excluded", cell(part.supplier) else "none"])
+    if part.spare is some(spare) {
+      rows.push(["", "{spare.warrantor}, spare of {spare.sold}: {describe(spare.status)}"])
+    }
   }
 
   "{heading(answer)}\n\n{unicode.format_table(rows, [])}"
