@@ -54,6 +54,11 @@ pub data PartCoverage {
   supplier: Coverage?,           // None if the record names no supplier for the part that's fitted.
 }
 
+// Says whether the machine's warranty or a spare warranty covers the customer.
+pub fn PartCoverage.is_covered(self) -> Bool {
+  @customer?.status is some(:covered(_)) or @spare?.status is some(:covered(_))
+}
+
 pub data Coverage { warrantor: Text, status: Status }
 
 // `sold` is the day of the paid replacement, even after renewals.

@@ -827,3 +827,23 @@ test "a paid spare's warranty takes the place of a longer one" {
   expect ask(source, "gearbox", "2027-06-02").spare
     == spare_of("2027-06-01", covered("2028-06-01", 4000))
 }
+
+test "the customer is covered if either warranty covers, whatever the supplier's does" {
+  source = selling_spares([
+    paid("gearbox", "2025-04-01", 200),
+    missed(["gearbox"], "2026-06-01", made_up: "2026-06-10"),
+    paid("gearbox", "2027-04-01", 7500),
+  ])
+  (part, on, expected) = each(
+    ("gearbox", "2025-02-01", false),  // Only the supplier's has started.
+    ("gearbox", "2025-05-01", true),   // Both cover.
+    ("gearbox", "2026-05-01", true),   // The spare's has expired.
+    ("gearbox", "2026-06-05", false),  // And the machine's is suspended.
+    ("gearbox", "2027-04-22", true),   // Only the second spare's covers.
+    ("gearbox", "2028-04-02", false),
+    ("motor", "2025-05-01", true),
+    ("motor", "2027-04-22", false),
+    ("nozzle", "2025-05-01", false),
+  )
+  expect ask(source, part, on).is_covered() == expected
+}
