@@ -53,6 +53,15 @@ pub spec fn is_supplier_contract(contract: Contract?, supplier: Supplier?, sourc
     and given.final_limit == named.final_limit
 }
 
+pub spec fn is_spare_contract(contract: Contract, sale: Replacement, source: Record) -> Bool {
+  sales = source.spare_sales else return false
+  contract.warrantor == source.manufacturer
+    and source.terms.get(sales.terms) == contract.terms
+    and contract.delivered == sale.date.day_number()
+    and contract.starts is :commissioning
+    and contract.final_limit == sales.final_limit
+}
+
 pub spec fn reading_of(event: Event) -> Reading? {
   match event {
     :commissioning(entry) => Reading { date: entry.date, hours: entry.hours }
@@ -70,6 +79,17 @@ pub spec fn is_replaced(source: Record, id: Str, first: Int, end: Int) -> Bool {
       and any place in places_in(source.machine, none) {
         place.id == id and place.path.has(entry.part)
       }
+  }
+}
+
+// Says whether an entry without `billing` replaced the part, or an assembly around it, before
+// `day`.
+pub spec fn is_replaced_unbilled(source: Record, place: Place, day: Int) -> Bool {
+  any event in source.history {
+    event is :replacement(entry)
+      and entry.billing is none
+      and entry.date.day_number() < day
+      and place.path.has(entry.part)
   }
 }
 

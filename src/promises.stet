@@ -4,7 +4,8 @@ import time { Date }
 import ./calendar { is_within, period_end }
 import ./machine { Coverage, Fault, PartCoverage }
 import ./places {
-  Place, extended_end, has_left, is_first_start, is_overdue, is_replaced, places_in, reading_of,
+  Place, extended_end, has_left, is_first_start, is_overdue, is_replaced, is_replaced_unbilled,
+  places_in, reading_of,
 }
 import ./record { Commissioning, Event, Reading, Record, Supplier }
 import ./terms { Terms }
@@ -101,12 +102,12 @@ pub spec fn Case.heeds_maintenance(self, answer: PartCoverage) -> Bool {
 }
 
 // A part always gets the period that its commissioning set off. It gets just that, and its lost
-// days, until it's replaced under terms that restart it or top it up.
+// days, until it's replaced without `billing`, under terms that restart it or top it up.
 pub spec fn Case.follows_first_period(self, answer: PartCoverage) -> Bool {
   status = answer.customer?.status else return true
   rules = @terms() else return false
   may_be_renewed = rules.on_replacement is not :inherit
-    and is_replaced(@source, @place.id, calendar.first_day, @reported.day_number())
+    and is_replaced_unbilled(@source, @place, @reported.day_number())
   every event in @source.history {
     if event is :commissioning(start) and is_first_start(@source, @place, start) {
       @has_first_period(status, rules, start)

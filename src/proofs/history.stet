@@ -42,8 +42,18 @@ spec fn is_change_of(change: Change, event: Event, parts: Tree, source: Record) 
       change.kind is :commissioning and parts.is_named(change.assembly, entry.part)
     :replacement(entry) => change.kind is :replacement(_, bought)
       and places.is_supplier_contract(bought, entry.supplier, source)
+      and is_bill_of(change.bill, entry, source)
       and parts.is_named(change.assembly, entry.part)
     else => false
+  }
+}
+
+spec fn is_bill_of(bill: Bill?, entry: record.Replacement, source: Record) -> Bool {
+  match bill {
+    some(:paid(contract)) =>
+      entry.billing == :paid and places.is_spare_contract(contract, entry, source)
+    some(:goodwill) => entry.billing == :goodwill
+    none => entry.billing is none
   }
 }
 

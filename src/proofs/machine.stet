@@ -57,7 +57,6 @@ proof fn first_period_is_followed(
   claim machine.case(at).follows_first_period(answer)
 
   start_is_first(machine, at.part)
-  replacements_match(machine, at.part, calendar.first_day, at.day)
   extensions_match(machine, at.part, at.day)
   overdue_days_match(machine, at.part)
 }

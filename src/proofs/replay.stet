@@ -50,7 +50,8 @@ pub spec fn keeps_first_terms(held: Warranty, start: Change) -> Bool {
     and service.missed_earlier is none
 }
 
-// The customer's warranty is as commissioning left it, unless a replacement may have renewed it.
+// The customer's warranty is as commissioning left it, unless an unbilled replacement may have
+// renewed it.
 pub spec fn State.is_renewed_only_by(
   self,
   changes: [Change],
@@ -68,8 +69,9 @@ pub spec fn State.is_renewed_only_by(
     }
 
   is_untouched
-    or (held.contract.terms.on_replacement is not :inherit
-      and any change in changes { change.replaces(part) and change.day < @since })
+    or (held.contract.terms.on_replacement is not :inherit and any change in changes {
+      change.replaces(part) and change.bill is none and change.day < @since
+    })
 }
 
 // Only a replacement changes a part's supplier, and only to one that's named for it.
