@@ -7,8 +7,8 @@ import ./places {
   Place, extended_end, has_left, is_first_start, is_overdue, is_replaced, is_replaced_unbilled,
   places_in, reading_of,
 }
-import ./record { Commissioning, Event, Reading, Record, Supplier }
-import ./terms { Terms }
+import ./record { Commissioning, Event, Reading, Record, Replacement, Supplier }
+import ./terms { Period, Terms }
 import ./warranty { Status }
 
 // Hours are judged by the engineer's own reading, or else by the highest that had been recorded by
@@ -48,6 +48,7 @@ pub spec fn Case.is_answered_by(self, answer: PartCoverage) -> Bool {
     and @heeds_maintenance(answer)
     and @follows_first_period(answer)
     and @names_own_supplier(answer)
+    and @has_only_paid_spare(answer)
 }
 
 // The manufacturer answers for every part that isn't excluded, and for no other.
@@ -204,6 +205,39 @@ pub spec fn Case.is_claim_against(self, coverage: Coverage, supplier: Supplier?)
     :suspended(_) => is_overdue(@source, @place, @reported.day_number())
     :not_started | :expired(_) | :hours_used_up(_) | :voided(_) => true
   }
+}
+
+// Only paying starts a spare warranty, and an excluded part has none. Whatever comes after the
+// sale, no day or hour is covered or promised past the spare's own final limit.
+pub spec fn Case.has_only_paid_spare(self, answer: PartCoverage) -> Bool {
+  spare = answer.spare else return true
+  sales = @source.spare_sales else return false
+  @place.terms is not none
+    and spare.warrantor == @source.manufacturer
+    and spare.sold < @reported
+    and any event in @source.history {
+      event is :replacement(sale)
+        and sale.billing == :paid
+        and sale.date == spare.sold
+        and @place.path.has(sale.part)
+        and @keeps_spare_limit(spare.status, sales.final_limit, sale)
+    }
+}
+
+// The months count from the sale, and the hours from then or from the first commissioning.
+pub spec fn Case.keeps_spare_limit(self, status: Status, limit: Period, sale: Replacement) -> Bool {
+  :covered(left) = status else return true
+  @reported <= left.until
+    and is_within(left.until, limit.months, sale.date)
+    and any event in @source.history {
+      event is :commissioning(start)
+        and is_first_start(@source, @place, start)
+        and start.date <= @reported
+        and if limit.hours is some(hours) {
+          left.hours_left is some(more)
+            and 0 < more <= max(sale.hours, start.hours) + hours - @hours
+        }
+    }
 }
 
 pub spec fn Case.terms(self) -> Terms? { @source.terms.get(try @place.terms) }

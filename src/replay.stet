@@ -40,6 +40,10 @@ pub type Timeline {
   claim every part, states in @states {
     every state in states { state.has_own_supplier(@nodes, @changes, part) }
   }
+  // A spare warranty was paid for, and keeps the final limit that it started with.
+  claim every part, states in @states {
+    every state in states { state.has_only_paid_spare(@changes, part, @starts[part]) }
+  }
   // No state outlasts the spare that its claim came with.
   claim every states in @states {
     every at in 1..states.size { states[at - 1].keeps_spare(@changes, states[at].since - 1) }
@@ -99,6 +103,7 @@ pub fn Timeline.on(self, part: Position, day: Day) -> read State {
   claim result.customer?.contract == @nodes[part].customer and result.is_from(@starts[part])
   claim result.has_own_supplier(@nodes, @changes, part)
   claim result.is_renewed_only_by(@changes, part, @starts[part])
+  claim result.has_only_paid_spare(@changes, part, @starts[part])
   claim if @starts[part] is some(start)
       and start.day <= day
       and newest(@states[part]).is_in_service {
@@ -240,6 +245,7 @@ fn Timeline.replace(
     }
 
     prove state.has_own_supplier(@nodes, @changes, part)
+    prove state.has_only_paid_spare(@changes, part, @starts[part])
     @states[part].push(state)
   }
 }

@@ -23,8 +23,10 @@ spec fn Machine.is_judged(self, at: Occasion, state: State, answer: PartCoverage
     and (if start is some(first) and first.day <= at.day { state.is_in_service })
     and state.is_renewed_only_by(@events.changes, at.part, start)
     and state.has_own_supplier(@parts.nodes, @events.changes, at.part)
+    and state.has_only_paid_spare(@events.changes, at.part, start)
     and state.keeps_spare(@events.changes, at.day)
     and answer.customer == state.customer.map(held => @judge(held, at))
+    and answer.spare == state.spare_warranty.map(held => @judge_spare(held.value, at))
     and answer.supplier == state.supplier.map(held => @judge(held, at))
 }
 
@@ -45,6 +47,35 @@ proof fn keeps_promises(machine: Machine, at: Occasion, state: State, answer: Pa
   }
 
   prove case.names_own_supplier(answer) by { own_supplier_is_named(machine, at, state, answer) }
+  prove case.has_only_paid_spare(answer) by { spare_was_paid_for(machine, at, state, answer) }
+}
+
+proof fn spare_was_paid_for(machine: Machine, at: Occasion, state: State, answer: PartCoverage) {
+  require machine.is_judged(at, state, answer)
+
+  spec case = machine.case(at)
+  claim case.has_only_paid_spare(answer)
+
+  if state.spare_warranty?.value is some(held) and answer.spare is some(spare) {
+    prove any event in machine.source.history {
+      event is :replacement(sale)
+        and sale.billing == :paid
+        and case.place.path.has(sale.part)
+        and places.is_spare_contract(held.contract, sale, machine.source)
+        and sale.date.day_number() < at.day
+        and replay.has_final_hours_from(held, sale.hours, machine.timeline.starts[at.part])
+    }
+
+    prove every sale: record.Replacement {
+      if held.contract.final_limit is some(limit)
+          and places.is_spare_contract(held.contract, sale, machine.source)
+          and replay.has_final_hours_from(held, sale.hours, machine.timeline.starts[at.part]) {
+        case.keeps_spare_limit(spare.status, limit, sale)
+      }
+    } by {
+      start_is_first(machine, at.part)
+    }
+  }
 }
 
 proof fn first_period_is_followed(

@@ -104,6 +104,35 @@ pub spec fn is_named_for(
   }
 }
 
+// A spare warranty came with a paid replacement, and runs once its part is in service.
+pub spec fn State.has_only_paid_spare(
+  self,
+  changes: [Change],
+  part: Position,
+  start: Change?,
+) -> Bool {
+  held = @spare_warranty?.value else return true
+  @customer is not none
+    and (held.service is not none) == @is_in_service
+    and (if not @is_in_service and held.contract.starts is :commissioning {
+      held.months_end is none
+    })
+    and any sale in changes {
+      sale.bill == :paid(held.contract)
+        and sale.replaces(part)
+        and sale.day < @since
+        and has_final_hours_from(held, sale.meter, start)
+    }
+}
+
+// The final hours count from no later than the reading `sold`, or that of `start` if it's higher.
+pub spec fn has_final_hours_from(held: Warranty, sold: Int, start: Change?) -> Bool {
+  service = held.service else return true
+  hours = held.contract.final_limit?.hours else return true
+  first = start else return false
+  service.final_meter is some(limit) and limit <= max(sold, first.meter) + hours
+}
+
 // If the claim came with a spare, none of `changes` took that out with its assembly before `day`.
 pub spec fn State.keeps_spare(self, changes: [Change], day: Int) -> Bool {
   fitted = @spare else return true
