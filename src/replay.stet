@@ -162,7 +162,18 @@ fn Timeline.replace(
     and (old self).covered_fault(change, reported, events)
   claim @has_renewed(change, old self, change.assembly.end, is_renewal, events)
 
-  // Unless it names a supplier, such an entry changes nothing at all.
+  // Paying buys each part that isn't excluded a whole new spare warranty. Otherwise those that
+  // there are get renewed if the assembly's covered the fault, and stay as they were if not.
+  claim if change.bill is some(:paid(contract)) and not is_part_of_job {
+    @has_sold_spares(change, contract, change.assembly.end)
+  } else {
+    renews_spares = change.bill is none
+      and not is_part_of_job
+      and (old self).spare_covered_fault(change, reported, events)
+    @has_kept_spares(change, old self, change.assembly.end, renews_spares, events)
+  }
+
+  // Unless it names a supplier, an entry that's part of a larger job changes nothing at all.
   claim if is_part_of_job and new_supplier is none { @states == old @states }
 
   // Otherwise, no new part's claim rests on a spare that was inside the old assembly.
@@ -201,6 +212,12 @@ fn Timeline.replace(
   for part in head..change.assembly.end {
     // The parts from `part` on are as they were, and so are still ready for this change.
     invariant @has_applied(change, old self, part)
+
+    invariant if change.bill is some(:paid(contract)) and not is_part_of_job {
+      @has_sold_spares(change, contract, part)
+    } else {
+      @has_kept_spares(change, old self, part, spare_was_covered, events)
+    }
 
     // The parts inside may take over the assembly's supplier, which is named for them too.
     invariant new_supplier is not none

@@ -217,13 +217,15 @@ spec fn Timeline.has_no_old_spare(self, change: Change, before: Timeline, end: I
 // replace.
 spec fn Timeline.has_own_warranties(self, change: Change, contract: Contract, end: Int) -> Bool {
   every part, states in @states {
-    if change.assembly.head <= part < end { newest(states).has_new_warranty(contract, change) }
+    if change.assembly.head <= part < end {
+      newest(states).supplier is some(held)
+        and newest(states).has_new_warranty(held, contract, change)
+    }
   }
 }
 
 // The months count from delivery or from `fitting`, and the hours and setbacks from `fitting`.
-spec fn State.has_new_warranty(self, contract: Contract, fitting: Change) -> Bool {
-  held = @supplier else return false
+spec fn State.has_new_warranty(self, held: Warranty, contract: Contract, fitting: Change) -> Bool {
   period = contract.terms.period
   has_months = match contract.starts {
     :delivery => held.months_end == period_end(contract.delivered, period.months)
@@ -266,6 +268,49 @@ spec fn Timeline.has_renewed(
         } else {
           held == was
         }
+    }
+  }
+}
+
+// Says whether the spare warranty that the replaced assembly still has covered it on the day
+// `reported`.
+spec fn Timeline.spare_covered_fault(self, change: Change, reported: Day, events: History) -> Bool {
+  head = change.assembly.head
+  held = @on(head, reported).spare_warranty?.value else return false
+  meter = events.meter.hours_in_hindsight(reported, change.day)
+  newest(@states[head]).spare_warranty?.contract == held.contract
+    and held.status(Occasion { part: head, day: reported, meter }, events.setbacks) is :covered(_)
+}
+
+// The new parts before `end` have the whole of `contract` as their spare warranty, unless they're
+// excluded.
+spec fn Timeline.has_sold_spares(self, change: Change, contract: Contract, end: Int) -> Bool {
+  every part, states in @states {
+    state = newest(states)
+    if change.assembly.head <= part < end and state.customer is not none {
+      state.spare_warranty?.value is some(held) and state.has_new_warranty(held, contract, change)
+    }
+  }
+}
+
+// The spare warranties on the new parts before `end` are renewed, or else left as they were. None
+// is lost, and none is added.
+spec fn Timeline.has_kept_spares(
+  self,
+  change: Change,
+  before: Timeline,
+  end: Int,
+  is_renewal: Bool,
+  events: History,
+) -> Bool {
+  every part, states in @states {
+    now = newest(states).spare_warranty?.value
+    was = newest(before.states[part]).spare_warranty?.value
+    if is_renewal and change.assembly.head <= part < end and was is some(earlier) {
+      now is some(held)
+        and held.is_renewal_of(earlier, change.occasion(part), events.setbacks.downtime)
+    } else {
+      now == was
     }
   }
 }
