@@ -520,3 +520,38 @@ test "to the machine's warranty, a billed replacement is only a reading" (seed: 
   expect answers(source).map(part => part.customer)
     == answers(unrepaired).map(part => part.customer)
 }
+
+test "a spare warranty is from the last sale, and no free replacement cuts it short" (seed: u64) {
+  source = random_record(seed)
+  var sales_only = copy source
+  for edit event in sales_only.history {
+    if event is :replacement(entry) and entry.billing != :paid {
+      event = :reading(Reading { date: entry.date, hours: entry.hours })
+    }
+  }
+
+  sales = Map.of(ids_in(source.machine), id => (id, days_sold(source, id)))
+  with_repairs = Machine(source)
+  without_repairs = Machine(sales_only)
+  for reported in nth_day(-1).through(nth_day(days)) {
+    repaired = with_repairs.coverage(Fault { reported })
+    same_fault = Fault { reported, hours: repaired.meter?.hours }
+    for at, part in without_repairs.coverage(same_fault).parts {
+      spare = repaired.parts[at].spare
+      sold = (sales.get(part.id) else panic("it's known")).filter(on => on < reported).max()
+      expect spare?.sold == if part.customer is none { none } else { sold }
+
+      some(:covered(least)) = part.spare?.status else continue
+      expect spare?.status is some(:covered(left))
+        and left.until >= least.until
+        and (left.hours_left else Int.max_value()) >= (least.hours_left else Int.max_value())
+    }
+  }
+}
+
+fn days_sold(source: Record, id: Text) -> List<Date> {
+  replacements_in(source)
+    .filter(entry => entry.billing == :paid)
+    .filter(entry => entry.part == id or ids_inside(source, entry.part).has(id))
+    .map(entry => entry.date)
+}

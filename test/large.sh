@@ -31,3 +31,10 @@ BEGIN {
 
 # Ten years from commissioning, and 2,000 lost days.
 grep -q '^line  *Maker: covered until 2035-06-24 ' out
+
+# If each unit's first replacement was paid, nine free ones take its spare warranty to its limit.
+sed -e '1s/$/"spare_sales":{"terms":"t","final_limit":{"months":130}},/' \
+  -e '/"replacement"/s/"hours":1\{0,1\}[0-9]\{1,2\}}/"billing":"paid",&/' line.json > paid.json
+"$PROGRAM" paid.json --reported 2026-06-01 > out
+[ "$(grep -c 'Maker, spare of 2020-.*: covered' out)" = 20200 ]
+[ "$(grep -c 'Maker, spare of 2020-01-01: covered until 2030-11-01$' out)" = 101 ]
