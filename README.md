@@ -26,7 +26,7 @@ Name a part to see just that assembly. Hours are judged by the last recorded rea
 
 It exits with 0 for any answer, 1 if the record or the question is refused, 2 for a wrong command line or an unreadable file, and 3 if output was lost.
 
-To use the library, run `stet add DIR kessler/warranty` in your project, and import `kessler/warranty`. Make a `Machine` from a `Record`, and ask for its `coverage` of a `Fault`, as [examples/ask.stet](examples/ask.stet) does. [warranty.stet](warranty.stet) lists what it exports.
+To use the library, run `stet add DIR kessler/warranty` in your project, and import `kessler/warranty`. Make a `Machine` from a `Record`, and ask for its `coverage` of a `Fault`, as [examples/ask.stet](examples/ask.stet) does. A part's `is_covered()` says whether either the machine's warranty or a spare warranty covers the customer. [warranty.stet](warranty.stet) lists what it exports.
 
 ## The record
 [examples/cartoner.json](examples/cartoner.json) is one to start from, and [src/record.stet](src/record.stet) has every field. A `?` marks those that can be left out. A *period* has `months` and `hours?`, and ends with whichever is used up first.
@@ -36,6 +36,7 @@ To use the library, run `stet add DIR kessler/warranty` in your project, and imp
   - `on_breakdown` is `"pause"`, which adds each lost day, or `"keep_running"`.
   - `on_replacement` is `"inherit"`, `"restart"`, or `{"at_least": period}`, which tops up what was left. It applies if the old part was covered when its fault was reported.
   - `on_missed_maintenance` is `"ignore"`, `"suspend"` until it's made up, or `"void"`.
+- **`spare_sales?`** has the `terms` and the `final_limit` of the spares that the manufacturer sells.
 - **`machine`** is a part, which has an `id`, `name?`, `terms?`, `excluded?`, `commissioned_separately?`, `supplier?` and `parts?`. Terms, exclusions and suppliers pass down to the parts inside.
 - **A `supplier`** has a `name`, `terms`, the day it `delivered`, a `final_limit?`, and `starts`, which is `"delivery"` or `"commissioning"`.
 - **`history`** lists events in any order. Each is about its assembly and all that's inside it, and `hours` is the machine's meter.
@@ -45,10 +46,40 @@ To use the library, run `stet add DIR kessler/warranty` in your project, and imp
 | `commissioning` | `date`, `part`, `hours` |
 | `reading` | `date`, `hours` |
 | `breakdown` | the first lost `date`, the `last_day?`, and the assembly that was `stopped` |
-| `replacement` | `date`, `part`, `hours`, when the fault was `reported?`, and a bought spare's `supplier?` |
+| `replacement` | `date`, `part`, `hours`, when the fault was `reported?`, a bought spare's `supplier?`, and `billing?` |
 | `missed_maintenance` | the `date` it was due, the `parts` it concerns, and when it was `made_up?` |
 
-A `replacement` of a part at any depth inside an assembly that's replaced on the same day, at the same hours, is part of that one job. Its `supplier` names the supplier of that part and all that's inside it. It does nothing else, whatever its `reported` says, and without a `supplier` it changes nothing. **So a record can't show a second repair inside that assembly at the same day and hours.** At other hours or on another day, the entry is a replacement of its own, and may renew the customer's warranty.
+A `replacement` of a part at any depth inside an assembly that's replaced on the same day, at the same hours, is part of that one job. Its `supplier` names the supplier of that part and all that's inside it. It does nothing else, whatever its `reported` says, and without a `supplier` it changes nothing. **So a record can't show a second repair inside that assembly at the same day and hours.** At other hours or on another day, the entry is a replacement of its own, and may renew the customer's warranty. A job is billed by its outermost entry, whose `billing` the others may repeat or leave out.
+
+### Paid and goodwill replacements
+A replacement's `billing` is `"paid"` or `"goodwill"`. Neither renews the machine's warranty, even if the fault was covered. A paid one gives the part, and each part inside it that isn't excluded, a *spare warranty* beside the machine's. That needs `spare_sales`. To see one, add these to the cartoner's `terms`, to its top level and to its `history`:
+
+```text
+"spares": { "period": { "months": 12, "hours": 4000 },
+            "on_breakdown": "pause", "on_replacement": "restart", "on_missed_maintenance": "void" }
+
+"spare_sales": { "terms": "spares", "final_limit": { "months": 18 } }
+
+{ "event": "replacement", "date": "2027-04-01", "part": "gearbox", "hours": 7500, "billing": "paid" }
+```
+
+    tmp/main paid.json gearbox --reported 2027-09-01 --hours 8700
+
+```text
+Fault reported on 2027-09-01. The meter showed 8700 h on 2027-09-01.
+
+PART           CUSTOMER'S COVERAGE                                                         CLAIM AGAINST SUPPLIER
+    gearbox    Kessler Pack: expired after 2027-07-15                                      Zahnwerk: covered until 2029-04-01
+               Kessler Pack, spare of 2027-04-01: covered until 2028-04-01 or 2800 h more
+      bearing  Kessler Pack: expired after 2027-07-15                                      Zahnwerk: covered until 2029-04-01
+               Kessler Pack, spare of 2027-04-01: covered until 2028-04-01 or 2800 h more
+```
+
+In JSON, such a part has `spare`, with the `warrantor`, the day it was `sold` and its `status`. `customer` remains the machine's warranty.
+
+A spare warranty counts from the paid replacement, takes the place of any earlier one, and isn't bound by the machine's final limit. If it covered a fault, a replacement without `billing` renews the spare warranties in that assembly, each up to its own final limit. Otherwise they carry on.
+
+**`billing` doesn't tell what the supplier did.** It never changes a claim against one, so a spare that the manufacturer bought still needs its `supplier`.
 
 [NOTES.md](NOTES.md) has the finer rules, and any open questions.
 
@@ -59,32 +90,36 @@ The proofs cover every call that returns. They don't rule out a panic. The only 
 - The answer lists exactly the part that was asked about and those that the record puts inside it. A question is refused exactly if the part is unknown or the hours are below an earlier day's.
 - Hours are judged by the engineer's reading, or else by the highest `reading` of the report's day, or else by the highest hours recorded up to that day.
 - The manufacturer answers for every part that isn't excluded, from the part's first commissioning.
-- No history covers the customer, or promises a day or an hour, past the record's final limit.
-- A part never expires, or runs out of hours, before its first period or the final limit ends. Until it's replaced under terms that restart it or top it up, it gets no more hours than that, and if its terms pause, exactly one more day for each day lost while it ran, however the breakdowns overlap.
-- The customer isn't covered while maintenance of the part, or of an assembly around it, is overdue, unless the terms ignore that. No other maintenance suspends or voids that warranty. A suspension ends once nothing is overdue, and a voided warranty doesn't cover again unless a replacement may have renewed it.
+- No history takes the machine's warranty, by a day or an hour, past the record's final limit.
+- The machine's warranty on a part never expires, or runs out of hours, before its first period or the final limit ends. Until the part is replaced without `billing`, under terms that restart it or top it up, it gets no more hours than that, and if its terms pause, exactly one more day for each day lost while it ran, however the breakdowns overlap.
+- The machine's warranty doesn't cover while maintenance of the part, or of an assembly around it, is overdue, unless the terms ignore that. No other maintenance suspends or voids that warranty. A suspension ends once nothing is overdue, and a voided warranty doesn't cover again unless a replacement may have renewed it.
+- A part only has a spare warranty if it isn't excluded, and it or an assembly around it was paid for on the day `sold`, before the report. That never covers before commissioning, or promises a day or an hour past its own final limit.
 - A part keeps its supplier until it's replaced, and after that can only have one that the record names for it or for an assembly around it. A spare doesn't count as one of those once an assembly around it has been replaced. No claim passes the months of that supplier's own final limit, or is suspended unless the part's maintenance is overdue. If those suppliers include several purchases under one name, it's only tested that the right one's terms and limit apply.
 
-**Proved of a single warranty,** the customer's or a supplier's:
+**Proved of a single warranty,** the machine's, a spare's or a supplier's:
 - Its months and hours are the contract's, and a period ends on the day with the same number, or with a month that's too short.
 - It has not started, has expired, has used up its hours, or is suspended or void, exactly when that's the first reason that applies. Otherwise it covers, for all the days and hours that are left. That includes an extension, maintenance that was made up under terms that suspend, and terms that ignore it.
 - A restart or a top-up gives exactly the better of what was left and what the terms promise, for the months and the hours separately. It never leaves fewer days or hours later on, or moves the final limit.
 - On the day that an inner part takes it over from its assembly, it has the same last day and hours, and is void exactly if it was before.
 
 **Proved of one replacement,** as it's replayed:
-- If the customer's warranty on the replaced assembly covered the fault, each new part gets just what its terms promise, from that day and reading. If not, their warranties stay as they were. Finding that fault's day and hours in the record is only tested.
-- An entry that's part of a larger job instead leaves the customer's warranties on its parts as they were, and without a `supplier` changes nothing.
+- If it has no `billing`, and the machine's warranty on the replaced assembly covered the fault, each new part gets just what its terms promise, from that day and reading. Otherwise the machine's warranty on each stays as it was, so a paid or goodwill replacement never moves its end. Finding that fault's day and hours in the record is only tested.
+- If it's paid, each new part that isn't excluded gets the whole of a new spare warranty.
+- If it isn't, no spare warranty is added or lost. Those in the assembly are renewed exactly if it has no `billing`, and the spare warranty that the assembly still has covered the fault.
+- An entry that's part of a larger job instead leaves the machine's warranty and any spare warranty on its parts as they were, and without a `supplier` changes nothing.
 - No new part's claim comes from a spare that was inside the old assembly, even one from the same supplier.
 - A bought spare, and each part inside it, gets the whole of its supplier's warranty, whatever the old part had.
 
 **Only tested:**
 - Which suppliers' warranties a replacement renews, and which supplier's claim each new part gets. For a renewed part, the proofs about the whole machine only put its end between its first period's and the final limit.
+- That an answer shows the spare warranty of the last paid replacement, and that `billing` never changes a claim against a supplier.
 - The replay of a supplier's own period, hours, final hours and voiding.
 - That later events never change an answer, that replacements never cost the customer an extension anywhere in a machine, and that the customer's coverage and the supplier's don't depend on each other.
 - That naming an inner part's supplier changes no later answer for the customer, and that once an assembly is replaced, it makes no difference who sold the old one's spares.
-- That a sound record is accepted, and the names, depths and due dates in an answer.
+- That a sound record is accepted and unsound `billing` refused, and the names, depths and due dates in an answer.
 
-Those are tested on random machines of up to ten parts, in trees of any shape, which are also compared with a day-by-day model: for the whole machine, for one part, and with the engineer's own hours. Reading JSON, printing and the exit codes only have example tests.
+Those are tested on random machines of up to ten parts, in trees of any shape, which are also compared with a day-by-day model: for the whole machine, for one part, and with the engineer's own hours. Reading JSON, printing, the exit codes and `is_covered()` only have example tests.
 
-Each record is checked as it's loaded, for unknown fields, parts and terms, dates in the wrong order, a meter that runs backward, and two suppliers' spares fitted in one place at once.
+Each record is checked as it's loaded, for unknown fields, parts and terms, dates in the wrong order, a meter that runs backward, two suppliers' spares fitted in one place at once, `billing` that disagrees within a job, and a paid replacement without `spare_sales`.
 
-A line of 20,000 parts with 6,000 events takes about 2 seconds. Time grows with the parts times the events. Each commissioning or replacement also keeps about 450 bytes for every part in its assembly, and a replacement looks through the breakdowns for each. So replacing that whole line 100 times takes about 900 MB.
+A line of 20,000 parts with 6,000 events takes about 2 seconds. Time grows with the parts times the events. Each commissioning or replacement also keeps about 450 bytes for every part in its assembly, or 630 for one with a spare warranty, and a replacement looks through the breakdowns for each. So replacing that whole line 100 times takes about 900 MB, or 1.3 GB once it has been paid for.
