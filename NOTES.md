@@ -1,7 +1,7 @@
 # Notes
 
 ## Open questions
-- **Is a spare another purchase than the machine's original part, if both came from one delivery?** It's taken to be, like the second spare of a pair, so a report on the original no longer renews the spare's warranty. The alternative is to keep that renewal, and refuse it only between two spares.
+- **Should a waiver reach back to a fault that was already reported?** It's taken not to, by rule 1, and to count from the day after `waived`, like made-up maintenance. So the fault that led to the inspection stays uncovered, even if it was reported that same day, and its replacement renews nothing. The alternatives are to count a waiver on its own day, or to give rule 1 an exception.
 
 ## Rules that must always hold
 1. A fault is judged as of the day it was reported. Nothing that happens later changes the answer.
@@ -16,6 +16,8 @@
 10. Only paying starts a spare warranty, and no chain of free replacements or breakdowns takes it past its own final limit.
 11. A paid or goodwill replacement never moves the end of the machine's warranty, in days or hours.
 12. `billing` never changes a claim against a supplier.
+13. A waiver never changes a claim against a supplier.
+14. A waiver never takes a covered day or hour from the customer.
 
 ## Other rules
 **Periods and the final limit**
@@ -24,7 +26,7 @@
 - It doesn't bind suppliers. A supplier has its own contract, with its own final limit or none, so a claim against a supplier can outlast the customer's coverage.
 
 **The day of the report**
-- Commissioning, a reading and a lost day count on their own day. A replacement, a missed due date and made-up maintenance count from the next, so work that's done in answer to a fault can't change its verdict.
+- Commissioning, a reading and a lost day count on their own day. A replacement, a missed due date, made-up maintenance and a waiver count from the next, so what's done in answer to a fault can't change its verdict.
 - The hours of a commissioning or a replacement are a reading too. They count from the next day if their own day has a `reading`, and otherwise at once.
 - A breakdown adds only the days lost up to the report, so "until" moves on while it lasts.
 - If several reasons apply, the answer gives the first of: not started, expired, hours used up, missed maintenance.
@@ -46,7 +48,7 @@
 - Replacing an assembly replaces everything inside it. The assembly's own coverage decides whether that was under warranty, for the machine's warranty, the spare warranty and the supplier's separately. If so, each part inside follows its own terms, and one that restarts or is topped up is covered again even if it had expired or been voided.
 - A replacement without `billing`, for a fault that wasn't covered, gets no new warranty from the manufacturer. It carries on with whatever the old part had.
 - One report may justify several replacements, however late, as when a stopgap is followed by the proper spare. Each that has no `billing` renews the warranty, up to the final limit.
-- A report renews a spare warranty, or a supplier's, only if the purchase that covered it is still the one in place. A second spare from the same delivery is another purchase. What the tree gives from one delivery is a single purchase.
+- A report renews a spare warranty, or a supplier's, only if the purchase that covered it is still the one in place. A spare is another purchase than the original part or an earlier spare, even from the same delivery. What the tree gives from one delivery is a single purchase.
 - A restart or a top-up takes the better of the old and the new, for the months and the hours separately. It never adds an hour limit to terms that have none.
 - A bought spare has a warranty of its own, even if the part that it replaces came from the same delivery.
 - A replacement's `supplier` covers the whole new assembly. Without one, an inner part from another supplier takes over the assembly's claim as it stands, or has none if the assembly has no supplier. To name its supplier, add a replacement for it with the same day and hours.
@@ -67,3 +69,6 @@
 **Maintenance**
 - A suspension adds no days, but days lost to a breakdown during one still count.
 - Replacing the assembly that missed its maintenance, or one around it, settles what was overdue. Replacing a part inside it doesn't. A voided warranty that's merely inherited stays void.
+- A waiver gives back none of the days or hours that passed while a warranty was suspended or void.
+- A replacement for a fault that was reported during that time doesn't renew the warranty, even if it's fitted after the waiver.
+- If two entries give the same missed maintenance, each needs its own waiver.
