@@ -225,8 +225,10 @@ fn lapses_of(entry: record.MissedMaintenance, parts: Tree) -> List<Lapse> {
     fail Problem.maintenance_in_time(entry.date)
   }
 
+  due = entry.date.day_number()
   last = entry.made_up?.day_number() else calendar.last_day
-  entry.parts.map(id => Lapse { assembly: parts.find(id), due: entry.date.day_number(), last })
+  waived = entry.waived?.day_number()
+  entry.parts.map(id => Lapse { assembly: parts.find(id), due, last, waived })
 }
 
 // A new assembly doesn't owe the old one's maintenance.

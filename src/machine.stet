@@ -6,7 +6,7 @@ import time { Date }
 import ./calendar { Hours }
 import ./downtime
 import ./history { History }
-import ./maintenance
+import ./maintenance { Viewpoint }
 import ./meter
 import ./places { places_in, reading_of }
 import ./problem { Problem }

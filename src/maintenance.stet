@@ -1,30 +1,45 @@
 // Maintenance that wasn't done when it was due.
 import ./calendar { Day }
+import ./terms { Party }
 import ./tree { Assembly, Position }
 
 // An assembly's maintenance was overdue from the day after `due`, up to and including `last`.
-pub data Lapse { assembly: Assembly, due: Day, last: Day }
+pub data Lapse { assembly: Assembly, due: Day, last: Day, waived: Day? }
 
-pub spec fn is_overdue(lapses: [Lapse], part: Position, day: Int) -> Bool {
-  any lapse in lapses { lapse.assembly.has(part) and lapse.due < day <= lapse.last }
+// Who judges a fault, and the day that it was reported. Those decide which waivers count.
+pub data Viewpoint { party: Party, reported: Day }
+
+// From the day after a waiver, the manufacturer treats the maintenance as never having been missed.
+pub fn Lapse.counts_for(self, view: Viewpoint) -> Bool {
+  waived = @waived else return true
+  view.party is :supplier or view.reported <= waived
 }
 
-// Returns the earliest due day of the part's maintenance that was overdue on any day from `first`
-// to `last`.
-pub fn first_overdue(lapses: [Lapse], part: Position, first: Int, last: Day) -> Day? {
+pub spec fn is_overdue(lapses: [Lapse], part: Position, day: Int, view: Viewpoint) -> Bool {
+  any lapse in lapses {
+    lapse.assembly.has(part) and lapse.due < day <= lapse.last and lapse.counts_for(view)
+  }
+}
+
+// Returns the earliest due day of the part's maintenance that counts, and was overdue on any day
+// from `first` to the report.
+pub fn first_overdue(lapses: [Lapse], part: Position, first: Int, view: Viewpoint) -> Day? {
   claim if result is some(due) {
-    due < last and any lapse in lapses {
-      lapse.assembly.has(part) and lapse.due == due and lapse.last >= first
+    due < view.reported and any lapse in lapses {
+      lapse.assembly.has(part)
+        and lapse.due == due
+        and lapse.last >= first
+        and lapse.counts_for(view)
     }
   }
 
   claim if result is some(due) {
-    first <= last and is_overdue(lapses, part, max(due + 1, first))
+    first <= view.reported and is_overdue(lapses, part, max(due + 1, first), view)
   }
 
   claim every lapse in lapses {
-    every day in first..=last {
-      if lapse.assembly.has(part) and lapse.due < day <= lapse.last {
+    every day in first..=view.reported {
+      if lapse.assembly.has(part) and lapse.due < day <= lapse.last and lapse.counts_for(view) {
         result is some(due) and due <= lapse.due
       }
     }
@@ -32,7 +47,9 @@ pub fn first_overdue(lapses: [Lapse], part: Position, first: Int, last: Day) -> 
 
   lapses
     .filter(
-      lapse => lapse.assembly.has(part) and max(lapse.due + 1, first) <= min(lapse.last, last)
+      lapse => lapse.assembly.has(part)
+        and max(lapse.due + 1, first) <= min(lapse.last, view.reported)
+        and lapse.counts_for(view)
     )
     .min_by(lapse => lapse.due)?.due
 }

@@ -1,4 +1,5 @@
 // What a record says of each part, for claims to compare the code with. None of this ever runs.
+import ./maintenance { Viewpoint }
 import ./record { Commissioning, Event, Part, Reading, Record, Replacement, Supplier }
 import ./terms { Contract }
 
@@ -37,6 +38,7 @@ pub spec fn Place.has_customer_contract(self, contract: Contract?, source: Recor
   name = @terms else return contract is none
   contract is some(given)
     and given.warrantor == source.manufacturer
+    and given.party is :manufacturer
     and source.terms.get(name) == given.terms
     and given.delivered == source.delivered.day_number()
     and given.starts is :commissioning
@@ -47,6 +49,7 @@ pub spec fn is_supplier_contract(contract: Contract?, supplier: Supplier?, sourc
   named = supplier else return contract is none
   contract is some(given)
     and given.warrantor == named.name
+    and given.party is :supplier
     and source.terms.get(named.terms) == given.terms
     and given.delivered == named.delivered.day_number()
     and given.starts == named.starts
@@ -56,6 +59,7 @@ pub spec fn is_supplier_contract(contract: Contract?, supplier: Supplier?, sourc
 pub spec fn is_spare_contract(contract: Contract, sale: Replacement, source: Record) -> Bool {
   sales = source.spare_sales else return false
   contract.warrantor == source.manufacturer
+    and contract.party is :manufacturer
     and source.terms.get(sales.terms) == contract.terms
     and contract.delivered == sale.date.day_number()
     and contract.starts is :commissioning
@@ -108,12 +112,16 @@ pub spec fn has_left(source: Record, spare: Replacement, day: Int) -> Bool {
 }
 
 // Says whether maintenance of the part, or of an assembly around it, was due before `day`, and
-// wasn't made up or settled by a replacement before `day`.
-pub spec fn is_overdue(source: Record, place: Place, day: Int) -> Bool {
+// wasn't made up or settled by a replacement before `day`. The manufacturer leaves out each entry
+// that it waived before the report, and a supplier leaves out none.
+pub spec fn is_overdue(source: Record, place: Place, day: Int, view: Viewpoint) -> Bool {
   any event in source.history {
     event is :missed_maintenance(entry)
       and entry.date.day_number() < day
       and (if entry.made_up is some(done) { day <= done.day_number() })
+      and not (view.party is :manufacturer
+        and entry.waived is some(agreed)
+        and agreed.day_number() < view.reported)
       and any id in entry.parts {
         place.path.has(id) and not is_replaced(source, id, entry.date.day_number(), day)
       }

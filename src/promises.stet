@@ -3,12 +3,13 @@
 import time { Date }
 import ./calendar { is_within, period_end }
 import ./machine { Coverage, Fault, PartCoverage }
+import ./maintenance { Viewpoint }
 import ./places {
-  Place, extended_end, has_left, is_first_start, is_overdue, is_replaced, is_replaced_unbilled,
-  places_in, reading_of,
+  Place, extended_end, has_left, is_first_start, is_replaced, is_replaced_unbilled, places_in,
+  reading_of,
 }
 import ./record { Commissioning, Event, Reading, Record, Replacement, Supplier }
-import ./terms { Period, Terms }
+import ./terms { Party, Period, Terms }
 import ./warranty { Status }
 
 // Hours are judged by the engineer's own reading, or else by the highest that had been recorded by
@@ -87,19 +88,23 @@ pub spec fn Case.keeps_final_hours(self, answer: PartCoverage) -> Bool {
   }
 }
 
-// Overdue maintenance stops the customer's coverage unless the terms ignore it. Nothing else
-// suspends or voids it, so maintenance that concerns other assemblies doesn't.
+// Overdue maintenance stops the customer's coverage unless the terms ignore it, or it was waived
+// before the report. Nothing else suspends or voids it, so other assemblies' maintenance doesn't.
 pub spec fn Case.heeds_maintenance(self, answer: PartCoverage) -> Bool {
   coverage = answer.customer else return true
   rule = @terms()?.on_missed_maintenance else return false
   today = @reported.day_number()
   match coverage.status {
-    :covered(_) => rule is :ignore or not is_overdue(@source, @place, today)
-    :suspended(_) => rule is :suspend and is_overdue(@source, @place, today)
+    :covered(_) => rule is :ignore or not @is_overdue(:manufacturer, today)
+    :suspended(_) => rule is :suspend and @is_overdue(:manufacturer, today)
     :voided(_) => rule is :void
-      and any day in calendar.first_day..=today { is_overdue(@source, @place, day) }
+      and any day in calendar.first_day..=today { @is_overdue(:manufacturer, day) }
     :not_started | :expired(_) | :hours_used_up(_) => true
   }
+}
+
+pub spec fn Case.is_overdue(self, party: Party, day: Int) -> Bool {
+  places.is_overdue(@source, @place, day, Viewpoint { party, reported: @reported.day_number() })
 }
 
 // A part always gets the period that its commissioning set off. It gets just that, and its lost
@@ -150,7 +155,7 @@ pub spec fn Case.has_only_first_period(
 
   last = min(extended, @final_day())
   is_void = rules.on_missed_maintenance is :void
-    and any day in since..=today { is_overdue(@source, @place, day) }
+    and any day in since..=today { @is_overdue(:manufacturer, day) }
   match status {
     :covered(left) => left.until.day_number() == last
       and not is_void
@@ -202,7 +207,7 @@ pub spec fn Case.is_claim_against(self, coverage: Coverage, supplier: Supplier?)
       and if named.final_limit is some(limit) {
         is_within(left.until, limit.months, named.delivered)
       }
-    :suspended(_) => is_overdue(@source, @place, @reported.day_number())
+    :suspended(_) => @is_overdue(:supplier, @reported.day_number())
     :not_started | :expired(_) | :hours_used_up(_) | :voided(_) => true
   }
 }

@@ -77,6 +77,7 @@ pub data MissedMaintenance {
   date: Date,         // The last day on which it would have been in time.
   parts: List<Text>,  // The assemblies that it concerns.
   made_up: Date? = none,
+  waived: Date? = none,  // When the manufacturer agreed to overlook it. No supplier has.
 }
 
 // Unknown fields are refused, since a misspelled "hours" would otherwise mean unlimited hours.
@@ -87,6 +88,7 @@ pub fn Record.from_json(source: [u8]) -> Record fails json.Error {
 internal fn Record.customer_contract(self, terms_name: Str) -> Contract {
   Contract {
     warrantor: @manufacturer,
+    party: :manufacturer,
     terms: @terms_named(terms_name),
     delivered: @delivered.day_number(),
     starts: :commissioning,
@@ -97,6 +99,7 @@ internal fn Record.customer_contract(self, terms_name: Str) -> Contract {
 internal fn Record.supplier_contract(self, supplier: Supplier) -> Contract {
   Contract {
     warrantor: supplier.name,
+    party: :supplier,
     terms: @terms_named(supplier.terms),
     delivered: supplier.delivered.day_number(),
     starts: supplier.starts,
@@ -109,6 +112,7 @@ internal fn Record.spare_contract(self, sold: Date) -> Contract? {
   sales = try @spare_sales
   Contract {
     warrantor: @manufacturer,
+    party: :manufacturer,
     terms: @terms_named(sales.terms),
     delivered: sold.day_number(),
     starts: :commissioning,

@@ -37,8 +37,12 @@ pub fn Terms.renewal(self) -> Period? {
 // When the months start to run. The hours always start when the part is put to work.
 pub type Start = delivery | commissioning
 
+// Who gives a warranty. Its name doesn't tell, since a supplier may have the manufacturer's.
+pub type Party = manufacturer | supplier
+
 pub data Contract {
   warrantor: Text,
+  party: Party,
   terms: Terms,
   delivered: Day,
   starts: Start,

@@ -3,7 +3,7 @@ import json { Json }
 import time { Date }
 import ./calendar { Day, DayStart, Hours, period_end }
 import ./downtime { Downtime }
-import ./maintenance { Lapse, first_overdue, is_overdue }
+import ./maintenance { Lapse, Viewpoint, first_overdue, is_overdue }
 import ./terms { Contract, Period }
 import ./tree { Position }
 
@@ -191,7 +191,7 @@ pub fn Warranty.handed_on(self, at: Occasion, setbacks: Setbacks) -> Warranty {
     service: Service {
       ..service,
       since: at.day + 1,
-      missed_earlier: service.first_missed(at, setbacks.lapses),
+      missed_earlier: service.first_missed(setbacks.lapses, at.part, @viewpoint(at)),
     },
   }
 }
@@ -284,7 +284,7 @@ spec fn Warranty.runs_out_at(self, meter: Int) -> Bool {
 spec fn Warranty.is_suspended(self, at: Occasion, lapses: [Lapse]) -> Bool {
   @contract.terms.on_missed_maintenance is :suspend
     and @service is not none
-    and is_overdue(lapses, at.part, at.day)
+    and is_overdue(lapses, at.part, at.day, @viewpoint(at))
 }
 
 // One overdue day since the part entered service, or was last renewed, is enough.
@@ -292,7 +292,7 @@ spec fn Warranty.is_void(self, at: Occasion, lapses: [Lapse]) -> Bool {
   service = @service else return false
   @contract.terms.on_missed_maintenance is :void
     and (service.missed_earlier is not none
-      or any day in service.since..=at.day { is_overdue(lapses, at.part, day) })
+      or any day in service.since..=at.day { is_overdue(lapses, at.part, day, @viewpoint(at)) })
 }
 
 spec fn Warranty.is_sure_to_cover(self, at: Occasion, lapses: [Lapse]) -> Bool {
@@ -325,15 +325,20 @@ fn Warranty.meter_limit(self) -> Int? {
 // Returns what missed maintenance has done to the warranty, if anything.
 fn Warranty.forfeit(self, at: Occasion, lapses: [Lapse]) -> Status? {
   service = try @service
+  view = @viewpoint(at)
   match @contract.terms.on_missed_maintenance {
     :ignore => none
-    :suspend => :suspended(missed(try first_overdue(lapses, at.part, at.day, at.day)))
-    :void => :voided(missed(try service.first_missed(at, lapses)))
+    :suspend => :suspended(missed(try first_overdue(lapses, at.part, at.day, view)))
+    :void => :voided(missed(try service.first_missed(lapses, at.part, view)))
   }
 }
 
-fn Service.first_missed(self, at: Occasion, lapses: [Lapse]) -> Day? {
-  @missed_earlier else first_overdue(lapses, at.part, @since, at.day)
+fn Warranty.viewpoint(self, at: Occasion) -> Viewpoint {
+  Viewpoint { party: @contract.party, reported: at.day }
+}
+
+fn Service.first_missed(self, lapses: [Lapse], part: Position, view: Viewpoint) -> Day? {
+  @missed_earlier else first_overdue(lapses, part, @since, view)
 }
 
 fn missed(due: Day) -> Missed { Missed { maintenance_due: Date.from_day_number(due) } }

@@ -6,6 +6,7 @@ fn on(text: Str, meter: Hours) -> Occasion { Occasion { part: 0, day: day(text),
 fn delivered(final_limit: Period?) -> Warranty {
   Warranty(Contract {
     warrantor: "Maker",
+    party: :manufacturer,
     terms: one_year,
     delivered: day("2025-01-15"),
     starts: :commissioning,

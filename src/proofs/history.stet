@@ -120,6 +120,7 @@ spec fn is_lapse_of(
     assembly: lapse.assembly,
     due: entry.date.day_number(),
     last: entry.made_up?.day_number() else calendar.last_day,
+    waived: entry.waived?.day_number(),
   }
 
   parts.is_named(lapse.assembly, id) and is_settled(lapse, recorded, changes)
@@ -129,6 +130,7 @@ spec fn is_lapse_of(
 spec fn is_settled(lapse: Lapse, recorded: Lapse, changes: [Change]) -> Bool {
   lapse.assembly == recorded.assembly
     and lapse.due == recorded.due
+    and lapse.waived == recorded.waived
     and lapse.last <= recorded.last
     and (every change in changes {
       if change.settles(lapse) { lapse.last <= change.day }

@@ -41,7 +41,10 @@ proof fn keeps_promises(machine: Machine, at: Occasion, state: State, answer: Pa
   prove case.keeps_final_day(answer)
   prove case.starts_at_commissioning(answer) by { start_is_first(machine, at.part) }
   prove case.keeps_final_hours(answer)
-  prove case.heeds_maintenance(answer) by { overdue_days_match(machine, at.part) }
+  prove case.heeds_maintenance(answer) by {
+    overdue_days_match(machine, at.part, Viewpoint { party: :manufacturer, reported: at.day })
+  }
+
   prove case.follows_first_period(answer) by {
     first_period_is_followed(machine, at, state, answer)
   }
@@ -89,7 +92,7 @@ proof fn first_period_is_followed(
 
   start_is_first(machine, at.part)
   extensions_match(machine, at.part, at.day)
-  overdue_days_match(machine, at.part)
+  overdue_days_match(machine, at.part, Viewpoint { party: :manufacturer, reported: at.day })
 }
 
 proof fn own_supplier_is_named(machine: Machine, at: Occasion, state: State, answer: PartCoverage) {
@@ -99,7 +102,7 @@ proof fn own_supplier_is_named(machine: Machine, at: Occasion, state: State, ans
   claim case.names_own_supplier(answer)
 
   replacements_match(machine, at.part, calendar.first_day, at.day)
-  overdue_day_matches(machine, at.part, at.day)
+  overdue_day_matches(machine, at.part, at.day, Viewpoint { party: :supplier, reported: at.day })
   if state.supplier is some(held) and answer.supplier is some(coverage) {
     prove every named: record.Supplier? {
       if places.is_supplier_contract(held.contract, named, machine.source) {
@@ -211,10 +214,10 @@ proof fn place_is_unique(machine: Machine, part: Position) {
   }
 }
 
-proof fn overdue_day_matches(machine: Machine, part: Position, day: Int) {
+proof fn overdue_day_matches(machine: Machine, part: Position, day: Int, view: Viewpoint) {
   require part < machine.parts.nodes.size, day <= calendar.last_day
-  claim maintenance.is_overdue(machine.events.setbacks.lapses, part, day)
-    == places.is_overdue(machine.source, machine.parts.nodes[part].place, day)
+  claim maintenance.is_overdue(machine.events.setbacks.lapses, part, day, view)
+    == places.is_overdue(machine.source, machine.parts.nodes[part].place, day, view)
 
   prove every lapse in machine.events.setbacks.lapses {
     machine.parts.nodes.get(lapse.assembly.head) is some(node)
@@ -225,13 +228,13 @@ proof fn overdue_day_matches(machine: Machine, part: Position, day: Int) {
   }
 }
 
-proof fn overdue_days_match(machine: Machine, part: Position) {
+proof fn overdue_days_match(machine: Machine, part: Position, view: Viewpoint) {
   require part < machine.parts.nodes.size
   claim every day in calendar.first_day..=calendar.last_day {
-    maintenance.is_overdue(machine.events.setbacks.lapses, part, day)
-      == places.is_overdue(machine.source, machine.parts.nodes[part].place, day)
+    maintenance.is_overdue(machine.events.setbacks.lapses, part, day, view)
+      == places.is_overdue(machine.source, machine.parts.nodes[part].place, day, view)
   } by {
-    overdue_day_matches(machine, part, day)
+    overdue_day_matches(machine, part, day, view)
   }
 }
 
