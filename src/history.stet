@@ -225,6 +225,10 @@ fn lapses_of(entry: record.MissedMaintenance, parts: Tree) -> List<Lapse> {
     fail Problem.maintenance_in_time(entry.date)
   }
 
+  if entry.waived is some(agreed) and agreed < entry.date {
+    fail Problem.waived_before_due(entry.date, agreed)
+  }
+
   due = entry.date.day_number()
   last = entry.made_up?.day_number() else calendar.last_day
   waived = entry.waived?.day_number()

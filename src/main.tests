@@ -223,6 +223,38 @@ test "each kind of unsound billing is named" with scenarios {
   })
 }
 
+// Asks about the sample's labeller, whose missed maintenance has this JSON as its `waived`.
+fn run_waived(value: Str) -> CommandResult {
+  input = sample.replace(`"made_up"`, `"waived": ` + value + `, "made_up"`)
+  run_command("- labeller --reported 2026-05-10", input: input)
+}
+
+test "maintenance may be waived from the day that it was due" with scenarios {
+  expected = """
+    Fault reported on 2026-05-10. The meter showed 900 h on 2025-06-02.
+
+    PART        CUSTOMER'S COVERAGE                     CLAIM AGAINST SUPPLIER
+      labeller  Kessler Pack: covered until 2026-06-02  none
+
+    """
+  value = each(`"2026-04-25"`, `"2026-04-01"`)
+  with_tool(() => {
+    expect run_waived(value) == CommandResult { stdout: expected }
+  })
+}
+
+test "a waiver that's too early, or isn't a date, is refused" with scenarios {
+  (value, message) = each(
+    (
+      `"2026-03-31"`,
+      "the maintenance due on 2026-04-01 is waived on 2026-03-31, before it was due",
+    ),
+    ("true", `"history[2].waived": must be a string`),
+    (`"2026-04-31"`, `"history[2].waived": must be a date, such as 2026-01-02`),
+  )
+  with_tool(() => { expect run_waived(value) == refusal(message) })
+}
+
 test "a wrong command line or a missing file exits with 2" with scenarios {
   with_tool(() => {
     expect run_command("in").exit_code == 2

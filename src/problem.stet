@@ -17,6 +17,7 @@ pub type Problem =
   | paid_without_spare_sales(id: Text, date: Date)
   | maintenance_in_time(due: Date)
   | maintenance_without_parts(due: Date)
+  | waived_before_due(due: Date, waived: Date)
 
 pub Problem is Shown {
   fn text(self) -> Text {
@@ -44,6 +45,8 @@ pub Problem is Shown {
         "the replacement of \"{id}\" on {date} is paid, but the record has no spare_sales"
       :maintenance_in_time(due) => "the maintenance due on {due} was done in time, and not missed"
       :maintenance_without_parts(due) => "the maintenance due on {due} names no parts"
+      :waived_before_due(due, waived) =>
+        "the maintenance due on {due} is waived on {waived}, before it was due"
     }
   }
 }
