@@ -15,7 +15,7 @@ data Promise {
   is_running: Bool = false,
   meter_end: Int? = none,
   final_meter: Int? = none,
-  voided_by: Date? = none,
+  voided_by: List<Overdue> = [],
   purchase: Purchase? = none,  // None if it's the tree's.
 }
 
@@ -30,7 +30,7 @@ data Place {
   supplier: Promise?,
 }
 
-data Overdue { part: Text, due: Date, made_up: Date? }
+data Overdue { part: Text, due: Date, made_up: Date?, waived: Date?, is_forgiven: Bool = false }
 
 pub type Model {
   source: Record,
@@ -90,15 +90,16 @@ pub fn Model.live(edit self, fault: Fault) -> Answer {
         and place.path.has(entry.stopped)
         and entry.date <= today <= (entry.last_day else today)
     )
-    due = @overdue.filter(item => place.path.has(item.part)).map(item => item.due).min()
+    missed = @overdue.filter(item => place.path.has(item.part))
+    owed = missed.filter(item => not item.is_forgiven)
     depth = place.path.size - 1
     var verdict = PartCoverage { id, name: place.name, depth, customer: none, supplier: none }
     if edit place.customer is some(held) {
-      verdict.customer = held.live(today, meter, is_stopped, due)
+      verdict.customer = held.live(today, meter, is_stopped, owed)
     }
 
     if edit place.spare is some(held) {
-      status = held.live(today, meter, is_stopped, due).status
+      status = held.live(today, meter, is_stopped, owed).status
       verdict.spare = SpareCoverage {
         warrantor: held.giver.name,
         sold: held.giver.delivered,
@@ -107,7 +108,7 @@ pub fn Model.live(edit self, fault: Fault) -> Answer {
     }
 
     if edit place.supplier is some(held) {
-      verdict.supplier = held.live(today, meter, is_stopped, due)
+      verdict.supplier = held.live(today, meter, is_stopped, missed)
     }
 
     @diary[(today.day_number(), id)] = (verdict, place)
@@ -162,17 +163,29 @@ fn Model.evening(edit self, today: Date) {
     if event is :replacement(entry) and entry.date == today { swaps.push(entry) }
     if event is :missed_maintenance(entry) and entry.date == today {
       for part in entry.parts {
-        @overdue.push(Overdue { part, due: today, made_up: entry.made_up })
+        @overdue.push(Overdue { part, due: today, made_up: entry.made_up, waived: entry.waived })
       }
     }
   }
 
+  @forgive(today)
   for entry in swaps.sorted_by(entry => (entry.hours, @place(entry.part).path.size)) {
     if swaps.any(job => job.hours == entry.hours and @is_inside(entry.part, job.part)) {
       @name_supplier(entry)
     } else {
       @fit(entry)
     }
+  }
+}
+
+fn Model.forgive(edit self, today: Date) {
+  for edit item in @overdue {
+    if item.waived == today { item.is_forgiven = true }
+  }
+
+  for _, edit place in @places {
+    if edit place.customer is some(held) { held.voided_by.retain(item => item.waived != today) }
+    if edit place.spare is some(held) { held.voided_by.retain(item => item.waived != today) }
   }
 }
 
@@ -284,7 +297,7 @@ fn Promise.start(edit self, today: Date, meter: Int) {
 
 fn Promise.renew(edit self, entry: Replacement) {
   if @rules.on_replacement is :inherit { return }
-  @voided_by = none
+  @voided_by.clear()
   period = if @rules.on_replacement is :at_least(least) { least } else { @rules.period }
   if @until is some(end) and end < after(entry.date, period) { @until = after(entry.date, period) }
   if @meter_end is some(end) and period.hours is some(hours) and end - entry.hours < hours {
@@ -292,12 +305,21 @@ fn Promise.renew(edit self, entry: Replacement) {
   }
 }
 
-fn Promise.live(edit self, today: Date, meter: Int, is_stopped: Bool, due: Date?) -> Coverage {
+fn Promise.live(
+  edit self,
+  today: Date,
+  meter: Int,
+  is_stopped: Bool,
+  overdue: [Overdue],
+) -> Coverage {
   if @is_running and @until is some(end) {
     if is_stopped and @rules.on_breakdown is :pause and today <= end { @until = end.plus_days(1) }
-    if @rules.on_missed_maintenance is :void and @voided_by is none { @voided_by = due }
+    if @rules.on_missed_maintenance is :void {
+      for item in overdue { @voided_by.push_unique(item) }
+    }
   }
 
+  due = overdue.map(item => item.due).min()
   Coverage { warrantor: @giver.name, status: @status(today, meter, due) }
 }
 
@@ -311,7 +333,10 @@ fn Promise.status(self, today: Date, meter: Int, due: Date?) -> Status {
   if today > until { return :expired(Expiry { last_day: until }) }
   meter_end = [@meter_end, @final_meter].filter_map(end => end).min()
   if meter_end is some(end) and meter >= end { return :hours_used_up(HourLimit { at_meter: end }) }
-  if @voided_by is some(maintenance_due) { return :voided(Missed { maintenance_due }) }
+  if @voided_by.map(item => item.due).min() is some(maintenance_due) {
+    return :voided(Missed { maintenance_due })
+  }
+
   if @is_running and @rules.on_missed_maintenance is :suspend and due is some(maintenance_due) {
     return :suspended(Missed { maintenance_due })
   }

@@ -121,6 +121,16 @@ fn bill_some(edit rng: Rng, edit events: [Event], chance: F64) {
   }
 }
 
+// Waives each missed maintenance by this chance, before or after it's made up.
+fn waive_some(edit rng: Rng, edit events: [Event], chance: F64) {
+  for edit event in events {
+    :missed_maintenance(entry) = edit event else continue
+    if rng.chance(chance) {
+      entry.waived = entry.date.plus_days(rng.below(pick(edit rng, [3, 15, 40])))
+    }
+  }
+}
+
 fn random_record(seed: u64) -> Record {
   var rng = random.new(seed)
   whole = random_tree(edit rng)
@@ -136,6 +146,7 @@ fn random_record(seed: u64) -> Record {
   }
 
   bill_some(edit rng, edit events, pick(edit rng, [0.0, 0.25, 0.5]))
+  waive_some(edit rng, edit events, pick(edit rng, [0.0, 0.5]))
   rng.shuffle(edit events)
   Record {
     manufacturer: "Maker",
@@ -222,6 +233,7 @@ fn as_known(event: Event, today: Date) -> Event? {
     }
     :missed_maintenance(entry) => {
       if entry.made_up is some(end) and end > today { entry.made_up = none }
+      if entry.waived is some(agreed) and agreed > today { entry.waived = none }
       entry.date
     }
   }
@@ -554,4 +566,20 @@ fn days_sold(source: Record, id: Text) -> List<Date> {
     .filter(entry => entry.billing == :paid)
     .filter(entry => entry.part == id or ids_inside(source, entry.part).has(id))
     .map(entry => entry.date)
+}
+
+// Returns a record with more missed maintenance, most of which is waived.
+fn record_with_many_waivers(seed: u64) -> Record {
+  var source = random_record(seed), rng = random.new(~seed)
+  for _ in 0..50 {
+    event = random_event(edit rng, ids_in(source.machine), rng.below(days * 6))
+    if event is :missed_maintenance(_) { source.history.push(event) }
+  }
+
+  waive_some(edit rng, edit source.history, 0.7)
+  source
+}
+
+test "waived maintenance agrees with the model" (seed: u64) {
+  expect_same_as_model(record_with_many_waivers(seed))
 }
