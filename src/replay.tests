@@ -9,6 +9,7 @@ import ./record {
   Replacement, Supplier,
 }
 import ./terms { BreakdownRule, MaintenanceRule, Period, ReplacementRule, Start, Terms }
+import ./warranty { Status }
 
 const terms_names: List<Text> = ["a", "b", "c"]
 const days = 130
@@ -459,10 +460,7 @@ test "the customer would never have been better off without the replacements" (s
     repaired = with_repairs.coverage(Fault { reported })
     same_fault = Fault { reported, hours: repaired.meter?.hours }
     for at, part in without_repairs.coverage(same_fault).parts {
-      some(:covered(least)) = part.customer?.status else continue
-      expect repaired.parts[at].customer?.status is some(:covered(left))
-        and left.until >= least.until
-        and (left.hours_left else Int.max_value()) >= (least.hours_left else Int.max_value())
+      expect covers_no_less(repaired.parts[at].customer?.status, part.customer?.status)
     }
   }
 }
@@ -552,11 +550,7 @@ test "a spare warranty is from the last sale, and no free replacement cuts it sh
       spare = repaired.parts[at].spare
       sold = (sales.get(part.id) else panic("it's known")).filter(on => on < reported).max()
       expect spare?.sold == if part.customer is none { none } else { sold }
-
-      some(:covered(least)) = part.spare?.status else continue
-      expect spare?.status is some(:covered(left))
-        and left.until >= least.until
-        and (left.hours_left else Int.max_value()) >= (least.hours_left else Int.max_value())
+      expect covers_no_less(spare?.status, part.spare?.status)
     }
   }
 }
@@ -582,4 +576,37 @@ fn record_with_many_waivers(seed: u64) -> Record {
 
 test "waived maintenance agrees with the model" (seed: u64) {
   expect_same_as_model(record_with_many_waivers(seed))
+}
+
+// Takes back some of the waivers, or all of them.
+fn with_fewer_waivers(take source: Record, seed: u64) -> Record {
+  var rng = random.new(seed)
+  chance = pick(edit rng, [0.3, 1.0])
+  for edit event in source.history {
+    if edit event is :missed_maintenance(entry) and rng.chance(chance) { entry.waived = none }
+  }
+
+  source
+}
+
+test "a waiver never changes a claim against a supplier" (seed: u64, choice: u64) {
+  source = record_with_many_waivers(seed)
+  expect answers(source).map(part => part.supplier)
+    == answers(with_fewer_waivers(source, choice)).map(part => part.supplier)
+}
+
+fn covers_no_less(status: Status?, other: Status?) -> Bool {
+  some(:covered(least)) = other else return true
+  status is some(:covered(left))
+    and left.until >= least.until
+    and (left.hours_left else Int.max_value()) >= (least.hours_left else Int.max_value())
+}
+
+test "a waiver never takes a covered day or hour from the customer" (seed: u64, choice: u64) {
+  source = record_with_many_waivers(seed)
+  waived = answers(source)
+  for at, part in answers(with_fewer_waivers(source, choice)) {
+    expect covers_no_less(waived[at].customer?.status, part.customer?.status)
+    expect covers_no_less(waived[at].spare?.status, part.spare?.status)
+  }
 }
