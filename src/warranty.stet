@@ -259,6 +259,19 @@ pub fn Warranty.status(self, at: Occasion, setbacks: Setbacks) -> Status {
   :covered(Remaining { until, hours_left: meter_limit.map(limit => limit - at.meter) })
 }
 
+// Waiving more maintenance changes nothing for a supplier, and takes nothing that was covered.
+pub proof fn waivers_do_no_harm(held: Warranty, at: Occasion, before: Setbacks, after: Setbacks) {
+  require after.downtime == before.downtime, after.lapses.size == before.lapses.size
+  require every index, lapse in after.lapses {
+    before.lapses[index] == lapse or before.lapses[index] == Lapse { ..lapse, waived: none }
+  }
+
+  claim if held.contract.party is :supplier { held.status(at, after) == held.status(at, before) }
+  claim if held.status(at, before) is :covered(_) {
+    held.status(at, after) == held.status(at, before)
+  }
+}
+
 // The months' end, with each lost day added if the terms pause, and cut off at the final limit.
 spec fn Warranty.promised_day(self, at: Occasion, lost: Downtime) -> Int? {
   end = try @months_end
