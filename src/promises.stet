@@ -68,11 +68,13 @@ pub spec fn Case.keeps_final_day(self, answer: PartCoverage) -> Bool {
 // The customer's warranty has started exactly if the part has been commissioned.
 pub spec fn Case.starts_at_commissioning(self, answer: PartCoverage) -> Bool {
   coverage = answer.customer else return true
-  is_commissioned = any event in @source.history {
+  (coverage.status is not :not_started) == (@is_commissioned() and @source.delivered <= @reported)
+}
+
+pub spec fn Case.is_commissioned(self) -> Bool {
+  any event in @source.history {
     event is :commissioning(entry) and @place.started_by.has(entry.part) and entry.date <= @reported
   }
-
-  (coverage.status is not :not_started) == (is_commissioned and @source.delivered <= @reported)
 }
 
 // Whatever the history, no hour is covered or promised past the final limit's hours from any
@@ -199,11 +201,15 @@ pub spec fn Case.names_own_supplier(self, answer: PartCoverage) -> Bool {
 }
 
 // The claim keeps to the months of that supplier's own final limit, and is only suspended while the
-// part's maintenance is overdue.
+// part's maintenance is overdue. Unless its terms ignore that, it then doesn't cover a part that's
+// in service, whatever has been waived.
 pub spec fn Case.is_claim_against(self, coverage: Coverage, supplier: Supplier?) -> Bool {
   named = supplier else return false
   coverage.warrantor == named.name and match coverage.status {
     :covered(left) => named.delivered <= @reported <= left.until
+      and (if @is_commissioned() and @is_overdue(:supplier, @reported.day_number()) {
+        @source.terms.get(named.terms)?.on_missed_maintenance is some(:ignore)
+      })
       and if named.final_limit is some(limit) {
         is_within(left.until, limit.months, named.delivered)
       }

@@ -230,6 +230,8 @@ fn Timeline.replace(
         change.day + 1,
       )
 
+    invariant if assembly_supplier?.service is some(service) { service.since <= change.day + 1 }
+
     at = change.occasion(part)
 
     // A fault that's reported on the day of the replacement is still the old part's.

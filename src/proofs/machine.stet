@@ -104,6 +104,15 @@ proof fn own_supplier_is_named(machine: Machine, at: Occasion, state: State, ans
   replacements_match(machine, at.part, calendar.first_day, at.day)
   overdue_day_matches(machine, at.part, at.day, Viewpoint { party: :supplier, reported: at.day })
   if state.supplier is some(held) and answer.supplier is some(coverage) {
+    prove if case.is_commissioned() { state.is_in_service } by { start_is_first(machine, at.part) }
+    prove if coverage.status is :covered(_) and state.is_in_service {
+      held.contract.terms.on_missed_maintenance is :ignore
+        or not maintenance.is_overdue(machine.events.setbacks.lapses, at.part, at.day, Viewpoint {
+          party: held.contract.party,
+          reported: at.day,
+        })
+    }
+
     prove every named: record.Supplier? {
       if places.is_supplier_contract(held.contract, named, machine.source) {
         case.is_claim_against(coverage, named)

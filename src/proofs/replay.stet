@@ -74,10 +74,14 @@ pub spec fn State.is_renewed_only_by(
     })
 }
 
-// Only a replacement changes a part's supplier, and only to one that's named for it.
+// Only a replacement changes a part's supplier, and only to one that's named for it. The supplier's
+// warranty runs once the part is in service.
 pub spec fn State.has_own_supplier(self, nodes: [Node], changes: [Change], part: Position) -> Bool {
   node = nodes.get(part) else return false
   is_named_for(@supplier?.contract, @spare, nodes, changes, part, @since)
+    and (if @supplier is some(held) {
+      if held.service is some(service) { service.since <= @since } else { not @is_in_service }
+    })
     and (@supplier?.contract == node.supplier
       or any change in changes { change.replaces(part) and change.day < @since })
 }
