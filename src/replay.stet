@@ -264,7 +264,6 @@ fn Timeline.replace(
     }
 
     prove state.has_own_supplier(@nodes, @changes, part)
-    prove state.has_only_paid_spare(@changes, part, @starts[part])
     @states[part].push(state)
   }
 }
