@@ -38,3 +38,10 @@ sed -e '1s/$/"spare_sales":{"terms":"t","final_limit":{"months":130}},/' \
 "$PROGRAM" paid.json --reported 2026-06-01 > out
 [ "$(grep -c 'Maker, spare of 2020-.*: covered' out)" = 20200 ]
 [ "$(grep -c 'Maker, spare of 2020-01-01: covered until 2030-11-01$' out)" = 101 ]
+
+# Under terms that void, waiving it all keeps the customer's coverage, and no supplier's. Only the
+# last unit never missed any.
+sed -e 's/"suspend"/"void"/' -e 's/"made_up":\("[^"]*"\)/&,"waived":\1/' line.json > waived.json
+"$PROGRAM" waived.json --reported 2026-06-01 > out
+[ "$(grep -c 'Maker: covered.*S: void' out)" = 20099 ]
+[ "$(grep -c 'Maker: covered.*S: covered' out)" = 101 ]
