@@ -47,7 +47,7 @@ To use the library, run `stet add DIR kessler/warranty` in your project, and imp
 | `reading` | `date`, `hours` |
 | `breakdown` | the first lost `date`, the `last_day?`, and the assembly that was `stopped` |
 | `replacement` | `date`, `part`, `hours`, when the fault was `reported?`, a bought spare's `supplier?`, and `billing?` |
-| `missed_maintenance` | the `date` it was due, the `parts` it concerns, and when it was `made_up?` |
+| `missed_maintenance` | the `date` it was due, the `parts` it concerns, when it was `made_up?`, and when it was `waived?` |
 
 A `replacement` of a part at any depth inside an assembly that's replaced on the same day, at the same hours, is part of that one job. Its `supplier` names the supplier of that part and all that's inside it. It does nothing else, whatever its `reported` says, and without a `supplier` it changes nothing. **So a record can't show a second repair inside that assembly at the same day and hours.** At other hours or on another day, the entry is a replacement of its own, and may renew the customer's warranty. A job is billed by its outermost entry, whose `billing` the others may repeat or leave out.
 
@@ -81,6 +81,27 @@ A spare warranty counts from the paid replacement, takes the place of any earlie
 
 **`billing` doesn't tell what the supplier did.** It never changes a claim against one, so a spare that the manufacturer bought still needs its `supplier`.
 
+### Waived maintenance
+`waived` is the day on which the manufacturer agreed to overlook missed maintenance. It can't be before the due date, but may be before or after `made_up`, or without it. The cartoner's labeller is void since its service was 19 days late. To waive that, change its entry to:
+
+```text
+{ "event": "missed_maintenance", "date": "2026-04-01", "parts": ["labeller"],
+  "made_up": "2026-04-20", "waived": "2026-04-25" }
+```
+
+    tmp/main waived.json labeller --reported 2026-05-10
+
+```text
+Fault reported on 2026-05-10. The meter showed 900 h on 2025-06-02.
+
+PART        CUSTOMER'S COVERAGE                     CLAIM AGAINST SUPPLIER
+  labeller  Kessler Pack: covered until 2026-06-02  none
+```
+
+That entry no longer suspends or voids the machine's warranty or a spare warranty, which cover again for what they have left. Other entries count as before, and for suppliers the maintenance was still missed. A program sets `waived` in its `MissedMaintenance`.
+
+**A waiver counts for faults that are reported from the next day on.** One that was reported earlier, or on the day itself, keeps its answer, and that still decides whether its replacement renews a warranty.
+
 [NOTES.md](NOTES.md) has the finer rules, and any open questions.
 
 ## What's proved, and what's tested
@@ -92,13 +113,14 @@ The proofs cover every call that returns. They don't rule out a panic. The only 
 - The manufacturer answers for every part that isn't excluded, from the part's first commissioning.
 - No history takes the machine's warranty, by a day or an hour, past the record's final limit.
 - The machine's warranty on a part never expires, or runs out of hours, before its first period or the final limit ends. Until the part is replaced without `billing`, under terms that restart it or top it up, it gets no more hours than that, and if its terms pause, exactly one more day for each day lost while it ran, however the breakdowns overlap.
-- The machine's warranty doesn't cover while maintenance of the part, or of an assembly around it, is overdue, unless the terms ignore that. No other maintenance suspends or voids that warranty. A suspension ends once nothing is overdue, and a voided warranty doesn't cover again unless a replacement may have renewed it.
+- The machine's warranty doesn't cover while maintenance of the part, or of an assembly around it, is overdue, unless the terms ignore that or it was waived before the day of the report. No other maintenance suspends or voids that warranty. A suspension ends once no such maintenance is overdue, and a voided warranty doesn't cover again unless all that voided it was waived, or a replacement may have renewed it.
 - A part only has a spare warranty if it isn't excluded, and it or an assembly around it was paid for on the day `sold`, before the report. That never covers before commissioning, or promises a day or an hour past its own final limit.
-- A part keeps its supplier until it's replaced, and after that can only have one that the record names for it or for an assembly around it. A spare doesn't count as one of those once an assembly around it has been replaced. No claim passes the months of that supplier's own final limit, or is suspended unless the part's maintenance is overdue. If those suppliers include several purchases under one name, it's only tested that the right one's terms and limit apply.
+- A part keeps its supplier until it's replaced, and after that can only have one that the record names for it or for an assembly around it. A spare doesn't count as one of those once an assembly around it has been replaced. No claim passes the months of that supplier's own final limit, or is suspended unless the part's maintenance is overdue. While it is, waived or not, no supplier covers a commissioned part unless its terms ignore that. If those suppliers include several purchases under one name, it's only tested that the right one's terms and limit apply.
 
 **Proved of a single warranty,** the machine's, a spare's or a supplier's:
 - Its months and hours are the contract's, and a period ends on the day with the same number, or with a month that's too short.
 - It has not started, has expired, has used up its hours, or is suspended or void, exactly when that's the first reason that applies. Otherwise it covers, for all the days and hours that are left. That includes an extension, maintenance that was made up under terms that suspend, and terms that ignore it.
+- With its period and renewals as they are, waiving more maintenance changes no answer of a supplier's, and no answer that covers.
 - A restart or a top-up gives exactly the better of what was left and what the terms promise, for the months and the hours separately. It never leaves fewer days or hours later on, or moves the final limit.
 - On the day that an inner part takes it over from its assembly, it has the same last day and hours, and is void exactly if it was before.
 
@@ -113,12 +135,13 @@ The proofs cover every call that returns. They don't rule out a panic. The only 
 **Only tested:**
 - Which suppliers' warranties a replacement renews, and which supplier's claim each new part gets. For a renewed part, the proofs about the whole machine only put its end between its first period's and the final limit.
 - That an answer shows the spare warranty of the last paid replacement, and that `billing` never changes a claim against a supplier.
+- That over a whole history, with the renewals that it leads to, a waiver never changes a claim against a supplier or takes a day or an hour from the customer. Also that a waiver brings back a spare warranty in a machine's answer.
 - The replay of a supplier's own period, hours, final hours and voiding.
 - That later events never change an answer, that replacements never cost the customer an extension anywhere in a machine, and that the customer's coverage and the supplier's don't depend on each other.
 - That naming an inner part's supplier changes no later answer for the customer, and that once an assembly is replaced, it makes no difference who sold the old one's spares.
 - That a sound record is accepted and unsound `billing` refused, and the names, depths and due dates in an answer.
 
-Those are tested on random machines of up to ten parts, in trees of any shape, which are also compared with a day-by-day model: for the whole machine, for one part, and with the engineer's own hours. Reading JSON, printing, the exit codes and `is_covered()` only have example tests.
+Those are tested on random machines of up to ten parts, in trees of any shape, which are also compared with a day-by-day model: for the whole machine, for one part, and with the engineer's own hours. Reading JSON, refusing a waiver, printing, the exit codes and `is_covered()` only have example tests.
 
 Each record is checked as it's loaded, for unknown fields, parts and terms, dates in the wrong order, a meter that runs backward, two suppliers' spares fitted in one place at once, `billing` that disagrees within a job, and a paid replacement without `spare_sales`.
 
