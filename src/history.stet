@@ -231,7 +231,7 @@ fn lapses_of(entry: record.MissedMaintenance, parts: Tree) -> List<Lapse> {
 
   due = entry.date.day_number()
   last = entry.made_up?.day_number() else calendar.last_day
-  waived = entry.waived?.day_number()
+  waived = entry.waived?.day_number() else calendar.last_day
   entry.parts.map(id => Lapse { assembly: parts.find(id), due, last, waived })
 }
 

@@ -4,15 +4,15 @@ import ./terms { Party }
 import ./tree { Assembly, Position }
 
 // An assembly's maintenance was overdue from the day after `due`, up to and including `last`.
-pub data Lapse { assembly: Assembly, due: Day, last: Day, waived: Day? }
+// Without a waiver, `waived` is the calendar's last day, which no report comes after.
+pub data Lapse { assembly: Assembly, due: Day, last: Day, waived: Day }
 
 // Who judges a fault, and the day that it was reported. Those decide which waivers count.
 pub data Viewpoint { party: Party, reported: Day }
 
 // From the day after a waiver, the manufacturer treats the maintenance as never having been missed.
 pub fn Lapse.counts_for(self, view: Viewpoint) -> Bool {
-  waived = @waived else return true
-  view.party is :supplier or view.reported <= waived
+  view.party is :supplier or view.reported <= @waived
 }
 
 pub spec fn is_overdue(lapses: [Lapse], part: Position, day: Int, view: Viewpoint) -> Bool {

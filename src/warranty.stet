@@ -263,7 +263,8 @@ pub fn Warranty.status(self, at: Occasion, setbacks: Setbacks) -> Status {
 pub proof fn waivers_do_no_harm(held: Warranty, at: Occasion, before: Setbacks, after: Setbacks) {
   require after.downtime == before.downtime, after.lapses.size == before.lapses.size
   require every index, lapse in after.lapses {
-    before.lapses[index] == lapse or before.lapses[index] == Lapse { ..lapse, waived: none }
+    before.lapses[index] == lapse
+      or before.lapses[index] == Lapse { ..lapse, waived: calendar.last_day }
   }
 
   claim if held.contract.party is :supplier { held.status(at, after) == held.status(at, before) }

@@ -120,7 +120,7 @@ spec fn is_lapse_of(
     assembly: lapse.assembly,
     due: entry.date.day_number(),
     last: entry.made_up?.day_number() else calendar.last_day,
-    waived: entry.waived?.day_number(),
+    waived: entry.waived?.day_number() else calendar.last_day,
   }
 
   parts.is_named(lapse.assembly, id) and is_settled(lapse, recorded, changes)
