@@ -107,37 +107,51 @@ That entry no longer suspends or voids the machine's warranty or a spare warrant
 ## What's proved, and what's tested
 The proofs cover every call that returns. They don't rule out a panic. The only one known is running out of stack on a tree that's built in code with many thousands of levels. As JSON, such a tree is refused.
 
-**Proved of `Machine.coverage`,** for any record that loads and any question. [src/promises.stet](src/promises.stet) states these in terms of the record's own parts, months, hours and events.
-- The answer lists exactly the part that was asked about and those that the record puts inside it. A question is refused exactly if the part is unknown or the hours are below an earlier day's.
+The first list below is proved of the answers that you get. The next two are proved of the steps that lead to an answer, each by itself. **That a whole history puts those steps together rightly is only tested,** except where the first list says more. So the exact end of a renewed warranty, a spare warranty or a claim against a supplier rests on tests.
+
+**Proved of every answer,** for any record that loads and any question to `Machine.coverage`. [src/promises.stet](src/promises.stet) states these in terms of the record's own parts, months, hours and events.
+- The answer lists exactly the part that was asked about and those inside it. A question is refused exactly if the part is unknown or the hours are below an earlier day's.
 - Hours are judged by the engineer's reading, or else by the highest `reading` of the report's day, or else by the highest hours recorded up to that day.
-- The manufacturer answers for every part that isn't excluded, from the part's first commissioning.
-- No history takes the machine's warranty, by a day or an hour, past the record's final limit.
-- The machine's warranty on a part never expires, or runs out of hours, before its first period or the final limit ends. Until the part is replaced without `billing`, under terms that restart it or top it up, it gets no more hours than that, and if its terms pause, exactly one more day for each day lost while it ran, however the breakdowns overlap.
-- The machine's warranty doesn't cover while maintenance of the part, or of an assembly around it, is overdue, unless the terms ignore that or it was waived before the day of the report. No other maintenance suspends or voids that warranty. A suspension ends once no such maintenance is overdue, and a voided warranty doesn't cover again unless all that voided it was waived, or a replacement may have renewed it.
-- A part only has a spare warranty if it isn't excluded, and it or an assembly around it was paid for on the day `sold`, before the report. That never covers before commissioning, or promises a day or an hour past its own final limit.
-- A part keeps its supplier until it's replaced, and after that can only have one that the record names for it or for an assembly around it. A spare doesn't count as one of those once an assembly around it has been replaced. No claim passes the months of that supplier's own final limit, or is suspended unless the part's maintenance is overdue. While it is, waived or not, no supplier covers a commissioned part unless its terms ignore that. If those suppliers include several purchases under one name, it's only tested that the right one's terms and limit apply.
+- The machine's warranty:
+  - The manufacturer gives it for every part that isn't excluded, from the part's first commissioning.
+  - No history takes it past the record's final limit, by a day or an hour.
+  - Within that limit, it never expires or runs out of hours before the part's first period ends.
+  - It doesn't cover while maintenance of the part, or of an assembly around it, is overdue, unless the terms ignore that or it was waived before the day of the report.
+  - No other maintenance suspends or voids it, and a suspension ends once no such maintenance is overdue.
+- The machine's warranty, if its terms inherit, or if no entry without `billing` has replaced the part or an assembly around it:
+  - It has just the months and hours of its first period.
+  - If its terms pause, it gains exactly one day for each day that's lost before it expires, however the breakdowns overlap, up to the final limit. A lost day counts even if the hours were already used up.
+  - Once it's void, it doesn't cover again unless all that voided it is waived.
+- A spare warranty:
+  - A part only has one if it isn't excluded, and it or an assembly around it was paid for on the day `sold`, before the report.
+  - It never covers before commissioning, or promises a day or an hour past its own final limit.
+- A claim against a supplier:
+  - A part keeps its supplier until it's replaced. After that, any claim is against a supplier that the record names for it or for an assembly around it, and never for a spare that left with an old assembly.
+  - It never passes the months of that supplier's own final limit.
+  - While a commissioned part's maintenance is overdue, waived or not, the supplier doesn't cover it unless its terms ignore that. A claim is only suspended while the part's maintenance is overdue.
 
-**Proved of a single warranty,** the machine's, a spare's or a supplier's:
-- Its months and hours are the contract's, and a period ends on the day with the same number, or with a month that's too short.
-- It has not started, has expired, has used up its hours, or is suspended or void, exactly when that's the first reason that applies. Otherwise it covers, for all the days and hours that are left. That includes an extension, maintenance that was made up under terms that suspend, and terms that ignore it.
-- With its period and renewals as they are, waiving more maintenance changes no answer of a supplier's, and no answer that covers.
-- A restart or a top-up gives exactly the better of what was left and what the terms promise, for the months and the hours separately. It never leaves fewer days or hours later on, or moves the final limit.
-- On the day that an inner part takes it over from its assembly, it has the same last day and hours, and is void exactly if it was before.
+**Proved of a single warranty,** the machine's, a spare's or a supplier's, given the breakdowns and maintenance that it's judged by:
+- Its months and hours are the contract's. A period ends on the day with the same number, or at the end of a month that's too short.
+- The answer is the first of these that applies: not started, expired, hours used up, and suspended or void. If none does, it covers for all the days and hours that are left.
+- Waiving more maintenance changes nothing if it's a supplier's, or if it already covers.
+- A restart or a top-up gives exactly the better of what was left and what the terms promise, for the months and the hours separately. But a top-up that gives no `hours` leaves the old limit on hours in place. Neither ever leaves fewer days or hours later on, or moves the final limit.
+- When an inner part takes over its assembly's claim against a supplier, the claim keeps its last day and hours, and is void exactly if it was before.
 
-**Proved of one replacement,** as it's replayed:
-- If it has no `billing`, and the machine's warranty on the replaced assembly covered the fault, each new part gets just what its terms promise, from that day and reading. Otherwise the machine's warranty on each stays as it was, so a paid or goodwill replacement never moves its end. Finding that fault's day and hours in the record is only tested.
+**Proved of one replacement:**
+- If it has no `billing`, and the machine's warranty on the replaced assembly covered the fault, each new part gets just what its terms promise, from that day and reading. Otherwise the machine's warranty on each stays as it was, so a paid or goodwill replacement never moves its end.
 - If it's paid, each new part that isn't excluded gets the whole of a new spare warranty.
 - If it isn't, no spare warranty is added or lost. Those in the assembly are renewed exactly if it has no `billing`, and the spare warranty that the assembly still has covered the fault.
-- An entry that's part of a larger job instead leaves the machine's warranty and any spare warranty on its parts as they were, and without a `supplier` changes nothing.
+- An entry that's part of a larger job does none of that, and without a `supplier` it changes nothing.
 - No new part's claim comes from a spare that was inside the old assembly, even one from the same supplier.
 - A bought spare, and each part inside it, gets the whole of its supplier's warranty, whatever the old part had.
 
 **Only tested:**
-- Which suppliers' warranties a replacement renews, and which supplier's claim each new part gets. For a renewed part, the proofs about the whole machine only put its end between its first period's and the final limit.
-- That an answer shows the spare warranty of the last paid replacement, and that `billing` never changes a claim against a supplier.
-- That over a whole history, with the renewals that it leads to, a waiver never changes a claim against a supplier or takes a day or an hour from the customer. Also that a waiver brings back a spare warranty in a machine's answer.
-- The replay of a supplier's own period, hours, final hours and voiding.
-- That later events never change an answer, that replacements never cost the customer an extension anywhere in a machine, and that the customer's coverage and the supplier's don't depend on each other.
+- Finding a replacement's fault: its day, its hours, and the warranties that were in place then. Also that a later answer shows the renewal.
+- That an answer shows the spare warranty of the last paid replacement, with its own period, and that breakdowns, missed maintenance and waivers reach it.
+- That an answer has the right period, hours, extension and voiding for a claim against a supplier, and keeps to the hours of its final limit.
+- Which suppliers' warranties a replacement renews, and which supplier's claim each new part gets. Among several purchases from one supplier, that the right one's terms, days and hours apply.
+- That over a whole history, neither a waiver nor `billing` changes a claim against a supplier, and no waiver takes a day or an hour from the customer.
+- That later days' events never change an answer, that replacements never cost the customer an extension, and that the customer's coverage and the supplier's don't depend on each other.
 - That naming an inner part's supplier changes no later answer for the customer, and that once an assembly is replaced, it makes no difference who sold the old one's spares.
 - That a sound record is accepted and unsound `billing` refused, and the names, depths and due dates in an answer.
 
