@@ -963,3 +963,37 @@ test "a waiver brings back a spare warranty that was void from its first day" {
   expect answer.spare == spare_of("2027-04-01", status)
   expect answer.supplier == Coverage { warrantor: "Zahnwerk", status: voided("2027-03-01") }
 }
+
+// The gearbox's hours end at 8040 h, and the meter passes that after it's replaced at `hours`.
+fn with_busy_day(hours: Hours) -> Record {
+  later: List<Event> = if each(true, false) {
+    [replacement("nozzle", "2026-12-21", 8041)]
+  } else {
+    [reading("2026-12-21", 8030), reading("2026-12-21", 8041)]
+  }
+
+  selling_spares([replacement("gearbox", "2026-12-21", hours)] + later)
+}
+
+test "a part that's replaced within its hours is renewed, whatever the meter shows later that day" {
+  expect customer(with_busy_day(8030), "gearbox", "2027-01-07") == covered("2027-07-15", 3989)
+}
+
+test "one that's replaced at its limit isn't, and a question about that day keeps its reading" {
+  (hours, on) = each((8040, "2027-01-07"), (8030, "2026-12-21"))
+  expect customer(with_busy_day(hours), "gearbox", on)
+    == :hours_used_up(HourLimit { at_meter: 8040 })
+}
+
+test "a later reading that day costs neither a spare warranty nor a supplier's its renewal" {
+  var source = selling_spares([
+    paid("gearbox", "2025-06-01", 800),
+    replacement("gearbox", "2026-03-02", 4795),
+    reading("2026-03-02", 4805),
+  ])
+  edit bought_in = source.terms.get("bought-in") else panic("the sample has them")
+  bought_in.period.hours = 4000
+  answer = ask(source, "gearbox", "2026-04-01")
+  expect answer.spare == spare_of("2025-06-01", covered("2026-12-01", 3990))
+  expect answer.supplier == Coverage { warrantor: "Zahnwerk", status: covered("2028-03-02", 3990) }
+}
