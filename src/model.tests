@@ -16,6 +16,7 @@ data Promise {
   meter_end: Int? = none,
   final_meter: Int? = none,
   voided_by: List<Overdue> = [],
+  owed_since: Date? = none,
   purchase: Purchase? = none,  // None if it's the tree's.
 }
 
@@ -37,7 +38,7 @@ pub type Model {
   places: Map<Text, Place> = Map(),
   reading: Reading? = none,
   overdue: List<Overdue> = [],
-  diary: Map<(Int, Text), (PartCoverage, Place)> = Map(),
+  diary: Map<(Int, Text), (Int, Place)> = Map(),  // Each day's meter and warranties.
   evening_readings: List<Reading> = [],
 }
 
@@ -111,7 +112,7 @@ pub fn Model.live(edit self, fault: Fault) -> Answer {
       verdict.supplier = held.live(today, meter, is_stopped, missed)
     }
 
-    @diary[(today.day_number(), id)] = (verdict, place)
+    @diary[(today.day_number(), id)] = (meter, place)
     if place.path.has(fault.part else @source.machine.id) { verdicts.push(verdict) }
   }
 
@@ -227,14 +228,15 @@ fn Model.fit(edit self, entry: Replacement) {
 
   inside = @places.keys().filter(id => @is_inside(id, entry.part))
   reported = entry.reported else entry.date
-  (verdict, then) = @diary.get((reported.day_number(), entry.part)) else panic("that day was lived")
-  unseen = @unseen_hours(reported)
+  (meter, then) = @diary.get((reported.day_number(), entry.part)) else panic("that day was lived")
+  var hours = meter + @unseen_hours(reported)
+  if hours > entry.hours { hours = entry.hours }
   now = @place(entry.part)
   for id in @places.keys() {
     var place = @place(id)
     if not place.path.has(entry.part) { continue }
     if entry.billing is none
-        and is_covered(verdict.customer?.status, unseen)
+        and is_covered(then.customer, reported, hours)
         and edit place.customer is some(held) {
       held.renew(entry)
     }
@@ -242,7 +244,7 @@ fn Model.fit(edit self, entry: Replacement) {
     match entry.billing {
       some(:paid) => if place.customer is not none { place.spare = @sell(entry) }
       some(:goodwill) => {}
-      none => if is_covered(verdict.spare?.status, unseen)
+      none => if is_covered(then.spare, reported, hours)
           and is_same_purchase(then.spare, now.spare) {
         if edit place.spare is some(held) { held.renew(entry) }
       }
@@ -253,7 +255,7 @@ fn Model.fit(edit self, entry: Replacement) {
     } else if is_spare_for(place.supplier, inside)
         or place.supplier?.giver.name != now.supplier?.giver.name {
       place.supplier = @place(entry.part).supplier
-    } else if is_covered(verdict.supplier?.status, unseen)
+    } else if is_covered(then.supplier, reported, hours)
         and is_same_purchase(then.supplier, now.supplier) {
       if edit place.supplier is some(held) { held.renew(entry) }
     }
@@ -319,11 +321,11 @@ fn Promise.live(
     }
   }
 
-  due = overdue.map(item => item.due).min()
-  Coverage { warrantor: @giver.name, status: @status(today, meter, due) }
+  @owed_since = overdue.map(item => item.due).min()
+  Coverage { warrantor: @giver.name, status: @status(today, meter) }
 }
 
-fn Promise.status(self, today: Date, meter: Int, due: Date?) -> Status {
+fn Promise.status(self, today: Date, meter: Int) -> Status {
   if today < @giver.delivered { return :not_started }
   var until = @until else return :not_started
   if @giver.final_limit is some(limit) and after(@giver.delivered, limit) < until {
@@ -337,7 +339,7 @@ fn Promise.status(self, today: Date, meter: Int, due: Date?) -> Status {
     return :voided(Missed { maintenance_due })
   }
 
-  if @is_running and @rules.on_missed_maintenance is :suspend and due is some(maintenance_due) {
+  if @is_running and @rules.on_missed_maintenance is :suspend and @owed_since is some(maintenance_due) {
     return :suspended(Missed { maintenance_due })
   }
 
@@ -356,8 +358,6 @@ fn is_same_purchase(a: Promise?, b: Promise?) -> Bool {
   a?.giver == b?.giver and a?.purchase == b?.purchase
 }
 
-fn is_covered(status: Status?, unseen_hours: Int) -> Bool {
-  some(:covered(left)) = status else return false
-  hours = left.hours_left else return true
-  hours > unseen_hours
+fn is_covered(held: Promise?, reported: Date, meter: Int) -> Bool {
+  held?.status(reported, meter) is some(:covered(_))
 }

@@ -155,6 +155,9 @@ fn Timeline.replace(
   proved require is_part_of_job == any job in events.changes { change.is_part_of(job) }
   claim @has_applied(change, old self, change.assembly.end)
 
+  // No warranty judges the fault at more hours than the meter showed when the old part came out.
+  claim before Warranty.status(_, judged, _) { judged.meter <= change.meter }
+
   // Each new part is renewed for the customer if the fault was covered, and gains nothing if not.
   // An entry that's billed, or part of a larger job, never changes the machine's warranty.
   spec is_renewal = change.bill is none

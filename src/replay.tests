@@ -610,3 +610,35 @@ test "a waiver never takes a covered day or hour from the customer" (seed: u64, 
     expect covers_no_less(waived[at].spare?.status, part.spare?.status)
   }
 }
+
+fn statuses(part: PartCoverage) -> List<Status> {
+  [part.customer?.status, part.spare?.status, part.supplier?.status].filter_map(status => status)
+}
+
+// Returns each part with each reading at which one of its warranties runs out of hours.
+fn hour_limits(source: Record) -> Set<(Text, Int)> {
+  var limits = Set<(Text, Int)>()
+  for part in answers(source) {
+    for status in statuses(part) {
+      if status is :hours_used_up(limit) { limits.add((part.id, limit.at_meter)) }
+    }
+  }
+
+  limits
+}
+
+test "parts that are replaced as their hours run out agree with the model" (seed: u64) {
+  var source = random_record(seed), rng = random.new(~seed)
+  for (id, limit) in hour_limits(source) {
+    tick = limit - rng.below(4)
+
+    // A second entry at one reading could contradict the first.
+    if replacements_in(source).any(entry => entry.hours == tick) { continue }
+    repair = random_replacement(edit rng, id, tick)
+    reported = if rng.chance(0.3) { repair.reported } else { none }
+    source.history.push(:replacement(Replacement { ..repair, reported }))
+    source.history.push(:reading(Reading { date: repair.date, hours: tick / 10 * 10 + 9 }))
+  }
+
+  expect_same_as_model(source)
+}

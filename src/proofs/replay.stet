@@ -249,10 +249,16 @@ spec fn State.has_new_warranty(self, held: Warranty, contract: Contract, fitting
 
 // Says whether the customer's warranty on the replaced assembly covered it on the day `reported`.
 spec fn Timeline.covered_fault(self, change: Change, reported: Day, events: History) -> Bool {
-  head = change.assembly.head
-  held = @on(head, reported).customer else return false
-  meter = events.meter.hours_in_hindsight(reported, change.day)
-  held.status(Occasion { part: head, day: reported, meter }, events.setbacks) is :covered(_)
+  held = @on(change.assembly.head, reported).customer else return false
+  was_in_time(held, change, reported, events)
+}
+
+// Says whether `held` covers on the day `reported`, at that day's hours or at the replacement's.
+spec fn was_in_time(held: Warranty, change: Change, reported: Day, events: History) -> Bool {
+  removal = Occasion { part: change.assembly.head, day: reported, meter: change.meter }
+  report = Occasion { ..removal, meter: events.meter.hours_in_hindsight(reported, change.day) }
+  held.status(report, events.setbacks) is :covered(_)
+    or held.status(removal, events.setbacks) is :covered(_)
 }
 
 // The customer's warranties on the new parts before `end` are renewed, or else left as they were.
@@ -281,9 +287,8 @@ spec fn Timeline.has_renewed(
 spec fn Timeline.spare_covered_fault(self, change: Change, reported: Day, events: History) -> Bool {
   head = change.assembly.head
   held = @on(head, reported).spare_warranty?.value else return false
-  meter = events.meter.hours_in_hindsight(reported, change.day)
   newest(@states[head]).spare_warranty?.contract == held.contract
-    and held.status(Occasion { part: head, day: reported, meter }, events.setbacks) is :covered(_)
+    and was_in_time(held, change, reported, events)
 }
 
 // The new parts before `end` have the whole of `contract` as their spare warranty, unless they're
