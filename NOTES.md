@@ -18,6 +18,7 @@
 12. `billing` never changes a claim against a supplier.
 13. A waiver never changes a claim against a supplier.
 14. A waiver never takes a covered day or hour from the customer.
+15. The fault behind a replacement is never judged at more hours than the meter showed when the old part came out.
 
 ## Other rules
 **Periods and the final limit**
@@ -35,7 +36,7 @@
 - A machine has one hour meter, which never runs backward. If it's swapped, the record has to carry on the count.
 - Hours count from the reading at commissioning or fitting, and are used up when the limit is reached.
 - A replacement needn't give the hours at its report, so any doubt goes to the claimant. A part with 4,000 h of warranty that was last read at 0 h, and is replaced at 4,200 h ten days after its report, is renewed.
-- Hours are never estimated. A day has the highest reading that counts by its end, and that also decides whether an earlier fault was replaced under warranty. So record a reading when a fault is reported.
+- Hours are never estimated. A day has the highest reading that counts by its end, and that also decides whether an earlier fault was replaced under warranty, unless the replacement's own hours are fewer. So record a reading when a fault is reported.
 - Without one, a replacement renews nothing if the readings up to its day show that the hours must have been used up before the report, even if the machine then ran around the clock. The answer for the report's own day stays as it was.
 - Hours given with a question replace that day's recorded reading, and are refused if they're below an earlier day's.
 

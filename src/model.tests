@@ -339,7 +339,9 @@ fn Promise.status(self, today: Date, meter: Int) -> Status {
     return :voided(Missed { maintenance_due })
   }
 
-  if @is_running and @rules.on_missed_maintenance is :suspend and @owed_since is some(maintenance_due) {
+  if @is_running
+      and @rules.on_missed_maintenance is :suspend
+      and @owed_since is some(maintenance_due) {
     return :suspended(Missed { maintenance_due })
   }
 

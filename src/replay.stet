@@ -193,7 +193,9 @@ fn Timeline.replace(
 
   head = change.assembly.head
   lost = events.setbacks.downtime
-  hours = events.meter.hours_in_hindsight(reported, change.day)
+
+  // The meter may have run on later that day, but the fault came before the old part was out.
+  hours = min(events.meter.hours_in_hindsight(reported, change.day), change.meter)
   fault = Occasion { part: head, day: reported, meter: hours }
   failed = @on(head, reported)
   may_renew = change.bill is none and not is_part_of_job
