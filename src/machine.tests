@@ -997,3 +997,56 @@ test "a later reading that day costs neither a spare warranty nor a supplier's i
   expect answer.spare == spare_of("2025-06-01", covered("2026-12-01", 3990))
   expect answer.supplier == Coverage { warrantor: "Zahnwerk", status: covered("2028-03-02", 3990) }
 }
+
+// The cartoner's service is overdue when the labeller is commissioned, on 2025-06-02.
+fn with_late_service(made_up: Str?, more: List<Event> = []) -> Record {
+  events: List<Event> = [
+    missed(["cartoner"], "2025-05-20", made_up),
+    commissioning("labeller", "2025-06-02", 900),
+  ]
+  selling_spares(events + more)
+}
+
+test "maintenance that's made up at commissioning neither voids nor suspends the new warranty" {
+  on = each("2025-06-02", "2025-09-01")
+  var source = with_late_service("2025-06-02")
+  expect customer(source, "labeller", on) == covered("2026-06-02", none)
+  source.machine.parts[2].terms = "standard"
+  expect customer(source, "labeller", on) == covered("2027-06-02", 8000)
+}
+
+test "nor a spare warranty or a supplier's that enters service with it" {
+  var source = with_late_service("2025-06-02", [paid("labeller", "2025-05-01", 500)])
+  source.machine.parts[2].supplier = source.machine.parts[0].parts[1].supplier
+  answer = ask(source, "labeller", "2025-09-01")
+  expect answer.spare == spare_of("2025-05-01", covered("2026-06-02", 4000))
+  expect answer.supplier == Coverage { warrantor: "Elmot", status: covered("2027-05-01", none) }
+}
+
+test "it still counts against warranties that were in service, even if they're commissioned again" {
+  again: List<Event> = each([], [commissioning("cartoner", "2025-06-02", 900)])
+  source = with_late_service("2025-06-02", again)
+  expect customer(source, "gearbox", "2025-06-02") == suspended("2025-05-20")
+  expect supplier(source, "gearbox", each("2025-06-02", "2025-09-01")) == voided("2025-05-20")
+}
+
+test "and against a running claim that the part took over before its commissioning" {
+  var source = sample_with([
+    replacement("gearbox", "2025-06-01", 890),
+    missed(["cartoner"], "2025-06-01", made_up: "2025-06-02"),
+    commissioning("bearing", "2025-06-02", 900),
+  ])
+  edit bearing = source.machine.parts[0].parts[0].parts[0]
+  bearing.commissioned_separately = true
+  bearing.supplier = purchase("Rolls", "2024-11-20", :delivery)
+  expect customer(source, "bearing", "2025-06-02") == covered("2027-06-02", 8000)
+  expect supplier(source, "bearing", "2025-06-02") == voided("2025-06-01")
+}
+
+test "maintenance that's made up later, or only settled by a replacement, voids a new warranty" {
+  source = each(
+    with_late_service("2025-06-03"),
+    with_late_service(none, [replacement("cartoner", "2025-06-02", 900)]),
+  )
+  expect customer(source, "labeller", each("2025-06-02", "2025-09-01")) == voided("2025-05-20")
+}
