@@ -12,7 +12,7 @@ data Promise {
   giver: Supplier,
   rules: Terms,
   until: Date?,
-  is_running: Bool = false,
+  started: Date? = none,
   meter_end: Int? = none,
   final_meter: Int? = none,
   voided_by: List<Overdue> = [],
@@ -290,8 +290,8 @@ fn Place.start(edit self, today: Date, meter: Int) {
 }
 
 fn Promise.start(edit self, today: Date, meter: Int) {
-  if @is_running { return }
-  @is_running = true
+  if @started is not none { return }
+  @started = today
   if @giver.starts is :commissioning { @until = after(today, @rules.period) }
   if @rules.period.hours is some(hours) { @meter_end = meter + hours }
   if @giver.final_limit?.hours is some(hours) { @final_meter = meter + hours }
@@ -314,14 +314,15 @@ fn Promise.live(
   is_stopped: Bool,
   overdue: [Overdue],
 ) -> Coverage {
-  if @is_running and @until is some(end) {
+  owed = overdue.filter(item => not (@started == today and item.made_up == today))
+  if @started is not none and @until is some(end) {
     if is_stopped and @rules.on_breakdown is :pause and today <= end { @until = end.plus_days(1) }
     if @rules.on_missed_maintenance is :void {
-      for item in overdue { @voided_by.push_unique(item) }
+      for item in owed { @voided_by.push_unique(item) }
     }
   }
 
-  @owed_since = overdue.map(item => item.due).min()
+  @owed_since = owed.map(item => item.due).min()
   Coverage { warrantor: @giver.name, status: @status(today, meter) }
 }
 
@@ -339,7 +340,7 @@ fn Promise.status(self, today: Date, meter: Int) -> Status {
     return :voided(Missed { maintenance_due })
   }
 
-  if @is_running
+  if @started is not none
       and @rules.on_missed_maintenance is :suspend
       and @owed_since is some(maintenance_due) {
     return :suspended(Missed { maintenance_due })

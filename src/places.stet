@@ -1,4 +1,5 @@
 // What a record says of each part, for claims to compare the code with. None of this ever runs.
+import ./calendar { Day }
 import ./maintenance { Viewpoint }
 import ./record { Commissioning, Event, Part, Reading, Record, Replacement, Supplier }
 import ./terms { Contract }
@@ -135,6 +136,14 @@ pub spec fn is_first_start(source: Record, place: Place, start: Commissioning) -
       start.date <= other.date and start.hours <= other.hours
     }
   }
+}
+
+// Returns the day of the part's first commissioning, or the calendar's last if it has none.
+pub spec fn first_start_day(source: Record, place: Place) -> Day {
+  first = source.history.first_where(
+    event => event is :commissioning(start) and is_first_start(source, place, start)
+  )
+  if first is some(:commissioning(start)) { start.date.day_number() } else { calendar.last_day }
 }
 
 pub spec fn is_stopped(source: Record, place: Place, day: Int) -> Bool {

@@ -5,7 +5,7 @@ import ./calendar { is_within, period_end }
 import ./machine { Coverage, Fault, PartCoverage }
 import ./maintenance { Viewpoint }
 import ./places {
-  Place, extended_end, has_left, is_first_start, is_replaced, is_replaced_unbilled, places_in,
+  Place, extended_end, first_start_day, has_left, is_first_start, is_replaced, is_replaced_unbilled, places_in,
   reading_of,
 }
 import ./record { Commissioning, Event, Reading, Record, Replacement, Supplier }
@@ -47,6 +47,7 @@ pub spec fn Case.is_answered_by(self, answer: PartCoverage) -> Bool {
     and @starts_at_commissioning(answer)
     and @keeps_final_hours(answer)
     and @heeds_maintenance(answer)
+    and @blames_only_open_maintenance(answer)
     and @follows_first_period(answer)
     and @names_own_supplier(answer)
     and @has_only_paid_spare(answer)
@@ -107,6 +108,26 @@ pub spec fn Case.heeds_maintenance(self, answer: PartCoverage) -> Bool {
 
 pub spec fn Case.is_overdue(self, party: Party, day: Int) -> Bool {
   places.is_overdue(@source, @place, day, Viewpoint { party, reported: @reported.day_number() })
+}
+
+// Maintenance that was made up by the part's first commissioning is never held against the
+// customer. Nor is any that was made up by the sale of a spare held against its warranty.
+pub spec fn Case.blames_only_open_maintenance(self, answer: PartCoverage) -> Bool {
+  started = first_start_day(@source, @place)
+  (if answer.customer is some(coverage) { @blames_only_open_after(coverage.status, started) })
+    and if answer.spare is some(spare) {
+      @blames_only_open_after(spare.status, max(started, spare.sold.day_number()))
+    }
+}
+
+pub spec fn Case.blames_only_open_after(self, status: Status, day: Int) -> Bool {
+  :suspended(missed) | :voided(missed) = status else return true
+  any event in @source.history {
+    event is :missed_maintenance(entry)
+      and entry.date == missed.maintenance_due
+      and (any id in entry.parts { @place.path.has(id) })
+      and if entry.made_up is some(done) { done.day_number() > day }
+  }
 }
 
 // A part always gets the period that its commissioning set off. It gets just that, and its lost

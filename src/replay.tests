@@ -642,3 +642,42 @@ test "parts that are replaced as their hours run out agree with the model" (seed
 
   expect_same_as_model(source)
 }
+
+// Returns maintenance of any part that's made up within a day of each commissioning, and of some
+// replacements.
+fn services_at_visits(edit rng: Rng, source: Record) -> List<Event> {
+  var services = List<Event>()
+  for event in source.history {
+    visit = match event {
+      :commissioning(entry) => entry.hours / 10
+      :replacement(entry) if rng.chance(0.2) => entry.hours / 10
+      else => continue
+    }
+
+    done = max(visit + pick(edit rng, [-1, 0, 0, 0, 1]), 1)
+    services.push(:missed_maintenance(MissedMaintenance {
+      date: nth_day(max(done - rng.between(1, 5), 0)),
+      parts: [pick(edit rng, [source.machine.id, pick(edit rng, ids_in(source.machine))])],
+      made_up: nth_day(done),
+    }))
+  }
+
+  services
+}
+
+fn commission_apart(edit rng: Rng, edit part: Part) {
+  part.commissioned_separately = rng.chance(0.4)
+  for edit inner in part.parts { commission_apart(edit rng, edit inner) }
+}
+
+test "maintenance that's made up as warranties enter service agrees with the model" (seed: u64) {
+  var source = random_record(seed), rng = random.new(~seed)
+  commission_apart(edit rng, edit source.machine)
+  for part in ids_in(source.machine) {
+    hours = rng.below(days * 5)
+    source.history.push(:commissioning(Commissioning { date: nth_day(hours / 10), part, hours }))
+  }
+
+  source.history.append(services_at_visits(edit rng, source))
+  expect_same_as_model(source)
+}

@@ -45,6 +45,7 @@ proof fn keeps_promises(machine: Machine, at: Occasion, state: State, answer: Pa
     overdue_days_match(machine, at.part, Viewpoint { party: :manufacturer, reported: at.day })
   }
 
+  prove case.blames_only_open_maintenance(answer)
   prove case.follows_first_period(answer) by {
     first_period_is_followed(machine, at, state, answer)
   }
