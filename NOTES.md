@@ -19,6 +19,7 @@
 13. A waiver never changes a claim against a supplier.
 14. A waiver never takes a covered day or hour from the customer.
 15. The fault behind a replacement is never judged at more hours than the meter showed when the old part came out.
+16. Maintenance that was made up by the day on which a warranty enters service is never held against that warranty.
 
 ## Other rules
 **Periods and the final limit**
@@ -68,6 +69,7 @@
 - A record is refused if `spare_sales` names unknown terms, even if nothing was paid for, or if it has a paid replacement and no `spare_sales`, even of an excluded part.
 
 **Maintenance**
+- Maintenance that's made up on the day of a part's first commissioning counts at once for each warranty that this puts in service, even for a fault on that day. For one that was already in service, it counts from the next day, as does a replacement that settles the maintenance.
 - A suspension adds no days, but days lost to a breakdown during one still count.
 - Replacing the assembly that missed its maintenance, or one around it, settles what was overdue. Replacing a part inside it doesn't. A voided warranty that's merely inherited stays void.
 - A waiver gives back none of the days or hours that passed while a warranty was suspended or void.

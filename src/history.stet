@@ -231,8 +231,9 @@ fn lapses_of(entry: record.MissedMaintenance, parts: Tree) -> List<Lapse> {
 
   due = entry.date.day_number()
   last = entry.made_up?.day_number() else calendar.last_day
+  made_up = entry.made_up?.day_number() else (calendar.last_day + 1)
   waived = entry.waived?.day_number() else calendar.last_day
-  entry.parts.map(id => Lapse { assembly: parts.find(id), due, last, waived })
+  entry.parts.map(id => Lapse { assembly: parts.find(id), due, last, made_up, waived })
 }
 
 // A new assembly doesn't owe the old one's maintenance.

@@ -1,18 +1,21 @@
 // Maintenance that wasn't done when it was due.
-import ./calendar { Day }
+import ./calendar { Day, DayStart }
 import ./terms { Party }
 import ./tree { Assembly, Position }
 
-// An assembly's maintenance was overdue from the day after `due`, up to and including `last`.
-// Without a waiver, `waived` is the calendar's last day, which no report comes after.
-pub data Lapse { assembly: Assembly, due: Day, last: Day, waived: Day }
+// An assembly's maintenance was overdue from the day after `due`, up to and including `last`, when
+// it was made up or a replacement settled it. If it was never made up, `made_up` is past the
+// calendar. Without a waiver, `waived` is the calendar's last day, which no report comes after.
+pub data Lapse { assembly: Assembly, due: Day, last: Day, made_up: DayStart, waived: Day }
 
-// Who judges a fault, and the day that it was reported. Those decide which waivers count.
-pub data Viewpoint { party: Party, reported: Day }
+// Whose warranty judges a fault, the day that it entered service, and the day of the report. Those
+// decide which lapses count.
+pub data Viewpoint { party: Party, entered: Day, reported: Day }
 
-// From the day after a waiver, the manufacturer treats the maintenance as never having been missed.
+// A warranty never owes what was made up by the day that it entered service. From the day after a
+// waiver, the manufacturer treats the maintenance as never having been missed.
 pub fn Lapse.counts_for(self, view: Viewpoint) -> Bool {
-  view.party is :supplier or view.reported <= @waived
+  @made_up > view.entered and (view.party is :supplier or view.reported <= @waived)
 }
 
 pub spec fn is_overdue(lapses: [Lapse], part: Position, day: Int, view: Viewpoint) -> Bool {

@@ -113,13 +113,16 @@ pub spec fn has_left(source: Record, spare: Replacement, day: Int) -> Bool {
 }
 
 // Says whether maintenance of the part, or of an assembly around it, was due before `day`, and
-// wasn't made up or settled by a replacement before `day`. The manufacturer leaves out each entry
-// that it waived before the report, and a supplier leaves out none.
+// wasn't made up or settled by a replacement before `day`. That leaves out each entry that was made
+// up by the day the warranty entered service. The manufacturer also leaves out those that it waived
+// before the report.
 pub spec fn is_overdue(source: Record, place: Place, day: Int, view: Viewpoint) -> Bool {
   any event in source.history {
     event is :missed_maintenance(entry)
       and entry.date.day_number() < day
-      and (if entry.made_up is some(done) { day <= done.day_number() })
+      and (if entry.made_up is some(done) {
+        day <= done.day_number() and view.entered < done.day_number()
+      })
       and not (view.party is :manufacturer
         and entry.waived is some(agreed)
         and agreed.day_number() < view.reported)

@@ -5,8 +5,8 @@ import ./calendar { is_within, period_end }
 import ./machine { Coverage, Fault, PartCoverage }
 import ./maintenance { Viewpoint }
 import ./places {
-  Place, extended_end, first_start_day, has_left, is_first_start, is_replaced, is_replaced_unbilled, places_in,
-  reading_of,
+  Place, extended_end, first_start_day, has_left, is_first_start, is_replaced, is_replaced_unbilled,
+  places_in, reading_of,
 }
 import ./record { Commissioning, Event, Reading, Record, Replacement, Supplier }
 import ./terms { Party, Period, Terms }
@@ -91,8 +91,9 @@ pub spec fn Case.keeps_final_hours(self, answer: PartCoverage) -> Bool {
   }
 }
 
-// Overdue maintenance stops the customer's coverage unless the terms ignore it, or it was waived
-// before the report. Nothing else suspends or voids it, so other assemblies' maintenance doesn't.
+// Overdue maintenance stops the customer's coverage unless the terms ignore it, it was waived
+// before the report, or it was made up at the part's first commissioning. Nothing else suspends or
+// voids it, so other assemblies' maintenance doesn't.
 pub spec fn Case.heeds_maintenance(self, answer: PartCoverage) -> Bool {
   coverage = answer.customer else return true
   rule = @terms()?.on_missed_maintenance else return false
@@ -107,7 +108,17 @@ pub spec fn Case.heeds_maintenance(self, answer: PartCoverage) -> Bool {
 }
 
 pub spec fn Case.is_overdue(self, party: Party, day: Int) -> Bool {
-  places.is_overdue(@source, @place, day, Viewpoint { party, reported: @reported.day_number() })
+  places.is_overdue(@source, @place, day, @viewpoint(party))
+}
+
+// That of a warranty that entered service at the part's first commissioning.
+pub spec fn Case.viewpoint(self, party: Party) -> Viewpoint {
+  Viewpoint { party, entered: first_start_day(@source, @place), reported: @reported.day_number() }
+}
+
+// That of a claim that the part took over, which may have been running for any time.
+pub spec fn Case.strictest_viewpoint(self) -> Viewpoint {
+  Viewpoint { party: :supplier, entered: calendar.first_day, reported: @reported.day_number() }
 }
 
 // Maintenance that was made up by the part's first commissioning is never held against the
@@ -223,7 +234,7 @@ pub spec fn Case.names_own_supplier(self, answer: PartCoverage) -> Bool {
 
 // The claim keeps to the months of that supplier's own final limit, and is only suspended while the
 // part's maintenance is overdue. Unless its terms ignore that, it then doesn't cover a part that's
-// in service, whatever has been waived.
+// in service, whatever has been waived. What's made up at its first commissioning may be let off.
 pub spec fn Case.is_claim_against(self, coverage: Coverage, supplier: Supplier?) -> Bool {
   named = supplier else return false
   coverage.warrantor == named.name and match coverage.status {
@@ -234,7 +245,8 @@ pub spec fn Case.is_claim_against(self, coverage: Coverage, supplier: Supplier?)
       and if named.final_limit is some(limit) {
         is_within(left.until, limit.months, named.delivered)
       }
-    :suspended(_) => @is_overdue(:supplier, @reported.day_number())
+    :suspended(_) =>
+      places.is_overdue(@source, @place, @reported.day_number(), @strictest_viewpoint())
     :not_started | :expired(_) | :hours_used_up(_) | :voided(_) => true
   }
 }

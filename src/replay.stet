@@ -38,7 +38,9 @@ pub type Timeline {
     every state in states { state.is_renewed_only_by(@changes, part, @starts[part]) }
   }
   claim every part, states in @states {
-    every state in states { state.has_own_supplier(@nodes, @changes, part) }
+    every state in states {
+      state.has_own_supplier(@nodes, @changes, part, @starts[part])
+    }
   }
   // A spare warranty was paid for, and keeps the final limit that it started with.
   claim every part, states in @states {
@@ -101,7 +103,7 @@ pub spec fn Timeline.follows(self, parts: Tree, changes: [Change]) -> Bool {
 pub fn Timeline.on(self, part: Position, day: Day) -> read State {
   claim result.since <= day
   claim result.customer?.contract == @nodes[part].customer and result.is_from(@starts[part])
-  claim result.has_own_supplier(@nodes, @changes, part)
+  claim result.has_own_supplier(@nodes, @changes, part, @starts[part])
   claim result.is_renewed_only_by(@changes, part, @starts[part])
   claim result.has_only_paid_spare(@changes, part, @starts[part])
   claim if @starts[part] is some(start)
@@ -152,6 +154,7 @@ fn Timeline.replace(
 ) {
   proved require change.kind == :replacement(reported, new_supplier) and @changes.has(change)
   proved require @is_ready_for(change) and is_nested(change.assembly, @nodes, @changes)
+  proved require change.assembly.head < change.assembly.end
   proved require is_part_of_job == any job in events.changes { change.is_part_of(job) }
   claim @has_applied(change, old self, change.assembly.end)
 
@@ -218,6 +221,9 @@ fn Timeline.replace(
     // The parts from `part` on are as they were, and so are still ready for this change.
     invariant @has_applied(change, old self, part)
 
+    invariant @has_renewed(change, old self, part, manufacturer_was_liable, events)
+    invariant @has_no_old_spare(change, old self, part)
+    invariant if new_supplier is some(contract) { @has_own_warranties(change, contract, part) }
     invariant if change.bill is some(:paid(contract)) and not is_part_of_job {
       @has_sold_spares(change, contract, part)
     } else {
@@ -235,13 +241,16 @@ fn Timeline.replace(
         change.day + 1,
       )
 
-    invariant if assembly_supplier?.service is some(service) { service.since <= change.day + 1 }
+    invariant if assembly_supplier?.service is some(service) {
+      service.entered <= change.day and service.since <= change.day + 1
+    }
 
     at = change.occasion(part)
 
     // A fault that's reported on the day of the replacement is still the old part's.
     var state = State { ..@latest(part), since: change.day + 1 }
     prove state.is_from(@starts[part])
+    prove if state.supplier?.service is some(service) { service.entered <= change.day }
     if manufacturer_was_liable and edit state.customer is some(held) { held.renew(at, lost) }
     prove state.is_from(@starts[part])
 
@@ -268,7 +277,8 @@ fn Timeline.replace(
       assembly_supplier = state.supplier?.handed_on(at, events.setbacks)
     }
 
-    prove state.has_own_supplier(@nodes, @changes, part)
+    prove state.customer?.contract == @nodes[part].customer
+    prove state.has_own_supplier(@nodes, @changes, part, @starts[part])
     @states[part].push(state)
   }
 }

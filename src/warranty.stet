@@ -1,7 +1,7 @@
 // One warranty on one place in the machine, and the rule that says whether it covers a fault.
 import json { Json }
 import time { Date }
-import ./calendar { Day, DayStart, Hours, period_end }
+import ./calendar { Day, DayStart, Hours, SmallDay, period_end }
 import ./downtime { Downtime }
 import ./maintenance { Lapse, Viewpoint, first_overdue, is_overdue }
 import ./terms { Contract, Period }
@@ -42,6 +42,7 @@ pub type Warranty {
   claim if @service is not none { @months_end is not none }
 
 pub data Service {
+  entered: SmallDay,            // The day of the commissioning or the fitting that began it.
   since: DayStart,              // Setbacks before this day don't bear on the warranty.
   hours_end: Int?,              // The meter reading at which the period's hours are used up.
   final_meter: Int?,            // The same for the final limit.
@@ -75,6 +76,7 @@ pub fn Warranty.enter_service(edit self, at: Occasion, since: DayStart) {
     @service is some(service)
       and is_hours_after(service.hours_end, @contract.terms.period.hours, at.meter)
       and is_hours_after(service.final_meter, @contract.final_limit?.hours, at.meter)
+      and service.entered == at.day
       and service.since == since
       and service.missed_earlier is none
   }
@@ -83,6 +85,7 @@ pub fn Warranty.enter_service(edit self, at: Occasion, since: DayStart) {
   period = @contract.terms.period
   @months_end = @months_end else period_end(at.day, period.months)
   @service = Service {
+    entered: SmallDay(at.day),
     since,
     hours_end: period.hours.map(hours => at.meter + hours),
     final_meter: @contract.final_limit?.hours.map(hours => at.meter + hours),
@@ -97,6 +100,7 @@ pub spec fn is_hours_after(limit: Int?, hours: Hours?, start: Hours) -> Bool {
 // say so.
 pub fn Warranty.renew(edit self, at: Occasion, lost: Downtime) {
   claim @service?.final_meter == (old @service)?.final_meter
+  claim @service?.entered == (old @service)?.entered
 
   // The new part gets what the terms promise, and no more. A warranty that hasn't started stays so.
   claim @is_renewal_of(old self, at, lost)
@@ -172,6 +176,7 @@ spec fn Warranty.is_topped_up(
 // on. That part's own earlier setbacks mustn't count, since they befell a different warranty.
 pub fn Warranty.handed_on(self, at: Occasion, setbacks: Setbacks) -> Warranty {
   claim result.contract == @contract and result.service?.final_meter == @service?.final_meter
+  claim result.service?.entered == @service?.entered
 
   // It neither gains nor loses a day or an hour, and is void only if it was before.
   claim result.service?.hours_end == @service?.hours_end
@@ -191,7 +196,7 @@ pub fn Warranty.handed_on(self, at: Occasion, setbacks: Setbacks) -> Warranty {
     service: Service {
       ..service,
       since: at.day + 1,
-      missed_earlier: service.first_missed(setbacks.lapses, at.part, @viewpoint(at)),
+      missed_earlier: service.first_missed(setbacks.lapses, at.part, @viewpoint(service, at)),
     },
   }
 }
@@ -220,6 +225,14 @@ pub fn Warranty.status(self, at: Occasion, setbacks: Setbacks) -> Status {
   // unless its warranty was already void when the assembly around it handed it on.
   claim if result is :suspended(_) or (result is :voided(_) and @service?.missed_earlier is none) {
     any lapse in setbacks.lapses { lapse.assembly.has(at.part) and lapse.due < at.day }
+  }
+
+  // Nor is any that was made up by the day on which the warranty entered service.
+  claim if result is :suspended(blamed) | :voided(blamed) and @service is some(service) {
+    due = blamed.maintenance_due.day_number()
+    service.missed_earlier == due or any lapse in setbacks.lapses {
+      lapse.assembly.has(at.part) and lapse.due == due and lapse.made_up > service.entered
+    }
   }
 
   // Each answer is given exactly when its reason is the first that applies. So with no reason
@@ -271,6 +284,14 @@ pub proof fn waivers_do_no_harm(held: Warranty, at: Occasion, before: Setbacks, 
   claim if held.status(at, before) is :covered(_) {
     held.status(at, after) == held.status(at, before)
   }
+
+  if held.contract.party is :supplier and held.service is some(service) {
+    view = held.viewpoint(service, at)
+    prove every first in [service.since, at.day] {
+      first_overdue(after.lapses, at.part, first, view)
+        == first_overdue(before.lapses, at.part, first, view)
+    }
+  }
 }
 
 // The months' end, with each lost day added if the terms pause, and cut off at the final limit.
@@ -297,16 +318,17 @@ spec fn Warranty.runs_out_at(self, meter: Int) -> Bool {
 
 spec fn Warranty.is_suspended(self, at: Occasion, lapses: [Lapse]) -> Bool {
   @contract.terms.on_missed_maintenance is :suspend
-    and @service is not none
-    and is_overdue(lapses, at.part, at.day, @viewpoint(at))
+    and @service is some(service)
+    and is_overdue(lapses, at.part, at.day, @viewpoint(service, at))
 }
 
 // One overdue day since the part entered service, or was last renewed, is enough.
 spec fn Warranty.is_void(self, at: Occasion, lapses: [Lapse]) -> Bool {
   service = @service else return false
   @contract.terms.on_missed_maintenance is :void
-    and (service.missed_earlier is not none
-      or any day in service.since..=at.day { is_overdue(lapses, at.part, day, @viewpoint(at)) })
+    and (service.missed_earlier is not none or any day in service.since..=at.day {
+      is_overdue(lapses, at.part, day, @viewpoint(service, at))
+    })
 }
 
 spec fn Warranty.is_sure_to_cover(self, at: Occasion, lapses: [Lapse]) -> Bool {
@@ -339,7 +361,7 @@ fn Warranty.meter_limit(self) -> Int? {
 // Returns what missed maintenance has done to the warranty, if anything.
 fn Warranty.forfeit(self, at: Occasion, lapses: [Lapse]) -> Status? {
   service = try @service
-  view = @viewpoint(at)
+  view = @viewpoint(service, at)
   match @contract.terms.on_missed_maintenance {
     :ignore => none
     :suspend => :suspended(missed(try first_overdue(lapses, at.part, at.day, view)))
@@ -347,8 +369,8 @@ fn Warranty.forfeit(self, at: Occasion, lapses: [Lapse]) -> Status? {
   }
 }
 
-fn Warranty.viewpoint(self, at: Occasion) -> Viewpoint {
-  Viewpoint { party: @contract.party, reported: at.day }
+fn Warranty.viewpoint(self, service: Service, at: Occasion) -> Viewpoint {
+  Viewpoint { party: @contract.party, entered: service.entered, reported: at.day }
 }
 
 fn Service.first_missed(self, lapses: [Lapse], part: Position, view: Viewpoint) -> Day? {

@@ -120,6 +120,7 @@ spec fn is_lapse_of(
     assembly: lapse.assembly,
     due: entry.date.day_number(),
     last: entry.made_up?.day_number() else calendar.last_day,
+    made_up: entry.made_up?.day_number() else (calendar.last_day + 1),
     waived: entry.waived?.day_number() else calendar.last_day,
   }
 
@@ -130,6 +131,7 @@ spec fn is_lapse_of(
 spec fn is_settled(lapse: Lapse, recorded: Lapse, changes: [Change]) -> Bool {
   lapse.assembly == recorded.assembly
     and lapse.due == recorded.due
+    and lapse.made_up == recorded.made_up
     and lapse.waived == recorded.waived
     and lapse.last <= recorded.last
     and (every change in changes {

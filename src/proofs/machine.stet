@@ -22,7 +22,7 @@ spec fn Machine.is_judged(self, at: Occasion, state: State, answer: PartCoverage
     and state.is_from(start)
     and (if start is some(first) and first.day <= at.day { state.is_in_service })
     and state.is_renewed_only_by(@events.changes, at.part, start)
-    and state.has_own_supplier(@parts.nodes, @events.changes, at.part)
+    and state.has_own_supplier(@parts.nodes, @events.changes, at.part, start)
     and state.has_only_paid_spare(@events.changes, at.part, start)
     and state.keeps_spare(@events.changes, at.day)
     and answer.customer == state.customer.map(held => @judge(held, at))
@@ -42,16 +42,50 @@ proof fn keeps_promises(machine: Machine, at: Occasion, state: State, answer: Pa
   prove case.starts_at_commissioning(answer) by { start_is_first(machine, at.part) }
   prove case.keeps_final_hours(answer)
   prove case.heeds_maintenance(answer) by {
-    overdue_days_match(machine, at.part, Viewpoint { party: :manufacturer, reported: at.day })
+    start_is_first(machine, at.part)
+    overdue_days_match(machine, at.part, case.viewpoint(:manufacturer))
   }
 
-  prove case.blames_only_open_maintenance(answer)
+  prove case.blames_only_open_maintenance(answer) by {
+    blame_is_recorded(machine, at, state, answer)
+  }
+
   prove case.follows_first_period(answer) by {
     first_period_is_followed(machine, at, state, answer)
   }
 
   prove case.names_own_supplier(answer) by { own_supplier_is_named(machine, at, state, answer) }
   prove case.has_only_paid_spare(answer) by { spare_was_paid_for(machine, at, state, answer) }
+}
+
+proof fn blame_is_recorded(machine: Machine, at: Occasion, state: State, answer: PartCoverage) {
+  require machine.is_judged(at, state, answer)
+
+  spec case = machine.case(at)
+  claim case.blames_only_open_maintenance(answer)
+
+  start_is_first(machine, at.part)
+  started = places.first_start_day(machine.source, case.place)
+  if state.customer is some(held) { blame_is_open(machine, at, held, started) }
+  if state.spare_warranty?.value is some(held) {
+    prove every sale in machine.events.changes {
+      if sale.bill is some(:paid(contract)) and sale.replaces(at.part) {
+        contract.delivered == sale.day
+      }
+    }
+
+    blame_is_open(machine, at, held, max(started, held.contract.delivered))
+  }
+}
+
+proof fn blame_is_open(machine: Machine, at: Occasion, held: Warranty, day: Int) {
+  require at.part < machine.parts.nodes.size
+  require if held.service is some(service) {
+    service.entered >= day and service.missed_earlier is none
+  }
+
+  spec status = held.status(at, machine.events.setbacks)
+  claim machine.case(at).blames_only_open_after(status, day)
 }
 
 proof fn spare_was_paid_for(machine: Machine, at: Occasion, state: State, answer: PartCoverage) {
@@ -93,7 +127,7 @@ proof fn first_period_is_followed(
 
   start_is_first(machine, at.part)
   extensions_match(machine, at.part, at.day)
-  overdue_days_match(machine, at.part, Viewpoint { party: :manufacturer, reported: at.day })
+  overdue_days_match(machine, at.part, machine.case(at).viewpoint(:manufacturer))
 }
 
 proof fn own_supplier_is_named(machine: Machine, at: Occasion, state: State, answer: PartCoverage) {
@@ -103,15 +137,23 @@ proof fn own_supplier_is_named(machine: Machine, at: Occasion, state: State, ans
   claim case.names_own_supplier(answer)
 
   replacements_match(machine, at.part, calendar.first_day, at.day)
-  overdue_day_matches(machine, at.part, at.day, Viewpoint { party: :supplier, reported: at.day })
+  overdue_day_matches(machine, at.part, at.day, case.viewpoint(:supplier))
+  overdue_day_matches(machine, at.part, at.day, case.strictest_viewpoint())
+  start_is_first(machine, at.part)
   if state.supplier is some(held) and answer.supplier is some(coverage) {
-    prove if case.is_commissioned() { state.is_in_service } by { start_is_first(machine, at.part) }
+    prove if case.is_commissioned() { state.is_in_service }
+    prove if held.service is some(service) {
+      service.entered < at.day or service.entered == case.viewpoint(:supplier).entered
+    }
+
     prove if coverage.status is :covered(_) and state.is_in_service {
       held.contract.terms.on_missed_maintenance is :ignore
-        or not maintenance.is_overdue(machine.events.setbacks.lapses, at.part, at.day, Viewpoint {
-          party: held.contract.party,
-          reported: at.day,
-        })
+        or not maintenance.is_overdue(
+          machine.events.setbacks.lapses,
+          at.part,
+          at.day,
+          case.viewpoint(held.contract.party),
+        )
     }
 
     prove every named: record.Supplier? {
@@ -185,6 +227,10 @@ proof fn start_is_first(machine: Machine, part: Position) {
     if event is :commissioning(entry) and node.place.started_by.has(entry.part) {
       start is some(first) and first.day <= entry.date.day_number() and first.meter <= entry.hours
     }
+  }
+
+  claim if start is some(first) {
+    places.first_start_day(machine.source, node.place) == first.day
   }
 
   prove every change in machine.events.changes {

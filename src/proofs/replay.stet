@@ -46,6 +46,7 @@ pub spec fn keeps_first_terms(held: Warranty, start: Change) -> Bool {
     } else {
       service.hours_end is none
     })
+    and service.entered == start.day
     and service.since >= start.day
     and service.missed_earlier is none
 }
@@ -75,12 +76,23 @@ pub spec fn State.is_renewed_only_by(
 }
 
 // Only a replacement changes a part's supplier, and only to one that's named for it. The supplier's
-// warranty runs once the part is in service.
-pub spec fn State.has_own_supplier(self, nodes: [Node], changes: [Change], part: Position) -> Bool {
+// warranty runs once the part is in service, and only `start` puts one in service on its own day.
+pub spec fn State.has_own_supplier(
+  self,
+  nodes: [Node],
+  changes: [Change],
+  part: Position,
+  start: Change?,
+) -> Bool {
   node = nodes.get(part) else return false
   is_named_for(@supplier?.contract, @spare, nodes, changes, part, @since)
     and (if @supplier is some(held) {
-      if held.service is some(service) { service.since <= @since } else { not @is_in_service }
+      if held.service is some(service) {
+        service.since <= @since
+          and (service.entered < @since or (@is_in_service and start?.day == service.entered))
+      } else {
+        not @is_in_service
+      }
     })
     and (@supplier?.contract == node.supplier
       or any change in changes { change.replaces(part) and change.day < @since })
@@ -118,6 +130,7 @@ pub spec fn State.has_only_paid_spare(
   held = @spare_warranty?.value else return true
   @customer is not none
     and (held.service is not none) == @is_in_service
+    and held.service?.missed_earlier is none
     and (if not @is_in_service and held.contract.starts is :commissioning {
       held.months_end is none
     })
@@ -126,6 +139,7 @@ pub spec fn State.has_only_paid_spare(
         and sale.replaces(part)
         and sale.day < @since
         and has_final_hours_from(held, sale.meter, start)
+        and has_entered_after(held, sale.day, start)
     }
 }
 
@@ -135,6 +149,12 @@ pub spec fn has_final_hours_from(held: Warranty, sold: Int, start: Change?) -> B
   hours = held.contract.final_limit?.hours else return true
   first = start else return false
   service.final_meter is some(limit) and limit <= max(sold, first.meter) + hours
+}
+
+// It didn't enter service before the day `sold`, or before `start`.
+pub spec fn has_entered_after(held: Warranty, sold: Int, start: Change?) -> Bool {
+  service = held.service else return true
+  start is some(first) and service.entered >= max(sold, first.day)
 }
 
 // If the claim came with a spare, none of `changes` took that out with its assembly before `day`.
@@ -178,6 +198,8 @@ spec fn Timeline.is_ready_for(self, change: Change) -> Bool {
       and if not newest(states).is_in_service {
         (if change.starts(@nodes[part]) { @starts[part] == change })
           and if @starts[part] is some(first) { takes_effect(change) <= first.day }
+      } else {
+        @starts[part] is some(first) and first.day <= change.day
       }
   }
 }
@@ -241,6 +263,7 @@ spec fn State.has_new_warranty(self, held: Warranty, contract: Contract, fitting
     some(service) => @is_in_service
       and is_hours_after(service.hours_end, period.hours, fitting.meter)
       and is_hours_after(service.final_meter, contract.final_limit?.hours, fitting.meter)
+      and service.entered == fitting.day
       and service.since == fitting.day + 1
       and service.missed_earlier is none
     none => not @is_in_service
