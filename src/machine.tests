@@ -1050,3 +1050,17 @@ test "maintenance that's made up later, or only settled by a replacement, voids 
   )
   expect customer(source, "labeller", each("2025-06-02", "2025-09-01")) == voided("2025-05-20")
 }
+
+fn with_later_hours() -> Record {
+  selling_spares([each(reading("2026-12-18", 6900), replacement("nozzle", "2026-12-18", 6900))])
+}
+
+test "a question's hours can't be above a later day's" {
+  expect ask(with_later_hours(), "gearbox", "2026-10-12", hours: each(8200, 6901)) fails _
+}
+
+test "they may equal a later day's, and be above those of their own day" {
+  source = with_later_hours()
+  expect customer(source, "gearbox", "2026-10-12", hours: 6900) == covered("2027-03-10", 1140)
+  expect customer(source, "gearbox", "2026-12-18", hours: 6905) == covered("2027-03-10", 1135)
+}
