@@ -10,7 +10,7 @@ import ./maintenance { Viewpoint }
 import ./meter
 import ./places { places_in, reading_of }
 import ./problem { Problem }
-import ./promises { Case, is_reading_for }
+import ./promises { Case, fits_meter, is_reading_for }
 import ./record { Reading, Record }
 import ./replay { State, Timeline }
 import ./terms
@@ -77,14 +77,14 @@ pub fn Machine.new(source: Record) -> Machine fails Problem {
 pub fn Machine.coverage(self, fault: Fault) -> Answer fails Problem {
   spec asked = places_in(@source.machine, none).filter(place => place.is_in(fault.part))
 
-  // A question is refused only for an unknown part, or for hours below an earlier day's.
+  // No answer rests on a meter that runs backward, whoever read it.
+  claim if succeeds and result.meter is some(used) { fits_meter(used, @source) }
+
+  // A question is refused only for that, or for an unknown part.
   claim fails
-    == (asked.is_empty() or any event in @source.history {
-      reading_of(event) is some(taken)
-        and taken.date < fault.reported
-        and fault.hours is some(own)
-        and own < taken.hours
-    })
+    == (asked.is_empty()
+      or (fault.hours is some(hours)
+        and not fits_meter(Reading { date: fault.reported, hours }, @source)))
 
   claim if succeeds { is_reading_for(result.meter, fault, @source) }
 

@@ -35,6 +35,16 @@ spec fn is_read_by(event: Event, reported: Date, source: Record) -> Bool {
   taken.date < reported or (taken.date == reported and (event is :reading(_) or not has_own))
 }
 
+// Says whether no earlier day has more hours on record, and no later day fewer.
+pub spec fn fits_meter(reading: Reading, source: Record) -> Bool {
+  every event in source.history {
+    if reading_of(event) is some(taken) {
+      (if taken.date < reading.date { taken.hours <= reading.hours })
+        and if taken.date > reading.date { taken.hours >= reading.hours }
+    }
+  }
+}
+
 // A question about one part.
 pub spec data Case { source: Record, place: Place, reported: Date, hours: Int }
 

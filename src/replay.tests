@@ -210,7 +210,14 @@ test "a question about one part, or with its own hours, agrees with the model" (
       }
 
       var asked = copy lived
-      expect_same(replayed.coverage(fault), asked.live(fault))
+      if fault.hours is some(hours) and has_fewer_hours_later(source, reported, hours) {
+        expect replayed.coverage(fault) fails _
+        history = source.history.filter_map(event => as_known(event, reported))
+        expect_same(Machine(Record { ..source, history }).coverage(fault), asked.live(fault))
+      } else {
+        expect_same(replayed.coverage(fault), asked.live(fault))
+      }
+
       if earlier > 0 {
         too_few = Fault { ..fault, hours: earlier - 1 }
         expect replayed.coverage(too_few) fails :meter_runs_backward(_, _, _)
@@ -219,6 +226,15 @@ test "a question about one part, or with its own hours, agrees with the model" (
 
     _ = lived.live(Fault { reported })
   }
+}
+
+fn has_fewer_hours_later(source: Record, today: Date, hours: Int) -> Bool {
+  source.history.any(event => match event {
+    :commissioning(entry) => entry.date > today and entry.hours < hours
+    :reading(entry) => entry.date > today and entry.hours < hours
+    :replacement(entry) => entry.date > today and entry.hours < hours
+    else => false
+  })
 }
 
 // Returns the event as it would have been on file at the end of `today`.
