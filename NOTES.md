@@ -20,6 +20,7 @@
 14. A waiver never takes a covered day or hour from the customer.
 15. The fault behind a replacement is never judged at more hours than the meter showed when the old part came out.
 16. Maintenance that was made up by the day on which a warranty enters service is never held against that warranty.
+17. No answer rests on a meter that runs backward, counting the question's own hours.
 
 ## Other rules
 **Periods and the final limit**
@@ -39,7 +40,7 @@
 - A replacement needn't give the hours at its report, so any doubt goes to the claimant. A part with 4,000 h of warranty that was last read at 0 h, and is replaced at 4,200 h ten days after its report, is renewed.
 - Hours are never estimated. A day has the highest reading that counts by its end, and that also decides whether an earlier fault was replaced under warranty, unless the replacement's own hours are fewer. So record a reading when a fault is reported.
 - Without one, a replacement renews nothing if the readings up to its day show that the hours must have been used up before the report, even if the machine then ran around the clock. The answer for the report's own day stays as it was.
-- Hours given with a question replace that day's recorded reading, and are refused if they're below an earlier day's.
+- Hours given with a question replace that day's recorded reading, and are refused if they're below an earlier day's or above a later day's. So a later reading can get a question refused, but can't give it another answer.
 
 **Commissioning**
 - The customer has no coverage before commissioning, even on a paid spare, and only a part's first commissioning counts. Of two on the same day, that's the one with the lower reading.

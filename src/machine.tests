@@ -1056,7 +1056,9 @@ fn with_later_hours() -> Record {
 }
 
 test "a question's hours can't be above a later day's" {
-  expect ask(with_later_hours(), "gearbox", "2026-10-12", hours: each(8200, 6901)) fails _
+  hours = each(8200, 6901)
+  source = with_later_hours()
+  expect ask(source, "gearbox", "2026-10-12", hours) fails :hours_above_later(_, _, 6900)
 }
 
 test "they may equal a later day's, and be above those of their own day" {

@@ -35,7 +35,7 @@ test "the answer says why a part isn't covered" with scenarios {
   (arguments, words) = each(
     ("--reported 2025-02-01", "not started"),
     ("--reported 2025-02-01", "The meter hadn't been read yet."),
-    ("gluer --reported 2026-03-01 --hours 8040", "hours used up at 8040 h"),
+    ("gluer --reported 2027-01-07 --hours 8040", "hours used up at 8040 h"),
     ("labeller --reported 2027-01-07", "expired after 2026-06-02"),
     ("pump --reported 2027-01-07", "suspended, maintenance was due 2026-12-01"),
     ("labeller --reported 2026-05-01", "void, maintenance was due 2026-04-01"),
@@ -62,12 +62,12 @@ test "the answer in JSON" with scenarios {
 }
 
 test "the answer in JSON is judged by the engineer's own hours too" with scenarios {
-  expected = `{"reported":"2025-07-01","meter":{"date":"2025-07-01","hours":8040},"parts":[`
+  expected = `{"reported":"2027-01-07","meter":{"date":"2027-01-07","hours":8040},"parts":[`
     + `{"id":"pump","depth":2,"customer":{"warrantor":"Kessler Pack","status":`
     + `{"state":"hours_used_up","at_meter":8040}},`
-    + `"supplier":{"warrantor":"Leimtec","status":{"state":"covered","until":"2025-12-02"}}}]}`
+    + `"supplier":{"warrantor":"Leimtec","status":{"state":"expired","last_day":"2025-12-02"}}}]}`
   with_tool(() => {
-    expect run_command("in pump --reported 2025-07-01 --hours 8040 --json")
+    expect run_command("in pump --reported 2027-01-07 --hours 8040 --json")
       == CommandResult { stdout: json.pretty(expected) + "\n" }
   })
 }
@@ -77,6 +77,15 @@ test "hours below an earlier day's are refused, in either format" with scenarios
   with_tool(() => {
     expect run_command("in --reported 2025-07-01 --hours 899{format}")
       == refusal("the meter shows 899 h on 2025-07-01, but had already shown 900 h")
+  })
+}
+
+test "so are hours above a later day's" with scenarios {
+  format = each("", " --json")
+  message = "the meter can't have shown 8200 h at the report, "
+    + "since it showed only 6200 h on 2026-10-16"
+  with_tool(() => {
+    expect run_command("in --reported 2026-10-12 --hours 8200{format}") == refusal(message)
   })
 }
 

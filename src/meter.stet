@@ -76,9 +76,13 @@ pub fn Meter.hours_in_hindsight(self, day: Day, today: Day) -> Hours {
   least
 }
 
-// Refuses a new reading that's below one from an earlier day.
+// Refuses a new reading that's below one from an earlier day, or above one from a later day.
 pub fn Meter.check(self, reading: Reading) {
   if @latest(reading.day - 1) is some(earlier) { check_order(earlier, reading) }
+  next = @readings.get(@readings.partition_point(taken => taken.day <= reading.day)) else return
+  if reading.hours > next.hours {
+    fail Problem.hours_above_later(reading.hours, Date.from_day_number(next.day), next.hours)
+  }
 }
 
 fn check_order(earlier: Reading, later: Reading) {

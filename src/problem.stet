@@ -8,6 +8,7 @@ pub type Problem =
   | machine_without_terms
   | excluded_with_terms(id: Text)
   | meter_runs_backward(date: Date, hours: Int, earlier_hours: Int)
+  | hours_above_later(hours: Int, later: Date, later_hours: Int)
   | used_before_delivery(id: Text, date: Date)
   | breakdown_ends_early(date: Date)
   | replaced_before_report(id: Text, date: Date)
@@ -29,6 +30,9 @@ pub Problem is Shown {
       :excluded_with_terms(id) => "\"{id}\" is excluded, but also names terms"
       :meter_runs_backward(date, hours, earlier_hours) =>
         "the meter shows {hours} h on {date}, but had already shown {earlier_hours} h"
+      :hours_above_later(hours, later, later_hours) =>
+        "the meter can't have shown {hours} h at the report, "
+          + "since it showed only {later_hours} h on {later}"
       :used_before_delivery(id, date) => "\"{id}\" is put to use on {date}, before its delivery"
       :breakdown_ends_early(date) => "the breakdown of {date} ends before it begins"
       :replaced_before_report(id, date) =>

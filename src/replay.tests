@@ -211,7 +211,7 @@ test "a question about one part, or with its own hours, agrees with the model" (
 
       var asked = copy lived
       if fault.hours is some(hours) and has_fewer_hours_later(source, reported, hours) {
-        expect replayed.coverage(fault) fails _
+        expect replayed.coverage(fault) fails :hours_above_later(_, _, _)
         history = source.history.filter_map(event => as_known(event, reported))
         expect_same(Machine(Record { ..source, history }).coverage(fault), asked.live(fault))
       } else {
