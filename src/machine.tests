@@ -1066,3 +1066,51 @@ test "they may equal a later day's, and be above those of their own day" {
   expect customer(source, "gearbox", "2026-10-12", hours: 6900) == covered("2027-03-10", 1140)
   expect customer(source, "gearbox", "2026-12-18", hours: 6905) == covered("2027-03-10", 1135)
 }
+
+test "a mistyped year is refused" {
+  event = each(
+    replacement("gearbox", "2026-10-16", 6200, reported: "2016-10-12"),
+    missed(["gearbox"], "2016-10-01"),
+    breakdown("cartoner", "2016-10-05", "2026-10-14"),
+  )
+  expect Machine(selling_spares([event])) fails _
+}
+
+test "a breakdown, maintenance or a sale may be on the machine's day of delivery, but not before" {
+  on = each("2025-01-14", "2025-01-15")
+  source = selling_spares([
+    each(breakdown("cartoner", on, "2025-01-20"), missed(["gearbox"], on), paid("gearbox", on, 0)),
+  ])
+  if on == "2025-01-15" { _ = Machine(source) } else { expect Machine(source) fails _ }
+}
+
+// The record's first delivery is the motor's, on 2024-10-01.
+fn with_trial(repair: Event) -> Record { selling_spares([reading("2024-09-01", 0), repair]) }
+
+test "a part may fail in the factory's trials, from the record's first delivery on" {
+  source = with_trial(replacement("motor", "2024-12-10", 5, reported: "2024-10-01"))
+  expect supplier(source, "motor", "2026-01-01") == covered("2026-12-10", none)
+  _ = Machine(
+    with_trial(
+      each(
+        replacement("pump", "2024-10-01", 5),
+        replacement("nozzle", "2024-10-01", 5, billing: :goodwill),
+        replacement("motor", "2025-01-15", 5, reported: "2024-10-01", billing: :paid),
+      )
+    )
+  )
+}
+
+test "but it can't be reported or replaced before that" {
+  repair = each(
+    replacement("motor", "2024-12-10", 5, reported: "2024-09-30"),
+    replacement("motor", "2024-09-30", 5),
+  )
+  expect Machine(with_trial(repair)) fails _
+}
+
+test "the first delivery may be a spare's, wherever it's listed" {
+  early = replacement("motor", "2024-09-15", 5)
+  bought = replacement("gearbox", "2026-10-16", 6200, bought: zahnwerk("2024-09-15"))
+  _ = Machine(sample_with(each([early, bought], [bought, early])))
+}
