@@ -67,6 +67,9 @@ pub data SpareCoverage { warrantor: Text, sold: Date, status: Status }
 // Fails if the record contradicts itself.
 pub fn Machine.new(source: Record) -> Machine fails Problem {
   claim if succeeds { identical(result.source, source) }
+  claim if succeeds {
+    every event in source.history { places.has_possible_dates(source, event) }
+  }
 
   parts = Tree(source)
   events = History(source, parts)

@@ -76,6 +76,32 @@ pub spec fn reading_of(event: Event) -> Reading? {
   }
 }
 
+// Says whether what `event` is about had been delivered by its dates. Parts may fail in the
+// factory, and the meter may be read there, but the rest needs the machine to be at the customer's.
+pub spec fn has_possible_dates(source: Record, event: Event) -> Bool {
+  match event {
+    :reading(_) | :commissioning(_) => true
+    :breakdown(entry) => entry.date >= source.delivered
+    :missed_maintenance(entry) => entry.date >= source.delivered
+    :replacement(entry) => has_delivery_by(source, entry.date.day_number())
+      and (if entry.reported is some(reported) { has_delivery_by(source, reported.day_number()) })
+      and if entry.billing == :paid { entry.date >= source.delivered }
+  }
+}
+
+// Says whether any `delivered` in the record, the machine's or a supplier's, is `day` or earlier.
+pub spec fn has_delivery_by(source: Record, day: Int) -> Bool {
+  source.delivered.day_number() <= day
+    or (any place in places_in(source.machine, none) { is_delivered_by(place.supplier, day) })
+    or any event in source.history {
+      event is :replacement(entry) and is_delivered_by(entry.supplier, day)
+    }
+}
+
+pub spec fn is_delivered_by(supplier: Supplier?, day: Int) -> Bool {
+  supplier is some(named) and named.delivered.day_number() <= day
+}
+
 // Says whether the part `id`, or an assembly around it, was replaced from `first` to before `end`.
 pub spec fn is_replaced(source: Record, id: Str, first: Int, end: Int) -> Bool {
   any event in source.history {
