@@ -42,6 +42,10 @@
 - Without one, a replacement renews nothing if the readings up to its day show that the hours must have been used up before the report, even if the machine then ran around the clock. The answer for the report's own day stays as it was.
 - Hours given with a question replace that day's recorded reading, and are refused if they're below an earlier day's or above a later day's. So a later reading can get a question refused, but can't give it another answer.
 
+**Dates before delivery**
+- The record's first `delivered` may be any supplier's, even one for another part, or for a spare that's fitted much later.
+- A goodwill replacement, and the `reported` of a paid one, may be before the machine's delivery.
+
 **Commissioning**
 - The customer has no coverage before commissioning, even on a paid spare, and only a part's first commissioning counts. Of two on the same day, that's the one with the lower reading.
 - Breakdowns and missed maintenance bear on a warranty only from when its part is in service. A claim that's taken over from an assembly in service is already running, even for a part that isn't.

@@ -4,6 +4,7 @@ part proofs/machine
 import json { Json }
 import time { Date }
 import ./calendar { Hours }
+import ./deliveries
 import ./downtime
 import ./history { History }
 import ./maintenance { Viewpoint }
@@ -72,6 +73,7 @@ pub fn Machine.new(source: Record) -> Machine fails Problem {
   }
 
   parts = Tree(source)
+  deliveries.refuse_early_dates(source, parts)
   events = History(source, parts)
   timeline = Timeline(parts, events)
   Machine { parts, events, timeline, source: proof_only(source) }

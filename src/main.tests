@@ -198,6 +198,34 @@ test "a spare warranty in JSON" with scenarios {
   })
 }
 
+test "a date from before delivery is named, even if it upsets the meter too" with scenarios {
+  (input, message) = each(
+    (
+      sample.replace("2026-10-05", "2016-10-05"),
+      "a breakdown begins on 2016-10-05, before the machine's delivery",
+    ),
+    (
+      sample.replace("2026-12-01", "2016-12-01"),
+      "maintenance is due on 2016-12-01, before the machine's delivery",
+    ),
+    (
+      with_paid_gearbox().replace("2027-04-01", "2025-01-14"),
+      `"gearbox" has a paid replacement on 2025-01-14, before the machine's delivery`,
+    ),
+    (
+      sample.replace(`"date": "2026-10-16"`, `"date": "2016-10-16"`),
+      `"gearbox" is replaced on 2016-10-16, before every delivery in the record`,
+    ),
+    (
+      sample.replace(`"reported": "2026`, `"reported": "2016`),
+      `a fault of "gearbox" is reported on 2016-10-12, before every delivery in the record`,
+    ),
+  )
+  with_tool(() => {
+    expect run_command("- --reported 2027-04-22", input: input) == refusal(message)
+  })
+}
+
 test "each kind of unsound billing is named" with scenarios {
   sound = with_paid_gearbox()
   (input, message) = each(

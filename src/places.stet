@@ -98,7 +98,7 @@ pub spec fn has_delivery_by(source: Record, day: Int) -> Bool {
     }
 }
 
-pub spec fn is_delivered_by(supplier: Supplier?, day: Int) -> Bool {
+spec fn is_delivered_by(supplier: Supplier?, day: Int) -> Bool {
   supplier is some(named) and named.delivered.day_number() <= day
 }
 

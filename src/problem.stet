@@ -10,6 +10,11 @@ pub type Problem =
   | meter_runs_backward(date: Date, hours: Int, earlier_hours: Int)
   | hours_above_later(hours: Int, later: Date, later_hours: Int)
   | used_before_delivery(id: Text, date: Date)
+  | breakdown_before_delivery(date: Date)
+  | due_before_delivery(due: Date)
+  | paid_before_delivery(id: Text, date: Date)
+  | replaced_before_any_delivery(id: Text, date: Date)
+  | reported_before_any_delivery(id: Text, reported: Date)
   | breakdown_ends_early(date: Date)
   | replaced_before_report(id: Text, date: Date)
   | rival_spares(id: Text, date: Date, hours: Int)
@@ -34,6 +39,15 @@ pub Problem is Shown {
         "the meter can't have shown {hours} h at the report, "
           + "since it showed only {later_hours} h on {later}"
       :used_before_delivery(id, date) => "\"{id}\" is put to use on {date}, before its delivery"
+      :breakdown_before_delivery(date) =>
+        "a breakdown begins on {date}, before the machine's delivery"
+      :due_before_delivery(due) => "maintenance is due on {due}, before the machine's delivery"
+      :paid_before_delivery(id, date) =>
+        "\"{id}\" has a paid replacement on {date}, before the machine's delivery"
+      :replaced_before_any_delivery(id, date) =>
+        "\"{id}\" is replaced on {date}, before every delivery in the record"
+      :reported_before_any_delivery(id, reported) =>
+        "a fault of \"{id}\" is reported on {reported}, before every delivery in the record"
       :breakdown_ends_early(date) => "the breakdown of {date} ends before it begins"
       :replaced_before_report(id, date) =>
         "\"{id}\" is replaced on {date}, before its fault was reported"
