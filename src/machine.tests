@@ -1114,3 +1114,10 @@ test "the first delivery may be a spare's, wherever it's listed" {
   bought = replacement("gearbox", "2026-10-16", 6200, bought: zahnwerk("2024-09-15"))
   _ = Machine(sample_with(each([early, bought], [bought, early])))
 }
+
+test "no part can be commissioned before the machine's delivery, even if it's excluded" {
+  part = each("pump", "nozzle")
+  _ = Machine(selling_spares([commissioning(part, "2025-01-15", 0)]))
+  early = commissioning(part, each("2024-12-10", "2025-01-14"), 0)
+  expect Machine(selling_spares([early])) fails :used_before_delivery(_, _)
+}
