@@ -80,7 +80,8 @@ pub spec fn reading_of(event: Event) -> Reading? {
 // factory, and the meter may be read there, but the rest needs the machine to be at the customer's.
 pub spec fn has_possible_dates(source: Record, event: Event) -> Bool {
   match event {
-    :reading(_) | :commissioning(_) => true
+    :reading(_) => true
+    :commissioning(entry) => entry.date >= source.delivered
     :breakdown(entry) => entry.date >= source.delivered
     :missed_maintenance(entry) => entry.date >= source.delivered
     :replacement(entry) => has_delivery_by(source, entry.date.day_number())
