@@ -49,7 +49,7 @@
 **Commissioning**
 - The customer has no coverage before commissioning, even on a paid spare, and only a part's first commissioning counts. Of two on the same day, that's the one with the lower reading.
 - Breakdowns and missed maintenance bear on a warranty only from when its part is in service. A claim that's taken over from an assembly in service is already running, even for a part that isn't.
-- A record in which a part is commissioned, or a bought spare fitted, before its delivery is refused.
+- A record in which a part is commissioned, or a bought spare fitted, before its supplier's delivery is refused.
 
 **Replacements**
 - Replacing an assembly replaces everything inside it. The assembly's own coverage decides whether that was under warranty, for the machine's warranty, the spare warranty and the supplier's separately. If so, each part inside follows its own terms, and one that restarts or is topped up is covered again even if it had expired or been voided.

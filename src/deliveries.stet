@@ -12,7 +12,10 @@ pub fn refuse_early_dates(source: Record, parts: Tree) {
   first = first_delivery(source, parts)
   for event in source.history {
     match event {
-      :reading(_) | :commissioning(_) => {}
+      :reading(_) => {}
+      :commissioning(entry) => if entry.date < source.delivered {
+        fail Problem.used_before_delivery(entry.part, entry.date)
+      }
       :breakdown(entry) => if entry.date < source.delivered {
         fail Problem.breakdown_before_delivery(entry.date)
       }

@@ -132,8 +132,7 @@ fn Timeline.commission(edit self, change: Change, parts: Tree) {
 
     if parts.nodes[part].commissioned_with > change.assembly.head { continue }
     var state = State { ..@latest(part), since: change.day }
-    if is_delivered_after(state.customer, change.day)
-        or is_delivered_after(state.supplier, change.day) {
+    if state.supplier is some(held) and held.contract.delivered > change.day {
       fail Problem.used_before_delivery(parts.nodes[part].id, Date.from_day_number(change.day))
     }
 
@@ -292,8 +291,4 @@ fn State.enter_service(edit self, at: Occasion) {
   if edit @customer is some(held) { held.enter_service(at, @since) }
   if edit @supplier is some(held) { held.enter_service(at, @since) }
   if edit @spare_warranty is some(held) { held.enter_service(at, @since) }
-}
-
-fn is_delivered_after(held: Warranty?, day: Day) -> Bool {
-  held is some(given) and given.contract.delivered > day
 }
