@@ -1,7 +1,7 @@
 # Notes
 
 ## Open questions
-- **Should a waiver reach back to a fault that was already reported?** It's taken not to, by rule 1, and to count from the day after `waived`, like made-up maintenance. So the fault that led to the inspection stays uncovered, even if it was reported that same day, and its replacement renews nothing. The alternatives are to count a waiver on its own day, or to give rule 1 an exception.
+- **Should a stopgap's hours also count for the proper spare that follows on the same report?** It's taken that each replacement goes by its own. Say that the hours end at 8040 h, a stopgap is fitted at 8030 h on the day of the report, and the meter is read at 8041 h that evening. The stopgap renews the warranty, and the spare a week later only carries that on. The alternative is to judge both at 8030 h, so that both renew.
 
 ## Rules that must always hold
 1. A fault is judged as of the day it was reported. Nothing that happens later changes the answer.
@@ -77,6 +77,7 @@
 - Maintenance that's made up on the day of a part's first commissioning counts at once for each warranty that this puts in service, even for a fault on that day. For one that was already in service, it counts from the next day, as does a replacement that settles the maintenance.
 - A suspension adds no days, but days lost to a breakdown during one still count.
 - Replacing the assembly that missed its maintenance, or one around it, settles what was overdue. Replacing a part inside it doesn't. A voided warranty that's merely inherited stays void.
+- A waiver never reaches back to a fault that was already reported. That repair can be given as goodwill.
 - A waiver gives back none of the days or hours that passed while a warranty was suspended or void.
 - A replacement for a fault that was reported during that time doesn't renew the warranty, even if it's fitted after the waiver.
 - If two entries give the same missed maintenance, each needs its own waiver.
