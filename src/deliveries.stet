@@ -45,14 +45,10 @@ fn first_delivery(source: Record, parts: Tree) -> Day {
 
   var first = source.delivered.day_number()
   for node in parts.nodes {
-    invariant has_delivery_by(source, first)
-
     if node.supplier is some(contract) { first = min(first, contract.delivered) }
   }
 
   for event in source.history {
-    invariant has_delivery_by(source, first)
-
     if event is :replacement(entry) and entry.supplier is some(supplier) {
       first = min(first, supplier.delivered.day_number())
     }

@@ -42,7 +42,6 @@ proof fn keeps_promises(machine: Machine, at: Occasion, state: State, answer: Pa
   prove case.starts_at_commissioning(answer) by { start_is_first(machine, at.part) }
   prove case.keeps_final_hours(answer)
   prove case.heeds_maintenance(answer) by {
-    start_is_first(machine, at.part)
     overdue_days_match(machine, at.part, case.viewpoint(:manufacturer))
   }
 
