@@ -1121,3 +1121,60 @@ test "no part can be commissioned before the machine's delivery, even if it's ex
   early = commissioning(part, each("2024-12-10", "2025-01-14"), 0)
   expect Machine(selling_spares([early])) fails :used_before_delivery(_, _)
 }
+
+test "a stopgap and the proper spare that cite one report each go by their own hours" {
+  (evening, hours_left) = each((8041, 3930), (8039, 4000))
+  source = sample_with([
+    replacement("gearbox", "2026-12-21", 8030),
+    reading("2026-12-21", evening),
+    replacement("gearbox", "2026-12-28", 8100, reported: "2026-12-21"),
+  ])
+  expect customer(source, "gearbox", "2027-01-07") == covered("2027-07-15", hours_left)
+}
+
+test "an inner part keeps its claim only if its supplier has exactly the assembly's name" {
+  (name, status) =
+    each(("Zahnwerk", expired("2025-11-20")), ("Zahnwerk GmbH", covered("2027-09-01", none)))
+  var source = sample_with([replacement("gearbox", "2025-09-01", 1500)])
+  source.machine.parts[0].parts[0].parts[0].supplier =
+    purchase(name, "2024-11-20", :delivery, "short")
+  expect ask(source, "bearing", "2026-01-01").supplier == Coverage { warrantor: "Zahnwerk", status }
+}
+
+test "a short top-up with its assembly gives a voided part back all that it had left" {
+  var source = sample_with([
+    missed(["gearbox"], "2025-05-01", made_up: "2025-06-01"),
+    replacement("drive", "2025-07-01", 1000),
+  ])
+  source.terms["own"] = Terms {
+    ..strict,
+    period: Period { months: 24 },
+    on_replacement: :at_least(Period { months: 1 }),
+  }
+
+  source.machine.parts[0].parts[0].terms = "own"
+  expect customer(source, "gearbox", "2025-07-01") == voided("2025-05-01")
+  expect customer(source, "gearbox", "2025-07-02") == covered("2027-03-10", none)
+  expect supplier(source, "gearbox", "2025-07-02") is none
+}
+
+test "a breakdown without a last day goes on counting, whatever the meter shows" {
+  source = sample_with([breakdown("cartoner", "2025-06-01", none), reading("2026-12-18", 6900)])
+  expect customer(source, "gearbox", "2027-06-01") == covered("2027-07-15", 1140)
+}
+
+test "hours aren't checked against the clock" {
+  source = sample_with([reading("2025-06-01", 69000)])
+  expect customer(source, "gearbox", "2025-06-02") == :hours_used_up(HourLimit { at_meter: 8040 })
+}
+
+test "maintenance that's never made up counts even at a commissioning on the calendar's last day" {
+  made_up: Str? = each(none, "9999-12-31")
+  var source = sample_with([
+    missed(["labeller"], "9999-12-01", made_up),
+    commissioning("labeller", "9999-12-31", 900),
+  ])
+  source.final_limit.months = 120_000
+  expect customer(source, "labeller", "9999-12-31")
+    == if made_up is none { voided("9999-12-01") } else { covered("9999-12-31", none) }
+}

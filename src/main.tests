@@ -72,6 +72,39 @@ test "the answer in JSON is judged by the engineer's own hours too" with scenari
   })
 }
 
+test "the answer in JSON says why a part isn't covered, and leaves out what it lacks"
+    with scenarios {
+  (arguments, expected) = each(
+    (
+      "pump --reported 2027-01-07",
+      `{"reported":"2027-01-07","meter":{"date":"2026-12-18","hours":6900},"parts":[`
+        + `{"id":"pump","depth":2,"customer":{"warrantor":"Kessler Pack","status":`
+        + `{"state":"suspended","maintenance_due":"2026-12-01"}},"supplier":`
+        + `{"warrantor":"Leimtec","status":{"state":"expired","last_day":"2025-12-02"}}}]}`,
+    ),
+    (
+      "nozzle --reported 2027-01-07",
+      `{"reported":"2027-01-07","meter":{"date":"2026-12-18","hours":6900},"parts":[`
+        + `{"id":"nozzle","depth":2}]}`,
+    ),
+    (
+      "labeller --reported 2026-05-01",
+      `{"reported":"2026-05-01","meter":{"date":"2025-06-02","hours":900},"parts":[`
+        + `{"id":"labeller","depth":1,"customer":{"warrantor":"Kessler Pack","status":`
+        + `{"state":"voided","maintenance_due":"2026-04-01"}}}]}`,
+    ),
+    (
+      "labeller --reported 2025-02-01",
+      `{"reported":"2025-02-01","parts":[{"id":"labeller","depth":1,`
+        + `"customer":{"warrantor":"Kessler Pack","status":{"state":"not_started"}}}]}`,
+    ),
+  )
+  with_tool(() => {
+    expect run_command("in {arguments} --json")
+      == CommandResult { stdout: json.pretty(expected) + "\n" }
+  })
+}
+
 test "hours below an earlier day's are refused, in either format" with scenarios {
   format = each("", " --json")
   with_tool(() => {
@@ -123,6 +156,33 @@ test "each kind of contradiction in a record is named" with scenarios {
   with_tool(() => { expect run_edited(before, after) == refusal(message) })
 }
 
+// The sample machine with its commissioning, and then `more` events, each after a comma.
+fn sample_with(more: Str) -> Text {
+  (start, _) = sample.cut_text(`"history"`)
+  start
+    + `"history": [`
+    + `{ "event": "commissioning", "date": "2025-03-10", "part": "cartoner", "hours": 40 }`
+    + more
+    + "] }"
+}
+
+test "an early date is named before the meter, and that before a late supplier" with scenarios {
+  reading = `, { "event": "reading", "date": "2025-06-01", "hours": 10 }`
+  breakdown = `, { "event": "breakdown", "date": "2025-01-14", "stopped": "cartoner" }`
+  (source, message) = each(
+    (sample_with(""), `"motor" is put to use on 2025-03-10, before its delivery`),
+    (sample_with(reading), "the meter shows 10 h on 2025-06-01, but had already shown 40 h"),
+    (
+      sample_with(reading + breakdown),
+      "a breakdown begins on 2025-01-14, before the machine's delivery",
+    ),
+  )
+  input = source.replace(`"delivered": "2024-10-01"`, `"delivered": "2025-04-01"`)
+  with_tool(() => {
+    expect run_command("- --reported 2027-01-07", input: input) == refusal(message)
+  })
+}
+
 test "two spares for one place are refused if nothing shows which came last" with scenarios {
   rival = `{ "event": "replacement", "date": "2026-10-16", "part": "gearbox", "hours": 6200, `
     + `"supplier": { "name": "Cogs", "terms": "short", "delivered": "2026-10-01", `
@@ -137,16 +197,9 @@ test "two spares for one place are refused if nothing shows which came last" wit
 
 // The sample machine with its commissioning, a gearbox that's paid for, and then `more` events.
 fn with_paid_gearbox(more: Str = "") -> Text {
-  (start, _) = sample.cut_text(`"history"`)
   terms = `"terms": { "spares": { "period": { "months": 12, "hours": 4000 }, `
     + `"on_breakdown": "pause", "on_replacement": "restart", "on_missed_maintenance": "void" },`
-  start.replace(`"terms": {`, terms)
-    + spare_sales
-    + `"history": [`
-    + `{ "event": "commissioning", "date": "2025-03-10", "part": "cartoner", "hours": 40 }`
-    + entry_for("gearbox", "paid")
-    + more
-    + "] }"
+  sample_with(entry_for("gearbox", "paid") + more).replace(`"terms": {`, spare_sales + terms)
 }
 
 const spare_sales: Str = `"spare_sales": { "terms": "spares", "final_limit": { "months": 18 } },`
