@@ -125,16 +125,17 @@ pub spec fn is_replaced_unbilled(source: Record, place: Place, day: Int) -> Bool
   }
 }
 
-// Says whether an assembly around the part that `spare` fitted was replaced after that, and before
-// `day`.
-pub spec fn has_left(source: Record, spare: Replacement, day: Int) -> Bool {
+// Says whether an assembly around the part that `fitting` fitted was replaced after that, and
+// before `day`.
+pub spec fn has_left(source: Record, fitting: Replacement, day: Int) -> Bool {
   any event in source.history {
     event is :replacement(later)
-      and (later.date > spare.date or (later.date == spare.date and later.hours > spare.hours))
+      and (later.date > fitting.date
+        or (later.date == fitting.date and later.hours > fitting.hours))
       and later.date.day_number() < day
-      and later.part != spare.part
+      and later.part != fitting.part
       and any place in places_in(source.machine, none) {
-        place.id == spare.part and place.path.has(later.part)
+        place.id == fitting.part and place.path.has(later.part)
       }
   }
 }

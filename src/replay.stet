@@ -15,7 +15,8 @@ pub data State {
   is_in_service: Bool = false,
   customer: Warranty?,
   supplier: Warranty?,
-  spare: Occasion? = none,  // Where and when the spare that `supplier` came with was fitted.
+  // Where and when the bought part that `supplier` came with was fitted. None if it's the tree's.
+  purchase: Occasion? = none,
   // What the customer got by paying. Most parts have none, so a box keeps their states small.
   spare_warranty: Box<Warranty>? = none,
 }
@@ -44,11 +45,15 @@ pub type Timeline {
   }
   // A spare warranty was paid for, and keeps the final limit that it started with.
   claim every part, states in @states {
-    every state in states { state.has_only_paid_spare(@changes, part, @starts[part]) }
+    every state in states {
+      state.has_only_paid_spare_warranty(@changes, part, @starts[part])
+    }
   }
-  // No state outlasts the spare that its claim came with.
+  // No state outlasts the purchase that its claim came with.
   claim every states in @states {
-    every at in 1..states.size { states[at - 1].keeps_spare(@changes, states[at].since - 1) }
+    every at in 1..states.size {
+      states[at - 1].has_purchase_in_place(@changes, states[at].since - 1)
+    }
   }
 
 pub fn Timeline.new(parts: Tree, events: History) -> Timeline {
@@ -96,7 +101,7 @@ pub spec fn Timeline.follows(self, parts: Tree, changes: [Change]) -> Bool {
   @nodes == parts.nodes and @changes == changes and every part, node in @nodes {
     @starts[part] == first_commissioning(changes, node)
       and newest(@states[part]).is_in_service == (@starts[part] is not none)
-      and newest(@states[part]).keeps_spare(changes, calendar.last_day)
+      and newest(@states[part]).has_purchase_in_place(changes, calendar.last_day)
   }
 }
 
@@ -105,14 +110,16 @@ pub fn Timeline.on(self, part: Position, day: Day) -> read State {
   claim result.customer?.contract == @nodes[part].customer and result.is_from(@starts[part])
   claim result.has_own_supplier(@nodes, @changes, part, @starts[part])
   claim result.is_renewed_only_by(@changes, part, @starts[part])
-  claim result.has_only_paid_spare(@changes, part, @starts[part])
+  claim result.has_only_paid_spare_warranty(@changes, part, @starts[part])
   claim if @starts[part] is some(start)
       and start.day <= day
       and newest(@states[part]).is_in_service {
     result.is_in_service
   }
 
-  claim if newest(@states[part]).keeps_spare(@changes, day) { result.keeps_spare(@changes, day) }
+  claim if newest(@states[part]).has_purchase_in_place(@changes, day) {
+    result.has_purchase_in_place(@changes, day)
+  }
 
   states = @states[part]
   states[states.partition_point(state => state.since <= day) - 1]
@@ -125,7 +132,9 @@ fn Timeline.latest(self, part: Position) -> State {
 fn Timeline.commission(edit self, change: Change, parts: Tree) {
   proved require change.kind is :commissioning and @nodes == parts.nodes and @is_ready_for(change)
   claim if succeeds { @has_applied(change, old self, change.assembly.end) }
-  claim every part, states in @states { newest(states).spare == newest((old @states)[part]).spare }
+  claim every part, states in @states {
+    newest(states).purchase == newest((old @states)[part]).purchase
+  }
 
   for part in change.assembly.head..change.assembly.end {
     invariant @has_applied(change, old self, part)
@@ -170,12 +179,18 @@ fn Timeline.replace(
   // Paying buys each part that isn't excluded a whole new spare warranty. Otherwise those that
   // there are get renewed if the assembly's covered the fault, and stay as they were if not.
   claim if change.bill is some(:paid(contract)) and not is_part_of_job {
-    @has_sold_spares(change, contract, change.assembly.end)
+    @has_new_spare_warranties(change, contract, change.assembly.end)
   } else {
-    renews_spares = change.bill is none
+    renews_spare_warranties = change.bill is none
       and not is_part_of_job
-      and (old self).spare_covered_fault(change, reported, events)
-    @has_kept_spares(change, old self, change.assembly.end, renews_spares, events)
+      and (old self).spare_warranty_covered_fault(change, reported, events)
+    @has_kept_spare_warranties(
+      change,
+      old self,
+      change.assembly.end,
+      renews_spare_warranties,
+      events,
+    )
   }
 
   // Unless it names a supplier, an entry that's part of a larger job changes nothing at all.
@@ -183,13 +198,11 @@ fn Timeline.replace(
 
   // Otherwise, no new part's claim rests on a spare that was inside the old assembly.
   claim if not is_part_of_job or new_supplier is not none {
-    @has_no_old_spare(change, old self, change.assembly.end)
+    @has_no_old_purchase(change, old self, change.assembly.end)
   }
 
   // A bought spare has a warranty of its own, whatever the old part had.
-  claim if new_supplier is some(contract) {
-    @has_own_warranties(change, contract, change.assembly.end)
-  }
+  claim if new_supplier is some(contract) { @has_new_claims(change, contract, change.assembly.end) }
 
   if is_part_of_job and new_supplier is none { return }
 
@@ -206,10 +219,10 @@ fn Timeline.replace(
   // A report only renews the purchase that covered it. Two spares from one delivery have the same
   // contract, but are two purchases.
   var assembly_supplier = @latest(head).supplier
-  assembly_spare = @latest(head).spare
+  assembly_purchase = @latest(head).purchase
   supplier_was_liable = covers(failed.supplier, fault, events)
     and failed.supplier?.contract == assembly_supplier?.contract
-    and failed.spare == assembly_spare
+    and failed.purchase == assembly_purchase
 
   // A spare that the customer has paid for since the report has a contract from a later day.
   spare_was_covered = may_renew
@@ -221,19 +234,19 @@ fn Timeline.replace(
     invariant @has_applied(change, old self, part)
 
     invariant @has_renewed(change, old self, part, manufacturer_was_liable, events)
-    invariant @has_no_old_spare(change, old self, part)
-    invariant if new_supplier is some(contract) { @has_own_warranties(change, contract, part) }
+    invariant @has_no_old_purchase(change, old self, part)
+    invariant if new_supplier is some(contract) { @has_new_claims(change, contract, part) }
     invariant if change.bill is some(:paid(contract)) and not is_part_of_job {
-      @has_sold_spares(change, contract, part)
+      @has_new_spare_warranties(change, contract, part)
     } else {
-      @has_kept_spares(change, old self, part, spare_was_covered, events)
+      @has_kept_spare_warranties(change, old self, part, spare_was_covered, events)
     }
 
     // The parts inside may take over the assembly's supplier, which is named for them too.
     invariant new_supplier is not none
       or is_named_for(
         assembly_supplier?.contract,
-        assembly_spare,
+        assembly_purchase,
         @nodes,
         @changes,
         head,
@@ -261,12 +274,12 @@ fn Timeline.replace(
 
     if new_supplier is some(contract) {
       state.supplier = Warranty(contract)
-      state.spare = change.occasion(head)
-    } else if (state.spare is some(spare) and spare.part > head)
+      state.purchase = change.occasion(head)
+    } else if (state.purchase is some(fitted) and fitted.part > head)
         or state.supplier?.contract.warrantor != assembly_supplier?.contract.warrantor {
       // An inner spare, or another supplier's part, left with the old assembly.
       state.supplier = assembly_supplier
-      state.spare = assembly_spare
+      state.purchase = assembly_purchase
     } else if supplier_was_liable and edit state.supplier is some(held) {
       held.renew(at, lost)
     }

@@ -157,11 +157,11 @@ pub spec fn Change.is_part_of(self, job: Change) -> Bool {
     and job.assembly.head != @assembly.head
 }
 
-// This replaces an assembly around a spare that was fitted earlier.
-pub spec fn Change.removes(self, spare: Occasion) -> Bool {
-  @replaces(spare.part)
-    and @assembly.head != spare.part
-    and (@day > spare.day or (@day == spare.day and @meter > spare.meter))
+// This replaces an assembly around a purchase that was fitted earlier.
+pub spec fn Change.removes(self, purchase: Occasion) -> Bool {
+  @replaces(purchase.part)
+    and @assembly.head != purchase.part
+    and (@day > purchase.day or (@day == purchase.day and @meter > purchase.meter))
 }
 
 proof fn settling_keeps_lapses(

@@ -23,8 +23,8 @@ spec fn Machine.is_judged(self, at: Occasion, state: State, answer: PartCoverage
     and (if start is some(first) and first.day <= at.day { state.is_in_service })
     and state.is_renewed_only_by(@events.changes, at.part, start)
     and state.has_own_supplier(@parts.nodes, @events.changes, at.part, start)
-    and state.has_only_paid_spare(@events.changes, at.part, start)
-    and state.keeps_spare(@events.changes, at.day)
+    and state.has_only_paid_spare_warranty(@events.changes, at.part, start)
+    and state.has_purchase_in_place(@events.changes, at.day)
     and answer.customer == state.customer.map(held => @judge(held, at))
     and answer.spare == state.spare_warranty.map(held => @judge_spare(held.value, at))
     and answer.supplier == state.supplier.map(held => @judge(held, at))
@@ -54,7 +54,9 @@ proof fn keeps_promises(machine: Machine, at: Occasion, state: State, answer: Pa
   }
 
   prove case.names_own_supplier(answer) by { own_supplier_is_named(machine, at, state, answer) }
-  prove case.has_only_paid_spare(answer) by { spare_was_paid_for(machine, at, state, answer) }
+  prove case.has_only_paid_spare(answer) by {
+    spare_warranty_was_paid_for(machine, at, state, answer)
+  }
 }
 
 proof fn blame_is_recorded(machine: Machine, at: Occasion, state: State, answer: PartCoverage) {
@@ -87,7 +89,12 @@ proof fn blame_is_open(machine: Machine, at: Occasion, held: Warranty, day: Int)
   claim machine.case(at).blames_only_open_after(status, day)
 }
 
-proof fn spare_was_paid_for(machine: Machine, at: Occasion, state: State, answer: PartCoverage) {
+proof fn spare_warranty_was_paid_for(
+  machine: Machine,
+  at: Occasion,
+  state: State,
+  answer: PartCoverage,
+) {
   require machine.is_judged(at, state, answer)
 
   spec case = machine.case(at)
@@ -161,8 +168,8 @@ proof fn own_supplier_is_named(machine: Machine, at: Occasion, state: State, ans
       }
     }
 
-    if state.spare is some(fitted) {
-      spare_is_recorded(machine, at, held.contract, fitted)
+    if state.purchase is some(fitted) {
+      purchase_is_recorded(machine, at, held.contract, fitted)
     } else if machine.parts.nodes.find_where(
       node => node.assembly.has(at.part) and node.supplier == held.contract
     ) is some(head) {
@@ -172,7 +179,7 @@ proof fn own_supplier_is_named(machine: Machine, at: Occasion, state: State, ans
   }
 }
 
-proof fn spare_is_recorded(
+proof fn purchase_is_recorded(
   machine: Machine,
   at: Occasion,
   contract: terms.Contract,

@@ -85,7 +85,7 @@ pub spec fn State.has_own_supplier(
   start: Change?,
 ) -> Bool {
   node = nodes.get(part) else return false
-  is_named_for(@supplier?.contract, @spare, nodes, changes, part, @since)
+  is_named_for(@supplier?.contract, @purchase, nodes, changes, part, @since)
     and (if @supplier is some(held) {
       if held.service is some(service) {
         service.since <= @since
@@ -98,16 +98,17 @@ pub spec fn State.has_own_supplier(
       or any change in changes { change.replaces(part) and change.day < @since })
 }
 
-// The contract came with the part or an assembly around it, or with `spare`, fitted before `day`.
+// The contract came with the part or an assembly around it, or with `purchase`, fitted before
+// `day`.
 pub spec fn is_named_for(
   contract: Contract?,
-  spare: Occasion?,
+  purchase: Occasion?,
   nodes: [Node],
   changes: [Change],
   part: Position,
   day: Int,
 ) -> Bool {
-  if spare is some(fitted) {
+  if purchase is some(fitted) {
     any change in changes {
       change.kind is :replacement(_, bought)
         and bought == contract
@@ -121,7 +122,7 @@ pub spec fn is_named_for(
 }
 
 // A spare warranty came with a paid replacement, and runs once its part is in service.
-pub spec fn State.has_only_paid_spare(
+pub spec fn State.has_only_paid_spare_warranty(
   self,
   changes: [Change],
   part: Position,
@@ -157,9 +158,10 @@ pub spec fn has_entered_after(held: Warranty, sold: Int, start: Change?) -> Bool
   start is some(first) and service.entered >= max(sold, first.day)
 }
 
-// If the claim came with a spare, none of `changes` took that out with its assembly before `day`.
-pub spec fn State.keeps_spare(self, changes: [Change], day: Int) -> Bool {
-  fitted = @spare else return true
+// If the claim came with a purchase, none of `changes` took that out with its assembly before
+// `day`.
+pub spec fn State.has_purchase_in_place(self, changes: [Change], day: Int) -> Bool {
+  fitted = @purchase else return true
   every change in changes {
     if change.day < day { not change.removes(fitted) }
   }
@@ -181,7 +183,7 @@ spec fn has_reached(states: [State], node: Node, changes: [Change], done: Size) 
 
   newest(states).is_in_service == (any at in 0..done { changes[at].starts(node) })
     and (every at in done..changes.size { newest(states).since <= takes_effect(changes[at]) })
-    and if newest(states).spare is some(fitted) {
+    and if newest(states).purchase is some(fitted) {
       every at in 0..done { not changes[at].removes(fitted) }
     }
 }
@@ -194,7 +196,7 @@ spec fn takes_effect(change: Change) -> Int {
 spec fn Timeline.is_ready_for(self, change: Change) -> Bool {
   every part, states in @states {
     newest(states).since <= takes_effect(change)
-      and newest(states).keeps_spare(@changes, change.day)
+      and newest(states).has_purchase_in_place(@changes, change.day)
       and if not newest(states).is_in_service {
         (if change.starts(@nodes[part]) { @starts[part] == change })
           and if @starts[part] is some(first) { takes_effect(change) <= first.day }
@@ -220,28 +222,30 @@ spec fn Timeline.has_applied(self, change: Change, before: Timeline, end: Int) -
     }
 }
 
-// Each part before `end` in the assembly has the spare that `change` fitted, or one that the
+// Each part before `end` in the assembly has the purchase that `change` fitted, or one that the
 // assembly or the part had before and that isn't inside the assembly. The other parts keep theirs.
-spec fn Timeline.has_no_old_spare(self, change: Change, before: Timeline, end: Int) -> Bool {
+spec fn Timeline.has_no_old_purchase(self, change: Change, before: Timeline, end: Int) -> Bool {
   head = change.assembly.head
   every part, states in @states {
-    spare = newest(states).spare
+    purchase = newest(states).purchase
     if head <= part < end {
-      if spare is some(fitted) {
+      if purchase is some(fitted) {
         fitted.part <= head
           and (fitted == change.occasion(head)
-            or spare == newest(before.states[part]).spare
-            or any outer, was in before.states { outer == head and spare == newest(was).spare })
+            or purchase == newest(before.states[part]).purchase
+            or any outer, was in before.states {
+              outer == head and purchase == newest(was).purchase
+            })
       }
     } else {
-      spare == newest(before.states[part]).spare
+      purchase == newest(before.states[part]).purchase
     }
   }
 }
 
 // The new parts before `end` have the whole of `contract`, with nothing from the parts they
 // replace.
-spec fn Timeline.has_own_warranties(self, change: Change, contract: Contract, end: Int) -> Bool {
+spec fn Timeline.has_new_claims(self, change: Change, contract: Contract, end: Int) -> Bool {
   every part, states in @states {
     if change.assembly.head <= part < end {
       newest(states).supplier is some(held)
@@ -307,7 +311,12 @@ spec fn Timeline.has_renewed(
 
 // Says whether the spare warranty that the replaced assembly still has covered it on the day
 // `reported`.
-spec fn Timeline.spare_covered_fault(self, change: Change, reported: Day, events: History) -> Bool {
+spec fn Timeline.spare_warranty_covered_fault(
+  self,
+  change: Change,
+  reported: Day,
+  events: History,
+) -> Bool {
   head = change.assembly.head
   held = @on(head, reported).spare_warranty?.value else return false
   newest(@states[head]).spare_warranty?.contract == held.contract
@@ -316,7 +325,12 @@ spec fn Timeline.spare_covered_fault(self, change: Change, reported: Day, events
 
 // The new parts before `end` have the whole of `contract` as their spare warranty, unless they're
 // excluded.
-spec fn Timeline.has_sold_spares(self, change: Change, contract: Contract, end: Int) -> Bool {
+spec fn Timeline.has_new_spare_warranties(
+  self,
+  change: Change,
+  contract: Contract,
+  end: Int,
+) -> Bool {
   every part, states in @states {
     state = newest(states)
     if change.assembly.head <= part < end and state.customer is not none {
@@ -327,7 +341,7 @@ spec fn Timeline.has_sold_spares(self, change: Change, contract: Contract, end: 
 
 // The spare warranties on the new parts before `end` are renewed, or else left as they were. None
 // is lost, and none is added.
-spec fn Timeline.has_kept_spares(
+spec fn Timeline.has_kept_spare_warranties(
   self,
   change: Change,
   before: Timeline,
