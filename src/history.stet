@@ -14,15 +14,16 @@ import ./tree { Assembly, Node, Position, Tree }
 import ./warranty { Occasion, Setbacks }
 
 // An event that changes warranties, and so has to be replayed.
-pub data Change {
-  day: Day,
-  meter: Hours,
-  assembly: Assembly,
-  kind: ChangeKind,
-  bill: Bill? = none,  // Only a replacement has one.
-}
+pub data Change { day: Day, meter: Hours, assembly: Assembly, kind: ChangeKind }
 
-pub type ChangeKind = commissioning | replacement(reported: Day, new_supplier: Contract?)
+pub type ChangeKind =
+  | commissioning
+  | replacement(Repair)
+  // An entry inside an assembly that's replaced on the same day and at the same hours. All that it
+  // can do is name a supplier.
+  | part_of_job(new_supplier: Contract?)
+
+pub data Repair { reported: Day, new_supplier: Contract?, bill: Bill? }
 
 // A replacement's `billing`, with the contract that paying buys.
 pub type Bill = paid(Contract) | goodwill
@@ -31,9 +32,13 @@ pub fn Change.occasion(self, part: Position) -> Occasion {
   Occasion { part, day: @day, meter: @meter }
 }
 
+pub fn Change.bill(self) -> Bill? {
+  if @kind is :replacement(repair) { repair.bill } else { none }
+}
+
 // Says whether this replaces an assembly around `inner`, on the same day and at the same hours.
 fn Change.includes(self, inner: Change) -> Bool {
-  @kind is :replacement(_, _)
+  @kind is :replacement(_)
     and @day == inner.day
     and @meter == inner.meter
     and @assembly.head < inner.assembly.head < @assembly.end
@@ -50,6 +55,8 @@ fn Change.turn(self) -> (Day, Bool, Hours, Position) {
 pub data History { changes: List<Change>, meter: Meter, setbacks: Setbacks }
 
 pub fn History.new(source: Record, parts: Tree) -> History {
+  proved require parts.follows(source)
+  claim if succeeds { are_jobs_marked(result.changes) }
   claim if succeeds { are_readings_of(result.meter.readings, source.history) }
   claim if succeeds {
     are_changes_of(result.changes, source.history, parts, source) and are_in_order(result.changes)
@@ -96,7 +103,10 @@ pub fn History.new(source: Record, parts: Tree) -> History {
 
   changes.sort_by(change => change.turn())
   refuse_rival_entries(changes, parts)
-  refuse_billing_unlike_job(changes, parts)
+  spec entries = changes
+  gather_jobs(edit changes, parts)
+  proof gathering_keeps_changes(entries, changes, source, parts)
+
   spec recorded = lapses
   for edit lapse in lapses { end_at_replacement(edit lapse, changes) }
   proof settling_keeps_lapses(recorded, lapses, source.history, parts, changes)
@@ -104,39 +114,34 @@ pub fn History.new(source: Record, parts: Tree) -> History {
   History { changes, meter: Meter(readings), setbacks }
 }
 
-// Says of each change whether it's part of a larger job, which replaces an assembly around it on
-// the same day and at the same hours.
-pub fn History.mark_parts_of_jobs(self) -> List<Bool> {
-  proved require are_in_order(@changes)
-  proved require every outer in @changes {
-    outer.assembly.head < outer.assembly.end and every inner in @changes {
-      if outer.assembly.has(inner.assembly.head) { inner.assembly.end <= outer.assembly.end }
-    }
-  }
+// Turns each replacement that a larger one includes into a part of that job.
+fn gather_jobs(edit changes: [Change], parts: Tree) {
+  proved require are_in_order(changes) and are_nested(changes)
+  proved require every change in changes { change.kind is not :part_of_job(_) }
+  claim if succeeds { are_gathered(changes, old changes, changes.size) }
 
-  claim result.size == @changes.size and every at, change in @changes {
-    if change.kind is :replacement(_, _) {
-      result[at] == any job in @changes { change.is_part_of(job) }
-    }
-  }
+  if changes.is_empty() { return }
 
-  var marks = List<Bool>(), current: Change? = none
-  for done, change in @changes {
-    invariant if current is some(job) { @changes[..done].has(job) }
-    invariant every at in 0..done {
-      every next in done..@changes.size {
-        if @changes[next].is_part_of(@changes[at]) {
-          current is some(job) and @changes[next].is_part_of(job)
+  // The order puts each job's outermost entry first, and the rest of the job right after it.
+  var job: Size = 0
+  for at in 1..changes.size {
+    invariant job < at and changes[job] == (old changes)[job]
+    invariant are_gathered(changes, old changes, at)
+    invariant every done in 0..at {
+      every next in at..changes.size {
+        if (old changes)[next].is_part_of((old changes)[done]) {
+          (old changes)[next].is_part_of((old changes)[job])
         }
       }
     }
 
-    is_part_of_job = current is some(job) and job.includes(change)
-    marks.push(is_part_of_job)
-    if not is_part_of_job { current = change }
+    if changes[job].includes(changes[at]) and changes[at].kind is :replacement(inner) {
+      refuse_billing_unlike_job(changes[at], changes[job], parts)
+      changes[at].kind = :part_of_job(inner.new_supplier)
+    } else {
+      job = at
+    }
   }
-
-  marks
 }
 
 fn commissioning(entry: record.Commissioning, parts: Tree) -> Change {
@@ -156,13 +161,9 @@ fn replacement(entry: record.Replacement, parts: Tree, source: Record) -> Change
   }
 
   new_supplier = entry.supplier.map(supplier => source.supplier_contract(supplier))
-  Change {
-    day: entry.date.day_number(),
-    meter: entry.hours,
-    assembly: parts.find(entry.part),
-    kind: :replacement(reported.day_number(), new_supplier),
-    bill: bill_for(entry, source),
-  }
+  assembly = parts.find(entry.part)
+  repair = Repair { reported: reported.day_number(), new_supplier, bill: bill_for(entry, source) }
+  Change { day: entry.date.day_number(), meter: entry.hours, assembly, kind: :replacement(repair) }
 }
 
 fn bill_for(entry: record.Replacement, source: Record) -> Bill? {
@@ -181,29 +182,27 @@ fn refuse_rival_entries(changes: [Change], parts: Tree) {
   for at in 1..changes.size {
     change = changes[at]
     if change.turn() == changes[at - 1].turn()
-        and change.kind is :replacement(_, supplier)
-        and changes[at - 1].kind is :replacement(_, rival) {
+        and change.kind is :replacement(repair)
+        and changes[at - 1].kind is :replacement(rival) {
       id = parts.nodes[change.assembly.head].id
       date = Date.from_day_number(change.day)
-      if supplier != rival { fail Problem.rival_spares(id, date, change.meter) }
-      if change.bill != changes[at - 1].bill { fail Problem.rival_billing(id, date, change.meter) }
+      if repair.new_supplier != rival.new_supplier {
+        fail Problem.rival_spares(id, date, change.meter)
+      }
+
+      if repair.bill != rival.bill { fail Problem.rival_billing(id, date, change.meter) }
     }
   }
 }
 
-// A job is billed as a whole, by its outermost entry. `changes` has to be sorted by turn.
-fn refuse_billing_unlike_job(changes: [Change], parts: Tree) {
-  var job = changes.first() else return
-  for change in changes {
-    if not job.includes(change) {
-      job = change
-    } else if change.bill is not none and change.bill != job.bill {
-      fail Problem.billing_unlike_job(
-        parts.nodes[change.assembly.head].id,
-        Date.from_day_number(change.day),
-        parts.nodes[job.assembly.head].id,
-      )
-    }
+// A job is billed as a whole, by its outermost entry.
+fn refuse_billing_unlike_job(inner: Change, job: Change, parts: Tree) {
+  if inner.bill() is not none and inner.bill() != job.bill() {
+    fail Problem.billing_unlike_job(
+      parts.nodes[inner.assembly.head].id,
+      Date.from_day_number(inner.day),
+      parts.nodes[job.assembly.head].id,
+    )
   }
 }
 
@@ -241,7 +240,7 @@ fn end_at_replacement(edit lapse: Lapse, changes: [Change]) {
   claim is_settled(lapse, old lapse, changes)
 
   for change in changes {
-    if change.kind is :replacement(_, _)
+    if change.kind is not :commissioning
         and change.assembly.has(lapse.assembly.head)
         and change.day >= lapse.due {
       lapse.last = min(lapse.last, change.day)

@@ -3,7 +3,7 @@ part proofs/replay
 
 import time { Date }
 import ./calendar { Day, DayStart, period_end }
-import ./history { Change, History, first_commissioning }
+import ./history { Change, History, Repair, first_commissioning }
 import ./problem { Problem }
 import ./terms { Contract }
 import ./tree { Node, Position, Tree }
@@ -63,7 +63,7 @@ pub fn Timeline.new(parts: Tree, events: History) -> Timeline {
       and is_nested(change.assembly, parts.nodes, events.changes)
   }
 
-  proved require history.are_in_order(events.changes)
+  proved require history.are_in_order(events.changes) and history.are_jobs_marked(events.changes)
   claim if succeeds { result.follows(parts, events.changes) }
 
   var states = List<List<State>>()
@@ -81,7 +81,6 @@ pub fn Timeline.new(parts: Tree, events: History) -> Timeline {
     starts: proof_only(starts),
   }
 
-  is_part_of_job = events.mark_parts_of_jobs()
   for done, change in events.changes {
     invariant every part, node in parts.nodes {
       has_reached(timeline.states[part], node, events.changes, done)
@@ -89,8 +88,8 @@ pub fn Timeline.new(parts: Tree, events: History) -> Timeline {
 
     match change.kind {
       :commissioning => timeline.commission(change, parts)
-      :replacement(reported, supplier) =>
-        timeline.replace(change, reported, supplier, is_part_of_job[done], events)
+      :replacement(repair) => timeline.replace(change, repair, events)
+      :part_of_job(new_supplier) => timeline.name_supplier(change, new_supplier)
     }
   }
 
@@ -152,18 +151,11 @@ fn Timeline.commission(edit self, change: Change, parts: Tree) {
 
 // The part that failed decides whether the replacement is under warranty, for each of its three
 // warranties separately. If it is, each new part inside it is renewed by its own terms.
-fn Timeline.replace(
-  edit self,
-  change: Change,
-  reported: Day,
-  new_supplier: Contract?,
-  is_part_of_job: Bool,
-  events: History,
-) {
-  proved require change.kind == :replacement(reported, new_supplier) and @changes.has(change)
+fn Timeline.replace(edit self, change: Change, repair: Repair, events: History) {
+  proved require change.kind == :replacement(repair) and @changes.has(change)
   proved require @is_ready_for(change) and is_nested(change.assembly, @nodes, @changes)
   proved require change.assembly.head < change.assembly.end
-  proved require is_part_of_job == any job in events.changes { change.is_part_of(job) }
+  proved require not any job in @changes { change.is_part_of(job) }
   claim @has_applied(change, old self, change.assembly.end)
 
   // No warranty judges the fault at more hours than the meter showed when the old part came out.
@@ -171,19 +163,17 @@ fn Timeline.replace(
 
   // Each new part is renewed for the customer if the fault was covered, and gains nothing if not.
   // An entry that's billed, or part of a larger job, never changes the machine's warranty.
-  spec is_renewal = change.bill is none
-    and not is_part_of_job
-    and (old self).covered_fault(change, reported, events)
+  spec is_renewal =
+    repair.bill is none and (old self).covered_fault(change, repair.reported, events)
   claim @has_renewed(change, old self, change.assembly.end, is_renewal, events)
 
   // Paying buys each part that isn't excluded a whole new spare warranty. Otherwise those that
   // there are get renewed if the assembly's covered the fault, and stay as they were if not.
-  claim if change.bill is some(:paid(contract)) and not is_part_of_job {
+  claim if repair.bill is some(:paid(contract)) {
     @has_new_spare_warranties(change, contract, change.assembly.end)
   } else {
-    renews_spare_warranties = change.bill is none
-      and not is_part_of_job
-      and (old self).spare_warranty_covered_fault(change, reported, events)
+    renews_spare_warranties = repair.bill is none
+      and (old self).spare_warranty_covered_fault(change, repair.reported, events)
     @has_kept_spare_warranties(
       change,
       old self,
@@ -193,27 +183,22 @@ fn Timeline.replace(
     )
   }
 
-  // Unless it names a supplier, an entry that's part of a larger job changes nothing at all.
-  claim if is_part_of_job and new_supplier is none { @states == old @states }
-
-  // Otherwise, no new part's claim rests on a spare that was inside the old assembly.
-  claim if not is_part_of_job or new_supplier is not none {
-    @has_no_old_purchase(change, old self, change.assembly.end)
-  }
+  // No new part's claim rests on a purchase that was inside the old assembly.
+  claim @has_no_old_purchase(change, old self, change.assembly.end)
 
   // A bought spare has a warranty of its own, whatever the old part had.
-  claim if new_supplier is some(contract) { @has_new_claims(change, contract, change.assembly.end) }
-
-  if is_part_of_job and new_supplier is none { return }
+  claim if repair.new_supplier is some(contract) {
+    @has_new_claims(change, contract, change.assembly.end)
+  }
 
   head = change.assembly.head
   lost = events.setbacks.downtime
 
   // The meter may have run on later that day, but the fault came before the old part was out.
-  hours = min(events.meter.hours_in_hindsight(reported, change.day), change.meter)
-  fault = Occasion { part: head, day: reported, meter: hours }
-  failed = @on(head, reported)
-  may_renew = change.bill is none and not is_part_of_job
+  hours = min(events.meter.hours_in_hindsight(repair.reported, change.day), change.meter)
+  fault = Occasion { part: head, day: repair.reported, meter: hours }
+  failed = @on(head, repair.reported)
+  may_renew = repair.bill is none
   manufacturer_was_liable = may_renew and covers(failed.customer, fault, events)
 
   // A report only renews the purchase that covered it. Two spares from one delivery have the same
@@ -235,15 +220,15 @@ fn Timeline.replace(
 
     invariant @has_renewed(change, old self, part, manufacturer_was_liable, events)
     invariant @has_no_old_purchase(change, old self, part)
-    invariant if new_supplier is some(contract) { @has_new_claims(change, contract, part) }
-    invariant if change.bill is some(:paid(contract)) and not is_part_of_job {
+    invariant if repair.new_supplier is some(contract) { @has_new_claims(change, contract, part) }
+    invariant if repair.bill is some(:paid(contract)) {
       @has_new_spare_warranties(change, contract, part)
     } else {
       @has_kept_spare_warranties(change, old self, part, spare_was_covered, events)
     }
 
     // The parts inside may take over the assembly's supplier, which is named for them too.
-    invariant new_supplier is not none
+    invariant repair.new_supplier is not none
       or is_named_for(
         assembly_supplier?.contract,
         assembly_purchase,
@@ -266,13 +251,13 @@ fn Timeline.replace(
     if manufacturer_was_liable and edit state.customer is some(held) { held.renew(at, lost) }
     prove state.is_from(@starts[part])
 
-    if change.bill is some(:paid(contract)) and not is_part_of_job and state.customer is not none {
+    if repair.bill is some(:paid(contract)) and state.customer is not none {
       state.spare_warranty = Box.of(Warranty(contract))
     } else if spare_was_covered and edit state.spare_warranty is some(held) {
       held.renew(at, lost)
     }
 
-    if new_supplier is some(contract) {
+    if repair.new_supplier is some(contract) {
       state.supplier = Warranty(contract)
       state.purchase = change.occasion(head)
     } else if (state.purchase is some(fitted) and fitted.part > head)
@@ -291,6 +276,34 @@ fn Timeline.replace(
 
     prove state.customer?.contract == @nodes[part].customer
     prove state.has_own_supplier(@nodes, @changes, part, @starts[part])
+    @states[part].push(state)
+  }
+}
+
+// The job's outermost entry has already replaced these parts.
+fn Timeline.name_supplier(edit self, change: Change, new_supplier: Contract?) {
+  proved require change.kind == :part_of_job(new_supplier) and @changes.has(change)
+  proved require @is_ready_for(change) and any job in @changes { change.is_part_of(job) }
+  claim @has_applied(change, old self, change.assembly.end)
+  claim @is_same_for_customer(old self)
+  claim if new_supplier is some(contract) {
+    @has_new_claims(change, contract, change.assembly.end)
+      and @has_no_old_purchase(change, old self, change.assembly.end)
+  } else {
+    @states == old @states
+  }
+
+  contract = new_supplier else return
+  head = change.assembly.head
+  for part in head..change.assembly.end {
+    invariant @has_applied(change, old self, part) and @is_same_for_customer(old self)
+    invariant @has_new_claims(change, contract, part)
+    invariant @has_no_old_purchase(change, old self, part)
+
+    var state = State { ..@latest(part), since: change.day + 1 }
+    state.supplier = Warranty(contract)
+    state.purchase = change.occasion(head)
+    if state.is_in_service { state.enter_service(change.occasion(part)) }
     @states[part].push(state)
   }
 }

@@ -40,11 +40,19 @@ spec fn is_change_of(change: Change, event: Event, parts: Tree, source: Record) 
   is_reading_of(change.reading(), event) and match event {
     :commissioning(entry) =>
       change.kind is :commissioning and parts.is_named(change.assembly, entry.part)
-    :replacement(entry) => change.kind is :replacement(_, bought)
-      and places.is_supplier_contract(bought, entry.supplier, source)
-      and is_bill_of(change.bill, entry, source)
+    :replacement(entry) => change.kind is not :commissioning
+      and places.is_supplier_contract(change.new_supplier(), entry.supplier, source)
+      and (if change.kind is :replacement(repair) { is_bill_of(repair.bill, entry, source) })
       and parts.is_named(change.assembly, entry.part)
     else => false
+  }
+}
+
+pub spec fn Change.new_supplier(self) -> Contract? {
+  match @kind {
+    :commissioning => none
+    :replacement(repair) => repair.new_supplier
+    :part_of_job(named) => named
   }
 }
 
@@ -146,7 +154,7 @@ pub spec fn Change.settles(self, lapse: Lapse) -> Bool {
 }
 
 pub spec fn Change.replaces(self, part: Position) -> Bool {
-  @kind is :replacement(_, _) and @assembly.has(part)
+  @kind is not :commissioning and @assembly.has(part)
 }
 
 // `job` replaces an assembly around this one, on the same day and at the same hours.
@@ -155,6 +163,50 @@ pub spec fn Change.is_part_of(self, job: Change) -> Bool {
     and job.meter == @meter
     and job.replaces(@assembly.head)
     and job.assembly.head != @assembly.head
+}
+
+// An assembly that has the head of another has all of it.
+spec fn are_nested(changes: [Change]) -> Bool {
+  every outer in changes {
+    outer.assembly.head < outer.assembly.end and every inner in changes {
+      if outer.assembly.has(inner.assembly.head) { inner.assembly.end <= outer.assembly.end }
+    }
+  }
+}
+
+// A replacement's entry has the kind `part_of_job` exactly if it's part of one.
+pub spec fn are_jobs_marked(changes: [Change]) -> Bool {
+  every change in changes {
+    if change.kind is not :commissioning {
+      (change.kind is :part_of_job(_)) == any job in changes { change.is_part_of(job) }
+    }
+  }
+}
+
+// `changes` is `entries`, but for the kinds of those before `end` that are part of a job.
+spec fn are_gathered(changes: [Change], entries: [Change], end: Int) -> Bool {
+  changes.size == entries.size and every at, entry in entries {
+    if at < end
+        and entry.kind is :replacement(repair)
+        and any job in entries { entry.is_part_of(job) } {
+      changes[at] == Change { ..entry, kind: :part_of_job(repair.new_supplier) }
+    } else {
+      changes[at] == entry
+    }
+  }
+}
+
+proof fn gathering_keeps_changes(
+  entries: [Change],
+  changes: [Change],
+  source: Record,
+  parts: Tree,
+) {
+  require are_changes_of(entries, source.history, parts, source), are_in_order(entries)
+  require every entry in entries { entry.kind is not :part_of_job(_) }
+  require are_gathered(changes, entries, entries.size)
+  claim are_changes_of(changes, source.history, parts, source)
+  claim are_in_order(changes) and are_jobs_marked(changes)
 }
 
 // This replaces an assembly around a purchase that was fitted earlier.

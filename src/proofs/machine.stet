@@ -70,7 +70,7 @@ proof fn blame_is_recorded(machine: Machine, at: Occasion, state: State, answer:
   if state.customer is some(held) { blame_is_open(machine, at, held, started) }
   if state.spare_warranty?.value is some(held) {
     prove every sale in machine.events.changes {
-      if sale.bill is some(:paid(contract)) and sale.replaces(at.part) {
+      if sale.bill() is some(:paid(contract)) and sale.replaces(at.part) {
         contract.delivered == sale.day
       }
     }

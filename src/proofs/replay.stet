@@ -71,7 +71,10 @@ pub spec fn State.is_renewed_only_by(
 
   is_untouched
     or (held.contract.terms.on_replacement is not :inherit and any change in changes {
-      change.replaces(part) and change.bill is none and change.day < @since
+      change.kind is :replacement(repair)
+        and repair.bill is none
+        and change.assembly.has(part)
+        and change.day < @since
     })
 }
 
@@ -110,10 +113,9 @@ pub spec fn is_named_for(
 ) -> Bool {
   if purchase is some(fitted) {
     any change in changes {
-      change.kind is :replacement(_, bought)
-        and bought == contract
+      change.replaces(part)
+        and change.new_supplier() == contract
         and change.occasion(change.assembly.head) == fitted
-        and change.assembly.has(part)
         and change.day < day
     }
   } else {
@@ -136,7 +138,7 @@ pub spec fn State.has_only_paid_spare_warranty(
       held.months_end is none
     })
     and any sale in changes {
-      sale.bill == :paid(held.contract)
+      sale.bill() == :paid(held.contract)
         and sale.replaces(part)
         and sale.day < @since
         and has_final_hours_from(held, sale.meter, start)
@@ -358,5 +360,14 @@ spec fn Timeline.has_kept_spare_warranties(
     } else {
       now == was
     }
+  }
+}
+
+// No part's warranty from the manufacturer has changed, neither the machine's nor a spare warranty.
+spec fn Timeline.is_same_for_customer(self, before: Timeline) -> Bool {
+  every part, states in @states {
+    was = newest(before.states[part])
+    newest(states).customer == was.customer
+      and newest(states).spare_warranty?.value == was.spare_warranty?.value
   }
 }
