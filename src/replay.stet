@@ -3,6 +3,7 @@ part proofs/replay
 
 import time { Date }
 import ./calendar { Day, DayStart, period_end }
+import ./downtime { Downtime }
 import ./history { Change, History, Repair, first_commissioning }
 import ./problem { Problem }
 import ./terms { Contract }
@@ -89,7 +90,8 @@ pub fn Timeline.new(parts: Tree, events: History) -> Timeline {
     match change.kind {
       :commissioning => timeline.commission(change, parts)
       :replacement(repair) => timeline.replace(change, repair, events)
-      :part_of_job(new_supplier) => timeline.name_supplier(change, new_supplier)
+      :part_of_job(new_supplier) =>
+        timeline.name_supplier(change, new_supplier, events.setbacks.downtime)
     }
   }
 
@@ -124,7 +126,7 @@ pub fn Timeline.on(self, part: Position, day: Day) -> read State {
   states[states.partition_point(state => state.since <= day) - 1]
 }
 
-fn Timeline.latest(self, part: Position) -> State {
+fn Timeline.latest(self, part: Position) -> read State {
   @states[part].last() else panic("every part has a first state")
 }
 
@@ -149,8 +151,6 @@ fn Timeline.commission(edit self, change: Change, parts: Tree) {
   }
 }
 
-// The part that failed decides whether the replacement is under warranty, for each of its three
-// warranties separately. If it is, each new part inside it is renewed by its own terms.
 fn Timeline.replace(edit self, change: Change, repair: Repair, events: History) {
   proved require change.kind == :replacement(repair) and @changes.has(change)
   proved require @is_ready_for(change) and is_nested(change.assembly, @nodes, @changes)
@@ -162,7 +162,7 @@ fn Timeline.replace(edit self, change: Change, repair: Repair, events: History) 
   claim before Warranty.status(_, judged, _) { judged.meter <= change.meter }
 
   // Each new part is renewed for the customer if the fault was covered, and gains nothing if not.
-  // An entry that's billed, or part of a larger job, never changes the machine's warranty.
+  // A billed replacement never changes the machine's warranty.
   spec is_renewal =
     repair.bill is none and (old self).covered_fault(change, repair.reported, events)
   claim @has_renewed(change, old self, change.assembly.end, is_renewal, events)
@@ -172,116 +172,52 @@ fn Timeline.replace(edit self, change: Change, repair: Repair, events: History) 
   claim if repair.bill is some(:paid(contract)) {
     @has_new_spare_warranties(change, contract, change.assembly.end)
   } else {
-    renews_spare_warranties = repair.bill is none
+    are_renewed = repair.bill is none
       and (old self).spare_warranty_covered_fault(change, repair.reported, events)
-    @has_kept_spare_warranties(
-      change,
-      old self,
-      change.assembly.end,
-      renews_spare_warranties,
-      events,
-    )
+    @has_kept_spare_warranties(change, old self, change.assembly.end, are_renewed, events)
   }
 
   // No new part's claim rests on a purchase that was inside the old assembly.
   claim @has_no_old_purchase(change, old self, change.assembly.end)
 
-  // A bought spare has a warranty of its own, whatever the old part had.
+  // A purchase has a warranty of its own, whatever the old part had.
   claim if repair.new_supplier is some(contract) {
     @has_new_claims(change, contract, change.assembly.end)
   }
 
   head = change.assembly.head
   lost = events.setbacks.downtime
+  plan = @plan(change, repair, events)
 
-  // The meter may have run on later that day, but the fault came before the old part was out.
-  hours = min(events.meter.hours_in_hindsight(repair.reported, change.day), change.meter)
-  fault = Occasion { part: head, day: repair.reported, meter: hours }
-  failed = @on(head, repair.reported)
-  may_renew = repair.bill is none
-  manufacturer_was_liable = may_renew and covers(failed.customer, fault, events)
+  // The assembly comes first, since a part inside may take over the claim that it ends up with.
+  assembly = @latest(head).replaced(change.occasion(head), plan, lost)
+  handed_on = assembly.supplier?.handed_on(change.occasion(head), events.setbacks)
+  takeover = Plan { ..plan, supplier: :take_over(handed_on, assembly.purchase) }
+  @states[head].push(assembly)
 
-  // A report only renews the purchase that covered it. Two spares from one delivery have the same
-  // contract, but are two purchases.
-  var assembly_supplier = @latest(head).supplier
-  assembly_purchase = @latest(head).purchase
-  supplier_was_liable = covers(failed.supplier, fault, events)
-    and failed.supplier?.contract == assembly_supplier?.contract
-    and failed.purchase == assembly_purchase
-
-  // A spare that the customer has paid for since the report has a contract from a later day.
-  spare_was_covered = may_renew
-    and covers(failed.spare_warranty?.value, fault, events)
-    and failed.spare_warranty?.contract == @latest(head).spare_warranty?.contract
-
-  for part in head..change.assembly.end {
+  for part in head + 1..change.assembly.end {
     // The parts from `part` on are as they were, and so are still ready for this change.
     invariant @has_applied(change, old self, part)
 
-    invariant @has_renewed(change, old self, part, manufacturer_was_liable, events)
+    invariant @has_renewed(change, old self, part, plan.renews_customer, events)
     invariant @has_no_old_purchase(change, old self, part)
     invariant if repair.new_supplier is some(contract) { @has_new_claims(change, contract, part) }
     invariant if repair.bill is some(:paid(contract)) {
       @has_new_spare_warranties(change, contract, part)
     } else {
-      @has_kept_spare_warranties(change, old self, part, spare_was_covered, events)
+      @has_kept_spare_warranties(change, old self, part, plan.spare_warranty is :renew, events)
     }
 
-    // The parts inside may take over the assembly's supplier, which is named for them too.
-    invariant repair.new_supplier is not none
-      or is_named_for(
-        assembly_supplier?.contract,
-        assembly_purchase,
-        @nodes,
-        @changes,
-        head,
-        change.day + 1,
-      )
-
-    invariant if assembly_supplier?.service is some(service) {
-      service.entered <= change.day and service.since <= change.day + 1
-    }
-
-    at = change.occasion(part)
-
-    // A fault that's reported on the day of the replacement is still the old part's.
-    var state = State { ..@latest(part), since: change.day + 1 }
-    prove state.is_from(@starts[part])
-    prove if state.supplier?.service is some(service) { service.entered <= change.day }
-    if manufacturer_was_liable and edit state.customer is some(held) { held.renew(at, lost) }
-    prove state.is_from(@starts[part])
-
-    if repair.bill is some(:paid(contract)) and state.customer is not none {
-      state.spare_warranty = Box.of(Warranty(contract))
-    } else if spare_was_covered and edit state.spare_warranty is some(held) {
-      held.renew(at, lost)
-    }
-
-    if repair.new_supplier is some(contract) {
-      state.supplier = Warranty(contract)
-      state.purchase = change.occasion(head)
-    } else if (state.purchase is some(fitted) and fitted.part > head)
-        or state.supplier?.contract.warrantor != assembly_supplier?.contract.warrantor {
-      // An inner spare, or another supplier's part, left with the old assembly.
-      state.supplier = assembly_supplier
-      state.purchase = assembly_purchase
-    } else if supplier_was_liable and edit state.supplier is some(held) {
-      held.renew(at, lost)
-    }
-
-    if state.is_in_service { state.enter_service(at) }
-    if part == head {
-      assembly_supplier = state.supplier?.handed_on(at, events.setbacks)
-    }
-
-    prove state.customer?.contract == @nodes[part].customer
-    prove state.has_own_supplier(@nodes, @changes, part, @starts[part])
-    @states[part].push(state)
+    removed = @latest(part)
+    takes_over = repair.new_supplier is none and removed.loses_claim_with(head, handed_on)
+    @states[part].push(
+      removed.replaced(change.occasion(part), if takes_over { takeover } else { plan }, lost)
+    )
   }
 }
 
-// The job's outermost entry has already replaced these parts.
-fn Timeline.name_supplier(edit self, change: Change, new_supplier: Contract?) {
+// The job's outermost entry has already replaced these parts, so only their supplier changes.
+fn Timeline.name_supplier(edit self, change: Change, new_supplier: Contract?, lost: Downtime) {
   proved require change.kind == :part_of_job(new_supplier) and @changes.has(change)
   proved require @is_ready_for(change) and any job in @changes { change.is_part_of(job) }
   claim @has_applied(change, old self, change.assembly.end)
@@ -294,22 +230,111 @@ fn Timeline.name_supplier(edit self, change: Change, new_supplier: Contract?) {
   }
 
   contract = new_supplier else return
-  head = change.assembly.head
-  for part in head..change.assembly.end {
+  plan = Plan { supplier: :buy(contract, change.occasion(change.assembly.head)) }
+  for part in change.assembly.head..change.assembly.end {
     invariant @has_applied(change, old self, part) and @is_same_for_customer(old self)
     invariant @has_new_claims(change, contract, part)
     invariant @has_no_old_purchase(change, old self, part)
 
-    var state = State { ..@latest(part), since: change.day + 1 }
-    state.supplier = Warranty(contract)
-    state.purchase = change.occasion(head)
-    if state.is_in_service { state.enter_service(change.occasion(part)) }
-    @states[part].push(state)
+    @states[part].push(@latest(part).replaced(change.occasion(part), plan, lost))
+  }
+}
+
+// What a replacement does to each of a part's three warranties.
+data Plan {
+  renews_customer: Bool = false,
+  spare_warranty: SpareWarrantyPlan = :carry_on,
+  supplier: SupplierPlan = :carry_on,
+}
+
+type SpareWarrantyPlan = carry_on | renew | sell(Contract)
+
+type SupplierPlan =
+  | carry_on
+  | renew
+  | buy(contract: Contract, purchase: Occasion)
+  | take_over(held: Warranty?, purchase: Occasion?)
+
+// The part that failed decides for its whole assembly, and for each warranty separately.
+fn Timeline.plan(self, change: Change, repair: Repair, events: History) -> Plan {
+  head = change.assembly.head
+
+  // The meter may have run on later that day, but the fault came before the old part was out.
+  hours = min(events.meter.hours_in_hindsight(repair.reported, change.day), change.meter)
+  fault = Occasion { part: head, day: repair.reported, meter: hours }
+
+  // These differ if another part has been fitted since the report.
+  failed = @on(head, repair.reported)
+  removed = @latest(head)
+
+  Plan {
+    renews_customer: repair.bill is none and covers(failed.customer, fault, events),
+    spare_warranty: match repair.bill {
+      some(:paid(contract)) => :sell(contract)
+      none
+        if failed.has_same_sale(removed) and covers(failed.spare_warranty?.value, fault, events) =>
+          :renew
+      none | some(:goodwill) => :carry_on
+    },
+    supplier: match repair.new_supplier {
+      some(contract) => :buy(contract, change.occasion(head))
+      none if failed.has_same_purchase(removed) and covers(failed.supplier, fault, events) => :renew
+      none => :carry_on
+    },
   }
 }
 
 fn covers(held: Warranty?, fault: Occasion, events: History) -> Bool {
   held?.status(fault, events.setbacks) is some(:covered(_))
+}
+
+// A spare warranty's contract has the day of its sale.
+fn State.has_same_sale(self, other: State) -> Bool {
+  @spare_warranty?.contract == other.spare_warranty?.contract
+}
+
+// Two parts from one delivery have the same contract, but may be two purchases.
+fn State.has_same_purchase(self, other: State) -> Bool {
+  @supplier?.contract == other.supplier?.contract and @purchase == other.purchase
+}
+
+// A claim leaves with the assembly at `head` if it came with a purchase for a place inside that, or
+// is against another supplier than the assembly's.
+fn State.loses_claim_with(self, head: Position, assembly_claim: Warranty?) -> Bool {
+  (@purchase is some(fitted) and fitted.part > head)
+    or @supplier?.contract.warrantor != assembly_claim?.contract.warrantor
+}
+
+// Returns the state of the part that takes this one's place. Each warranty that the plan renews
+// follows its own terms.
+fn State.replaced(self, at: Occasion, plan: Plan, lost: Downtime) -> State {
+  // A fault that's reported on the day of the replacement is still the old part's.
+  var state = State { ..self, since: at.day + 1 }
+  if plan.renews_customer and edit state.customer is some(held) { held.renew(at, lost) }
+
+  match plan.spare_warranty {
+    :carry_on => {}
+    :renew => if edit state.spare_warranty is some(held) { held.renew(at, lost) }
+    :sell(contract) => if @customer is not none {
+      state.spare_warranty = Box.of(Warranty(contract))
+    }
+  }
+
+  match plan.supplier {
+    :carry_on => {}
+    :renew => if edit state.supplier is some(held) { held.renew(at, lost) }
+    :buy(contract, purchase) => {
+      state.supplier = Warranty(contract)
+      state.purchase = purchase
+    }
+    :take_over(held, purchase) => {
+      state.supplier = held
+      state.purchase = purchase
+    }
+  }
+
+  if @is_in_service { state.enter_service(at) }
+  state
 }
 
 fn State.enter_service(edit self, at: Occasion) {
