@@ -1,13 +1,12 @@
 // A record's events, checked against the tree and put in order.
 part proofs/history
 
-import time { Date }
 import ./calendar { Day, Hours }
+import ./checks
 import ./downtime { Downtime, Outage }
 import ./maintenance { Lapse }
 import ./meter { Meter, Reading }
 import ./places { reading_of }
-import ./problem { Problem }
 import ./record { Event, Record }
 import ./terms { Contract }
 import ./tree { Assembly, Node, Position, Tree }
@@ -48,7 +47,7 @@ fn Change.reading(self) -> Reading { Reading { day: @day, hours: @meter, is_from
 
 // Within a day, commissioning comes first, and then the meter decides. At the same reading, an
 // assembly is replaced before the parts inside it.
-fn Change.turn(self) -> (Day, Bool, Hours, Position) {
+pub fn Change.turn(self) -> (Day, Bool, Hours, Position) {
   (@day, @kind is not :commissioning, @meter, @assembly.head)
 }
 
@@ -70,9 +69,6 @@ pub fn History.new(source: Record, parts: Tree) -> History {
     are_outages_of(result.setbacks.downtime.outages, source.history, parts)
   }
 
-  // The terms for spares have to be known, even if none has been sold yet.
-  _ = source.spare_contract(source.delivered)
-
   var changes = List<Change>(), readings = List<Reading>()
   var outages = List<Outage>(), lapses = List<Lapse>()
   for done, event in source.history {
@@ -89,6 +85,7 @@ pub fn History.new(source: Record, parts: Tree) -> History {
       }
     }
 
+    checks.refuse_unsound_entry(event)
     match event {
       :commissioning(entry) => changes.push(commissioning(entry, parts))
       :replacement(entry) => changes.push(replacement(entry, parts, source))
@@ -102,7 +99,7 @@ pub fn History.new(source: Record, parts: Tree) -> History {
   prove are_readings_of(readings, source.history)
 
   changes.sort_by(change => change.turn())
-  refuse_rival_entries(changes, parts)
+  checks.refuse_rival_entries(changes, parts)
   spec entries = changes
   gather_jobs(edit changes, parts)
   proof gathering_keeps_changes(entries, changes, source, parts)
@@ -136,7 +133,7 @@ fn gather_jobs(edit changes: [Change], parts: Tree) {
     }
 
     if changes[job].includes(changes[at]) and changes[at].kind is :replacement(inner) {
-      refuse_billing_unlike_job(changes[at], changes[job], parts)
+      checks.refuse_billing_unlike_job(changes[at], changes[job], parts)
       changes[at].kind = :part_of_job(inner.new_supplier)
     } else {
       job = at
@@ -155,11 +152,6 @@ fn commissioning(entry: record.Commissioning, parts: Tree) -> Change {
 
 fn replacement(entry: record.Replacement, parts: Tree, source: Record) -> Change {
   reported = entry.reported else entry.date
-  if reported > entry.date { fail Problem.replaced_before_report(entry.part, entry.date) }
-  if entry.supplier is some(supplier) and supplier.delivered > entry.date {
-    fail Problem.used_before_delivery(entry.part, entry.date)
-  }
-
   new_supplier = entry.supplier.map(supplier => source.supplier_contract(supplier))
   assembly = parts.find(entry.part)
   repair = Repair { reported: reported.day_number(), new_supplier, bill: bill_for(entry, source) }
@@ -169,47 +161,13 @@ fn replacement(entry: record.Replacement, parts: Tree, source: Record) -> Change
 fn bill_for(entry: record.Replacement, source: Record) -> Bill? {
   match try entry.billing {
     :goodwill => :goodwill
-    :paid => :paid(
-      source.spare_contract(entry.date)
-        else fail Problem.paid_without_spare_sales(entry.part, entry.date)
-    )
-  }
-}
-
-// A history may be in any order, so if two replacements have the same turn, nothing says whose
-// spare stayed in, or who paid for it. `changes` has to be sorted by turn.
-fn refuse_rival_entries(changes: [Change], parts: Tree) {
-  for at in 1..changes.size {
-    change = changes[at]
-    if change.turn() == changes[at - 1].turn()
-        and change.kind is :replacement(repair)
-        and changes[at - 1].kind is :replacement(rival) {
-      id = parts.nodes[change.assembly.head].id
-      date = Date.from_day_number(change.day)
-      if repair.new_supplier != rival.new_supplier {
-        fail Problem.rival_spares(id, date, change.meter)
-      }
-
-      if repair.bill != rival.bill { fail Problem.rival_billing(id, date, change.meter) }
-    }
-  }
-}
-
-// A job is billed as a whole, by its outermost entry.
-fn refuse_billing_unlike_job(inner: Change, job: Change, parts: Tree) {
-  if inner.bill() is not none and inner.bill() != job.bill() {
-    fail Problem.billing_unlike_job(
-      parts.nodes[inner.assembly.head].id,
-      Date.from_day_number(inner.day),
-      parts.nodes[job.assembly.head].id,
-    )
+    :paid => :paid(source.spare_contract(entry))
   }
 }
 
 fn outage(entry: record.Breakdown, parts: Tree) -> Outage {
   first = entry.date.day_number()
   last = entry.last_day?.day_number() else calendar.last_day
-  if last < first { fail Problem.breakdown_ends_early(entry.date) }
   Outage { assembly: parts.find(entry.stopped), first, last }
 }
 
@@ -217,15 +175,6 @@ fn lapses_of(entry: record.MissedMaintenance, parts: Tree) -> List<Lapse> {
   claim if succeeds {
     result.size == entry.parts.size
       and every at, id in entry.parts { is_lapse_of(result[at], entry, id, parts, []) }
-  }
-
-  if entry.parts.is_empty() { fail Problem.maintenance_without_parts(entry.date) }
-  if entry.made_up is some(done) and done <= entry.date {
-    fail Problem.maintenance_in_time(entry.date)
-  }
-
-  if entry.waived is some(agreed) and agreed < entry.date {
-    fail Problem.waived_before_due(entry.date, agreed)
   }
 
   due = entry.date.day_number()

@@ -4,7 +4,7 @@ part proofs/machine
 import json { Json }
 import time { Date }
 import ./calendar { Hours }
-import ./deliveries
+import ./checks
 import ./downtime
 import ./history { History }
 import ./maintenance { Viewpoint }
@@ -65,7 +65,7 @@ pub data Coverage { warrantor: Text, status: Status }
 // `sold` is the day of the paid replacement, even after renewals.
 pub data SpareCoverage { warrantor: Text, sold: Date, status: Status }
 
-// Fails if the record contradicts itself.
+// Fails if the record contradicts itself, for the reasons in checks.stet.
 pub fn Machine.new(source: Record) -> Machine fails Problem {
   claim if succeeds { identical(result.source, source) }
   claim if succeeds {
@@ -73,7 +73,8 @@ pub fn Machine.new(source: Record) -> Machine fails Problem {
   }
 
   parts = Tree(source)
-  deliveries.refuse_early_dates(source, parts)
+  checks.refuse_early_dates(source, parts)
+  checks.refuse_unknown_spare_terms(source)
   events = History(source, parts)
   timeline = Timeline(parts, events)
   Machine { parts, events, timeline, source: proof_only(source) }

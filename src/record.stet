@@ -1,4 +1,4 @@
-// A machine's record, as the manufacturer supplies it. `Machine.new` checks that it's consistent.
+// A machine's record, as the manufacturer supplies it. checks.stet says why one may be refused.
 import json { Json }
 import time { Date }
 import ./calendar { Hours }
@@ -107,14 +107,14 @@ internal fn Record.supplier_contract(self, supplier: Supplier) -> Contract {
   }
 }
 
-// Returns the contract for a spare that's sold on the day `sold`, or none if no spares are sold.
-internal fn Record.spare_contract(self, sold: Date) -> Contract? {
-  sales = try @spare_sales
+// Returns the contract for the spare warranty that a paid replacement buys.
+internal fn Record.spare_contract(self, sale: Replacement) -> Contract {
+  sales = @spare_sales else fail Problem.paid_without_spare_sales(sale.part, sale.date)
   Contract {
     warrantor: @manufacturer,
     party: :manufacturer,
     terms: @terms_named(sales.terms),
-    delivered: sold.day_number(),
+    delivered: sale.date.day_number(),
     starts: :commissioning,
     final_limit: sales.final_limit,
   }

@@ -1,11 +1,10 @@
 // Replays the history through the tree, and keeps every state that each part has been in.
 part proofs/replay
 
-import time { Date }
 import ./calendar { Day, DayStart, period_end }
+import ./checks
 import ./downtime { Downtime }
 import ./history { Change, History, Repair, first_commissioning }
-import ./problem { Problem }
 import ./terms { Contract }
 import ./tree { Node, Position, Tree }
 import ./warranty { Occasion, Warranty, is_hours_after }
@@ -142,8 +141,8 @@ fn Timeline.commission(edit self, change: Change, parts: Tree) {
 
     if parts.nodes[part].commissioned_with > change.assembly.head { continue }
     var state = State { ..@latest(part), since: change.day }
-    if state.supplier is some(held) and held.contract.delivered > change.day {
-      fail Problem.used_before_delivery(parts.nodes[part].id, Date.from_day_number(change.day))
+    if state.supplier is some(held) {
+      checks.refuse_use_before_delivery(parts.nodes[part].id, change.day, held.contract.delivered)
     }
 
     state.enter_service(change.occasion(part))

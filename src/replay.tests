@@ -1,6 +1,7 @@
 // Checks the rules on random machines. Their warranties last a month or two, so that the events
 // often fall on the same day or on a warranty's last.
 import random { Rng }
+import time { Date }
 import ./helpers { date }
 import ./machine { Answer, Fault, Machine, PartCoverage }
 import ./model { Model }
