@@ -1,7 +1,7 @@
 // A record's events, checked against the tree and put in order.
 part proofs/history
 
-import ./calendar { Day, Hours }
+import ./calendar { Day, Hours, SmallDay }
 import ./checks
 import ./downtime { Downtime, Outage }
 import ./maintenance { Lapse }
@@ -179,8 +179,8 @@ fn lapses_of(entry: record.MissedMaintenance, parts: Tree) -> List<Lapse> {
 
   due = entry.date.day_number()
   last = entry.made_up?.day_number() else calendar.last_day
-  made_up = entry.made_up?.day_number() else (calendar.last_day + 1)
-  waived = entry.waived?.day_number() else calendar.last_day
+  made_up = entry.made_up.map(done => SmallDay(done.day_number()))
+  waived = entry.waived.map(agreed => SmallDay(agreed.day_number()))
   entry.parts.map(id => Lapse { assembly: parts.find(id), due, last, made_up, waived })
 }
 

@@ -1,12 +1,12 @@
 // Maintenance that wasn't done when it was due.
-import ./calendar { Day, DayStart }
+import ./calendar { Day, SmallDay }
 import ./terms { Party }
 import ./tree { Assembly, Position }
 
-// An assembly's maintenance was overdue from the day after `due`, up to and including `last`, when
-// it was made up or a replacement settled it. If it was never made up, `made_up` is past the
-// calendar. Without a waiver, `waived` is the calendar's last day, which no report comes after.
-pub data Lapse { assembly: Assembly, due: Day, last: Day, made_up: DayStart, waived: Day }
+// An assembly's maintenance was overdue from the day after `due`, up to and including `last`. That
+// is when it was made up or a replacement settled it, or else the calendar's last day. `made_up` is
+// kept too, since a replacement doesn't let off a warranty that enters service on the same day.
+pub data Lapse { assembly: Assembly, due: Day, last: Day, made_up: SmallDay?, waived: SmallDay? }
 
 // Whose warranty judges a fault, the day that it entered service, and the day of the report. Those
 // decide which lapses count.
@@ -15,10 +15,17 @@ pub data Viewpoint { party: Party, entered: Day, reported: Day }
 // A warranty never owes what was made up by the day that it entered service. From the day after a
 // waiver, the manufacturer treats the maintenance as never having been missed.
 pub fn Lapse.counts_for(self, view: Viewpoint) -> Bool {
-  @made_up > view.entered and (view.party is :supplier or view.reported <= @waived)
+  was_made_up = @made_up is some(done) and done <= view.entered
+  is_waived = view.party is :manufacturer and @waived is some(agreed) and agreed < view.reported
+  not was_made_up and not is_waived
 }
 
-pub spec fn is_overdue(lapses: [Lapse], part: Position, day: Int, view: Viewpoint) -> Bool {
+pub spec fn is_overdue_in_lapses(
+  lapses: [Lapse],
+  part: Position,
+  day: Int,
+  view: Viewpoint,
+) -> Bool {
   any lapse in lapses {
     lapse.assembly.has(part) and lapse.due < day <= lapse.last and lapse.counts_for(view)
   }
@@ -37,7 +44,7 @@ pub fn first_overdue(lapses: [Lapse], part: Position, first: Int, view: Viewpoin
   }
 
   claim if result is some(due) {
-    first <= view.reported and is_overdue(lapses, part, max(due + 1, first), view)
+    first <= view.reported and is_overdue_in_lapses(lapses, part, max(due + 1, first), view)
   }
 
   claim every lapse in lapses {

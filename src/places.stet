@@ -144,7 +144,7 @@ pub spec fn has_left(source: Record, fitting: Replacement, day: Int) -> Bool {
 // wasn't made up or settled by a replacement before `day`. That leaves out each entry that was made
 // up by the day the warranty entered service. The manufacturer also leaves out those that it waived
 // before the report.
-pub spec fn is_overdue(source: Record, place: Place, day: Int, view: Viewpoint) -> Bool {
+pub spec fn is_overdue_in_record(source: Record, place: Place, day: Int, view: Viewpoint) -> Bool {
   any event in source.history {
     event is :missed_maintenance(entry)
       and entry.date.day_number() < day

@@ -109,16 +109,16 @@ pub spec fn Case.heeds_maintenance(self, answer: PartCoverage) -> Bool {
   rule = @terms()?.on_missed_maintenance else return false
   today = @reported.day_number()
   match coverage.status {
-    :covered(_) => rule is :ignore or not @is_overdue(:manufacturer, today)
-    :suspended(_) => rule is :suspend and @is_overdue(:manufacturer, today)
+    :covered(_) => rule is :ignore or not @record_shows_overdue(:manufacturer, today)
+    :suspended(_) => rule is :suspend and @record_shows_overdue(:manufacturer, today)
     :voided(_) => rule is :void
-      and any day in calendar.first_day..=today { @is_overdue(:manufacturer, day) }
+      and any day in calendar.first_day..=today { @record_shows_overdue(:manufacturer, day) }
     :not_started | :expired(_) | :hours_used_up(_) => true
   }
 }
 
-pub spec fn Case.is_overdue(self, party: Party, day: Int) -> Bool {
-  places.is_overdue(@source, @place, day, @viewpoint(party))
+pub spec fn Case.record_shows_overdue(self, party: Party, day: Int) -> Bool {
+  places.is_overdue_in_record(@source, @place, day, @viewpoint(party))
 }
 
 // That of a warranty that entered service at the part's first commissioning.
@@ -199,7 +199,7 @@ pub spec fn Case.has_only_first_period(
 
   last = min(extended, @final_day())
   is_void = rules.on_missed_maintenance is :void
-    and any day in since..=today { @is_overdue(:manufacturer, day) }
+    and any day in since..=today { @record_shows_overdue(:manufacturer, day) }
   match status {
     :covered(left) => left.until.day_number() == last
       and not is_void
@@ -249,14 +249,14 @@ pub spec fn Case.is_claim_against(self, coverage: Coverage, supplier: Supplier?)
   named = supplier else return false
   coverage.warrantor == named.name and match coverage.status {
     :covered(left) => named.delivered <= @reported <= left.until
-      and (if @is_commissioned() and @is_overdue(:supplier, @reported.day_number()) {
+      and (if @is_commissioned() and @record_shows_overdue(:supplier, @reported.day_number()) {
         @source.terms.get(named.terms)?.on_missed_maintenance is some(:ignore)
       })
       and if named.final_limit is some(limit) {
         is_within(left.until, limit.months, named.delivered)
       }
     :suspended(_) =>
-      places.is_overdue(@source, @place, @reported.day_number(), @strictest_viewpoint())
+      places.is_overdue_in_record(@source, @place, @reported.day_number(), @strictest_viewpoint())
     :not_started | :expired(_) | :hours_used_up(_) | :voided(_) => true
   }
 }

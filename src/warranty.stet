@@ -3,7 +3,7 @@ import json { Json }
 import time { Date }
 import ./calendar { Day, DayStart, Hours, SmallDay, period_end }
 import ./downtime { Downtime }
-import ./maintenance { Lapse, Viewpoint, first_overdue, is_overdue }
+import ./maintenance { Lapse, Viewpoint, first_overdue, is_overdue_in_lapses }
 import ./terms { Contract, Period }
 import ./tree { Position }
 
@@ -42,8 +42,14 @@ pub type Warranty {
   claim if @service is not none { @months_end is not none }
 
 pub data Service {
-  entered: SmallDay,            // The day of the commissioning or the fitting that began it.
-  since: DayStart,              // Setbacks before this day don't bear on the warranty.
+  // The day of the commissioning or the fitting that began it, which nothing moves. Maintenance
+  // that was made up by then is never owed, though it may still have been overdue on that very day.
+  entered: SmallDay,
+
+  // The first day on which a breakdown or overdue maintenance counts. A renewal or a takeover moves
+  // it on, since the earlier setbacks are then either carried over or forgiven.
+  setbacks_from: DayStart,
+
   hours_end: Int?,              // The meter reading at which the period's hours are used up.
   final_meter: Int?,            // The same for the final limit.
   missed_earlier: Day? = none,  // The due day of maintenance missed before it was handed on.
@@ -77,7 +83,7 @@ pub fn Warranty.enter_service(edit self, at: Occasion, since: DayStart) {
       and is_hours_after(service.hours_end, @contract.terms.period.hours, at.meter)
       and is_hours_after(service.final_meter, @contract.final_limit?.hours, at.meter)
       and service.entered == at.day
-      and service.since == since
+      and service.setbacks_from == since
       and service.missed_earlier is none
   }
 
@@ -86,7 +92,7 @@ pub fn Warranty.enter_service(edit self, at: Occasion, since: DayStart) {
   @months_end = @months_end else period_end(at.day, period.months)
   @service = Service {
     entered: SmallDay(at.day),
-    since,
+    setbacks_from: since,
     hours_end: period.hours.map(hours => at.meter + hours),
     final_meter: @contract.final_limit?.hours.map(hours => at.meter + hours),
   }
@@ -124,7 +130,7 @@ pub fn Warranty.renew(edit self, at: Occasion, lost: Downtime) {
         and @months_end is some(new_end) {
       // The days lost so far are carried over, and both warranties gain the later ones.
       downtime.carrying_over_loses_nothing(
-        lost.outages, at.part, was.since, end, at.day, new_end, later.day,
+        lost.outages, at.part, was.setbacks_from, end, at.day, new_end, later.day,
       )
     }
   }
@@ -134,7 +140,7 @@ pub fn Warranty.renew(edit self, at: Occasion, lost: Downtime) {
   @months_end = max(inherited_end, period_end(at.day, period.months))
 
   edit service = @service else return
-  service.since = at.day + 1  // The days lost until now are in `inherited_end`.
+  service.setbacks_from = at.day + 1  // The days lost until now are in `inherited_end`.
   service.missed_earlier = none
   if service.hours_end is some(inherited) and period.hours is some(hours) {
     service.hours_end = max(inherited, at.meter + hours)
@@ -169,7 +175,7 @@ spec fn Warranty.is_topped_up(
     now.hours_end == was.hours_end
   }
 
-  has_months and has_hours and now.since == at.day + 1 and now.missed_earlier is none
+  has_months and has_hours and now.setbacks_from == at.day + 1 and now.missed_earlier is none
 }
 
 // Returns the warranty as it stands for `at.part` at the end of the day, for another part to carry
@@ -195,7 +201,7 @@ pub fn Warranty.handed_on(self, at: Occasion, setbacks: Setbacks) -> Warranty {
     months_end: @last_day(at, setbacks.downtime),
     service: Service {
       ..service,
-      since: at.day + 1,
+      setbacks_from: at.day + 1,
       missed_earlier: service.first_missed(setbacks.lapses, at.part, @viewpoint(service, at)),
     },
   }
@@ -231,7 +237,9 @@ pub fn Warranty.status(self, at: Occasion, setbacks: Setbacks) -> Status {
   claim if result is :suspended(blamed) | :voided(blamed) and @service is some(service) {
     due = blamed.maintenance_due.day_number()
     service.missed_earlier == due or any lapse in setbacks.lapses {
-      lapse.assembly.has(at.part) and lapse.due == due and lapse.made_up > service.entered
+      lapse.assembly.has(at.part)
+        and lapse.due == due
+        and if lapse.made_up is some(done) { done > service.entered }
     }
   }
 
@@ -276,8 +284,7 @@ pub fn Warranty.status(self, at: Occasion, setbacks: Setbacks) -> Status {
 pub proof fn waivers_do_no_harm(held: Warranty, at: Occasion, before: Setbacks, after: Setbacks) {
   require after.downtime == before.downtime, after.lapses.size == before.lapses.size
   require every index, lapse in after.lapses {
-    before.lapses[index] == lapse
-      or before.lapses[index] == Lapse { ..lapse, waived: calendar.last_day }
+    before.lapses[index] == lapse or before.lapses[index] == Lapse { ..lapse, waived: none }
   }
 
   claim if held.contract.party is :supplier { held.status(at, after) == held.status(at, before) }
@@ -287,7 +294,7 @@ pub proof fn waivers_do_no_harm(held: Warranty, at: Occasion, before: Setbacks, 
 
   if held.contract.party is :supplier and held.service is some(service) {
     view = held.viewpoint(service, at)
-    prove every first in [service.since, at.day] {
+    prove every first in [service.setbacks_from, at.day] {
       first_overdue(after.lapses, at.part, first, view)
         == first_overdue(before.lapses, at.part, first, view)
     }
@@ -298,7 +305,7 @@ pub proof fn waivers_do_no_harm(held: Warranty, at: Occasion, before: Setbacks, 
 spec fn Warranty.promised_day(self, at: Occasion, lost: Downtime) -> Int? {
   end = try @months_end
   extended = if @service is some(service) and @contract.terms.on_breakdown is :pause {
-    downtime.paused_end(lost.outages, at.part, service.since, end, at.day)
+    downtime.paused_end(lost.outages, at.part, service.setbacks_from, end, at.day)
   } else {
     end
   }
@@ -319,15 +326,15 @@ spec fn Warranty.runs_out_at(self, meter: Int) -> Bool {
 spec fn Warranty.is_suspended(self, at: Occasion, lapses: [Lapse]) -> Bool {
   @contract.terms.on_missed_maintenance is :suspend
     and @service is some(service)
-    and is_overdue(lapses, at.part, at.day, @viewpoint(service, at))
+    and is_overdue_in_lapses(lapses, at.part, at.day, @viewpoint(service, at))
 }
 
 // One overdue day since the part entered service, or was last renewed, is enough.
 spec fn Warranty.is_void(self, at: Occasion, lapses: [Lapse]) -> Bool {
   service = @service else return false
   @contract.terms.on_missed_maintenance is :void
-    and (service.missed_earlier is not none or any day in service.since..=at.day {
-      is_overdue(lapses, at.part, day, @viewpoint(service, at))
+    and (service.missed_earlier is not none or any day in service.setbacks_from..=at.day {
+      is_overdue_in_lapses(lapses, at.part, day, @viewpoint(service, at))
     })
 }
 
@@ -344,7 +351,7 @@ spec fn Warranty.is_sure_to_cover(self, at: Occasion, lapses: [Lapse]) -> Bool {
 fn Warranty.last_day(self, at: Occasion, lost: Downtime) -> Day? {
   end = try @months_end
   extended = if @service is some(service) and @contract.terms.on_breakdown is :pause {
-    lost.extend(at.part, service.since, end, at.day)
+    lost.extend(at.part, service.setbacks_from, end, at.day)
   } else {
     end
   }
@@ -374,7 +381,7 @@ fn Warranty.viewpoint(self, service: Service, at: Occasion) -> Viewpoint {
 }
 
 fn Service.first_missed(self, lapses: [Lapse], part: Position, view: Viewpoint) -> Day? {
-  @missed_earlier else first_overdue(lapses, part, @since, view)
+  @missed_earlier else first_overdue(lapses, part, @setbacks_from, view)
 }
 
 fn missed(due: Day) -> Missed { Missed { maintenance_due: Date.from_day_number(due) } }

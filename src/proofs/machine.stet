@@ -154,7 +154,7 @@ proof fn own_supplier_is_named(machine: Machine, at: Occasion, state: State, ans
 
     prove if coverage.status is :covered(_) and state.is_in_service {
       held.contract.terms.on_missed_maintenance is :ignore
-        or not maintenance.is_overdue(
+        or not maintenance.is_overdue_in_lapses(
           machine.events.setbacks.lapses,
           at.part,
           at.day,
@@ -278,8 +278,8 @@ proof fn place_is_unique(machine: Machine, part: Position) {
 
 proof fn overdue_day_matches(machine: Machine, part: Position, day: Int, view: Viewpoint) {
   require part < machine.parts.nodes.size, day <= calendar.last_day
-  claim maintenance.is_overdue(machine.events.setbacks.lapses, part, day, view)
-    == places.is_overdue(machine.source, machine.parts.nodes[part].place, day, view)
+  claim maintenance.is_overdue_in_lapses(machine.events.setbacks.lapses, part, day, view)
+    == places.is_overdue_in_record(machine.source, machine.parts.nodes[part].place, day, view)
 
   prove every lapse in machine.events.setbacks.lapses {
     machine.parts.nodes.get(lapse.assembly.head) is some(node)
@@ -293,8 +293,8 @@ proof fn overdue_day_matches(machine: Machine, part: Position, day: Int, view: V
 proof fn overdue_days_match(machine: Machine, part: Position, view: Viewpoint) {
   require part < machine.parts.nodes.size
   claim every day in calendar.first_day..=calendar.last_day {
-    maintenance.is_overdue(machine.events.setbacks.lapses, part, day, view)
-      == places.is_overdue(machine.source, machine.parts.nodes[part].place, day, view)
+    maintenance.is_overdue_in_lapses(machine.events.setbacks.lapses, part, day, view)
+      == places.is_overdue_in_record(machine.source, machine.parts.nodes[part].place, day, view)
   } by {
     overdue_day_matches(machine, part, day, view)
   }

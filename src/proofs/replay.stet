@@ -28,7 +28,9 @@ pub spec fn State.is_from(self, start: Change?) -> Bool {
   first = start else return false
   first.day <= @since
     and if @customer is some(held) {
-      keeps_first_terms(held, first) and held.service is some(service) and service.since <= @since
+      keeps_first_terms(held, first)
+        and held.service is some(service)
+        and service.setbacks_from <= @since
     }
 }
 
@@ -47,7 +49,7 @@ pub spec fn keeps_first_terms(held: Warranty, start: Change) -> Bool {
       service.hours_end is none
     })
     and service.entered == start.day
-    and service.since >= start.day
+    and service.setbacks_from >= start.day
     and service.missed_earlier is none
 }
 
@@ -63,7 +65,7 @@ pub spec fn State.is_renewed_only_by(
   service = held.service else return true
   first = start else return false
   period = held.contract.terms.period
-  is_untouched = service.since == first.day
+  is_untouched = service.setbacks_from == first.day
     and is_hours_after(service.hours_end, period.hours, first.meter)
     and if held.contract.starts is :commissioning {
       held.months_end == period_end(first.day, period.months)
@@ -91,7 +93,7 @@ pub spec fn State.has_own_supplier(
   is_named_for(@supplier?.contract, @purchase, nodes, changes, part, @since)
     and (if @supplier is some(held) {
       if held.service is some(service) {
-        service.since <= @since
+        service.setbacks_from <= @since
           and (service.entered < @since or (@is_in_service and start?.day == service.entered))
       } else {
         not @is_in_service
@@ -270,7 +272,7 @@ spec fn State.has_new_warranty(self, held: Warranty, contract: Contract, fitting
       and is_hours_after(service.hours_end, period.hours, fitting.meter)
       and is_hours_after(service.final_meter, contract.final_limit?.hours, fitting.meter)
       and service.entered == fitting.day
-      and service.since == fitting.day + 1
+      and service.setbacks_from == fitting.day + 1
       and service.missed_earlier is none
     none => not @is_in_service
   }
