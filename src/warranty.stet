@@ -208,7 +208,28 @@ pub fn Warranty.handed_on(self, at: Occasion, setbacks: Setbacks) -> Warranty {
 }
 
 pub fn Warranty.status(self, at: Occasion, setbacks: Setbacks) -> Status {
-  // Nothing is covered, or promised, past the final limit.
+  // The rule: the answer is the first reason against the part that applies. If none does, it's
+  // covered for all the days and hours that are left.
+  claim if at.day >= @contract.delivered and @promised_day(at, setbacks.downtime) is some(last) {
+    if at.day > last {
+      result is :expired(expiry) and expiry.last_day.day_number() == last
+    } else if not @has_hours_at(at.meter) {
+      result is :hours_used_up(limit) and @runs_out_at(limit.at_meter)
+    } else if @is_suspended(at, setbacks.lapses) {
+      result is :suspended(_)
+    } else if @is_void(at, setbacks.lapses) {
+      result is :voided(_)
+    } else {
+      result is :covered(left)
+        and left.until.day_number() == last
+        and if left.hours_left is some(hours) { @runs_out_at(at.meter + hours) }
+    }
+  } else {
+    result is :not_started
+  }
+
+  // Three harms are ruled out in other words. Nothing is covered, or promised, past the final
+  // limit.
   claim if result is :covered(left) { at.day <= left.until.day_number() <= @contract.final_day() }
 
   // Nor once the meter has reached the period's hours, or the final limit's.
@@ -220,20 +241,8 @@ pub fn Warranty.status(self, at: Occasion, setbacks: Setbacks) -> Status {
     }
   }
 
-  claim if result is :covered(left) {
-    @promised_day(at, setbacks.downtime) is some(last) and left.until.day_number() == last
-  }
-
-  // A maintained part is covered for as long as it has both months and hours left.
-  claim if @is_sure_to_cover(at, setbacks.lapses) { result is :covered(_) }
-
-  // Only maintenance that concerns this part, and was due before the report, is held against it,
-  // unless its warranty was already void when the assembly around it handed it on.
-  claim if result is :suspended(_) or (result is :voided(_) and @service?.missed_earlier is none) {
-    any lapse in setbacks.lapses { lapse.assembly.has(at.part) and lapse.due < at.day }
-  }
-
-  // Nor is any that was made up by the day on which the warranty entered service.
+  // The maintenance that's blamed concerns this part, or the assembly that handed the warranty on.
+  // It wasn't made up by the day on which the warranty entered service.
   claim if result is :suspended(blamed) | :voided(blamed) and @service is some(service) {
     due = blamed.maintenance_due.day_number()
     service.missed_earlier == due or any lapse in setbacks.lapses {
@@ -241,29 +250,6 @@ pub fn Warranty.status(self, at: Occasion, setbacks: Setbacks) -> Status {
         and lapse.due == due
         and if lapse.made_up is some(done) { done > service.entered }
     }
-  }
-
-  // Each answer is given exactly when its reason is the first that applies. So with no reason
-  // against it, a part is covered, even in an extension or after maintenance that was made up.
-  claim if at.day >= @contract.delivered and @promised_day(at, setbacks.downtime) is some(last) {
-    if at.day > last {
-      result is :expired(expiry) and expiry.last_day.day_number() == last
-    } else if not @has_hours_at(at.meter) {
-      result is :hours_used_up(limit) and @runs_out_at(limit.at_meter)
-    } else if @is_suspended(at, setbacks.lapses) {
-      result is :suspended(_)
-    } else if @is_void(at, setbacks.lapses) {
-      result is :voided(_)
-    } else {
-      result is :covered(_)
-    }
-  } else {
-    result is :not_started
-  }
-
-  // It promises all the hours that are left.
-  claim if result is :covered(left) and left.hours_left is some(hours) {
-    @runs_out_at(at.meter + hours)
   }
 
   if at.day < @contract.delivered { return :not_started }
@@ -336,16 +322,6 @@ spec fn Warranty.is_void(self, at: Occasion, lapses: [Lapse]) -> Bool {
     and (service.missed_earlier is not none or any day in service.setbacks_from..=at.day {
       is_overdue_in_lapses(lapses, at.part, day, @viewpoint(service, at))
     })
-}
-
-spec fn Warranty.is_sure_to_cover(self, at: Occasion, lapses: [Lapse]) -> Bool {
-  service = @service else return false
-  end = @months_end else return false
-  @contract.delivered <= at.day <= min(end, @contract.final_day())
-    and (if service.hours_end is some(limit) { at.meter < limit })
-    and (if service.final_meter is some(limit) { at.meter < limit })
-    and service.missed_earlier is none
-    and not any lapse in lapses { lapse.assembly.has(at.part) and lapse.due < at.day }
 }
 
 fn Warranty.last_day(self, at: Occasion, lost: Downtime) -> Day? {
