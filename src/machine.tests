@@ -1,82 +1,17 @@
-import ./helpers { cartoner, covered, date, expired, one_year }
-import ./record {
-  Billing, SpareSales, Breakdown, Commissioning, Event, MissedMaintenance, Replacement, Supplier,
+import ./fixtures {
+  against_zahnwerk, cartoner, cartoner_with_sales, new_wrapper, one_year, commission_separately,
+  set_supplier, set_terms, spare_of, strict, whole_cartoner, wrapper, wrapper_with_supplier,
+  zahnwerk,
 }
-import ./terms { Period, ReplacementRule, Start, Terms }
-import ./warranty { HourLimit, Missed }
-
-fn commissioning(part: Str, on: Str, hours: Hours) -> Event {
-  :commissioning(Commissioning { date: date(on), part, hours })
+import ./helpers {
+  ask, breakdown, commissioning, covered, customer, date, expired, missed, paid, purchase, reading,
+  replacement, supplier, suspended, used_up, voided,
 }
-
-fn reading(on: Str, hours: Hours) -> Event { :reading(Reading { date: date(on), hours }) }
-
-fn breakdown(stopped: Str, first: Str, last: Str?) -> Event {
-  :breakdown(Breakdown { date: date(first), last_day: last.map(date), stopped })
-}
-
-fn replacement(
-  part: Str,
-  on: Str,
-  hours: Hours,
-  reported: Str? = none,
-  bought: Supplier? = none,
-  billing: Billing? = none,
-) -> Event {
-  :replacement(Replacement {
-    date: date(on),
-    part,
-    hours,
-    reported: reported.map(date),
-    supplier: bought,
-    billing,
-  })
-}
-
-fn missed(parts: List<Text>, due: Str, made_up: Str? = none, waived: Str? = none) -> Event {
-  :missed_maintenance(MissedMaintenance {
-    date: date(due),
-    parts,
-    made_up: made_up.map(date),
-    waived: waived.map(date),
-  })
-}
-
-fn suspended(due: Str) -> Status { :suspended(Missed { maintenance_due: date(due) }) }
-fn voided(due: Str) -> Status { :voided(Missed { maintenance_due: date(due) }) }
-
-const strict = Terms { ..one_year, on_missed_maintenance: :void }
-
-// The cartoner, commissioned on 2025-03-10, and then with these events.
-fn running(events: List<Event>, standard: Terms = one_year) -> Record {
-  Record { ..cartoner(standard), history: [commissioning("cartoner", "2025-03-10", 0)] + events }
-}
-
-fn ask(source: Record, part: Str, on: Str, hours: Hours? = none) -> PartCoverage {
-  Machine(source).coverage(Fault { reported: date(on), part, hours }).parts[0]
-}
-
-fn customer(source: Record, part: Str, on: Str, hours: Hours? = none) -> Status? {
-  ask(source, part, on, hours).customer?.status
-}
-
-fn supplier(source: Record, part: Str, on: Str) -> Status? {
-  ask(source, part, on).supplier?.status
-}
-
-fn purchase(name: Str, delivered: Str, starts: Start, terms_name: Str = "standard") -> Supplier {
-  Supplier { name, terms: terms_name, delivered: date(delivered), starts }
-}
-
-// The supplier's 12 months on the gearbox end on 2025-11-20.
-fn with_bought_gearbox(events: List<Event>, standard: Terms = one_year) -> Record {
-  var source = running(events, standard)
-  source.machine.parts[0].supplier = purchase("Gears", "2024-11-20", :delivery)
-  source
-}
+import ./record { Billing, Event, SpareSales, Supplier }
+import ./terms { Period, ReplacementRule, Terms }
 
 test "commissioning starts each part's own terms" {
-  source = running([])
+  source = wrapper([])
   expect customer(source, "bearing", "2025-03-09") == :not_started
   expect customer(source, "bearing", "2025-03-10") == covered("2026-03-10", 4000)
   expect customer(source, "seal", "2025-03-10") == covered("2025-06-10", none)
@@ -85,36 +20,36 @@ test "commissioning starts each part's own terms" {
 }
 
 test "commissioning a machine again doesn't restart it" {
-  source = running([commissioning("cartoner", "2025-09-01", 1000)])
+  source = wrapper([commissioning("wrapper", "2025-09-01", 1000)])
   expect customer(source, "gearbox", "2025-10-01") == covered("2026-03-10", 3000)
 }
 
 test "a part's first commissioning counts, even if its assembly follows on the same day" {
-  var source = cartoner()
+  var source = new_wrapper()
   source.history = [
     commissioning("gearbox", "2025-03-10", 2),
-    commissioning("cartoner", "2025-03-10", 9),
+    commissioning("wrapper", "2025-03-10", 9),
   ]
   expect customer(source, "bearing", "2025-03-11") == covered("2026-03-10", 3993)
   expect customer(source, "labeller", "2025-03-11") == covered("2026-03-10", 4000)
 }
 
 test "an assembly that's commissioned separately waits for its own day" {
-  var source = running([commissioning("gearbox", "2025-09-01", 1000)])
-  source.machine.parts[0].commissioned_separately = true
+  var source = wrapper([commissioning("gearbox", "2025-09-01", 1000)])
+  commission_separately(edit source, "gearbox")
   expect customer(source, "bearing", "2025-08-31") == :not_started
   expect customer(source, "bearing", "2025-10-01") == covered("2026-09-01", 4000)
   expect customer(source, "labeller", "2025-10-01") == covered("2026-03-10", 3000)
 }
 
 test "hours are those last read by the day of the report" {
-  source = running([reading("2025-12-01", 4100), reading("2025-11-01", 3900)])
+  source = wrapper([reading("2025-12-01", 4100), reading("2025-11-01", 3900)])
   expect customer(source, "gearbox", "2025-11-30") == covered("2026-03-10", 100)
-  expect customer(source, "gearbox", "2025-12-01") == :hours_used_up(HourLimit { at_meter: 4000 })
+  expect customer(source, "gearbox", "2025-12-01") == used_up(4000)
 }
 
 test "the engineer's own reading comes first, unless it's below an earlier day's" {
-  source = running([reading("2025-12-01", 4010), reading("2025-11-01", 3900)])
+  source = wrapper([reading("2025-12-01", 4010), reading("2025-11-01", 3900)])
   expect customer(source, "gearbox", "2025-12-01", hours: 3995) == covered("2026-03-10", 5)
   expect customer(source, "gearbox", "2025-12-01", hours: 399) fails :meter_runs_backward(
     _,
@@ -124,19 +59,19 @@ test "the engineer's own reading comes first, unless it's below an earlier day's
 }
 
 test "a history that can't have happened is refused" {
-  expect Machine(running([reading("2025-03-09", 5)])) fails :meter_runs_backward(_, 0, 5)
-  expect Machine(running([commissioning("wheel", "2025-04-01", 0)])) fails :unknown_part("wheel")
-  expect Machine(running([commissioning("seal", "2025-01-14", 0)])) fails :used_before_delivery(
+  expect Machine(wrapper([reading("2025-03-09", 5)])) fails :meter_runs_backward(_, 0, 5)
+  expect Machine(wrapper([commissioning("wheel", "2025-04-01", 0)])) fails :unknown_part("wheel")
+  expect Machine(wrapper([commissioning("seal", "2025-01-14", 0)])) fails :used_before_delivery(
     "seal",
     _,
   )
 }
 
 test "overlapping breakdowns count each day once, even in different assemblies" {
-  source = running([
+  source = wrapper([
     breakdown("gearbox", "2025-05-08", "2025-05-15"),
-    breakdown("cartoner", "2025-05-01", "2025-05-10"),
-    breakdown("cartoner", "2025-05-01", "2025-05-10"),
+    breakdown("wrapper", "2025-05-01", "2025-05-10"),
+    breakdown("wrapper", "2025-05-01", "2025-05-10"),
     breakdown("bearing", "2025-05-03", "2025-05-04"),
   ])
   expect customer(source, "bearing", "2025-06-01") == covered("2026-03-25", 4000)
@@ -144,28 +79,28 @@ test "overlapping breakdowns count each day once, even in different assemblies" 
 }
 
 test "only the days lost by the day of the report count" {
-  source = running([breakdown("cartoner", "2025-05-01", each(none, "2025-05-20", "9999-12-31"))])
+  source = wrapper([breakdown("wrapper", "2025-05-01", each(none, "2025-05-20", "9999-12-31"))])
   expect customer(source, "gearbox", "2025-04-30") == covered("2026-03-10", 4000)
   expect customer(source, "gearbox", "2025-05-03") == covered("2026-03-13", 4000)
 }
 
 test "a breakdown on the last day extends a warranty, and one a day later doesn't revive it" {
-  in_time = running([breakdown("cartoner", "2026-03-10", "2026-03-19")])
+  in_time = wrapper([breakdown("wrapper", "2026-03-10", "2026-03-19")])
   expect customer(in_time, "gearbox", "2026-03-20") == covered("2026-03-20", 4000)
-  too_late = running([breakdown("cartoner", "2026-03-11", "2026-03-19")])
+  too_late = wrapper([breakdown("wrapper", "2026-03-11", "2026-03-19")])
   expect customer(too_late, "gearbox", "2026-03-11") == expired("2026-03-10")
 }
 
 test "a breakdown during an extension extends it again" {
-  source = running([
-    breakdown("cartoner", "2025-05-01", "2025-05-10"),
-    breakdown("cartoner", "2026-03-15", "2026-03-16"),
+  source = wrapper([
+    breakdown("wrapper", "2025-05-01", "2025-05-10"),
+    breakdown("wrapper", "2026-03-15", "2026-03-16"),
   ])
   expect customer(source, "gearbox", "2026-04-01") == expired("2026-03-22")
 }
 
 test "terms may keep running through a breakdown" {
-  source = running([breakdown("cartoner", "2025-05-01", none)], Terms {
+  source = wrapper([breakdown("wrapper", "2025-05-01", none)], Terms {
     ..one_year,
     on_breakdown: :keep_running,
   })
@@ -174,13 +109,13 @@ test "terms may keep running through a breakdown" {
 }
 
 test "a breakdown that never ends stops at the final limit" {
-  source = running([breakdown("cartoner", "2025-05-01", none)])
+  source = wrapper([breakdown("wrapper", "2025-05-01", none)])
   expect customer(source, "gearbox", "2027-01-15") == covered("2027-01-15", 4000)
   expect customer(source, "gearbox", each("2027-01-16", "9999-12-31")) == expired("2027-01-15")
 }
 
 test "a breakdown can't end before it begins" {
-  expect Machine(running([
+  expect Machine(wrapper([
     breakdown("seal", "2025-05-02", "2025-05-01"),
   ])) fails :breakdown_ends_early(_)
 }
@@ -194,30 +129,30 @@ test "a new part inherits, restarts or is topped up, as the terms direct" {
     (ReplacementRule.at_least(Period { months: 1, hours: 500 }), covered("2026-03-10", 1000)),
   )
   source =
-    running([replacement("gearbox", "2026-01-05", 3000)], Terms { ..one_year, on_replacement })
+    wrapper([replacement("gearbox", "2026-01-05", 3000)], Terms { ..one_year, on_replacement })
   expect customer(source, "gearbox", "2026-01-06") == expected
 }
 
 test "replacing an assembly renews the parts inside it, and no others" {
-  source = running([replacement("gearbox", "2026-01-05", 3000)])
+  source = wrapper([replacement("gearbox", "2026-01-05", 3000)])
   expect customer(source, "seal", "2026-01-06") == covered("2026-04-05", none)
-  expect customer(source, each("cartoner", "labeller"), "2026-01-06") == covered("2026-03-10", 1000)
+  expect customer(source, each("wrapper", "labeller"), "2026-01-06") == covered("2026-03-10", 1000)
 }
 
 test "a fault on the day of a replacement is the old part's" {
-  source = running([replacement("gearbox", "2026-01-05", 3000)])
+  source = wrapper([replacement("gearbox", "2026-01-05", 3000)])
   expect customer(source, "seal", "2026-01-05") == expired("2025-06-10")
 }
 
 test "a replacement is under warranty if its fault was reported in time" {
-  in_time = running([replacement("seal", "2025-07-01", 500, reported: "2025-06-10")])
+  in_time = wrapper([replacement("seal", "2025-07-01", 500, reported: "2025-06-10")])
   expect customer(in_time, "seal", "2025-07-02") == covered("2025-10-01", none)
-  too_late = running([replacement("seal", "2025-07-01", 500, reported: "2025-06-11")])
+  too_late = wrapper([replacement("seal", "2025-07-01", 500, reported: "2025-06-11")])
   expect customer(too_late, "seal", "2025-07-02") == expired("2025-06-10")
 }
 
 test "hours that are run while waiting for the spare don't cost the claim" {
-  source = running([
+  source = wrapper([
     reading("2025-12-01", 3990),
     replacement("gearbox", "2025-12-09", 4100, reported: "2025-12-01"),
   ])
@@ -225,23 +160,23 @@ test "hours that are run while waiting for the spare don't cost the claim" {
 }
 
 test "a repair on the day of the report doesn't cost the claim either" {
-  source = running([reading("2025-12-01", 3995), replacement("gearbox", "2025-12-01", 4002)])
+  source = wrapper([reading("2025-12-01", 3995), replacement("gearbox", "2025-12-01", 4002)])
   expect customer(source, "gearbox", "2025-12-01") == covered("2026-03-10", 5)
   expect customer(source, "gearbox", "2025-12-02") == covered("2026-12-01", 4000)
 }
 
 test "a stale reading renews nothing if the hours must have run out before the report" {
-  source = running([replacement("gearbox", "2026-01-05", 7000, reported: "2026-01-04")])
-  expect customer(source, "gearbox", "2026-01-06") == :hours_used_up(HourLimit { at_meter: 4000 })
+  source = wrapper([replacement("gearbox", "2026-01-05", 7000, reported: "2026-01-04")])
+  expect customer(source, "gearbox", "2026-01-06") == used_up(4000)
 }
 
 test "no later reading undoes a renewal, or overrules the reading at the report" {
   repair = replacement("gearbox", "2026-01-05", 3990, reported: "2026-01-04")
-  expect customer(running([repair, reading("2026-01-06", 7000)]), "gearbox", "2026-01-06")
+  expect customer(wrapper([repair, reading("2026-01-06", 7000)]), "gearbox", "2026-01-06")
     == covered("2027-01-05", 990)
 
   leap = replacement("gearbox", "2026-01-05", 7000, reported: "2026-01-04")
-  expect customer(running([reading("2026-01-04", 3990), leap]), "gearbox", "2026-01-06")
+  expect customer(wrapper([reading("2026-01-04", 3990), leap]), "gearbox", "2026-01-06")
     == covered("2027-01-05", 4000)
 }
 
@@ -251,7 +186,7 @@ test "the true hours bound a renewal" (reported: u8, wait: u8, pace: u8, is_nons
   stopped = Int(reported) + 1 + Int(wait) % 30
   fitted = stopped + Int(wait) / 30
   hours = daily * (stopped + 1)
-  source = with_bought_gearbox([
+  source = wrapper_with_supplier([
     reading(day_in_service(stopped), hours),
     replacement("gearbox", day_in_service(fitted), hours, reported: day_in_service(reported)),
   ])
@@ -270,28 +205,28 @@ fn day_in_service(offset: Int) -> Text {
 }
 
 test "an assembly that isn't covered restarts nothing inside it" {
-  source = running([replacement("knife", "2025-05-01", 500)])
+  source = wrapper([replacement("knife", "2025-05-01", 500)])
   expect customer(source, "holder", "2025-05-02") == covered("2025-06-10", none)
 }
 
 test "a restarted warranty gains only the days lost after the replacement" {
-  source = running([
-    breakdown("cartoner", "2025-05-01", "2025-05-12"),
+  source = wrapper([
+    breakdown("wrapper", "2025-05-01", "2025-05-12"),
     replacement("gearbox", "2025-05-10", 0),
   ])
   expect customer(source, "gearbox", "2025-06-01") == covered("2026-05-12", 4000)
 }
 
 test "a restart keeps an extension that's worth more" {
-  source = running([
-    breakdown("cartoner", "2025-03-10", "2025-04-10"),
+  source = wrapper([
+    breakdown("wrapper", "2025-03-10", "2025-04-10"),
     replacement("seal", "2025-04-10", 0),
   ])
   expect customer(source, "seal", "2025-06-01") == covered("2025-07-12", none)
 }
 
 test "a chain of replacements stops at the final limit, in months and in hours" {
-  var source = running([
+  var source = wrapper([
     replacement("gearbox", "2026-01-05", 3000),
     replacement("gearbox", "2026-12-01", 6000),
   ])
@@ -301,7 +236,7 @@ test "a chain of replacements stops at the final limit, in months and in hours" 
 }
 
 test "a replacement on the calendar's last day" {
-  var source = running([replacement("gearbox", "9999-12-31", 0)], Terms {
+  var source = wrapper([replacement("gearbox", "9999-12-31", 0)], Terms {
     ..one_year,
     period: Period { months: 120_000 },
   })
@@ -311,26 +246,26 @@ test "a replacement on the calendar's last day" {
 }
 
 test "a replacement can't come before its report" {
-  source = running([replacement("seal", "2025-05-01", 0, reported: "2025-05-02")])
+  source = wrapper([replacement("seal", "2025-05-01", 0, reported: "2025-05-02")])
   expect Machine(source) fails :replaced_before_report("seal", _)
 }
 
 test "missed maintenance affects its assemblies, and nothing above or beside them" {
-  source = running([missed(["gearbox", "knife"], "2025-05-01")])
+  source = wrapper([missed(["gearbox", "knife"], "2025-05-01")])
   expect customer(source, each("gearbox", "bearing", "holder"), "2025-05-02")
     == suspended("2025-05-01")
-  expect customer(source, each("cartoner", "labeller"), "2025-05-02") == covered("2026-03-10", 4000)
+  expect customer(source, each("wrapper", "labeller"), "2025-05-02") == covered("2026-03-10", 4000)
 }
 
 test "a suspension lasts from after the due day through the day it's made up, and adds no days" {
-  source = running([missed(["gearbox"], "2025-05-01", made_up: "2025-06-01")])
+  source = wrapper([missed(["gearbox"], "2025-05-01", made_up: "2025-06-01")])
   expect customer(source, "gearbox", each("2025-05-01", "2025-06-02"))
     == covered("2026-03-10", 4000)
   expect customer(source, "gearbox", each("2025-05-02", "2025-06-01")) == suspended("2025-05-01")
 }
 
 test "terms may ignore missed maintenance" {
-  source = running([missed(["gearbox"], "2025-05-01")], Terms {
+  source = wrapper([missed(["gearbox"], "2025-05-01")], Terms {
     ..one_year,
     on_missed_maintenance: :ignore,
   })
@@ -343,7 +278,7 @@ test "neither making it up nor a later replacement brings back a voided warranty
     missed(["gearbox"], "2025-05-01", made_up: "2025-05-02"),
     replacement("gearbox", "2025-06-01", 0),
   ]
-  expect customer(running(events, strict), "gearbox", "2025-07-01") == voided("2025-05-01")
+  expect customer(wrapper(events, strict), "gearbox", "2025-07-01") == voided("2025-05-01")
 }
 
 test "a new assembly doesn't owe the old one's maintenance, but a new part in the old one does" {
@@ -353,29 +288,29 @@ test "a new assembly doesn't owe the old one's maintenance, but a new part in th
     missed(["gearbox"], "2025-05-01"),
     replacement(replaced, "2025-06-01", 0, reported: "2025-04-28"),
   ]
-  expect customer(running(events, strict), "bearing", "2025-07-01") == expected
+  expect customer(wrapper(events, strict), "bearing", "2025-07-01") == expected
 }
 
 test "maintenance that wasn't late, or concerns nothing, is refused" {
-  expect Machine(running([
+  expect Machine(wrapper([
     missed(["seal"], "2025-05-01", "2025-05-01"),
   ])) fails :maintenance_in_time(_)
-  expect Machine(running([missed([], "2025-05-01")])) fails :maintenance_without_parts(_)
+  expect Machine(wrapper([missed([], "2025-05-01")])) fails :maintenance_without_parts(_)
 }
 
 test "a supplier's months may run from its delivery, and end before the customer's" {
-  source = with_bought_gearbox([])
+  source = wrapper_with_supplier([])
   expect supplier(source, "bearing", "2024-11-19") == :not_started
   expect supplier(source, "bearing", "2025-02-01") == covered("2025-11-20", none)
   expect supplier(source, "bearing", "2025-11-20") == covered("2025-11-20", 4000)
   expect supplier(source, "bearing", "2025-11-21") == expired("2025-11-20")
-  expect supplier(source, each("cartoner", "labeller"), "2025-11-20") is none
+  expect supplier(source, each("wrapper", "labeller"), "2025-11-20") is none
 }
 
 test "a replacement renews the supplier's warranty only if that covered the fault" {
   (reported, expected) =
     each(("2025-11-20", covered("2026-12-01", 4000)), ("2025-11-21", expired("2025-11-20")))
-  source = with_bought_gearbox([replacement("gearbox", "2025-12-01", 0, reported)])
+  source = wrapper_with_supplier([replacement("gearbox", "2025-12-01", 0, reported)])
   expect supplier(source, "bearing", "2025-12-02") == expected
   expect customer(source, "bearing", "2025-12-02") == covered("2026-12-01", 4000)
 }
@@ -386,7 +321,7 @@ test "a bought spare's warranty can outlast the customer's, but not its own fina
     final_limit: Period { months: 15 },
   }
 
-  source = with_bought_gearbox([replacement("gearbox", "2026-12-01", 0, bought: spare)])
+  source = wrapper_with_supplier([replacement("gearbox", "2026-12-01", 0, bought: spare)])
   expect ask(source, "bearing", "2027-02-01").supplier
     == Coverage { warrantor: "Cogs", status: covered("2027-09-01", 4000) }
   expect customer(source, "bearing", "2027-02-01") == expired("2026-03-10")
@@ -394,7 +329,7 @@ test "a bought spare's warranty can outlast the customer's, but not its own fina
 
 test "each spare of a pair has a warranty of its own" {
   pair = purchase("Zahnwerk", "2026-01-10", :commissioning, "bought-in")
-  source = sample_with([
+  source = cartoner([
     replacement("gearbox", "2026-02-01", 3000, bought: pair),
     replacement("gearbox", "2026-08-01", 5000, bought: pair),
   ])
@@ -407,7 +342,7 @@ test "a report on one spare of a pair doesn't renew the other's warranty" {
   (reported, until) =
     each(("2026-07-25", "2028-08-01"), ("2026-08-01", "2028-08-01"), ("2026-08-02", "2028-09-01"))
   pair = purchase("Zahnwerk", "2026-01-10", :commissioning, "bought-in")
-  source = sample_with([
+  source = cartoner([
     replacement("gearbox", "2026-02-01", 3000, bought: pair),
     replacement("gearbox", "2026-08-01", 5000, bought: pair),
     replacement("gearbox", "2026-09-01", 5200, reported),
@@ -416,7 +351,7 @@ test "a report on one spare of a pair doesn't renew the other's warranty" {
 }
 
 test "a report on the original part doesn't renew a spare from the same delivery" {
-  source = sample_with([
+  source = cartoner([
     replacement("gearbox", "2026-08-01", 5000, bought: zahnwerk("2024-11-20")),
     replacement("gearbox", "2026-09-01", 5200, reported: "2026-07-25"),
   ])
@@ -425,19 +360,19 @@ test "a report on the original part doesn't renew a spare from the same delivery
 
 test "what happened while a spare was on the shelf neither extends nor voids its warranty" {
   events: List<Event> = [
-    missed(["cartoner"], "2025-05-01", made_up: "2025-05-05"),
-    breakdown("cartoner", "2025-05-20", "2025-06-01"),
+    missed(["wrapper"], "2025-05-01", made_up: "2025-05-05"),
+    breakdown("wrapper", "2025-05-20", "2025-06-01"),
     replacement("gearbox", "2025-06-01", 0, bought: purchase("Cogs", "2025-04-01", :delivery)),
   ]
-  expect supplier(with_bought_gearbox(events, strict), "gearbox", "2025-07-01")
+  expect supplier(wrapper_with_supplier(events, strict), "gearbox", "2025-07-01")
     == covered("2026-04-01", 4000)
 }
 
 test "a claim against another supplier leaves with the old assembly" {
-  source = with_bought_gearbox([
+  source = wrapper_with_supplier([
     replacement("bearing", "2025-05-01", 0, bought: purchase("Rolls", "2025-04-01", :delivery)),
     replacement("gearbox", "2025-06-01", 0),
-    replacement("cartoner", "2025-07-01", 0),
+    replacement("wrapper", "2025-07-01", 0),
   ])
   expect ask(source, "bearing", "2025-05-02").supplier?.warrantor == "Rolls"
   expect ask(source, "bearing", "2025-06-02").supplier
@@ -457,46 +392,30 @@ test "a part that takes over its assembly's claim takes it as it stands" {
     setback,
     replacement("gearbox", "2025-06-01", 0),
   ]
-  source = with_bought_gearbox(events, Terms { ..strict, on_replacement: :inherit })
+  source = wrapper_with_supplier(events, Terms { ..strict, on_replacement: :inherit })
   expect supplier(source, "bearing", "2025-06-02") == expected
 }
 
 test "a supplier's shorter terms for an inner part survive the assembly's replacement" {
-  var source = with_bought_gearbox([replacement("gearbox", "2025-06-01", 0)])
-  source.machine.parts[0].parts[1].supplier = purchase("Gears", "2024-11-20", :delivery, "short")
+  var source = wrapper_with_supplier([replacement("gearbox", "2025-06-01", 0)])
+  set_supplier(edit source, "seal", purchase("Gears", "2024-11-20", :delivery, "short"))
   expect supplier(source, "seal", "2025-06-02") == covered("2025-09-01", none)
 }
 
 test "an entry for an inner part names its supplier, wherever it's listed on that day" {
-  source = with_bought_gearbox([
+  source = wrapper_with_supplier([
     replacement("bearing", "2025-06-01", 0, bought: purchase("Rolls", "2025-04-01", :delivery)),
     replacement("gearbox", "2025-06-01", 0),
   ])
   expect ask(source, "bearing", "2025-06-02").supplier?.warrantor == "Rolls"
 }
 
-const sample: Str = embed "../examples/cartoner.json"
-
-// The sample machine, commissioned on 2025-03-10 at 40 h, and then with these events.
-fn sample_with(events: List<Event>) -> Record {
-  source = Record.from_json(sample)
-  Record { ..source, history: [source.history[0]] + events }
-}
-
-fn zahnwerk(delivered: Str, terms_name: Str = "bought-in") -> Supplier {
-  purchase("Zahnwerk", delivered, :delivery, terms_name)
-}
-
-fn against_zahnwerk(until: Str) -> Coverage {
-  Coverage { warrantor: "Zahnwerk", status: covered(until, none) }
-}
-
 // The drive has expired when it's replaced, though the gearbox inside it hasn't.
 fn with_expired_drive(inner: Event) -> Record {
   drive = replacement("drive", "2026-10-16", 6200)
-  var source = sample_with(if each(true, false) { [drive, inner] } else { [inner, drive] })
-  source.machine.parts[0].terms = "short"
-  source.machine.parts[0].parts[0].terms = "standard"
+  var source = cartoner(if each(true, false) { [drive, inner] } else { [inner, drive] })
+  set_terms(edit source, "drive", "short")
+  set_terms(edit source, "gearbox", "standard")
   source
 }
 
@@ -535,7 +454,7 @@ test "an entry inside a replaced assembly is checked like any other" {
 }
 
 test "a spare leaves with its assembly, even if it was fitted earlier that day" {
-  source = with_bought_gearbox([
+  source = wrapper_with_supplier([
     replacement("bearing", "2025-06-01", 100, bought: purchase("Rolls", "2025-05-01", :delivery)),
     replacement("gearbox", "2025-06-01", 108, bought: purchase("Cogs", "2025-04-01", :delivery)),
   ])
@@ -545,7 +464,7 @@ test "a spare leaves with its assembly, even if it was fitted earlier that day" 
 
 // The bearing is replaced by `spare`, and later the whole gearbox.
 fn with_old_spare(spare: Supplier) -> Record {
-  sample_with([
+  cartoner([
     replacement("bearing", "2025-06-01", 800, bought: spare),
     replacement("gearbox", "2026-10-16", 6200),
   ])
@@ -560,10 +479,10 @@ test "a spare's claim ends with its assembly, even if both are from one supplier
 
 test "a spare that has left doesn't take a new part past its assembly's final limit" {
   var source = with_old_spare(zahnwerk("2025-05-20"))
-  source.machine.parts[0].parts[0].supplier = Supplier {
+  set_supplier(edit source, "gearbox", Supplier {
     ..zahnwerk("2024-11-20"),
     final_limit: Period { months: 30 },
-  }
+  })
 
   answer = ask(source, each("gearbox", "bearing"), "2027-01-07")
   expect answer.customer?.status == covered("2027-07-15", 4000)
@@ -571,7 +490,7 @@ test "a spare that has left doesn't take a new part past its assembly's final li
 }
 
 test "a spare for the replaced assembly, or for one around it, carries on under its own terms" {
-  source = sample_with([
+  source = cartoner([
     replacement(
       each("gearbox", "drive"),
       "2025-06-01",
@@ -585,26 +504,26 @@ test "a spare for the replaced assembly, or for one around it, carries on under 
 }
 
 test "a spare's claim that a part has taken over still ends with the assembly around the spare" {
-  var source = sample_with([
+  var source = cartoner([
     replacement("gearbox", "2025-06-01", 800, bought: zahnwerk("2025-05-20", "short")),
     replacement("bearing", "2025-07-01", 900, bought: purchase("Rolls", "2025-06-20", :delivery)),
     replacement("gearbox", "2025-08-01", 1000),
     replacement("drive", "2026-10-16", 6200),
   ])
-  source.machine.parts[0].supplier = zahnwerk("2024-11-20")
+  set_supplier(edit source, "drive", zahnwerk("2024-11-20"))
   expect ask(source, each("gearbox", "bearing"), "2027-01-07").supplier
     == against_zahnwerk("2028-10-16")
 }
 
 test "the tree's terms for an inner part don't come back once a spare has taken their place" {
   var source = with_old_spare(zahnwerk("2025-05-20", "standard"))
-  source.machine.parts[0].parts[0].parts[0].supplier = zahnwerk("2024-11-20", "short")
+  set_supplier(edit source, "bearing", zahnwerk("2024-11-20", "short"))
   expect ask(source, "bearing", "2027-01-07").supplier == against_zahnwerk("2028-10-16")
 }
 
 test "a report on a spare that left with its assembly renews nothing from the same delivery" {
   delivery = zahnwerk("2024-11-20")
-  source = sample_with([
+  source = cartoner([
     replacement("bearing", "2025-06-01", 800, bought: delivery),
     replacement("gearbox", "2026-02-01", 3000),
     replacement("bearing", "2026-08-01", 5000, reported: each("2026-01-20", "2026-02-01")),
@@ -613,7 +532,7 @@ test "a report on a spare that left with its assembly renews nothing from the sa
 }
 
 test "a claim against the old supplier doesn't renew the new one's warranty" {
-  source = with_bought_gearbox([
+  source = wrapper_with_supplier([
     replacement("gearbox", "2025-05-01", 0, bought: purchase("Cogs", "2025-04-01", :delivery)),
     replacement("gearbox", "2025-06-01", 0, reported: "2025-04-20"),
   ])
@@ -622,26 +541,12 @@ test "a claim against the old supplier doesn't renew the new one's warranty" {
 
 test "a part can't be put to use before its supplier delivers it" {
   late = purchase("Cogs", "2025-06-02", :delivery)
-  expect Machine(running([
+  expect Machine(wrapper([
     replacement("seal", "2025-06-01", 0, bought: late),
   ])) fails :used_before_delivery("seal", _)
-  var source = running([])
-  source.machine.parts[0].supplier = late
+  var source = wrapper([])
+  set_supplier(edit source, "gearbox", late)
   expect Machine(source) fails :used_before_delivery("gearbox", _)
-}
-
-// The sample machine, whose spares are sold with 12 months or 4000 h, and at most 18 months.
-fn selling_spares(events: List<Event>) -> Record {
-  var source = sample_with(events)
-  source.terms["spares"] = strict
-  source.spare_sales = SpareSales { terms: "spares", final_limit: Period { months: 18 } }
-  source
-}
-
-fn paid(part: Str, on: Str, hours: Hours) -> Event { replacement(part, on, hours, billing: :paid) }
-
-fn spare_of(sold: Str, status: Status) -> SpareCoverage? {
-  SpareCoverage { warrantor: "Kessler Pack", sold: date(sold), status }
 }
 
 fn parts_with_spares(source: Record, on: Str) -> List<Text> {
@@ -651,7 +556,7 @@ fn parts_with_spares(source: Record, on: Str) -> List<Text> {
 
 test "a billed replacement leaves the machine's warranty as it was, and renews the supplier's" {
   billing: Billing? = each(none, :goodwill, :paid)
-  source = selling_spares([replacement("gearbox", "2026-10-16", 6200, billing: billing)])
+  source = cartoner_with_sales([replacement("gearbox", "2026-10-16", 6200, billing: billing)])
   answer = ask(source, each("gearbox", "bearing"), "2027-06-01")
   expect answer.supplier == against_zahnwerk("2028-10-16")
   expect answer.customer?.status
@@ -661,7 +566,7 @@ test "a billed replacement leaves the machine's warranty as it was, and renews t
 }
 
 test "a billed replacement settles overdue maintenance" {
-  source = selling_spares([
+  source = cartoner_with_sales([
     missed(["gluer"], "2026-04-01"),
     replacement("gluer", "2026-05-01", 4000, billing: each(Billing.all)),
   ])
@@ -671,14 +576,12 @@ test "a billed replacement settles overdue maintenance" {
 
 test "paying needs spare_sales, even for an excluded part, and goodwill doesn't" {
   part = each("gearbox", "nozzle")
-  expect Machine(sample_with([paid(part, "2027-04-01", 7500)])) fails :paid_without_spare_sales(
-    _, _,
-  )
-  _ = Machine(sample_with([replacement(part, "2027-04-01", 7500, billing: :goodwill)]))
+  expect Machine(cartoner([paid(part, "2027-04-01", 7500)])) fails :paid_without_spare_sales(_, _)
+  _ = Machine(cartoner([replacement(part, "2027-04-01", 7500, billing: :goodwill)]))
 }
 
 test "spare_sales has to name known terms, even if nothing was paid for" {
-  var source = selling_spares([])
+  var source = cartoner_with_sales([])
   source.spare_sales = SpareSales { terms: "nope", final_limit: Period { months: 18 } }
   expect Machine(source) fails :unknown_terms("nope")
 }
@@ -686,7 +589,7 @@ test "spare_sales has to name known terms, even if nothing was paid for" {
 test "two entries for one part need the same billing, even inside a larger job" {
   first: Billing? = each(none, :goodwill, :paid)
   second: Billing? = each(none, :goodwill, :paid)
-  source = selling_spares([
+  source = cartoner_with_sales([
     replacement("gearbox", "2027-04-01", 7500, billing: first),
     replacement(each("drive", "gluer"), "2027-04-01", 7500, billing: first),
     replacement("gearbox", "2027-04-01", 7500, billing: second),
@@ -701,7 +604,7 @@ test "two entries for one part need the same billing, even inside a larger job" 
 test "an entry in a larger job may only repeat the billing of the outermost" {
   outer: Billing? = each(none, :goodwill, :paid)
   inner: Billing? = each(none, :goodwill, :paid)
-  source = selling_spares([
+  source = cartoner_with_sales([
     replacement("bearing", "2027-04-01", 7500, billing: inner),
     replacement("gearbox", "2027-04-01", 7500),
     replacement("drive", "2027-04-01", 7500, billing: outer),
@@ -714,7 +617,7 @@ test "an entry in a larger job may only repeat the billing of the outermost" {
 }
 
 test "a paid spare and the parts inside it have a warranty of their own, from the next day" {
-  source = selling_spares([paid("gearbox", "2027-04-01", 7500)])
+  source = cartoner_with_sales([paid("gearbox", "2027-04-01", 7500)])
   answer = ask(source, each("gearbox", "bearing"), "2027-04-22", hours: 7700)
   expect answer.customer?.status == expired("2027-03-10")
   expect answer.spare == spare_of("2027-04-01", covered("2028-04-01", 3800))
@@ -724,7 +627,7 @@ test "a paid spare and the parts inside it have a warranty of their own, from th
 
 test "a spare warranty is renewed, carries on or starts again, by the next replacement's billing" {
   billing: Billing? = each(none, :goodwill, :paid)
-  source = selling_spares([
+  source = cartoner_with_sales([
     paid("gearbox", "2027-04-01", 7500),
     breakdown("cartoner", "2027-06-01", "2027-06-10"),
     breakdown("drive", "2027-06-08", "2027-06-12"),
@@ -740,7 +643,7 @@ test "a spare warranty is renewed, carries on or starts again, by the next repla
 }
 
 test "a spare warranty follows its own terms for maintenance, and an excluded part has none" {
-  source = selling_spares([
+  source = cartoner_with_sales([
     paid("gluer", "2026-05-01", 4000),
     missed(["pump"], "2026-08-01", made_up: "2026-08-10"),
   ])
@@ -753,13 +656,13 @@ test "a spare warranty follows its own terms for maintenance, and an excluded pa
 }
 
 test "a part with terms of its own gets a spare warranty inside an excluded assembly" {
-  var source = running([paid("knife", "2025-05-01", 500)])
+  var source = wrapper([paid("knife", "2025-05-01", 500)])
   source.spare_sales = SpareSales { terms: "standard", final_limit: Period { months: 18 } }
   expect parts_with_spares(source, "2025-05-02") == ["holder"]
 }
 
 fn with_early_labeller() -> Record {
-  selling_spares([
+  cartoner_with_sales([
     paid("labeller", "2025-04-01", 200),
     commissioning("labeller", "2025-06-02", 900),
   ])
@@ -784,8 +687,10 @@ test "its final limit's hours wait too, but that limit's months don't" {
 }
 
 test "a spare warranty survives the replacement of an assembly around it" {
-  source =
-    selling_spares([paid("bearing", "2026-10-16", 6200), replacement("drive", "2026-12-01", 6800)])
+  source = cartoner_with_sales([
+    paid("bearing", "2026-10-16", 6200),
+    replacement("drive", "2026-12-01", 6800),
+  ])
   expect customer(source, each("gearbox", "bearing"), "2027-09-01") == expired("2027-07-15")
   expect parts_with_spares(source, "2027-09-01") == ["bearing"]
   expect ask(source, "bearing", "2027-09-01").spare
@@ -794,7 +699,7 @@ test "a spare warranty survives the replacement of an assembly around it" {
 
 test "a report on one paid spare of a pair renews neither of the other's warranties" {
   pair = purchase("Zahnwerk", "2026-01-10", :commissioning, "bought-in")
-  source = selling_spares([
+  source = cartoner_with_sales([
     replacement("gearbox", "2026-02-01", 3000, bought: pair, billing: :paid),
     replacement("gearbox", "2026-08-01", 5000, bought: pair, billing: :paid),
     replacement("gearbox", "2026-09-01", 5200, reported: "2026-07-25"),
@@ -805,7 +710,7 @@ test "a report on one paid spare of a pair renews neither of the other's warrant
 }
 
 test "each spare warranty in an assembly is renewed up to its own final limit" {
-  source = selling_spares([
+  source = cartoner_with_sales([
     paid("gearbox", "2027-04-01", 7500),
     paid("bearing", "2027-06-01", 7900),
     replacement("gearbox", "2028-03-01", 9000, reported: each("2027-05-01", "2028-02-20")),
@@ -817,7 +722,7 @@ test "each spare warranty in an assembly is renewed up to its own final limit" {
 }
 
 test "a paid spare's warranty takes the place of a longer one" {
-  var source = selling_spares([
+  var source = cartoner_with_sales([
     paid("gearbox", "2027-04-01", 7500),
     replacement("gearbox", "2027-05-01", 7600),
     paid("gearbox", "2027-06-01", 7700),
@@ -834,7 +739,7 @@ test "a paid spare's warranty takes the place of a longer one" {
 }
 
 test "the customer is covered if either warranty covers, whatever the supplier's does" {
-  source = selling_spares([
+  source = cartoner_with_sales([
     paid("gearbox", "2025-04-01", 200),
     missed(["gearbox"], "2026-06-01", made_up: "2026-06-10"),
     paid("gearbox", "2027-04-01", 7500),
@@ -853,11 +758,6 @@ test "the customer is covered if either warranty covers, whatever the supplier's
   expect ask(source, part, on).is_covered() == expected
 }
 
-// The sample machine with its whole history, terms for spares, and these events.
-fn whole_sample(events: List<Event> = []) -> Record {
-  Record { ..selling_spares([]), history: Record.from_json(sample).history + events }
-}
-
 fn with_waiver(take source: Record, due: Str, waived: Str) -> Record {
   for edit event in source.history {
     if edit event is :missed_maintenance(entry) and entry.date == date(due) {
@@ -869,28 +769,28 @@ fn with_waiver(take source: Record, due: Str, waived: Str) -> Record {
 }
 
 test "a waiver brings back a voided warranty, for what it has left" {
-  source = with_waiver(whole_sample(), due: "2026-04-01", waived: "2026-04-25")
+  source = with_waiver(whole_cartoner(), due: "2026-04-01", waived: "2026-04-25")
   expect customer(source, "labeller", "2026-05-10") == covered("2026-06-02", none)
   expect customer(source, "labeller", "2026-06-03") == expired("2026-06-02")
-  expect customer(whole_sample(), "labeller", "2026-05-10") == voided("2026-04-01")
+  expect customer(whole_cartoner(), "labeller", "2026-05-10") == voided("2026-04-01")
 }
 
 test "a waiver ends a suspension, though the maintenance was never made up" {
-  source = with_waiver(whole_sample(), due: "2026-12-01", waived: "2026-12-10")
+  source = with_waiver(whole_cartoner(), due: "2026-12-01", waived: "2026-12-10")
   expect customer(source, each("gluer", "pump"), "2027-01-07") == covered("2027-03-20", 1140)
   expect customer(source, "nozzle", "2027-01-07") is none
 }
 
 test "a waiver counts from the next day, whether it's made up before, after or never" {
   made_up: Str? = each(none, "2025-05-05", "2025-05-10", "2025-06-01")
-  source = running([missed(["gearbox"], "2025-05-01", made_up, waived: "2025-05-10")], strict)
+  source = wrapper([missed(["gearbox"], "2025-05-01", made_up, waived: "2025-05-10")], strict)
   expect customer(source, "gearbox", each("2025-05-02", "2025-05-10")) == voided("2025-05-01")
   expect customer(source, "gearbox", each("2025-05-11", "2025-06-02"))
     == covered("2026-03-10", 4000)
 }
 
 test "a waiver on the calendar's last day never counts" {
-  var source = running([missed(["gearbox"], "2025-05-01", waived: "9999-12-31")], Terms {
+  var source = wrapper([missed(["gearbox"], "2025-05-01", waived: "9999-12-31")], Terms {
     ..one_year,
     period: Period { months: 120_000 },
   })
@@ -900,18 +800,18 @@ test "a waiver on the calendar's last day never counts" {
 }
 
 test "for a supplier, waived maintenance was still missed" {
-  source = whole_sample([missed(["gearbox"], "2026-02-01", waived: "2026-02-15")])
+  source = whole_cartoner([missed(["gearbox"], "2026-02-01", waived: "2026-02-15")])
   answer = ask(source, each("gearbox", "bearing"), "2026-03-01")
   expect answer.customer?.status == covered("2027-03-10", 7140)
   expect answer.supplier == Coverage { warrantor: "Zahnwerk", status: voided("2026-02-01") }
 }
 
 test "a supplier with the manufacturer's name and terms still waits for it to be made up" {
-  var source = running([missed(["gearbox"], "2025-05-01", "2025-06-01", waived: "2025-05-10")])
-  source.machine.parts[0].supplier = Supplier {
+  var source = wrapper([missed(["gearbox"], "2025-05-01", "2025-06-01", waived: "2025-05-10")])
+  set_supplier(edit source, "gearbox", Supplier {
     ..purchase(source.manufacturer, "2025-01-15", :commissioning),
     final_limit: source.final_limit,
-  }
+  })
 
   expect customer(source, "gearbox", "2025-06-01") == covered("2026-03-10", 4000)
   expect supplier(source, "gearbox", "2025-06-01") == suspended("2025-05-01")
@@ -920,7 +820,7 @@ test "a supplier with the manufacturer's name and terms still waits for it to be
 
 test "a replacement after a waiver renews the machine's warranty, but not the supplier's" {
   waived: Str? = each(none, "2026-02-15")
-  source = whole_sample([missed(["gearbox"], "2026-02-01", waived: waived)])
+  source = whole_cartoner([missed(["gearbox"], "2026-02-01", waived: waived)])
   answer = ask(source, each("gearbox", "bearing"), "2027-01-07")
   expect answer.customer?.status
     == if waived is none { covered("2027-03-22", 1140) } else { covered("2027-07-15", 3300) }
@@ -930,7 +830,7 @@ test "a replacement after a waiver renews the machine's warranty, but not the su
 // The gearbox's fault was reported on 2026-10-12, and it was replaced on 2026-10-16.
 test "a replacement renews nothing if its fault was reported before the waiver counted" {
   waived = each("2026-10-11", "2026-10-12", "2026-10-14", "2026-11-01")
-  source = whole_sample([missed(["gearbox"], "2026-02-01", waived: waived)])
+  source = whole_cartoner([missed(["gearbox"], "2026-02-01", waived: waived)])
   expect customer(source, "gearbox", "2027-01-07")
     == if waived == "2026-10-11" {
       covered("2027-07-15", 3300)
@@ -941,20 +841,20 @@ test "a replacement renews nothing if its fault was reported before the waiver c
 
 test "other missed maintenance still counts, with its own due date" {
   due = each("2026-04-10", "2026-04-01", "2026-03-20")
-  var source = whole_sample([missed(["labeller"], due, made_up: "2026-04-20")])
+  var source = whole_cartoner([missed(["labeller"], due, made_up: "2026-04-20")])
   source.history[2] = missed(["labeller"], "2026-04-01", "2026-04-20", waived: "2026-04-25")
   expect customer(source, "labeller", "2026-05-10") == voided(due)
 }
 
 test "a waiver is for all the parts that its entry concerns" {
-  source = running([missed(["gearbox", "labeller"], "2025-05-01", waived: "2025-05-10")], strict)
+  source = wrapper([missed(["gearbox", "labeller"], "2025-05-01", waived: "2025-05-10")], strict)
   expect customer(source, each("gearbox", "bearing", "labeller"), "2025-06-01")
     == covered("2026-03-10", 4000)
 }
 
 test "a waiver brings back a spare warranty that was void from its first day" {
   waived: Str? = each(none, "2027-04-05")
-  source = whole_sample([
+  source = whole_cartoner([
     paid("gearbox", "2027-04-01", 7500),
     missed(["cartoner"], "2027-03-01", waived: waived),
   ])
@@ -972,7 +872,7 @@ fn with_busy_day(hours: Hours) -> Record {
     [reading("2026-12-21", 8030), reading("2026-12-21", 8041)]
   }
 
-  selling_spares([replacement("gearbox", "2026-12-21", hours)] + later)
+  cartoner_with_sales([replacement("gearbox", "2026-12-21", hours)] + later)
 }
 
 test "a part that's replaced within its hours is renewed, whatever the meter shows later that day" {
@@ -981,17 +881,16 @@ test "a part that's replaced within its hours is renewed, whatever the meter sho
 
 test "one that's replaced at its limit isn't, and a question about that day keeps its reading" {
   (hours, on) = each((8040, "2027-01-07"), (8030, "2026-12-21"))
-  expect customer(with_busy_day(hours), "gearbox", on)
-    == :hours_used_up(HourLimit { at_meter: 8040 })
+  expect customer(with_busy_day(hours), "gearbox", on) == used_up(8040)
 }
 
 test "a later reading that day costs neither a spare warranty nor a supplier's its renewal" {
-  var source = selling_spares([
+  var source = cartoner_with_sales([
     paid("gearbox", "2025-06-01", 800),
     replacement("gearbox", "2026-03-02", 4795),
     reading("2026-03-02", 4805),
   ])
-  edit bought_in = source.terms.get("bought-in") else panic("the sample has them")
+  edit bought_in = source.terms.get("bought-in") else panic("the cartoner has them")
   bought_in.period.hours = 4000
   answer = ask(source, "gearbox", "2026-04-01")
   expect answer.spare == spare_of("2025-06-01", covered("2026-12-01", 3990))
@@ -1004,20 +903,20 @@ fn with_late_service(made_up: Str?, more: List<Event> = []) -> Record {
     missed(["cartoner"], "2025-05-20", made_up),
     commissioning("labeller", "2025-06-02", 900),
   ]
-  selling_spares(events + more)
+  cartoner_with_sales(events + more)
 }
 
 test "maintenance that's made up at commissioning neither voids nor suspends the new warranty" {
   on = each("2025-06-02", "2025-09-01")
   var source = with_late_service("2025-06-02")
   expect customer(source, "labeller", on) == covered("2026-06-02", none)
-  source.machine.parts[2].terms = "standard"
+  set_terms(edit source, "labeller", "standard")
   expect customer(source, "labeller", on) == covered("2027-06-02", 8000)
 }
 
 test "nor a spare warranty or a supplier's that enters service with it" {
   var source = with_late_service("2025-06-02", [paid("labeller", "2025-05-01", 500)])
-  source.machine.parts[2].supplier = source.machine.parts[0].parts[1].supplier
+  set_supplier(edit source, "labeller", purchase("Elmot", "2024-10-01", :delivery, "bought-in"))
   answer = ask(source, "labeller", "2025-09-01")
   expect answer.spare == spare_of("2025-05-01", covered("2026-06-02", 4000))
   expect answer.supplier == Coverage { warrantor: "Elmot", status: covered("2027-05-01", none) }
@@ -1031,14 +930,13 @@ test "it still counts against warranties that were in service, even if they're c
 }
 
 test "and against a running claim that the part took over before its commissioning" {
-  var source = sample_with([
+  var source = cartoner([
     replacement("gearbox", "2025-06-01", 890),
     missed(["cartoner"], "2025-06-01", made_up: "2025-06-02"),
     commissioning("bearing", "2025-06-02", 900),
   ])
-  edit bearing = source.machine.parts[0].parts[0].parts[0]
-  bearing.commissioned_separately = true
-  bearing.supplier = purchase("Rolls", "2024-11-20", :delivery)
+  commission_separately(edit source, "bearing")
+  set_supplier(edit source, "bearing", purchase("Rolls", "2024-11-20", :delivery))
   expect customer(source, "bearing", "2025-06-02") == covered("2027-06-02", 8000)
   expect supplier(source, "bearing", "2025-06-02") == voided("2025-06-01")
 }
@@ -1052,7 +950,9 @@ test "maintenance that's made up later, or only settled by a replacement, voids 
 }
 
 fn with_later_hours() -> Record {
-  selling_spares([each(reading("2026-12-18", 6900), replacement("nozzle", "2026-12-18", 6900))])
+  cartoner_with_sales([
+    each(reading("2026-12-18", 6900), replacement("nozzle", "2026-12-18", 6900)),
+  ])
 }
 
 test "a question's hours can't be above a later day's" {
@@ -1073,19 +973,19 @@ test "a mistyped year is refused" {
     missed(["gearbox"], "2016-10-01"),
     breakdown("cartoner", "2016-10-05", "2026-10-14"),
   )
-  expect Machine(selling_spares([event])) fails _
+  expect Machine(cartoner_with_sales([event])) fails _
 }
 
 test "a breakdown, maintenance or a sale may be on the machine's day of delivery, but not before" {
   on = each("2025-01-14", "2025-01-15")
-  source = selling_spares([
+  source = cartoner_with_sales([
     each(breakdown("cartoner", on, "2025-01-20"), missed(["gearbox"], on), paid("gearbox", on, 0)),
   ])
   if on == "2025-01-15" { _ = Machine(source) } else { expect Machine(source) fails _ }
 }
 
 // The record's first delivery is the motor's, on 2024-10-01.
-fn with_trial(repair: Event) -> Record { selling_spares([reading("2024-09-01", 0), repair]) }
+fn with_trial(repair: Event) -> Record { cartoner_with_sales([reading("2024-09-01", 0), repair]) }
 
 test "a part may fail in the factory's trials, from the record's first delivery on" {
   source = with_trial(replacement("motor", "2024-12-10", 5, reported: "2024-10-01"))
@@ -1112,19 +1012,19 @@ test "but it can't be reported or replaced before that" {
 test "the first delivery may be a spare's, wherever it's listed" {
   early = replacement("motor", "2024-09-15", 5)
   bought = replacement("gearbox", "2026-10-16", 6200, bought: zahnwerk("2024-09-15"))
-  _ = Machine(sample_with(each([early, bought], [bought, early])))
+  _ = Machine(cartoner(each([early, bought], [bought, early])))
 }
 
 test "no part can be commissioned before the machine's delivery, even if it's excluded" {
   part = each("pump", "nozzle")
-  _ = Machine(selling_spares([commissioning(part, "2025-01-15", 0)]))
+  _ = Machine(cartoner_with_sales([commissioning(part, "2025-01-15", 0)]))
   early = commissioning(part, each("2024-12-10", "2025-01-14"), 0)
-  expect Machine(selling_spares([early])) fails :used_before_delivery(_, _)
+  expect Machine(cartoner_with_sales([early])) fails :used_before_delivery(_, _)
 }
 
 test "a stopgap and the proper spare that cite one report each go by their own hours" {
   (evening, hours_left) = each((8041, 3930), (8039, 4000))
-  source = sample_with([
+  source = cartoner([
     replacement("gearbox", "2026-12-21", 8030),
     reading("2026-12-21", evening),
     replacement("gearbox", "2026-12-28", 8100, reported: "2026-12-21"),
@@ -1135,14 +1035,13 @@ test "a stopgap and the proper spare that cite one report each go by their own h
 test "an inner part keeps its claim only if its supplier has exactly the assembly's name" {
   (name, status) =
     each(("Zahnwerk", expired("2025-11-20")), ("Zahnwerk GmbH", covered("2027-09-01", none)))
-  var source = sample_with([replacement("gearbox", "2025-09-01", 1500)])
-  source.machine.parts[0].parts[0].parts[0].supplier =
-    purchase(name, "2024-11-20", :delivery, "short")
+  var source = cartoner([replacement("gearbox", "2025-09-01", 1500)])
+  set_supplier(edit source, "bearing", purchase(name, "2024-11-20", :delivery, "short"))
   expect ask(source, "bearing", "2026-01-01").supplier == Coverage { warrantor: "Zahnwerk", status }
 }
 
 test "a short top-up with its assembly gives a voided part back all that it had left" {
-  var source = sample_with([
+  var source = cartoner([
     missed(["gearbox"], "2025-05-01", made_up: "2025-06-01"),
     replacement("drive", "2025-07-01", 1000),
   ])
@@ -1152,25 +1051,25 @@ test "a short top-up with its assembly gives a voided part back all that it had 
     on_replacement: :at_least(Period { months: 1 }),
   }
 
-  source.machine.parts[0].parts[0].terms = "own"
+  set_terms(edit source, "gearbox", "own")
   expect customer(source, "gearbox", "2025-07-01") == voided("2025-05-01")
   expect customer(source, "gearbox", "2025-07-02") == covered("2027-03-10", none)
   expect supplier(source, "gearbox", "2025-07-02") is none
 }
 
 test "a breakdown without a last day goes on counting, whatever the meter shows" {
-  source = sample_with([breakdown("cartoner", "2025-06-01", none), reading("2026-12-18", 6900)])
+  source = cartoner([breakdown("cartoner", "2025-06-01", none), reading("2026-12-18", 6900)])
   expect customer(source, "gearbox", "2027-06-01") == covered("2027-07-15", 1140)
 }
 
 test "hours aren't checked against the clock" {
-  source = sample_with([reading("2025-06-01", 69000)])
-  expect customer(source, "gearbox", "2025-06-02") == :hours_used_up(HourLimit { at_meter: 8040 })
+  source = cartoner([reading("2025-06-01", 69000)])
+  expect customer(source, "gearbox", "2025-06-02") == used_up(8040)
 }
 
 test "maintenance that's never made up counts even at a commissioning on the calendar's last day" {
   made_up: Str? = each(none, "9999-12-31")
-  var source = sample_with([
+  var source = cartoner([
     missed(["labeller"], "9999-12-01", made_up),
     commissioning("labeller", "9999-12-31", 900),
   ])

@@ -1,10 +1,9 @@
 // These tests run the real main on a simulated machine.
 import server/scenarios { CommandResult, run_command, start_command }
-
-const sample: Str = embed "../examples/cartoner.json"
+import ./fixtures { cartoner_json }
 
 fn with_tool(scene: fn()) {
-  scenarios.run(main, autostart: false, files: [("in", sample)], scene)
+  scenarios.run(main, autostart: false, files: [("in", cartoner_json)], scene)
 }
 
 fn refusal(message: Str) -> CommandResult {
@@ -12,7 +11,7 @@ fn refusal(message: Str) -> CommandResult {
 }
 
 fn run_edited(before: Str, after: Str) -> CommandResult {
-  run_command("- --reported 2027-01-07", input: sample.replace(before, after))
+  run_command("- --reported 2027-01-07", input: cartoner_json.replace(before, after))
 }
 
 test "a part is shown with what's inside it" with scenarios {
@@ -156,9 +155,9 @@ test "each kind of contradiction in a record is named" with scenarios {
   with_tool(() => { expect run_edited(before, after) == refusal(message) })
 }
 
-// The sample machine with its commissioning, and then `more` events, each after a comma.
-fn sample_with(more: Str) -> Text {
-  (start, _) = sample.cut_text(`"history"`)
+// The cartoner with its commissioning, and then `more` events, each after a comma.
+fn cartoner_with(more: Str) -> Text {
+  (start, _) = cartoner_json.cut_text(`"history"`)
   start
     + `"history": [`
     + `{ "event": "commissioning", "date": "2025-03-10", "part": "cartoner", "hours": 40 }`
@@ -170,10 +169,10 @@ test "an early date is named before the meter, and that before a late supplier" 
   reading = `, { "event": "reading", "date": "2025-06-01", "hours": 10 }`
   breakdown = `, { "event": "breakdown", "date": "2025-01-14", "stopped": "cartoner" }`
   (source, message) = each(
-    (sample_with(""), `"motor" is put to use on 2025-03-10, before its delivery`),
-    (sample_with(reading), "the meter shows 10 h on 2025-06-01, but had already shown 40 h"),
+    (cartoner_with(""), `"motor" is put to use on 2025-03-10, before its delivery`),
+    (cartoner_with(reading), "the meter shows 10 h on 2025-06-01, but had already shown 40 h"),
     (
-      sample_with(reading + breakdown),
+      cartoner_with(reading + breakdown),
       "a breakdown begins on 2025-01-14, before the machine's delivery",
     ),
   )
@@ -195,11 +194,11 @@ test "two spares for one place are refused if nothing shows which came last" wit
   })
 }
 
-// The sample machine with its commissioning, a gearbox that's paid for, and then `more` events.
+// The cartoner with its commissioning, a gearbox that's paid for, and then `more` events.
 fn with_paid_gearbox(more: Str = "") -> Text {
   terms = `"terms": { "spares": { "period": { "months": 12, "hours": 4000 }, `
     + `"on_breakdown": "pause", "on_replacement": "restart", "on_missed_maintenance": "void" },`
-  sample_with(entry_for("gearbox", "paid") + more).replace(`"terms": {`, spare_sales + terms)
+  cartoner_with(entry_for("gearbox", "paid") + more).replace(`"terms": {`, spare_sales + terms)
 }
 
 const spare_sales: Str = `"spare_sales": { "terms": "spares", "final_limit": { "months": 18 } },`
@@ -254,11 +253,11 @@ test "a spare warranty in JSON" with scenarios {
 test "a date from before delivery is named, even if it upsets the meter too" with scenarios {
   (input, message) = each(
     (
-      sample.replace("2026-10-05", "2016-10-05"),
+      cartoner_json.replace("2026-10-05", "2016-10-05"),
       "a breakdown begins on 2016-10-05, before the machine's delivery",
     ),
     (
-      sample.replace("2026-12-01", "2016-12-01"),
+      cartoner_json.replace("2026-12-01", "2016-12-01"),
       "maintenance is due on 2016-12-01, before the machine's delivery",
     ),
     (
@@ -266,11 +265,11 @@ test "a date from before delivery is named, even if it upsets the meter too" wit
       `"gearbox" has a paid replacement on 2025-01-14, before the machine's delivery`,
     ),
     (
-      sample.replace(`"date": "2026-10-16"`, `"date": "2016-10-16"`),
+      cartoner_json.replace(`"date": "2026-10-16"`, `"date": "2016-10-16"`),
       `"gearbox" is replaced on 2016-10-16, before every delivery in the record`,
     ),
     (
-      sample.replace(`"reported": "2026`, `"reported": "2016`),
+      cartoner_json.replace(`"reported": "2026`, `"reported": "2016`),
       `a fault of "gearbox" is reported on 2016-10-12, before every delivery in the record`,
     ),
   )
@@ -313,9 +312,9 @@ test "each kind of unsound billing is named" with scenarios {
   })
 }
 
-// Asks about the sample's labeller, whose missed maintenance has this JSON as its `waived`.
+// Asks about the cartoner's labeller, whose missed maintenance has this JSON as its `waived`.
 fn run_waived(value: Str) -> CommandResult {
-  input = sample.replace(`"made_up"`, `"waived": ` + value + `, "made_up"`)
+  input = cartoner_json.replace(`"made_up"`, `"waived": ` + value + `, "made_up"`)
   run_command("- labeller --reported 2026-05-10", input: input)
 }
 

@@ -1,4 +1,5 @@
-import ./helpers { covered, day, expired, one_year }
+import ./fixtures { one_year }
+import ./helpers { covered, day, expired, used_up }
 import ./terms { Period }
 
 fn on(text: Str, meter: Hours) -> Occasion { Occasion { part: 0, day: day(text), meter } }
@@ -35,7 +36,7 @@ test "the last day is covered, and the next isn't" {
 
 test "hours count from commissioning, and end when they're reached" {
   expect commissioned().on("2025-12-01", 4049) == covered("2026-03-10", 1)
-  expect commissioned().on("2025-12-01", 4050) == :hours_used_up(HourLimit { at_meter: 4050 })
+  expect commissioned().on("2025-12-01", 4050) == used_up(4050)
 }
 
 test "the final limit cuts both the months and the hours short" {
