@@ -159,7 +159,7 @@ test "hours that are run while waiting for the spare don't cost the claim" {
   expect customer(source, "gearbox", "2025-12-10") == covered("2026-12-09", 4000)
 }
 
-test "a repair on the day of the report doesn't cost the claim either" {
+test "the hours of a repair on the day of the report don't cost the claim" {
   source = wrapper([reading("2025-12-01", 3995), replacement("gearbox", "2025-12-01", 4002)])
   expect customer(source, "gearbox", "2025-12-01") == covered("2026-03-10", 5)
   expect customer(source, "gearbox", "2025-12-02") == covered("2026-12-01", 4000)
@@ -273,7 +273,7 @@ test "terms may ignore missed maintenance" {
   expect customer(source, "gearbox", "2025-06-01") == covered("2026-03-10", 4000)
 }
 
-test "neither making it up nor a later replacement brings back a voided warranty" {
+test "neither making up the maintenance nor a later replacement brings back a voided warranty" {
   events: List<Event> = [
     missed(["gearbox"], "2025-05-01", made_up: "2025-05-02"),
     replacement("gearbox", "2025-06-01", 0),
@@ -675,7 +675,7 @@ test "a spare warranty waits for its part's commissioning" {
     == spare_of("2025-04-01", covered("2026-06-02", 4000))
 }
 
-test "its final limit's hours wait too, but that limit's months don't" {
+test "a spare warranty's final hours wait for commissioning, but its final months don't" {
   var source = with_early_labeller()
   source.spare_sales = SpareSales {
     terms: "spares",
@@ -781,7 +781,7 @@ test "a waiver ends a suspension, though the maintenance was never made up" {
   expect customer(source, "nozzle", "2027-01-07") is none
 }
 
-test "a waiver counts from the next day, whether it's made up before, after or never" {
+test "a waiver counts from the next day, whether the maintenance is made up before, after or never" {
   made_up: Str? = each(none, "2025-05-05", "2025-05-10", "2025-06-01")
   source = wrapper([missed(["gearbox"], "2025-05-01", made_up, waived: "2025-05-10")], strict)
   expect customer(source, "gearbox", each("2025-05-02", "2025-05-10")) == voided("2025-05-01")
@@ -806,7 +806,7 @@ test "for a supplier, waived maintenance was still missed" {
   expect answer.supplier == Coverage { warrantor: "Zahnwerk", status: voided("2026-02-01") }
 }
 
-test "a supplier with the manufacturer's name and terms still waits for it to be made up" {
+test "a waiver doesn't bind a supplier, even one with the manufacturer's name and terms" {
   var source = wrapper([missed(["gearbox"], "2025-05-01", "2025-06-01", waived: "2025-05-10")])
   set_supplier(edit source, "gearbox", Supplier {
     ..purchase(source.manufacturer, "2025-01-15", :commissioning),
@@ -839,7 +839,7 @@ test "a replacement renews nothing if its fault was reported before the waiver c
     }
 }
 
-test "other missed maintenance still counts, with its own due date" {
+test "after a waiver, other missed maintenance still counts, with its own due date" {
   due = each("2026-04-10", "2026-04-01", "2026-03-20")
   var source = whole_cartoner([missed(["labeller"], due, made_up: "2026-04-20")])
   source.history[2] = missed(["labeller"], "2026-04-01", "2026-04-20", waived: "2026-04-25")
@@ -879,7 +879,7 @@ test "a part that's replaced within its hours is renewed, whatever the meter sho
   expect customer(with_busy_day(8030), "gearbox", "2027-01-07") == covered("2027-07-15", 3989)
 }
 
-test "one that's replaced at its limit isn't, and a question about that day keeps its reading" {
+test "a part replaced at its hour limit isn't renewed, and a repair's day keeps its reading" {
   (hours, on) = each((8040, "2027-01-07"), (8030, "2026-12-21"))
   expect customer(with_busy_day(hours), "gearbox", on) == used_up(8040)
 }
@@ -914,7 +914,7 @@ test "maintenance that's made up at commissioning neither voids nor suspends the
   expect customer(source, "labeller", on) == covered("2027-06-02", 8000)
 }
 
-test "nor a spare warranty or a supplier's that enters service with it" {
+test "maintenance made up at commissioning doesn't void a new spare warranty or supplier's claim" {
   var source = with_late_service("2025-06-02", [paid("labeller", "2025-05-01", 500)])
   set_supplier(edit source, "labeller", purchase("Elmot", "2024-10-01", :delivery, "bought-in"))
   answer = ask(source, "labeller", "2025-09-01")
@@ -922,14 +922,14 @@ test "nor a spare warranty or a supplier's that enters service with it" {
   expect answer.supplier == Coverage { warrantor: "Elmot", status: covered("2027-05-01", none) }
 }
 
-test "it still counts against warranties that were in service, even if they're commissioned again" {
+test "maintenance made up at a commissioning still counts against warranties that were in service" {
   again: List<Event> = each([], [commissioning("cartoner", "2025-06-02", 900)])
   source = with_late_service("2025-06-02", again)
   expect customer(source, "gearbox", "2025-06-02") == suspended("2025-05-20")
   expect supplier(source, "gearbox", each("2025-06-02", "2025-09-01")) == voided("2025-05-20")
 }
 
-test "and against a running claim that the part took over before its commissioning" {
+test "maintenance made up at commissioning counts against a running claim that was taken over" {
   var source = cartoner([
     replacement("gearbox", "2025-06-01", 890),
     missed(["cartoner"], "2025-06-01", made_up: "2025-06-02"),
@@ -941,7 +941,7 @@ test "and against a running claim that the part took over before its commissioni
   expect supplier(source, "bearing", "2025-06-02") == voided("2025-06-01")
 }
 
-test "maintenance that's made up later, or only settled by a replacement, voids a new warranty" {
+test "maintenance made up after commissioning, or settled by a replacement, voids the new warranty" {
   source = each(
     with_late_service("2025-06-03"),
     with_late_service(none, [replacement("cartoner", "2025-06-02", 900)]),
@@ -961,27 +961,40 @@ test "a question's hours can't be above a later day's" {
   expect ask(source, "gearbox", "2026-10-12", hours) fails :hours_above_later(_, _, 6900)
 }
 
-test "they may equal a later day's, and be above those of their own day" {
+test "a question's hours may equal a later day's, and be above those of their own day" {
   source = with_later_hours()
   expect customer(source, "gearbox", "2026-10-12", hours: 6900) == covered("2027-03-10", 1140)
   expect customer(source, "gearbox", "2026-12-18", hours: 6905) == covered("2027-03-10", 1135)
 }
 
+fn refusal(source: Record) -> Problem? {
+  _ = Machine(source) catch problem { return problem }
+  none
+}
+
 test "a mistyped year is refused" {
-  event = each(
-    replacement("gearbox", "2026-10-16", 6200, reported: "2016-10-12"),
-    missed(["gearbox"], "2016-10-01"),
-    breakdown("cartoner", "2016-10-05", "2026-10-14"),
+  (event, expected) = each(
+    (
+      replacement("gearbox", "2026-10-16", 6200, reported: "2016-10-12"),
+      Problem.reported_before_any_delivery("gearbox", date("2016-10-12")),
+    ),
+    (missed(["gearbox"], "2016-10-01"), Problem.due_before_delivery(date("2016-10-01"))),
+    (
+      breakdown("cartoner", "2016-10-05", "2026-10-14"),
+      Problem.breakdown_before_delivery(date("2016-10-05")),
+    ),
   )
-  expect Machine(cartoner_with_sales([event])) fails _
+  expect refusal(cartoner_with_sales([event])) == expected
 }
 
 test "a breakdown, maintenance or a sale may be on the machine's day of delivery, but not before" {
   on = each("2025-01-14", "2025-01-15")
-  source = cartoner_with_sales([
-    each(breakdown("cartoner", on, "2025-01-20"), missed(["gearbox"], on), paid("gearbox", on, 0)),
-  ])
-  if on == "2025-01-15" { _ = Machine(source) } else { expect Machine(source) fails _ }
+  (event, too_early) = each(
+    (breakdown("cartoner", on, "2025-01-20"), Problem.breakdown_before_delivery(date(on))),
+    (missed(["gearbox"], on), Problem.due_before_delivery(date(on))),
+    (paid("gearbox", on, 0), Problem.paid_before_delivery("gearbox", date(on))),
+  )
+  expect refusal(cartoner_with_sales([event])) == if on == "2025-01-15" { none } else { too_early }
 }
 
 // The record's first delivery is the motor's, on 2024-10-01.
@@ -1001,12 +1014,12 @@ test "a part may fail in the factory's trials, from the record's first delivery 
   )
 }
 
-test "but it can't be reported or replaced before that" {
-  repair = each(
-    replacement("motor", "2024-12-10", 5, reported: "2024-09-30"),
-    replacement("motor", "2024-09-30", 5),
-  )
-  expect Machine(with_trial(repair)) fails _
+test "no fault can be reported, or part replaced, before the record's first delivery" {
+  early = date("2024-09-30")
+  expect refusal(with_trial(replacement("motor", "2024-12-10", 5, reported: "2024-09-30")))
+    == Problem.reported_before_any_delivery("motor", early)
+  expect refusal(with_trial(replacement("motor", "2024-09-30", 5)))
+    == Problem.replaced_before_any_delivery("motor", early)
 }
 
 test "the first delivery may be a spare's, wherever it's listed" {

@@ -112,7 +112,7 @@ test "hours below an earlier day's are refused, in either format" with scenarios
   })
 }
 
-test "so are hours above a later day's" with scenarios {
+test "hours above a later day's are refused, in either format" with scenarios {
   format = each("", " --json")
   message = "the meter can't have shown 8200 h at the report, "
     + "since it showed only 6200 h on 2026-10-16"
