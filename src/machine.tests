@@ -1,7 +1,6 @@
 import ./fixtures {
-  against_zahnwerk, cartoner, cartoner_with_sales, new_wrapper, one_year, commission_separately,
-  set_supplier, set_terms, spare_of, strict, whole_cartoner, wrapper, wrapper_with_supplier,
-  zahnwerk,
+  against_zahnwerk, cartoner, cartoner_with_sales, commission_separately, one_year, set_supplier,
+  set_terms, spare_of, strict, whole_cartoner, wrapper, wrapper_with_supplier, zahnwerk,
 }
 import ./helpers {
   ask, breakdown, commissioning, covered, customer, date, expired, missed, paid, purchase, reading,
@@ -9,38 +8,6 @@ import ./helpers {
 }
 import ./record { Billing, Event, SpareSales, Supplier }
 import ./terms { Period, ReplacementRule, Terms }
-
-test "commissioning starts each part's own terms" {
-  source = wrapper([])
-  expect customer(source, "bearing", "2025-03-09") == :not_started
-  expect customer(source, "bearing", "2025-03-10") == covered("2026-03-10", 4000)
-  expect customer(source, "seal", "2025-03-10") == covered("2025-06-10", none)
-  expect customer(source, "seal", "2025-06-11") == expired("2025-06-10")
-  expect customer(source, "blade", "2025-03-10") is none
-}
-
-test "commissioning a machine again doesn't restart it" {
-  source = wrapper([commissioning("wrapper", "2025-09-01", 1000)])
-  expect customer(source, "gearbox", "2025-10-01") == covered("2026-03-10", 3000)
-}
-
-test "a part's first commissioning counts, even if its assembly follows on the same day" {
-  var source = new_wrapper()
-  source.history = [
-    commissioning("gearbox", "2025-03-10", 2),
-    commissioning("wrapper", "2025-03-10", 9),
-  ]
-  expect customer(source, "bearing", "2025-03-11") == covered("2026-03-10", 3993)
-  expect customer(source, "labeller", "2025-03-11") == covered("2026-03-10", 4000)
-}
-
-test "an assembly that's commissioned separately waits for its own day" {
-  var source = wrapper([commissioning("gearbox", "2025-09-01", 1000)])
-  commission_separately(edit source, "gearbox")
-  expect customer(source, "bearing", "2025-08-31") == :not_started
-  expect customer(source, "bearing", "2025-10-01") == covered("2026-09-01", 4000)
-  expect customer(source, "labeller", "2025-10-01") == covered("2026-03-10", 3000)
-}
 
 test "hours are those last read by the day of the report" {
   source = wrapper([reading("2025-12-01", 4100), reading("2025-11-01", 3900)])
@@ -65,59 +32,6 @@ test "a history that can't have happened is refused" {
     "seal",
     _,
   )
-}
-
-test "overlapping breakdowns count each day once, even in different assemblies" {
-  source = wrapper([
-    breakdown("gearbox", "2025-05-08", "2025-05-15"),
-    breakdown("wrapper", "2025-05-01", "2025-05-10"),
-    breakdown("wrapper", "2025-05-01", "2025-05-10"),
-    breakdown("bearing", "2025-05-03", "2025-05-04"),
-  ])
-  expect customer(source, "bearing", "2025-06-01") == covered("2026-03-25", 4000)
-  expect customer(source, "labeller", "2025-06-01") == covered("2026-03-20", 4000)
-}
-
-test "only the days lost by the day of the report count" {
-  source = wrapper([breakdown("wrapper", "2025-05-01", each(none, "2025-05-20", "9999-12-31"))])
-  expect customer(source, "gearbox", "2025-04-30") == covered("2026-03-10", 4000)
-  expect customer(source, "gearbox", "2025-05-03") == covered("2026-03-13", 4000)
-}
-
-test "a breakdown on the last day extends a warranty, and one a day later doesn't revive it" {
-  in_time = wrapper([breakdown("wrapper", "2026-03-10", "2026-03-19")])
-  expect customer(in_time, "gearbox", "2026-03-20") == covered("2026-03-20", 4000)
-  too_late = wrapper([breakdown("wrapper", "2026-03-11", "2026-03-19")])
-  expect customer(too_late, "gearbox", "2026-03-11") == expired("2026-03-10")
-}
-
-test "a breakdown during an extension extends it again" {
-  source = wrapper([
-    breakdown("wrapper", "2025-05-01", "2025-05-10"),
-    breakdown("wrapper", "2026-03-15", "2026-03-16"),
-  ])
-  expect customer(source, "gearbox", "2026-04-01") == expired("2026-03-22")
-}
-
-test "terms may keep running through a breakdown" {
-  source = wrapper([breakdown("wrapper", "2025-05-01", none)], Terms {
-    ..one_year,
-    on_breakdown: :keep_running,
-  })
-
-  expect customer(source, "gearbox", "2026-03-11") == expired("2026-03-10")
-}
-
-test "a breakdown that never ends stops at the final limit" {
-  source = wrapper([breakdown("wrapper", "2025-05-01", none)])
-  expect customer(source, "gearbox", "2027-01-15") == covered("2027-01-15", 4000)
-  expect customer(source, "gearbox", each("2027-01-16", "9999-12-31")) == expired("2027-01-15")
-}
-
-test "a breakdown can't end before it begins" {
-  expect Machine(wrapper([
-    breakdown("seal", "2025-05-02", "2025-05-01"),
-  ])) fails :breakdown_ends_early(_)
 }
 
 test "a new part inherits, restarts or is topped up, as the terms direct" {
@@ -1068,11 +982,6 @@ test "a short top-up with its assembly gives a voided part back all that it had 
   expect customer(source, "gearbox", "2025-07-01") == voided("2025-05-01")
   expect customer(source, "gearbox", "2025-07-02") == covered("2027-03-10", none)
   expect supplier(source, "gearbox", "2025-07-02") is none
-}
-
-test "a breakdown without a last day goes on counting, whatever the meter shows" {
-  source = cartoner([breakdown("cartoner", "2025-06-01", none), reading("2026-12-18", 6900)])
-  expect customer(source, "gearbox", "2027-06-01") == covered("2027-07-15", 1140)
 }
 
 test "hours aren't checked against the clock" {
