@@ -83,3 +83,8 @@ pub fn customer(source: Record, part: Str, on: Str, hours: Hours? = none) -> Sta
 pub fn supplier(source: Record, part: Str, on: Str) -> Status? {
   ask(source, part, on).supplier?.status
 }
+
+pub fn parts_with_spares(source: Record, on: Str) -> List<Text> {
+  parts = Machine(source).coverage(Fault { reported: date(on) }).parts
+  parts.filter(part => part.spare is not none).map(part => part.id)
+}
