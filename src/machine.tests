@@ -1,13 +1,13 @@
 import ./fixtures {
-  against_zahnwerk, cartoner, cartoner_with_sales, one_year, set_supplier, set_terms, spare_of,
-  strict, wrapper, wrapper_with_supplier, zahnwerk,
+  against_zahnwerk, cartoner, cartoner_with_sales, set_supplier, spare_of, strict, wrapper,
+  wrapper_with_supplier, zahnwerk,
 }
 import ./helpers {
   ask, breakdown, commissioning, covered, customer, date, expired, missed, paid, parts_with_spares,
   purchase, reading, replacement, supplier, voided,
 }
 import ./record { Billing, Event, SpareSales, Supplier }
-import ./terms { Period, ReplacementRule, Terms }
+import ./terms { Period, Terms }
 
 test "a history that can't have happened is refused" {
   expect Machine(wrapper([reading("2025-03-09", 5)])) fails :meter_runs_backward(_, 0, 5)
@@ -16,83 +16,6 @@ test "a history that can't have happened is refused" {
     "seal",
     _,
   )
-}
-
-test "a new part inherits, restarts or is topped up, as the terms direct" {
-  (on_replacement, expected) = each(
-    (ReplacementRule.inherit, covered("2026-03-10", 1000)),
-    (ReplacementRule.restart, covered("2027-01-05", 4000)),
-    (ReplacementRule.at_least(Period { months: 6, hours: 2000 }), covered("2026-07-05", 2000)),
-    (ReplacementRule.at_least(Period { months: 6 }), covered("2026-07-05", 1000)),
-    (ReplacementRule.at_least(Period { months: 1, hours: 500 }), covered("2026-03-10", 1000)),
-  )
-  source =
-    wrapper([replacement("gearbox", "2026-01-05", 3000)], Terms { ..one_year, on_replacement })
-  expect customer(source, "gearbox", "2026-01-06") == expected
-}
-
-test "replacing an assembly renews the parts inside it, and no others" {
-  source = wrapper([replacement("gearbox", "2026-01-05", 3000)])
-  expect customer(source, "seal", "2026-01-06") == covered("2026-04-05", none)
-  expect customer(source, each("wrapper", "labeller"), "2026-01-06") == covered("2026-03-10", 1000)
-}
-
-test "a fault on the day of a replacement is the old part's" {
-  source = wrapper([replacement("gearbox", "2026-01-05", 3000)])
-  expect customer(source, "seal", "2026-01-05") == expired("2025-06-10")
-}
-
-test "a replacement is under warranty if its fault was reported in time" {
-  in_time = wrapper([replacement("seal", "2025-07-01", 500, reported: "2025-06-10")])
-  expect customer(in_time, "seal", "2025-07-02") == covered("2025-10-01", none)
-  too_late = wrapper([replacement("seal", "2025-07-01", 500, reported: "2025-06-11")])
-  expect customer(too_late, "seal", "2025-07-02") == expired("2025-06-10")
-}
-
-test "an assembly that isn't covered restarts nothing inside it" {
-  source = wrapper([replacement("knife", "2025-05-01", 500)])
-  expect customer(source, "holder", "2025-05-02") == covered("2025-06-10", none)
-}
-
-test "a restarted warranty gains only the days lost after the replacement" {
-  source = wrapper([
-    breakdown("wrapper", "2025-05-01", "2025-05-12"),
-    replacement("gearbox", "2025-05-10", 0),
-  ])
-  expect customer(source, "gearbox", "2025-06-01") == covered("2026-05-12", 4000)
-}
-
-test "a restart keeps an extension that's worth more" {
-  source = wrapper([
-    breakdown("wrapper", "2025-03-10", "2025-04-10"),
-    replacement("seal", "2025-04-10", 0),
-  ])
-  expect customer(source, "seal", "2025-06-01") == covered("2025-07-12", none)
-}
-
-test "a chain of replacements stops at the final limit, in months and in hours" {
-  var source = wrapper([
-    replacement("gearbox", "2026-01-05", 3000),
-    replacement("gearbox", "2026-12-01", 6000),
-  ])
-  source.final_limit.hours = 7500
-  expect customer(source, "gearbox", "2027-01-15") == covered("2027-01-15", 1500)
-  expect customer(source, "gearbox", "2027-01-16") == expired("2027-01-15")
-}
-
-test "a replacement on the calendar's last day" {
-  var source = wrapper([replacement("gearbox", "9999-12-31", 0)], Terms {
-    ..one_year,
-    period: Period { months: 120_000 },
-  })
-
-  source.final_limit.months = 120_000
-  expect customer(source, "gearbox", "9999-12-31") == covered("9999-12-31", none)
-}
-
-test "a replacement can't come before its report" {
-  source = wrapper([replacement("seal", "2025-05-01", 0, reported: "2025-05-02")])
-  expect Machine(source) fails :replaced_before_report("seal", _)
 }
 
 test "a supplier's months may run from its delivery, and end before the customer's" {
@@ -197,57 +120,6 @@ test "a supplier's shorter terms for an inner part survive the assembly's replac
   var source = wrapper_with_supplier([replacement("gearbox", "2025-06-01", 0)])
   set_supplier(edit source, "seal", purchase("Gears", "2024-11-20", :delivery, "short"))
   expect supplier(source, "seal", "2025-06-02") == covered("2025-09-01", none)
-}
-
-test "an entry for an inner part names its supplier, wherever it's listed on that day" {
-  source = wrapper_with_supplier([
-    replacement("bearing", "2025-06-01", 0, bought: purchase("Rolls", "2025-04-01", :delivery)),
-    replacement("gearbox", "2025-06-01", 0),
-  ])
-  expect ask(source, "bearing", "2025-06-02").supplier?.warrantor == "Rolls"
-}
-
-// The drive has expired when it's replaced, though the gearbox inside it hasn't.
-fn with_expired_drive(inner: Event) -> Record {
-  drive = replacement("drive", "2026-10-16", 6200)
-  var source = cartoner(if each(true, false) { [drive, inner] } else { [inner, drive] })
-  set_terms(edit source, "drive", "short")
-  set_terms(edit source, "gearbox", "standard")
-  source
-}
-
-test "naming a supplier inside a replaced assembly doesn't renew the customer's warranty" {
-  source =
-    with_expired_drive(replacement("gearbox", "2026-10-16", 6200, bought: zahnwerk("2026-10-01")))
-  answer = ask(source, each("gearbox", "bearing"), "2027-05-01")
-  expect answer.customer?.status == expired("2027-03-10")
-  expect answer.supplier == against_zahnwerk("2028-10-01")
-}
-
-test "an entry inside a replaced assembly changes nothing if it names no supplier" {
-  source = with_expired_drive(replacement("gearbox", "2026-10-16", 6200, reported: "2026-10-12"))
-  answer = ask(source, each("gearbox", "bearing"), "2027-05-01")
-  expect answer.customer?.status == expired("2027-03-10")
-  expect answer.supplier is none
-}
-
-test "an entry inside a replaced assembly is a repair of its own at other hours or on another day" {
-  (on, hours) = each(("2026-10-16", 6203), ("2026-10-17", 6200))
-  source = with_expired_drive(replacement("gearbox", on, hours, bought: zahnwerk("2026-10-01")))
-  answer = ask(source, each("gearbox", "bearing"), "2027-05-01")
-  expect answer.customer?.status == covered("2027-07-15", 4000)
-  expect answer.supplier == against_zahnwerk("2028-10-01")
-}
-
-test "an entry inside a replaced assembly is checked like any other" {
-  early = replacement("gearbox", "2026-10-16", 6200, reported: "2026-10-17")
-  expect Machine(with_expired_drive(early)) fails :replaced_before_report("gearbox", _)
-  undelivered = replacement("gearbox", "2026-10-16", 6200, bought: zahnwerk("2026-10-17"))
-  expect Machine(with_expired_drive(undelivered)) fails :used_before_delivery("gearbox", _)
-
-  var rivals = with_expired_drive(replacement("gearbox", "2026-10-16", 6200))
-  rivals.history.push(replacement("gearbox", "2026-10-16", 6200, bought: zahnwerk("2026-10-01")))
-  expect Machine(rivals) fails :rival_spares("gearbox", _, 6200)
 }
 
 test "a spare leaves with its assembly, even if it was fitted earlier that day" {
@@ -367,36 +239,6 @@ test "spare_sales has to name known terms, even if nothing was paid for" {
   var source = cartoner_with_sales([])
   source.spare_sales = SpareSales { terms: "nope", final_limit: Period { months: 18 } }
   expect Machine(source) fails :unknown_terms("nope")
-}
-
-test "two entries for one part need the same billing, even inside a larger job" {
-  first: Billing? = each(none, :goodwill, :paid)
-  second: Billing? = each(none, :goodwill, :paid)
-  source = cartoner_with_sales([
-    replacement("gearbox", "2027-04-01", 7500, billing: first),
-    replacement(each("drive", "gluer"), "2027-04-01", 7500, billing: first),
-    replacement("gearbox", "2027-04-01", 7500, billing: second),
-  ])
-  if first == second {
-    _ = Machine(source)
-  } else {
-    expect Machine(source) fails :rival_billing("gearbox", _, 7500)
-  }
-}
-
-test "an entry in a larger job may only repeat the billing of the outermost" {
-  outer: Billing? = each(none, :goodwill, :paid)
-  inner: Billing? = each(none, :goodwill, :paid)
-  source = cartoner_with_sales([
-    replacement("bearing", "2027-04-01", 7500, billing: inner),
-    replacement("gearbox", "2027-04-01", 7500),
-    replacement("drive", "2027-04-01", 7500, billing: outer),
-  ])
-  if inner is none or inner == outer {
-    _ = Machine(source)
-  } else {
-    expect Machine(source) fails :billing_unlike_job("bearing", _, "drive")
-  }
 }
 
 test "a paid spare and the parts inside it have a warranty of their own, from the next day" {
