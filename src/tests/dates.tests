@@ -1,8 +1,11 @@
-import ./fixtures { cartoner, cartoner_with_sales, set_supplier, wrapper, zahnwerk }
-import ./helpers {
+// Histories that can't have happened, above all those with a date from before delivery.
+import /src/fixtures { cartoner, cartoner_with_sales, set_supplier, wrapper, zahnwerk }
+import /src/helpers {
   breakdown, commissioning, covered, date, missed, paid, purchase, reading, replacement, supplier,
 }
-import ./record { Event }
+import /src/machine { Machine }
+import /src/problem { Problem }
+import /src/record { Event, Record }
 
 test "a history that can't have happened is refused" {
   expect Machine(wrapper([reading("2025-03-09", 5)])) fails :meter_runs_backward(_, 0, 5)
@@ -11,16 +14,6 @@ test "a history that can't have happened is refused" {
     "seal",
     _,
   )
-}
-
-test "a part can't be put to use before its supplier delivers it" {
-  late = purchase("Cogs", "2025-06-02", :delivery)
-  expect Machine(wrapper([
-    replacement("seal", "2025-06-01", 0, bought: late),
-  ])) fails :used_before_delivery("seal", _)
-  var source = wrapper([])
-  set_supplier(edit source, "gearbox", late)
-  expect Machine(source) fails :used_before_delivery("gearbox", _)
 }
 
 fn refusal(source: Record) -> Problem? {
@@ -53,6 +46,23 @@ test "a breakdown, maintenance or a sale may be on the machine's day of delivery
   expect refusal(cartoner_with_sales([event])) == if on == "2025-01-15" { none } else { too_early }
 }
 
+test "no part can be commissioned before the machine's delivery, even if it's excluded" {
+  part = each("pump", "nozzle")
+  _ = Machine(cartoner_with_sales([commissioning(part, "2025-01-15", 0)]))
+  early = commissioning(part, each("2024-12-10", "2025-01-14"), 0)
+  expect Machine(cartoner_with_sales([early])) fails :used_before_delivery(_, _)
+}
+
+test "a part can't be put to use before its supplier delivers it" {
+  late = purchase("Cogs", "2025-06-02", :delivery)
+  expect Machine(wrapper([
+    replacement("seal", "2025-06-01", 0, bought: late),
+  ])) fails :used_before_delivery("seal", _)
+  var source = wrapper([])
+  set_supplier(edit source, "gearbox", late)
+  expect Machine(source) fails :used_before_delivery("gearbox", _)
+}
+
 // The record's first delivery is the motor's, on 2024-10-01.
 fn with_trial(repair: Event) -> Record { cartoner_with_sales([reading("2024-09-01", 0), repair]) }
 
@@ -82,11 +92,4 @@ test "the first delivery may be a spare's, wherever it's listed" {
   early = replacement("motor", "2024-09-15", 5)
   bought = replacement("gearbox", "2026-10-16", 6200, bought: zahnwerk("2024-09-15"))
   _ = Machine(cartoner(each([early, bought], [bought, early])))
-}
-
-test "no part can be commissioned before the machine's delivery, even if it's excluded" {
-  part = each("pump", "nozzle")
-  _ = Machine(cartoner_with_sales([commissioning(part, "2025-01-15", 0)]))
-  early = commissioning(part, each("2024-12-10", "2025-01-14"), 0)
-  expect Machine(cartoner_with_sales([early])) fails :used_before_delivery(_, _)
 }
