@@ -244,21 +244,31 @@ test "the customer is never promised a day past the record's final limit" (seed:
   }
 }
 
-test "the customer would never have been better off without the replacements" (seed: u64) {
-  source = random_record(seed)
+// Returns each day's answer, and then the one at the same hours if the replacements that
+// `is_left_out` picks had only been readings.
+fn answers_with_and_without(
+  source: Record,
+  is_left_out: fn(Replacement) -> Bool,
+) -> List<(Answer, Answer)> {
   var unrepaired = copy source
   for edit event in unrepaired.history {
-    if event is :replacement(entry) {
+    if event is :replacement(entry) and is_left_out(entry) {
       event = :reading(Reading { date: entry.date, hours: entry.hours })
     }
   }
 
   with_repairs = Machine(source)
   without_repairs = Machine(unrepaired)
-  for reported in nth_day(-1).through(nth_day(days)) {
+  nth_day(-1).through(nth_day(days)).map(reported => {
     repaired = with_repairs.coverage(Fault { reported })
     same_fault = Fault { reported, hours: repaired.meter?.hours }
-    for at, part in without_repairs.coverage(same_fault).parts {
+    (repaired, without_repairs.coverage(same_fault))
+  })
+}
+
+test "the customer would never have been better off without the replacements" (seed: u64) {
+  for (repaired, unrepaired) in answers_with_and_without(random_record(seed), _ => true) {
+    for at, part in unrepaired.parts {
       expect covers_no_less(repaired.parts[at].customer?.status, part.customer?.status)
     }
   }
@@ -332,20 +342,10 @@ test "to the machine's warranty, a billed replacement is only a reading" (seed: 
 
 test "a spare warranty is from the last sale, and no free replacement cuts it short" (seed: u64) {
   source = random_record(seed)
-  var sales_only = copy source
-  for edit event in sales_only.history {
-    if event is :replacement(entry) and entry.billing != :paid {
-      event = :reading(Reading { date: entry.date, hours: entry.hours })
-    }
-  }
-
   sales = Map.of(ids_in(source.machine), id => (id, days_sold(source, id)))
-  with_repairs = Machine(source)
-  without_repairs = Machine(sales_only)
-  for reported in nth_day(-1).through(nth_day(days)) {
-    repaired = with_repairs.coverage(Fault { reported })
-    same_fault = Fault { reported, hours: repaired.meter?.hours }
-    for at, part in without_repairs.coverage(same_fault).parts {
+  for (repaired, sales_only) in answers_with_and_without(source, entry => entry.billing != :paid) {
+    reported = repaired.reported
+    for at, part in sales_only.parts {
       spare = repaired.parts[at].spare
       sold = (sales.get(part.id) else panic("it's known")).filter(on => on < reported).max()
       expect spare?.sold == if part.customer is none { none } else { sold }
