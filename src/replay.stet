@@ -189,10 +189,10 @@ fn Timeline.replace(edit self, change: Change, repair: Repair, events: History) 
   plan = @plan(change, repair, events)
 
   // The assembly comes first, since a part inside may take over the claim that it ends up with.
-  assembly = @latest(head).replaced(change.occasion(head), plan, lost)
+  @fit(head, change, plan, lost)
+  assembly = @latest(head)
   handed_on = assembly.supplier?.handed_on(change.occasion(head), events.setbacks)
   takeover = Plan { ..plan, supplier: :take_over(handed_on, assembly.purchase) }
-  @states[head].push(assembly)
 
   for part in head + 1..change.assembly.end {
     // The parts from `part` on are as they were, and so are still ready for this change.
@@ -207,11 +207,8 @@ fn Timeline.replace(edit self, change: Change, repair: Repair, events: History) 
       @has_kept_spare_warranties(change, old self, part, plan.spare_warranty is :renew, events)
     }
 
-    removed = @latest(part)
-    takes_over = repair.new_supplier is none and removed.loses_claim_with(head, handed_on)
-    @states[part].push(
-      removed.replaced(change.occasion(part), if takes_over { takeover } else { plan }, lost)
-    )
+    takes_over = repair.new_supplier is none and @latest(part).loses_claim_with(head, handed_on)
+    @fit(part, change, if takes_over { takeover } else { plan }, lost)
   }
 }
 
@@ -235,7 +232,7 @@ fn Timeline.name_supplier(edit self, change: Change, new_supplier: Contract?, lo
     invariant @has_new_claims(change, contract, part)
     invariant @has_no_old_purchase(change, old self, part)
 
-    @states[part].push(@latest(part).replaced(change.occasion(part), plan, lost))
+    @fit(part, change, plan, lost)
   }
 }
 
@@ -256,6 +253,11 @@ type SupplierPlan =
 
 // The part that failed decides for its whole assembly, and for each warranty separately.
 fn Timeline.plan(self, change: Change, repair: Repair, events: History) -> Plan {
+  claim result.renews_customer
+    == (repair.bill is none and @covered_fault(change, repair.reported, events))
+  claim (result.spare_warranty is :renew)
+    == (repair.bill is none and @spare_warranty_covered_fault(change, repair.reported, events))
+
   head = change.assembly.head
 
   // The meter may have run on later that day, but the fault came before the old part was out.
@@ -302,6 +304,21 @@ fn State.has_same_purchase(self, other: State) -> Bool {
 fn State.loses_claim_with(self, head: Position, assembly_claim: Warranty?) -> Bool {
   (@purchase is some(fitted) and fitted.part > head)
     or @supplier?.contract.warrantor != assembly_claim?.contract.warrantor
+}
+
+fn Timeline.fit(edit self, part: Position, change: Change, plan: Plan, lost: Downtime) {
+  proved require @changes.has(change) and change.replaces(part) and @is_part_ready_for(part, change)
+  proved require plan.is_backed_by(change, @nodes, @changes, part)
+  claim @differs_only_at(part, old self)
+  claim newest(@states[part]).is_as_planned(plan, newest((old @states)[part]), change, part, lost)
+
+  state = @latest(part).replaced(change.occasion(part), plan, lost)
+  prove state.customer?.contract == @nodes[part].customer
+  prove state.is_from(@starts[part])
+  prove state.is_renewed_only_by(@changes, part, @starts[part])
+  prove state.has_own_supplier(@nodes, @changes, part, @starts[part])
+  prove state.has_only_paid_spare_warranty(@changes, part, @starts[part])
+  @states[part].push(state)
 }
 
 // Returns the state of the part that takes this one's place. Each warranty that the plan renews

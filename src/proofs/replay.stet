@@ -198,16 +198,104 @@ spec fn takes_effect(change: Change) -> Int {
 
 // All that comes before `change` has been replayed, and nothing that comes after it.
 spec fn Timeline.is_ready_for(self, change: Change) -> Bool {
-  every part, states in @states {
-    newest(states).since <= takes_effect(change)
-      and newest(states).has_purchase_in_place(@changes, change.day)
-      and if not newest(states).is_in_service {
-        (if change.starts(@nodes[part]) { @starts[part] == change })
-          and if @starts[part] is some(first) { takes_effect(change) <= first.day }
-      } else {
-        @starts[part] is some(first) and first.day <= change.day
-      }
+  every part in 0..@states.size { @is_part_ready_for(part, change) }
+}
+
+spec fn Timeline.is_part_ready_for(self, part: Position, change: Change) -> Bool {
+  states = @states.get(part) else return true
+  state = newest(states)
+  state.since <= takes_effect(change)
+    and state.has_purchase_in_place(@changes, change.day)
+    and if not state.is_in_service {
+      (if change.starts(@nodes[part]) { @starts[part] == change })
+        and if @starts[part] is some(first) { takes_effect(change) <= first.day }
+    } else {
+      @starts[part] is some(first) and first.day <= change.day
+    }
+}
+
+// The plan keeps to the entry's billing, and only gives the part a supplier that's named for it.
+spec fn Plan.is_backed_by(
+  self,
+  change: Change,
+  nodes: [Node],
+  changes: [Change],
+  part: Position,
+) -> Bool {
+  (if @renews_customer { change.kind is :replacement(repair) and repair.bill is none })
+    and (if @spare_warranty is :sell(contract) { change.bill() == :paid(contract) })
+    and match @supplier {
+      :carry_on | :renew => true
+      :buy(contract, purchase) =>
+        change.new_supplier() == contract and purchase == change.occasion(change.assembly.head)
+      :take_over(held, purchase) => is_named_for(
+        held?.contract,
+        purchase,
+        nodes,
+        changes,
+        part,
+        change.day + 1,
+      )
+        and if held?.service is some(service) {
+          service.entered <= change.day and service.setbacks_from <= change.day + 1
+        }
+    }
+}
+
+// This is the state that `plan` gives the part that takes the place of `removed`.
+spec fn State.is_as_planned(
+  self,
+  plan: Plan,
+  removed: State,
+  change: Change,
+  part: Position,
+  lost: Downtime,
+) -> Bool {
+  at = change.occasion(part)
+  sold = @spare_warranty?.value
+  has_spare_warranty = if plan.spare_warranty is :sell(contract) and @customer is not none {
+    sold is some(held) and @has_new_warranty(held, contract, change)
+  } else {
+    is_carried_on(sold, removed.spare_warranty?.value, plan.spare_warranty is :renew, at, lost)
   }
+
+  has_claim = match plan.supplier {
+    :carry_on | :renew =>
+      @purchase == removed.purchase and @supplier?.contract == removed.supplier?.contract
+    :buy(contract, purchase) => @purchase == purchase
+      and @supplier is some(held)
+      and @has_new_warranty(held, contract, change)
+    :take_over(_, purchase) => @purchase == purchase
+  }
+
+  @since == change.day + 1
+    and @is_in_service == removed.is_in_service
+    and is_carried_on(@customer, removed.customer, plan.renews_customer, at, lost)
+    and has_spare_warranty
+    and has_claim
+}
+
+// `now` is `before`, renewed or else as it was.
+spec fn is_carried_on(
+  now: Warranty?,
+  before: Warranty?,
+  is_renewal: Bool,
+  at: Occasion,
+  lost: Downtime,
+) -> Bool {
+  if is_renewal and before is some(was) {
+    now is some(held) and held.is_renewal_of(was, at, lost)
+  } else {
+    now == before
+  }
+}
+
+spec fn Timeline.differs_only_at(self, part: Position, before: Timeline) -> Bool {
+  part < @states.size
+    and @nodes == before.nodes
+    and @changes == before.changes
+    and @starts == before.starts
+    and every other, states in @states { other == part or states == before.states[other] }
 }
 
 // `change` has been applied to the parts before `end`.
