@@ -8,7 +8,7 @@ pub const first_day: Day = -719_528  // 0000-01-01
 // 9999-12-31. No fault can be reported later, so whatever has no end lasts until this day.
 pub const last_day: Day = 2_932_896
 
-// A day in half the room, for what's kept or looked through for every part.
+// A day in half the room, for what every state of every part keeps.
 pub type SmallDay = i32 where first_day <= it <= last_day
 
 // The start of a day, from which something applies. It may be the day after the calendar's last.

@@ -1,10 +1,10 @@
 // A record's events, checked against the tree and put in order.
 part proofs/history
 
-import ./calendar { Day, Hours, SmallDay }
+import ./calendar { Day, Hours }
 import ./checks
 import ./downtime { Downtime, Outage }
-import ./maintenance { Lapse }
+import ./maintenance { Lapse, never_done }
 import ./meter { Meter, Reading }
 import ./places { reading_of }
 import ./record { Event, Record }
@@ -179,8 +179,8 @@ fn lapses_of(entry: record.MissedMaintenance, parts: Tree) -> List<Lapse> {
 
   due = entry.date.day_number()
   last = entry.made_up?.day_number() else calendar.last_day
-  made_up = entry.made_up.map(done => SmallDay(done.day_number()))
-  waived = entry.waived.map(agreed => SmallDay(agreed.day_number()))
+  made_up = entry.made_up?.day_number() else never_done
+  waived = entry.waived?.day_number() else never_done
   entry.parts.map(id => Lapse { assembly: parts.find(id), due, last, made_up, waived })
 }
 

@@ -1,12 +1,17 @@
 // Maintenance that wasn't done when it was due.
-import ./calendar { Day, SmallDay }
+import ./calendar { Day, DayStart }
 import ./terms { Party }
 import ./tree { Assembly, Position }
 
 // An assembly's maintenance was overdue from the day after `due`, up to and including `last`. That
 // is when it was made up or a replacement settled it, or else the calendar's last day. `made_up` is
 // kept too, since a replacement doesn't let off a warranty that enters service on the same day.
-pub data Lapse { assembly: Assembly, due: Day, last: Day, made_up: SmallDay?, waived: SmallDay? }
+pub data Lapse { assembly: Assembly, due: Day, last: Day, made_up: DayStart, waived: DayStart }
+
+// `made_up` or `waived`, if that never happened. It's past the calendar, since a warranty may enter
+// service on the last day. Each part looks through all the lapses, and optional days made that
+// about a quarter slower.
+pub const never_done: DayStart = calendar.last_day + 1
 
 // Whose warranty judges a fault, the day that it entered service, and the day of the report. Those
 // decide which lapses count.
@@ -15,9 +20,7 @@ pub data Viewpoint { party: Party, entered: Day, reported: Day }
 // A warranty never owes what was made up by the day that it entered service. From the day after a
 // waiver, the manufacturer treats the maintenance as never having been missed.
 pub fn Lapse.counts_for(self, view: Viewpoint) -> Bool {
-  was_made_up = @made_up is some(done) and done <= view.entered
-  is_waived = view.party is :manufacturer and @waived is some(agreed) and agreed < view.reported
-  not was_made_up and not is_waived
+  @made_up > view.entered and (view.party is :supplier or view.reported <= @waived)
 }
 
 pub spec fn is_overdue_in_lapses(

@@ -246,9 +246,7 @@ pub fn Warranty.status(self, at: Occasion, setbacks: Setbacks) -> Status {
   claim if result is :suspended(blamed) | :voided(blamed) and @service is some(service) {
     due = blamed.maintenance_due.day_number()
     service.missed_earlier == due or any lapse in setbacks.lapses {
-      lapse.assembly.has(at.part)
-        and lapse.due == due
-        and if lapse.made_up is some(done) { done > service.entered }
+      lapse.assembly.has(at.part) and lapse.due == due and lapse.made_up > service.entered
     }
   }
 
@@ -270,7 +268,8 @@ pub fn Warranty.status(self, at: Occasion, setbacks: Setbacks) -> Status {
 pub proof fn waivers_do_no_harm(held: Warranty, at: Occasion, before: Setbacks, after: Setbacks) {
   require after.downtime == before.downtime, after.lapses.size == before.lapses.size
   require every index, lapse in after.lapses {
-    before.lapses[index] == lapse or before.lapses[index] == Lapse { ..lapse, waived: none }
+    before.lapses[index] == lapse
+      or before.lapses[index] == Lapse { ..lapse, waived: maintenance.never_done }
   }
 
   claim if held.contract.party is :supplier { held.status(at, after) == held.status(at, before) }

@@ -128,8 +128,8 @@ spec fn is_lapse_of(
     assembly: lapse.assembly,
     due: entry.date.day_number(),
     last: entry.made_up?.day_number() else calendar.last_day,
-    made_up: entry.made_up.map(done => SmallDay(done.day_number())),
-    waived: entry.waived.map(agreed => SmallDay(agreed.day_number())),
+    made_up: entry.made_up?.day_number() else never_done,
+    waived: entry.waived?.day_number() else never_done,
   }
 
   parts.is_named(lapse.assembly, id) and is_settled(lapse, recorded, changes)

@@ -153,9 +153,7 @@ proof fn own_supplier_is_named(machine: Machine, at: Occasion, state: State, ans
     }
 
     // So what's overdue today wasn't made up before the claim entered service on an earlier day.
-    prove every lapse in machine.events.setbacks.lapses {
-      if lapse.made_up is some(done) { lapse.last <= done }
-    }
+    prove every lapse in machine.events.setbacks.lapses { lapse.last <= lapse.made_up }
 
     prove if coverage.status is :covered(_) and state.is_in_service {
       held.contract.terms.on_missed_maintenance is :ignore
