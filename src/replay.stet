@@ -150,6 +150,7 @@ fn Timeline.commission(edit self, change: Change, parts: Tree) {
   }
 }
 
+// Gives each part in the assembly a new state, as `plan` decides.
 fn Timeline.replace(edit self, change: Change, repair: Repair, events: History) {
   proved require change.kind == :replacement(repair) and @changes.has(change)
   proved require @is_ready_for(change) and is_nested(change.assembly, @nodes, @changes)
@@ -268,19 +269,21 @@ fn Timeline.plan(self, change: Change, repair: Repair, events: History) -> Plan 
   failed = @on(head, repair.reported)
   removed = @latest(head)
 
+  renews_customer = repair.bill is none and covers(failed.customer, fault, events)
+  renews_spare_warranty = repair.bill is none
+    and failed.has_same_sale(removed)
+    and covers(failed.spare_warranty?.value, fault, events)
+  renews_supplier = failed.has_same_purchase(removed) and covers(failed.supplier, fault, events)
+
   Plan {
-    renews_customer: repair.bill is none and covers(failed.customer, fault, events),
+    renews_customer,
     spare_warranty: match repair.bill {
       some(:paid(contract)) => :sell(contract)
-      none
-        if failed.has_same_sale(removed) and covers(failed.spare_warranty?.value, fault, events) =>
-          :renew
-      none | some(:goodwill) => :carry_on
+      some(:goodwill) | none => if renews_spare_warranty { :renew } else { :carry_on }
     },
     supplier: match repair.new_supplier {
       some(contract) => :buy(contract, change.occasion(head))
-      none if failed.has_same_purchase(removed) and covers(failed.supplier, fault, events) => :renew
-      none => :carry_on
+      none => if renews_supplier { :renew } else { :carry_on }
     },
   }
 }
