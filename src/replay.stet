@@ -92,6 +92,14 @@ pub fn Timeline.new(parts: Tree, events: History) -> Timeline {
       :part_of_job(new_supplier) =>
         timeline.name_supplier(change, new_supplier, events.setbacks.downtime)
     }
+
+    // No change so far has removed a purchase that a part still has. This keeps the search short.
+    prove every part_states in timeline.states {
+      if newest(part_states).purchase is some(fitted) {
+        not change.removes(fitted)
+          and every at in 0..done { not events.changes[at].removes(fitted) }
+      }
+    }
   }
 
   timeline
