@@ -130,7 +130,7 @@ So a record can't show a second repair inside that assembly at the same day and 
 **These are proved of every answer** that the library gives, for any record that loads. [src/promises.stet](src/promises.stet) has the exact statements, and some more.
 - The answer lists just the part that was asked about and those inside it. A question is refused exactly if its part is unknown, or its hours would make the meter run backward from one day to another.
 - Every part that isn't excluded has the machine's warranty from its first commissioning. No history takes that past the final limit, by a day or an hour. Within that limit, it never expires or runs out of hours before its first period ends.
-- Until the part or an assembly around it is replaced without `billing`, that warranty has only its first period. If its terms pause, it gains exactly one day for each day that's lost before it expires, however the breakdowns overlap, up to the final limit.
+- Until the part or an assembly around it is replaced without `billing`, that warranty has only its first period. During that time, if its terms pause, it gains exactly one day for each day that's lost before it expires, however the breakdowns overlap, up to the final limit.
 - Only missed maintenance of the part, or of an assembly around it, suspends or voids the machine's warranty. It never covers while that's overdue, unless the terms ignore it, it was waived before the report, or it's made up on the day of the first commissioning.
 - A part has a spare warranty only if it, or an assembly around it, was paid for. That warranty never passes its own final limit.
 - Any claim is against a supplier that the record names for the part or an assembly around it, and never for a spare that left with an old assembly. It never passes the months of that supplier's final limit.
